@@ -1,0 +1,52 @@
+// Reads the CSV files that the user gives, and says where a mistake in one is.
+import csv
+import time
+
+pub data Sheet { name: Text, text: Text }
+pub data Source { file: Text, line: Int }
+pub data Mistake { source: Source, message: Text }
+
+Source is Shown {
+  fn text(self) -> Text { "{@file}:{@line}" }
+}
+
+Mistake is Shown {
+  fn text(self) -> Text { "{@source}: {@message}" }
+}
+
+pub fn Source.mistake(self, message: Str) -> Mistake { Mistake { source: self, message } }
+
+pub fn Source.read_date(self, text: Str) -> time.Date {
+  time.Date.parse(text) else fail @mistake("\"{text}\" isn't a date such as 2026-12-31")
+}
+
+// Passes each row to `handle`, with its cells trimmed. Columns are found by name, in any case and
+// order, and those that T doesn't have are ignored.
+pub fn Sheet.each_row<T: csv.Csv + Owned>(self, handle: fn(T, Source) fails Mistake) {
+  var reader = open_reader(self) catch e { fail @unreadable(e) }
+  for column in csv.column_names<T>() {
+    if not reader.names.has(column) {
+      fail Source { file: @name, line: 1 }.mistake("there's no column called {column}")
+    }
+  }
+
+  while (reader.next() catch e { fail @unreadable(e) }) {
+    if reader.row.all(cell => cell.is_blank()) { continue }
+    source = Source { file: @name, line: reader.line }
+    row = reader.decode<T>(csv.RecordOptions { trim_cells: true }) catch e {
+      fail source.mistake("{e.column}: {e.message}")
+    }
+
+    handle(row, source)
+  }
+}
+
+fn open_reader(sheet: Sheet) -> csv.Reader {
+  var reader = csv.named_reader(sheet.text, ',')
+  reader.rename_columns(name => name.trim().lower_ascii())
+  reader
+}
+
+fn Sheet.unreadable(self, error: csv.ParseError) -> Mistake {
+  Source { file: @name, line: error.line }.mistake("{error.kind.message()}")
+}
