@@ -1,0 +1,58 @@
+import time
+import ./fixtures { entries_of, header }
+import ./sheet { Mistake }
+
+fn refusal(row: Str) -> Text {
+  _ = entries_of([row]) catch Mistake(mistake) { return "{mistake}".trim_prefix("ledger:2: ") }
+  "accepted"
+}
+
+test "both sides of a debt belong to one pair" {
+  [sale, purchase] = entries_of([
+    "DE,US,receivable,2026-12-31,INV-1,USD,100,91.5",
+    "us,de,Payable,2027-01-01,inv 1,usd,100,",
+  ]) else panic("there are two rows")
+  expect sale.pair == Pair { seller: 0, buyer: 1 } and purchase.pair == sale.pair
+  expect (sale.gap(), purchase.gap()) == (10_000, -10_000)
+  expect "{sale.booked}, {purchase.booked}" == "91.50 EUR, 100.00 USD"
+  expect not sale.is_late and purchase.is_late
+}
+
+test "references are compared without case, spaces or punctuation" {
+  expect reference_key("Inv-2026/ 07") == "inv202607"
+  expect reference_key("請求-1") == "請求1"
+  expect reference_key("-") == ""
+}
+
+test "a row that can't be read exactly is refused" {
+  expect refusal("DE,XX,payable,2026-12-01,,EUR,1,") == `"XX" isn't in the list of companies`
+  expect refusal("DE,de,payable,2026-12-01,,EUR,1,") == "DE can't be its own sister"
+  expect refusal("DE,US,AP,2026-12-01,,EUR,1,") == `the side is "AP", and not receivable or payable`
+  expect refusal("DE,US,payable,1/12/26,,EUR,1,") == `"1/12/26" isn't a date such as 2026-12-31`
+  expect refusal("DE,US,payable,2026-12-01,,GBP,1,1") == "there's no rate for GBP dated in 2026-12"
+  expect refusal("JP,US,payable,2026-12-01,,USD,1,146.8")
+    == `"146.8" isn't an amount of JPY such as -123456`
+  expect refusal("DE,US,payable,2026-12-01,,USD,1,") == `"" isn't an amount of EUR such as -1234.56`
+}
+
+test "a book amount that no rate could explain is refused" {
+  expect refusal("DE,US,payable,2026-12-01,,EUR,100,90")
+    == "the amount and the book amount are both in EUR, but differ"
+  expect refusal("DE,US,payable,2026-12-01,,USD,-100,90")
+    == "the amount and the book amount have opposite signs"
+  expect refusal("DE,US,payable,2026-12-31,revaluation,USD,0,-3.20") == "accepted"
+}
+
+test "entries that are too large to add up are refused" {
+  group = Group.read(
+    time.YearMonth { year: 2026, month: 12 },
+    "EUR",
+    Sheet { name: "companies", text: "company,currency\nA,EUR\nB,EUR" },
+    Sheet { name: "rates", text: "date,currency,rate\n2026-12-31,XAU,9223372.036854775807" },
+  )
+  row = "A,B,payable,2026-12-01,,XAU,-922337203685477.58,0"
+  expect read(group, [Sheet { name: "ledger", text: "{header}{row}" }]) fails Mistake {
+    message: "the entries are worth over 10^20 EUR in all",
+    ..,
+  }
+}
