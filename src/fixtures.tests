@@ -21,3 +21,20 @@ pub fn sample_group() -> Group {
 pub fn entries_of(rows: [Str]) -> List<Entry> {
   ledger.read(sample_group(), [Sheet { name: "ledger", text: "{header}{rows.join("\n")}" }])
 }
+
+// Expands a short row such as "DE>US 12-30 INV1 100 USD", where > is a receivable and < a payable,
+// and a reference of - is blank. A foreign amount is booked as 0, unless a sixth word gives it.
+pub fn row(short: Str) -> Text {
+  [companies_and_side, day, reference, amount, code, ..] = short.words().list() else panic("short")
+  company = companies_and_side[..2]
+  sister = companies_and_side[3..]
+  side = if companies_and_side.has('>') { "receivable" } else { "payable" }
+  year = if day.starts_with("01") { 2027 } else { 2026 }
+  booked = short.words().get(5) else if companies.contains("{company},{code}") { "" } else { "0" }
+  "{company},{sister},{side},{year}-{day},{reference.trim_prefix("-")},{code},{amount},{booked}"
+}
+
+pub fn short_entries(rows: [Str]) -> List<Entry> {
+  expanded = rows.map(short => row(short))
+  entries_of(expanded.map(text => text[..]))
+}

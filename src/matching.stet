@@ -1,0 +1,171 @@
+// Pairs entries in their original currency. Book amounts and rates play no part here.
+import time
+import ./ledger { Entry }
+import ./money { Amount }
+
+// Why two companies disagree in the original currency. Exchange rates aren't among these, so no
+// mistake in pairing can blame them.
+pub table Cause | title: Str {
+  timing        | "Timing"
+  wrong_sister  | "Wrong sister"
+  disputed      | "Disputed"
+  one_sided     | "One-sided"
+}
+
+// What ties the entries of a match together.
+pub type Basis = reference | amount_and_date | reversal | revaluation | unmatched
+
+// Each entry gets one verdict, and the entries of a match get the same one. An entry with no
+// partner is a match by itself. `cause` is what any gap in the match is put down to. It's :timing
+// for entries that agree, since only month end falling between them can leave a gap.
+pub data Verdict { match_id: Size, basis: Basis, cause: Cause }
+
+pub type Days = Int where it >= 0
+
+pub data Options {
+  window: Days,   // How far apart two entries may be dated, if only their amount ties them.
+  transit: Days,  // An unmatched entry from this many last days of the month is taken as timing.
+}
+
+// Returns each entry's verdict. Stronger evidence is tried first, so that a coincidence of amounts
+// can't take an entry from the partner that its reference names.
+pub fn pair_up(entries: [Entry], month_end: time.Date, options: Options) -> List<Verdict> {
+  claim result.size == entries.size
+
+  var matcher = Matcher(entries)
+  matcher.match_reference_totals()
+  matcher.match_reference_and_amount()
+  matcher.match_disputes()
+  matcher.match_amount_and_date(options.window)
+  matcher.match_reversals()
+  List.filled_by(entries.size, at => {
+    matcher.verdicts[at] else alone(at, entries[at], month_end, options.transit)
+  })
+}
+
+fn alone(at: Size, entry: Entry, month_end: time.Date, transit: Days) -> Verdict {
+  // This is true of late entries too, which are next month's business.
+  is_in_transit = time.days_between(entry.date, month_end) < transit
+  Verdict {
+    match_id: at,
+    basis: if entry.original.amount == 0 { :revaluation } else { :unmatched },
+    cause: if is_in_transit { :timing } else { :one_sided },
+  }
+}
+
+// Entries are named by their position in `entries`. Every list of them here is in date order.
+type Matcher { entries: [Entry], by_date: List<Size>, verdicts: List<Verdict?> }
+
+fn Matcher.new(entries: [Entry]) -> Matcher {
+  var by_date = List<Size>()
+  for at, entry in entries {
+    if entry.original.amount != 0 { by_date.push(at) }
+  }
+
+  by_date.sort_by(at => (entries[at].date, entries[at].reference_key[..]))
+  Matcher { entries, by_date, verdicts: List.filled(entries.size, none) }
+}
+
+// Groups the entries that are still unmatched, and leaves out those that have no key.
+fn Matcher.leftovers_by<K: Key + Copy>(self, key: fn(Entry) -> K?) -> Map<K, List<Size>> {
+  var groups = Map<K, List<Size>>()
+  for at in @by_date {
+    if @verdicts[at] is none and key(@entries[at]) is some(found) {
+      groups.get_or_insert(found, []).push(at)
+    }
+  }
+
+  groups
+}
+
+fn Matcher.settle(edit self, members: [Size], basis: Basis, cause: Cause) {
+  require members.size > 0, members.all(at => @verdicts[at] is none)
+
+  for at in members {
+    @verdicts[at] = Verdict { match_id: members[0], basis, cause }
+  }
+}
+
+fn reference_of(entry: Entry) -> Text? {
+  if entry.reference_key.is_empty() { none } else { entry.reference_key }
+}
+
+// Matches a reference whose totals agree at month end, or come to agree afterward. Either side may
+// have split it over several entries.
+fn Matcher.match_reference_totals(edit self) {
+  groups = @leftovers_by(entry => (entry.pair, try reference_of(entry), entry.original.currency))
+  for _, members in groups {
+    side = @entries[members[0]].side
+    if members.all(at => @entries[at].side == side) { continue }
+    if @count_until_agreed(members) is some(count) {
+      @settle(members[..count], :reference, :timing)
+    }
+  }
+}
+
+// Returns how many entries it takes to cover the month and leave no gap.
+fn Matcher.count_until_agreed(self, members: [Size]) -> Size? {
+  var gap: Amount = 0
+  for position, at in members {
+    gap += @entries[at].gap()
+    covers_month = members.get(position + 1).map(next => @entries[next].is_late) else true
+    if gap == 0 and covers_month { return position + 1 }
+  }
+
+  none
+}
+
+fn Matcher.match_reference_and_amount(edit self) {
+  groups = @leftovers_by(entry => (entry.pair, try reference_of(entry), entry.original))
+  for _, members in groups { @pair_off(members, none, :reference) }
+}
+
+// Matches what both sides booked under one reference, in different amounts or currencies. Invoices
+// and payments are kept apart, and a side's late entries only count if it has none in the month.
+fn Matcher.match_disputes(edit self) {
+  groups = @leftovers_by(entry => (entry.pair, try reference_of(entry), entry.original.amount > 0))
+  for _, members in groups {
+    sold = @month_or_else_late(members.filter(at => @entries[at].side == :receivable))
+    bought = @month_or_else_late(members.filter(at => @entries[at].side == :payable))
+    if sold.is_empty() or bought.is_empty() or @entries[members[0]].is_late { continue }
+    @settle(sold + bought, :reference, :disputed)
+  }
+}
+
+fn Matcher.month_or_else_late(self, members: [Size]) -> List<Size> {
+  in_month = members.filter(at => not @entries[at].is_late)
+  if in_month.is_empty() { members } else { in_month }
+}
+
+fn Matcher.match_amount_and_date(edit self, window: Days) {
+  groups = @leftovers_by(entry => some((entry.pair, entry.original)))
+  for _, members in groups { @pair_off(members, window, :amount_and_date) }
+}
+
+// Matches an entry with its opposite in the same books.
+fn Matcher.match_reversals(edit self) {
+  groups = @leftovers_by(entry => {
+    size = entry.original.amount.abs()
+    some((entry.pair, entry.side, entry.reference_key, entry.original.currency, size))
+  })
+
+  for _, members in groups { @pair_off(members, none, :reversal) }
+}
+
+// Matches gaps of one size and opposite signs, oldest first, and no more than `window` days apart.
+fn Matcher.pair_off(edit self, members: [Size], window: Days?, basis: Basis) {
+  raising = members.filter(at => @entries[at].gap() > 0)
+  lowering = members.filter(at => @entries[at].gap() < 0)
+  var up = 0, down = 0
+  while up < raising.size and down < lowering.size {
+    days = time.days_between(@entries[raising[up]].date, @entries[lowering[down]].date)
+    if window is some(limit) and days.abs() > limit {
+      if days > 0 { up += 1 } else { down += 1 }
+      continue
+    }
+
+    @settle([raising[up], lowering[down]], basis, :timing)
+    up += 1
+    down += 1
+  }
+}
