@@ -2,6 +2,7 @@
 import time
 import ./group { Group }
 import ./ledger { Entry }
+import ./matching
 import ./sheet { Sheet }
 
 pub const companies = "company,currency\nDE,EUR\nUS,USD\nJP,JPY\nFR,EUR\n"
@@ -37,4 +38,9 @@ pub fn row(short: Str) -> Text {
 pub fn short_entries(rows: [Str]) -> List<Entry> {
   expanded = rows.map(short => row(short))
   entries_of(expanded.map(text => text[..]))
+}
+
+pub fn verdicts_of(entries: [Entry]) -> List<matching.Verdict> {
+  month_end = sample_group().month.last_day()
+  matching.pair_up(entries, month_end, matching.Options { window: 10, transit: 0 })
 }
