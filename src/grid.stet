@@ -166,3 +166,7 @@ pub fn Row.add(edit self, other: Row) {
 }
 
 pub fn Row.empty() -> Row { Row {} }
+
+pub fn Row.is_clear(self) -> Bool {
+  @difference == 0 and @exchange == 0 and @causes.all(amount => amount == 0)
+}

@@ -1,0 +1,5 @@
+company,currency
+Berlin,EUR
+Boston,USD
+London,GBP
+Osaka,JPY
