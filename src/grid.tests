@@ -35,3 +35,16 @@ test "rounding has a place of its own" {
   expect figures(["JP>DE 12-01 A 1 JPY", "JP>DE 12-31 B 1 JPY", "DE<JP 01-01 B 1 JPY 0.01"])
     == (1, 0, [1, 0, 0, 1], -1)
 }
+
+test "a wrong sister shows in both pairs, with opposite signs" {
+  expect figures(["DE>FR 12-01 A 9 EUR", "FR<US 12-01 A 9 EUR"]) == (900, 0, [0, 900, 0, 0], 0)
+  expect figures(["FR<US 12-01 A 9 EUR", "DE>FR 12-01 A 9 EUR"]) == (-900, 0, [0, -900, 0, 0], 0)
+}
+
+test "a wrong sister across month end" {
+  // The mistake is next month's, so this month only has a late entry.
+  expect figures(["DE>FR 12-31 A 9 EUR", "FR<US 01-01 A 9 EUR"]) == (900, 0, [900, 0, 0, 0], 0)
+
+  // The mistake is this month's, and hides that the right sister is late.
+  expect figures(["DE>FR 01-01 A 9 EUR", "FR<US 12-31 A 9 EUR"]) == (0, 0, [-900, 900, 0, 0], 0)
+}

@@ -1,7 +1,8 @@
 // Pairs entries in their original currency. Book amounts and rates play no part here.
 import time
-import ./ledger { Entry }
-import ./money { Amount }
+import ./group { CompanyId }
+import ./ledger { Entry, Side }
+import ./money { Amount, Money }
 
 // Why two companies disagree in the original currency. Exchange rates aren't among these, so no
 // mistake in pairing can blame them.
@@ -36,8 +37,10 @@ pub fn pair_up(entries: [Entry], month_end: time.Date, options: Options) -> List
   matcher.match_reference_totals()
   matcher.match_reference_and_amount()
   matcher.match_disputes()
+  matcher.search_other_pairs(:reference, none)
   matcher.match_amount_and_date(options.window)
   matcher.match_reversals()
+  matcher.search_other_pairs(:amount_and_date, options.window)
   List.filled_by(entries.size, at => {
     matcher.verdicts[at] else alone(at, entries[at], month_end, options.transit)
   })
@@ -168,4 +171,68 @@ fn Matcher.pair_off(edit self, members: [Size], window: Days?, basis: Basis) {
     up += 1
     down += 1
   }
+}
+
+// Whether `entry` names the wrong sister: `partner` is the other side of it, and names its keeper,
+// but is kept by a company that `entry` doesn't name.
+pub fn names_wrong_sister(entry: Entry, partner: Entry) -> Bool {
+  entry.side != partner.side
+    and entry.pair != partner.pair
+    and entry.pair.keeper(entry.side) == partner.pair.keeper(entry.side)
+}
+
+// What two entries of different pairs have in common if one of them names the wrong sister.
+// `company` is the seller of both or the buyer of both, as `role` says.
+data Clue { role: Side, company: CompanyId, side: Side, original: Money, reference_key: Text }
+
+fn clue(entry: Entry, role: Side, basis: Basis) -> Clue? {
+  reference_key: Text = if basis == :reference { try reference_of(entry) } else { "" }
+  company = entry.pair.keeper(role)
+  Clue { role, company, side: entry.side, original: entry.original, reference_key }
+}
+
+// Matches leftovers of different pairs. A match here moves a debt between companies, so it's only
+// made if each entry is the other's only candidate.
+fn Matcher.search_other_pairs(edit self, basis: Basis, window: Days?) {
+  var index = Map<Clue, List<Size>>()
+  for role in Side.all {
+    for found, members in @leftovers_by(entry => clue(entry, role, basis)) {
+      index[found] = members
+    }
+  }
+
+  for at in copy @by_date {
+    if @verdicts[at] is not none { continue }
+    partner = @only_candidate(at, index, basis, window) else continue
+    if @only_candidate(partner, index, basis, window) != at { continue }
+    if not names_wrong_sister(@entries[at], @entries[partner]) { continue }
+
+    // A mistake that's dated next month hasn't reached this month's balances.
+    @settle([at, partner], basis, if @entries[at].is_late { :timing } else { :wrong_sister })
+  }
+}
+
+fn Matcher.only_candidate(
+  self,
+  at: Size,
+  index: Map<Clue, List<Size>>,
+  basis: Basis,
+  window: Days?,
+) -> Size? {
+  entry = @entries[at]
+  var candidates = List<Size>()
+  for role in Side.all {
+    wanted = Clue { ..try clue(entry, role, basis), side: entry.side.other() }
+    members = index.get(wanted) else continue
+    candidates.extend(@dated_near(entry.date, window, members).first_items(2))
+  }
+
+  if candidates is [only] { only } else { none }
+}
+
+fn Matcher.dated_near(self, date: time.Date, window: Days?, members: [Size]) -> [Size] {
+  limit = window else return members
+  from = members.partition_point(at => time.days_between(@entries[at].date, date) > limit)
+  to = members.partition_point(at => time.days_between(date, @entries[at].date) <= limit)
+  members[from..to]
 }
