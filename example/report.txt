@@ -9,3 +9,20 @@ Berlin  Osaka     3,000.00          -    3,000.00         -          -      3,00
 Boston  London      588.80          -      588.80         -          -             -         -     588.80         -
 London  Osaka            -   3,000.00   -3,000.00         -          -     -3,000.00         -          -         -
 Total            68,528.80  53,800.00   14,728.80   -500.00  11,040.00             -  3,600.00     588.80         -
+
+Disagreements in the original currency
+Seller  Buyer   Cause            Difference  Why
+Berlin  Boston  Timing        12,000.00 USD  Entries dated after month end close the gap
+                                               Berlin: 12,000.00 USD on 2026-12-30, B-104 (berlin.csv:3)
+                                               Boston: 12,000.00 USD on 2027-01-04, B104 (boston.csv:3)
+Berlin  London  Disputed       3,600.00 EUR  The same reference, but not the same amount
+                                               Berlin: 8,400.00 EUR on 2026-12-10, B-102 (berlin.csv:4)
+                                               London: 4,800.00 EUR on 2026-12-11, B-102 (london.csv:2)
+Berlin  Osaka   Wrong sister   3,000.00 EUR  Osaka named London in place of Berlin
+                                               Berlin: 3,000.00 EUR on 2026-12-15, B-103 (berlin.csv:5)
+                                               Osaka: 3,000.00 EUR on 2026-12-16, B-103 (osaka.csv:2)
+Boston  London  One-sided        640.00 USD  Only Boston has booked it
+                                               Boston: 640.00 USD on 2026-12-12, US-7 (boston.csv:4)
+London  Osaka   Wrong sister  -3,000.00 EUR  Osaka named London in place of Berlin
+                                               Berlin: 3,000.00 EUR on 2026-12-15, B-103 (berlin.csv:5)
+                                               Osaka: 3,000.00 EUR on 2026-12-16, B-103 (osaka.csv:2)

@@ -1,4 +1,5 @@
 // One month-end reconciliation, from the entries to all that's reported.
+import ./findings { Finding }
 import ./grid
 import ./group { Group }
 import ./ledger { Entry, Pair }
@@ -11,15 +12,19 @@ pub data Close {
   disagreements: List<Disagreement>,  // In the order of the list of companies.
 }
 
-pub data Disagreement { pair: Pair, row: grid.Row }
+// A pair can disagree with a row of zeros, if its findings offset each other or are tiny.
+pub data Disagreement { pair: Pair, row: grid.Row, findings: List<Finding> }
 
 pub fn Close.new(take group: Group, take entries: List<Entry>, options: matching.Options) -> Close {
   verdicts = matching.pair_up(entries, group.month.last_day(), options)
   totals = grid.add_up(entries, verdicts)
+  by_pair = findings.list(entries, verdicts).group_by(finding => finding.pair)
   var disagreements = List<Disagreement>()
   for pair in totals.keys().sorted() {
     row = totals[pair].rounded(group.currency)
-    if not row.is_clear() { disagreements.push(Disagreement { pair, row }) }
+    found = by_pair.get(pair) else []
+    if row.is_clear() and found.is_empty() { continue }
+    disagreements.push(Disagreement { pair, row, findings: found })
   }
 
   Close { group, entries, pair_count: totals.size, disagreements }

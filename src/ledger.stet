@@ -39,6 +39,9 @@ pub data Entry {
   source: Source,
 }
 
+pub fn Entry.company(self) -> CompanyId { @pair.keeper(@side) }
+pub fn Entry.sister(self) -> CompanyId { @pair.keeper(@side.other()) }
+
 // What the entry adds to its pair's receivable minus payable, in the original currency.
 pub fn Entry.gap(self) -> Amount {
   match @side {

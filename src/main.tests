@@ -60,3 +60,19 @@ test "bad input exits with 2, and prints no report" with scenarios {
     expect reconcile("").exit_code == 2
   })
 }
+
+test "a pair whose mistakes offset each other still disagrees" with scenarios {
+  with_ledger(["DE>FR 12-01 A 5 EUR", "FR<DE 12-30 - 5 EUR"], () => {
+    result = reconcile("ledger")
+    expect result.exit_code == 1
+    expect result.stdout.contains("-5.00 EUR  Only FR has booked it\n")
+    expect result.stdout.contains("FR: 5.00 EUR on 2026-12-30, no reference (ledger:3)\n")
+  })
+}
+
+test "--window and --transit change what's taken as a match" with scenarios {
+  with_ledger(["DE>FR 12-01 A 5 EUR", "FR<DE 12-30 - 5 EUR"], () => {
+    expect reconcile("ledger --window 29").exit_code == 0
+    expect reconcile("ledger --transit 2").stdout.contains("-5.00 EUR  Taken to be in transit")
+  })
+}

@@ -1,7 +1,10 @@
 // The report that's printed on the terminal.
 import unicode
 import ./close { Close }
+import ./findings { Finding }
 import ./grid
+import ./group { Group }
+import ./ledger { Entry }
 import ./matching { Cause }
 import ./money { Amount, Currency }
 
@@ -9,6 +12,10 @@ pub fn text(close: Close) -> Text {
   var report = "Sister company balances at {close.group.month.last_day()}\n"
   report += "Pairs that disagree: {close.disagreements.size} of {close.pair_count}\n"
   if not close.disagreements.is_empty() { report += "\n{grid_table(close)}" }
+  if close.disagreements.any(each => not each.findings.is_empty()) {
+    report += "\n{findings_table(close)}"
+  }
+
   report
 }
 
@@ -40,4 +47,46 @@ fn figures(row: grid.Row, currency: Currency) -> List<Text> {
   amounts.extend(row.causes)
   amounts.push(row.rounding)
   amounts.map(amount => if amount == 0 { "-" } else { currency.digits(amount).with_commas() })
+}
+
+fn findings_table(close: Close) -> Text {
+  group = close.group
+  var lines: List<List<Text>> = [["Seller", "Buyer", "Cause", "Difference", "Why"]]
+  for each in close.disagreements {
+    for finding in each.findings {
+      lines.push([
+        group.name(each.pair.seller),
+        group.name(each.pair.buyer),
+        finding.cause.title,
+        "{finding.gap}",
+        explanation(finding, group),
+      ])
+      for entry in finding.entries { lines.push(["", "", "", "", "  {evidence(entry, group)}"]) }
+    }
+  }
+
+  "Disagreements in the original currency\n"
+    + unicode.format_table(lines, [:left, :left, :left, :right])
+}
+
+fn explanation(finding: Finding, group: Group) -> Text {
+  why: Text = match finding.cause {
+    :timing if finding.basis == :unmatched => "Taken to be in transit at month end"
+    :timing if finding.basis == :reversal => "Reversed after month end"
+    :timing => "Entries dated after month end close the gap"
+    :wrong_sister => {
+      (wrong, right) = finding.mix_up()
+      named = group.name(wrong.sister())
+      "{group.name(wrong.company())} named {named} in place of {group.name(right.company())}"
+    }
+    :disputed => "The same reference, but not the same amount"
+    :one_sided => "Only {group.name(finding.entries[0].company())} has booked it"
+  }
+
+  if finding.basis == :amount_and_date { "{why} (matched by amount and date only)" } else { why }
+}
+
+fn evidence(entry: Entry, group: Group) -> Text {
+  reference = if entry.reference.is_empty() { "no reference" } else { entry.reference[..] }
+  "{group.name(entry.company())}: {entry.original} on {entry.date}, {reference} ({entry.source})"
 }
