@@ -53,6 +53,7 @@ pub fn Currency.nearest(self, worth: Worth) -> Amount {
   worth.div_round(@unit_worth, :half_up) else panic("dividing by a positive number can't overflow")
 }
 
+pub fn Money.negated(self) -> Money { Money { ..self, amount: -@amount } }
 pub fn Money.worth(self) -> Worth { @amount * @currency.unit_worth }
 
 Money is Shown {

@@ -1,0 +1,169 @@
+// The adjusting entries that bring each pair into agreement.
+import time
+import ./findings { Finding }
+import ./group { CompanyId, Group }
+import ./ledger { Entry, Pair, Side }
+import ./money { Amount, Money }
+
+// Whose books prevail. The senior company is the one that's listed first.
+pub type Rule = seller | buyer | senior
+
+fn Rule.yielding_side(self, pair: Pair) -> Side {
+  match self {
+    :seller => :payable
+    :buyer => :receivable
+    :senior => if pair.seller < pair.buyer { :payable } else { :receivable }
+  }
+}
+
+pub table Account | title: Str                | side: Side? {
+  receivable      | "Intercompany receivable" | :receivable
+  payable         | "Intercompany payable"    | :payable
+  in_transit      | "In transit"              | none
+  suspense        | "Intercompany suspense"   | none
+  exchange        | "Exchange gain or loss"   | none
+}
+
+table account_of(side: Side) -> Account {
+  :receivable => :receivable
+  :payable    => :payable
+}
+
+pub table Purpose | memo: Str {
+  timing          | "Bridge month end"
+  timing_reversal | "Reverse the month-end bridge"
+  wrong_sister    | "Move to the right sister"
+  disputed        | "Take the prevailing amount"
+  one_sided       | "Follow the prevailing books"
+  exchange        | "Revalue to the closing rate"
+}
+
+// Debits are positive and credits negative. So on either intercompany account, a line adds its
+// amount to the pair's receivable minus payable.
+pub data Line {
+  account: Account,
+  sister: CompanyId,
+  original: Money,
+  booked: Amount,  // In the company's currency.
+}
+
+pub type Draft {
+  pub readonly company: CompanyId,
+  pub readonly date: time.Date,
+  pub readonly purpose: Purpose,
+  pub readonly reference: Text,
+  pub readonly lines: List<Line>,
+}
+  claim @lines.size == 2 and @lines.sum(line => line.booked) == 0
+
+  // An exchange gain or loss never settles a disagreement in the original currency.
+  claim if @lines.any(line => line.account == :exchange) {
+    @lines.all(line => line.original.amount == 0)
+  }
+
+fn Line.opposite(self) -> Line {
+  Line { ..self, original: @original.negated(), booked: -@booked }
+}
+
+// Returns the drafts that close the findings' gaps in the original currencies.
+pub fn corrections(group: Group, findings: [Finding], rule: Rule) -> List<Draft> {
+  var drafts = List<Draft>()
+  for finding in findings {
+    if finding.cause == :wrong_sister {
+      // A mix-up is found in both of its pairs, and one entry mends both.
+      (wrong, right) = finding.mix_up()
+      if finding.pair == wrong.pair { drafts.push(move(group, wrong, right.company())) }
+      continue
+    }
+
+    draft = give_way(group, finding, rule)
+    drafts.push(draft)
+    if finding.cause == :timing { drafts.push(draft.reversed()) }
+  }
+
+  drafts
+}
+
+spec fn prevailing(rule: Rule, pair: Pair) -> CompanyId {
+  match rule {
+    :seller => pair.seller
+    :buyer => pair.buyer
+    :senior => min(pair.seller, pair.buyer)
+  }
+}
+
+// The company whose books don't prevail takes the gap, at the closing rate.
+fn give_way(group: Group, finding: Finding, rule: Rule) -> Draft {
+  require finding.cause != :wrong_sister, finding.pair.seller != finding.pair.buyer
+
+  claim result.company != prevailing(rule, finding.pair)
+  claim result.lines[0].sister == prevailing(rule, finding.pair)
+  claim result.lines[0].account.side is some(kept) and finding.pair.keeper(kept) == result.company
+  claim result.lines[0].original.currency == finding.gap.currency
+  claim result.lines[0].original.amount + finding.gap.amount == 0
+  claim result.lines[1].account is :in_transit | :suspense
+
+  side = rule.yielding_side(finding.pair)
+  company = finding.pair.keeper(side)
+  original = finding.gap.negated()
+  booked = group.companies[company].currency.nearest(original.worth())
+  line = Line {
+    account: account_of(side),
+    sister: finding.pair.keeper(side.other()),
+    original,
+    booked,
+  }
+
+  (purpose, offset): (Purpose, Account) = match finding.cause {
+    :timing => (:timing, :in_transit)
+    :disputed => (:disputed, :suspense)
+    :one_sided => (:one_sided, :suspense)
+    :wrong_sister => never
+  }
+
+  // The entry that was booked in the month is the one that the draft has to be found beside.
+  earliest = finding.entries.min_by(entry => entry.date) else panic("a match has an entry")
+  Draft {
+    company,
+    date: group.month.last_day(),
+    purpose,
+    reference: earliest.reference,
+    lines: [line, Line { ..line.opposite(), account: offset }],
+  }
+}
+
+// The late entry will arrive by itself, so a bridge has to be taken back the next day.
+fn Draft.reversed(self) -> Draft {
+  Draft {
+    ..self,
+    date: @date.plus_days(1) else panic("the calendar's last month is never closed"),
+    purpose: :timing_reversal,
+    lines: [@lines[0].opposite(), @lines[1].opposite()],
+  }
+}
+
+// Moves an entry to another sister, exactly as it was booked.
+fn move(group: Group, entry: Entry, right_sister: CompanyId) -> Draft {
+  line = line_of(entry)
+  Draft {
+    company: entry.company(),
+    date: group.month.last_day(),
+    purpose: :wrong_sister,
+    reference: entry.reference,
+    lines: [line.opposite(), Line { ..line, sister: right_sister }],
+  }
+}
+
+fn line_of(entry: Entry) -> Line {
+  line = Line {
+    account: account_of(entry.side),
+    sister: entry.sister(),
+    original: entry.original,
+    booked: entry.booked.amount,
+  }
+
+  match entry.side {
+    :receivable => line
+    :payable => line.opposite()
+  }
+}
