@@ -3,7 +3,7 @@ import time
 import ./findings { Finding }
 import ./group { CompanyId, Group }
 import ./ledger { Entry, Pair, Side }
-import ./money { Amount, Money }
+import ./money { Amount, Currency, Money }
 
 // Whose books prevail. The senior company is the one that's listed first.
 pub type Rule = seller | buyer | senior
@@ -121,7 +121,7 @@ fn give_way(group: Group, finding: Finding, rule: Rule) -> Draft {
     :wrong_sister => never
   }
 
-  // The entry that was booked in the month is the one that the draft has to be found beside.
+  // With this reference, a later run matches the posted draft to the entry that called for it.
   earliest = finding.entries.min_by(entry => entry.date) else panic("a match has an entry")
   Draft {
     company,
@@ -165,5 +165,68 @@ fn line_of(entry: Entry) -> Line {
   match entry.side {
     :receivable => line
     :payable => line.opposite()
+  }
+}
+
+// What one side of a pair holds in one original currency, with debits positive.
+data Position { original: Amount = 0, booked: Amount = 0 }
+type Positions { by_pair: Map<Pair, Map<(Side, Currency), Position>> = Map() }
+
+fn Positions.post(edit self, company: CompanyId, line: Line) {
+  side = line.account.side else return
+  edit held = @by_pair.get_or_insert(Pair.kept_by(company, side, line.sister), Map())
+  edit position = held.get_or_insert((side, line.original.currency), Position {})
+  position.original += line.original.amount
+  position.booked += line.booked
+}
+
+// Returns the drafts that bring foreign balances to the closing rate, in each pair that still has a
+// difference once the corrections are posted.
+pub fn revaluations(group: Group, entries: [Entry], corrections: [Draft]) -> List<Draft> {
+  var positions = Positions {}
+  for entry in entries {
+    if not entry.is_late { positions.post(entry.company(), line_of(entry)) }
+  }
+
+  for draft in corrections {
+    if draft.date > group.month.last_day() { continue }
+    for line in draft.lines { positions.post(draft.company, line) }
+  }
+
+  var drafts = List<Draft>()
+  for pair in positions.by_pair.keys().sorted() {
+    held = positions.by_pair[pair]
+    difference = held.entry_list().sum(each => {
+      currency = group.companies[pair.keeper(each.key.0)].currency
+      Money { amount: each.value.booked, currency }.worth()
+    })
+
+    if group.currency.nearest(difference) == 0 { continue }
+    for (side, currency), position in held {
+      if revalue(group, pair, side, currency, position) is some(draft) { drafts.push(draft) }
+    }
+  }
+
+  drafts
+}
+
+fn revalue(group: Group, pair: Pair, side: Side, currency: Currency, position: Position) -> Draft? {
+  company = pair.keeper(side)
+  worth = Money { amount: position.original, currency }.worth()
+  change = group.companies[company].currency.nearest(worth) - position.booked
+  if change == 0 { return none }
+  line = Line {
+    account: account_of(side),
+    sister: pair.keeper(side.other()),
+    original: Money { amount: 0, currency },
+    booked: change,
+  }
+
+  Draft {
+    company,
+    date: group.month.last_day(),
+    purpose: :exchange,
+    reference: "",
+    lines: [line, Line { ..line.opposite(), account: :exchange }],
   }
 }

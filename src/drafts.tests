@@ -45,3 +45,31 @@ test "whoever named the wrong sister moves the entry as it was booked, under any
   expect corrected(each(Rule.all), ["DE>US 12-01 A 5 EUR", "FR<DE 12-01 A 5 EUR"])
     == ["DE 2026-12-31: receivable US -5.00 EUR -500, receivable FR 5.00 EUR 500"]
 }
+
+fn revalued(rule: Rule, rows: [Str]) -> List<Text> {
+  entries = short_entries(rows)
+  mended = corrections(sample_group(), findings.list(entries, verdicts_of(entries)), rule)
+  shown(revaluations(sample_group(), entries, mended))
+}
+
+test "each company revalues its own foreign balance, under any rule" {
+  expect revalued(each(Rule.all), ["DE>JP 12-01 A 100 USD 95", "JP<DE 12-01 A 100 USD 15000"]) == [
+    "DE 2026-12-31: receivable JP 0.00 USD -500, exchange JP 0.00 USD 500",
+    "JP 2026-12-31: payable DE 0.00 USD 318, exchange DE 0.00 USD -318",
+  ]
+}
+
+test "a revaluation covers the corrected balance, and not the disagreement" {
+  expect revalued(:buyer, ["DE>US 12-01 A 100 USD 95", "US<DE 12-01 A 90 USD"])
+    == ["DE 2026-12-31: receivable US 0.00 USD -500, exchange US 0.00 USD 500"]
+  expect revalued(each(Rule.all), ["DE>US 12-31 A 100 USD 90", "US<DE 01-01 A 100 USD"]) == []
+}
+
+test "what a settled invoice left behind is cleared" {
+  expect revalued(:seller, ["DE>US 12-01 A 100 USD 95", "DE>US 12-20 A -100 USD -91"])
+    == ["DE 2026-12-31: receivable US 0.00 USD -400, exchange US 0.00 USD 400"]
+}
+
+test "a pair that agrees is left alone, even at an old rate" {
+  expect revalued(:seller, ["DE>FR 12-01 A 100 USD 95", "FR<DE 12-01 A 100 USD 95"]) == []
+}

@@ -14,6 +14,13 @@ pub data Pair { seller: CompanyId, buyer: CompanyId }
 
 Pair is Ordered
 
+pub fn Pair.kept_by(company: CompanyId, side: Side, sister: CompanyId) -> Pair {
+  match side {
+    :receivable => Pair { seller: company, buyer: sister }
+    :payable => Pair { seller: sister, buyer: company }
+  }
+}
+
 pub fn Pair.keeper(self, side: Side) -> CompanyId {
   match side {
     :receivable => @seller
@@ -90,15 +97,10 @@ fn read_entry(group: Group, row: Row, source: Source) -> Entry {
   if company == sister { fail source.mistake("{row.company} can't be its own sister") }
   side = Side.from_name(row.side.lower_ascii())
     else fail source.mistake("the side is \"{row.side}\", and not receivable or payable")
-  pair = match side {
-    :receivable => Pair { seller: company, buyer: sister }
-    :payable => Pair { seller: sister, buyer: company }
-  }
-
   date = source.read_date(row.date)
   original = read_money(row.amount, group.find_currency(row.currency, source), source)
   Entry {
-    pair,
+    pair: Pair.kept_by(company, side, sister),
     side,
     date,
     is_late: date.year_month() > group.month,
