@@ -26,3 +26,20 @@ Boston  London  One-sided        640.00 USD  Only Boston has booked it
 London  Osaka   Wrong sister  -3,000.00 EUR  Osaka named London in place of Berlin
                                                Berlin: 3,000.00 EUR on 2026-12-15, B-103 (berlin.csv:5)
                                                Osaka: 3,000.00 EUR on 2026-12-16, B-103 (osaka.csv:2)
+
+Draft adjusting entries, where the books of the seller prevail
+Entry  Date        Company  Account                  Sister      Debit     Credit       Memo
+    1  2026-12-31  Berlin   Intercompany receivable  Boston     500.00             EUR  Revalue to the closing rate
+                            Exchange gain or loss    Boston                500.00  EUR    the balance in USD
+    2  2026-12-31  Boston   Intercompany payable     Berlin             12,000.00  USD  Bridge month end
+                            In transit               Berlin  12,000.00             USD    12,000.00 USD, B-104
+    3  2027-01-01  Boston   Intercompany payable     Berlin  12,000.00             USD  Reverse the month-end bridge
+                            In transit               Berlin             12,000.00  USD    12,000.00 USD, B-104
+    4  2026-12-31  London   Intercompany payable     Berlin              3,076.92  GBP  Take the prevailing amount
+                            Intercompany suspense    Berlin   3,076.92             GBP    3,600.00 EUR, B-102
+    5  2026-12-31  London   Intercompany payable     Boston                503.25  GBP  Follow the prevailing books
+                            Intercompany suspense    Boston     503.25             GBP    640.00 USD, US-7
+    6  2026-12-31  London   Intercompany payable     Berlin                  0.01  GBP  Revalue to the closing rate
+                            Exchange gain or loss    Berlin       0.01             GBP    the balance in EUR
+    7  2026-12-31  Osaka    Intercompany payable     London    489,396             JPY  Move to the right sister
+                            Intercompany payable     Berlin               489,396  JPY    3,000.00 EUR, B-103

@@ -6,7 +6,11 @@ import ./ledger { Entry, Pair, Side }
 import ./money { Amount, Currency, Money }
 
 // Whose books prevail. The senior company is the one that's listed first.
-pub type Rule = seller | buyer | senior
+pub table Rule | winner: Str {
+  seller       | "the seller"
+  buyer        | "the buyer"
+  senior       | "the senior company"
+}
 
 fn Rule.yielding_side(self, pair: Pair) -> Side {
   match self {

@@ -5,7 +5,9 @@ import messages
 import system
 import time
 import ./close { Close }
+import ./drafts
 import ./group { Group }
+import ./journal
 import ./ledger
 import ./matching
 import ./report
@@ -14,10 +16,12 @@ import ./sheet { Sheet }
 // Reconciles what the companies of a group say they owe each other at month end.
 data Options {
   ledgers: Ledgers,            // entries, with those booked so far in the next month
-  month: time.YearMonth,       // the month to close, such as 2026-12
-  companies: cli.File,         // each company and its currency
+  month: Month,                // the month to close, such as 2026-12
+  companies: cli.File,         // each company and its currency, most senior first
   rates: cli.File,             // what one unit of each currency costs in the group's
   currency: CurrencyCode,      // the group's currency
+  prevails: drafts.Rule,       // whose books prevail
+  journal: cli.File?,          // also save the draft entries here, as CSV
   window: matching.Days = 10,  // match by amount alone up to this many days apart
   transit: matching.Days = 0,  // take unmatched entries of this many last days as timing
 }
@@ -26,37 +30,46 @@ Options is cli.Cli {
   ledgers as "LEDGER",
   month as "--month YYYY-MM",
   currency as "--currency CODE",
+  prevails as "--prevails",
   window as "--window DAYS",
   transit as "--transit DAYS"
 }
 
 type Ledgers = List<cli.File> where it.size > 0
+type Month = time.YearMonth where it.plus_months(1) is not none, "has no next month"
 type CurrencyCode = Text where messages.is_currency_code(it), "has to be a code such as EUR"
 
 fn read_sheet(file: cli.File) -> Sheet {
   Sheet { name: file.text(), text: io.read_text(file.path()) }
 }
 
-fn read_ledgers(files: [cli.File]) -> List<Sheet> {
+// A ledger that's read twice would double its balances, and an output mustn't replace an input.
+fn refuse_repeated_files(options: Options) {
+  var files = options.ledgers + [options.companies, options.rates]
+  if options.journal is some(file) { files.push(file) }
   for at, file in files {
     if files[..at].any(earlier => io.is_same_file(earlier.path(), file.path())) {
       fail Refusal { message: "{file.text()} is given twice" }
     }
   }
-
-  files.map(file => read_sheet(file))
 }
 
 type Refusal { message: Text }
 
+// Returns 0 if there's nothing to adjust, and 1 if there is.
 fn run(options: Options) -> u8 {
+  refuse_repeated_files(options)
   companies = read_sheet(options.companies)
   group = Group.read(options.month, options.currency, companies, read_sheet(options.rates))
-  entries = ledger.read(group, read_ledgers(options.ledgers))
-  close =
-    Close(group, entries, matching.Options { window: options.window, transit: options.transit })
+  entries = ledger.read(group, options.ledgers.map(file => read_sheet(file)))
+  search = matching.Options { window: options.window, transit: options.transit }
+  close = Close(group, entries, options.prevails, search)
+  if options.journal is some(file) {
+    io.save(file.path(), journal.csv_text(close.group, close.drafts))
+  }
+
   io.with_stdout(print => print(report.text(close)))
-  if close.disagreements.is_empty() { 0 } else { 1 }
+  if close.drafts.is_empty() { 0 } else { 1 }
 }
 
 fn main() -> u8 {

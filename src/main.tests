@@ -1,5 +1,6 @@
 // These tests run the real main on a simulated machine.
-import server/scenarios { CommandResult, run_command, write_file }
+import csv
+import server/scenarios { CommandResult, read_file, run_command, write_file }
 import ./fixtures
 
 fn with_ledger(rows: [Str], scene: fn()) {
@@ -11,8 +12,10 @@ fn with_ledger(rows: [Str], scene: fn()) {
   })
 }
 
-fn reconcile(arguments: Str) -> CommandResult {
-  run_command("--month 2026-12 --currency EUR --companies companies --rates rates {arguments}")
+const tables = "--currency EUR --companies companies --rates rates"
+
+fn reconcile(arguments: Str, rule: Str = "seller") -> CommandResult {
+  run_command("--month 2026-12 {tables} --prevails {rule} {arguments}")
 }
 
 fn refused(message: Str) -> CommandResult {
@@ -22,7 +25,7 @@ fn refused(message: Str) -> CommandResult {
 test "books that agree exit with 0" with scenarios {
   with_ledger(["DE>US 12-01 A 100 USD 90", "US<DE 12-01 A 100 USD"], () => {
     expect reconcile("ledger") == CommandResult {
-      stdout: "Sister company balances at 2026-12-31\nPairs that disagree: 0 of 1\n",
+      stdout: "Sister company balances at 2026-12-31\nPairs that disagree: 0 of 1\n\nNothing to adjust.\n",
     }
   })
 }
@@ -57,6 +60,9 @@ test "bad input exits with 2, and prints no report" with scenarios {
     expect reconcile("absent") == refused("absent: no such file or folder")
     expect reconcile("ledger ./ledger") == refused("./ledger is given twice")
     expect reconcile("ledger --window -1").exit_code == 2
+    expect reconcile("ledger", rule: "nobody").exit_code == 2
+    expect run_command("--month 9999-12 {tables} --prevails seller ledger").stderr
+      .contains("has no next month")
     expect reconcile("").exit_code == 2
   })
 }
@@ -74,5 +80,27 @@ test "--window and --transit change what's taken as a match" with scenarios {
   with_ledger(["DE>FR 12-01 A 5 EUR", "FR<DE 12-30 - 5 EUR"], () => {
     expect reconcile("ledger --window 29").exit_code == 0
     expect reconcile("ledger --transit 2").stdout.contains("-5.00 EUR  Taken to be in transit")
+  })
+}
+
+test "the journal is saved as CSV, in which no reference can run as a formula" with scenarios {
+  with_ledger(["JP>DE 12-01 =A 100 USD 14682", "DE<JP 12-01 =A 90 USD 81"], () => {
+    expect reconcile("ledger --journal out", rule: "buyer").exit_code == 1
+    rows = csv.rows(read_file("out") else "", ',').map(cells => cells.join(","))
+    expect rows[1..] == [
+      "1,2026-12-31,JP,Intercompany receivable,DE,JPY,,1468,USD,-10.00,'=A,Take the prevailing amount",
+      "1,2026-12-31,JP,Intercompany suspense,DE,JPY,1468,,USD,10.00,'=A,Take the prevailing amount",
+    ]
+  })
+}
+
+test "the journal never replaces an input, and bad input leaves none" with scenarios {
+  with_ledger(["DE>FR 12-01 A 5.001 EUR"], () => {
+    for input in ["ledger", "rates", "companies"] {
+      expect reconcile("ledger --journal ./{input}") == refused("./{input} is given twice")
+    }
+
+    expect reconcile("ledger --journal out").exit_code == 2
+    expect read_file("out") is none
   })
 }

@@ -1,12 +1,14 @@
 // The report that's printed on the terminal.
 import unicode
 import ./close { Close }
+import ./drafts { Draft }
 import ./findings { Finding }
 import ./grid
 import ./group { Group }
+import ./journal
 import ./ledger { Entry }
 import ./matching { Cause }
-import ./money { Amount, Currency }
+import ./money { Amount, Currency, Money }
 
 pub fn text(close: Close) -> Text {
   var report = "Sister company balances at {close.group.month.last_day()}\n"
@@ -16,7 +18,11 @@ pub fn text(close: Close) -> Text {
     report += "\n{findings_table(close)}"
   }
 
-  report
+  if close.drafts.is_empty() {
+    "{report}\nNothing to adjust.\n"
+  } else {
+    "{report}\n{drafts_table(close)}"
+  }
 }
 
 fn grid_table(close: Close) -> Text {
@@ -89,4 +95,43 @@ fn explanation(finding: Finding, group: Group) -> Text {
 fn evidence(entry: Entry, group: Group) -> Text {
   reference = if entry.reference.is_empty() { "no reference" } else { entry.reference[..] }
   "{group.name(entry.company())}: {entry.original} on {entry.date}, {reference} ({entry.source})"
+}
+
+fn drafts_table(close: Close) -> Text {
+  group = close.group
+  var lines: List<List<Text>> = [
+    ["Entry", "Date", "Company", "Account", "Sister", "Debit", "Credit", "", "Memo"],
+  ]
+  for number, draft in close.drafts {
+    company = group.companies[draft.company]
+    for at, each in journal.columns(draft) {
+      line = draft.lines[at]
+      start: List<Text> = if at == 0 {
+        ["{number + 1}", "{draft.date}", company.name]
+      } else {
+        ["", "", ""]
+      }
+
+      lines.push(
+        start + [
+          line.account.title,
+          group.name(line.sister),
+          journal.cell(each.debit, company.currency).with_commas(),
+          journal.cell(each.credit, company.currency).with_commas(),
+          company.currency.code,
+          if at == 0 { draft.purpose.memo } else { subject(draft) },
+        ]
+      )
+    }
+  }
+
+  "Draft adjusting entries, where the books of {close.rule.winner} prevail\n"
+    + unicode.format_table(lines, [:right, :left, :left, :left, :left, :right, :right])
+}
+
+fn subject(draft: Draft) -> Text {
+  original = draft.lines[0].original
+  if draft.purpose == :exchange { return "  the balance in {original.currency.code}" }
+  size = Money { ..original, amount: original.amount.abs() }
+  if draft.reference.is_empty() { "  {size}" } else { "  {size}, {draft.reference}" }
 }
