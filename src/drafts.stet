@@ -47,6 +47,7 @@ pub table Purpose | memo: Str {
 pub data Line {
   account: Account,
   sister: CompanyId,
+  reference: Text,  // That of the entry that a later run should match this line with.
   original: Money,
   booked: Amount,  // In the company's currency.
 }
@@ -55,7 +56,6 @@ pub type Draft {
   pub readonly company: CompanyId,
   pub readonly date: time.Date,
   pub readonly purpose: Purpose,
-  pub readonly reference: Text,
   pub readonly lines: List<Line>,
 }
   claim @lines.size == 2 and @lines.sum(line => line.booked) == 0
@@ -76,7 +76,7 @@ pub fn corrections(group: Group, findings: [Finding], rule: Rule) -> List<Draft>
     if finding.cause == :wrong_sister {
       // A mix-up is found in both of its pairs, and one entry mends both.
       (wrong, right) = finding.mix_up()
-      if finding.pair == wrong.pair { drafts.push(move(group, wrong, right.company())) }
+      if finding.pair == wrong.pair { drafts.push(move(group, wrong, right)) }
       continue
     }
 
@@ -109,11 +109,13 @@ fn give_way(group: Group, finding: Finding, rule: Rule) -> Draft {
 
   side = rule.yielding_side(finding.pair)
   company = finding.pair.keeper(side)
+  earliest = finding.entries.min_by(entry => entry.date) else panic("a match has an entry")
   original = finding.gap.negated()
   booked = group.companies[company].currency.nearest(original.worth())
   line = Line {
     account: account_of(side),
     sister: finding.pair.keeper(side.other()),
+    reference: earliest.reference,
     original,
     booked,
   }
@@ -125,13 +127,10 @@ fn give_way(group: Group, finding: Finding, rule: Rule) -> Draft {
     :wrong_sister => never
   }
 
-  // With this reference, a later run matches the posted draft to the entry that called for it.
-  earliest = finding.entries.min_by(entry => entry.date) else panic("a match has an entry")
   Draft {
     company,
     date: group.month.last_day(),
     purpose,
-    reference: earliest.reference,
     lines: [line, Line { ..line.opposite(), account: offset }],
   }
 }
@@ -146,15 +145,17 @@ fn Draft.reversed(self) -> Draft {
   }
 }
 
-// Moves an entry to another sister, exactly as it was booked.
-fn move(group: Group, entry: Entry, right_sister: CompanyId) -> Draft {
+// Moves an entry to the sister that keeps its partner, exactly as it was booked.
+fn move(group: Group, entry: Entry, partner: Entry) -> Draft {
   line = line_of(entry)
   Draft {
     company: entry.company(),
     date: group.month.last_day(),
     purpose: :wrong_sister,
-    reference: entry.reference,
-    lines: [line.opposite(), Line { ..line, sister: right_sister }],
+    lines: [
+      line.opposite(),
+      Line { ..line, sister: partner.company(), reference: partner.reference },
+    ],
   }
 }
 
@@ -162,6 +163,7 @@ fn line_of(entry: Entry) -> Line {
   line = Line {
     account: account_of(entry.side),
     sister: entry.sister(),
+    reference: entry.reference,
     original: entry.original,
     booked: entry.booked.amount,
   }
@@ -222,6 +224,7 @@ fn revalue(group: Group, pair: Pair, side: Side, currency: Currency, position: P
   line = Line {
     account: account_of(side),
     sister: pair.keeper(side.other()),
+    reference: "",
     original: Money { amount: 0, currency },
     booked: change,
   }
@@ -230,7 +233,6 @@ fn revalue(group: Group, pair: Pair, side: Side, currency: Currency, position: P
     company,
     date: group.month.last_day(),
     purpose: :exchange,
-    reference: "",
     lines: [line, Line { ..line.opposite(), account: :exchange }],
   }
 }

@@ -53,7 +53,7 @@ pub fn csv_text(group: Group, drafts: [Draft]) -> Text {
         cell(each.credit, company.currency),
         line.original.currency.code,
         line.original.currency.digits(line.original.amount),
-        draft.reference,
+        line.reference,
         draft.purpose.memo,
       ])
     }

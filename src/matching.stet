@@ -14,7 +14,7 @@ pub table Cause | title: Str {
 }
 
 // What ties the entries of a match together.
-pub type Basis = reference | amount_and_date | reversal | revaluation | unmatched
+pub type Basis = reference | amount_and_date | amount_alone | reversal | revaluation | unmatched
 
 // Each entry gets one verdict, and the entries of a match get the same one. An entry with no
 // partner is a match by itself. `cause` is what any gap in the match is put down to. It's :timing
@@ -38,9 +38,15 @@ pub fn pair_up(entries: [Entry], month_end: time.Date, options: Options) -> List
   matcher.match_reference_and_amount()
   matcher.match_disputes()
   matcher.search_other_pairs(:reference, none)
-  matcher.match_amount_and_date(options.window)
-  matcher.match_reversals()
+
+  // What the month explains by itself isn't offered to next month's entries.
+  for reach in Reach.all {
+    matcher.match_amount_and_date(reach, options.window)
+    matcher.match_reversals(reach)
+  }
+
   matcher.search_other_pairs(:amount_and_date, options.window)
+  matcher.match_without_references()
   List.filled_by(entries.size, at => {
     matcher.verdicts[at] else alone(at, entries[at], month_end, options.transit)
   })
@@ -65,7 +71,18 @@ fn Matcher.new(entries: [Entry]) -> Matcher {
     if entry.original.amount != 0 { by_date.push(at) }
   }
 
-  by_date.sort_by(at => (entries[at].date, entries[at].reference_key[..]))
+  // Ties are broken by content, so that the order of the rows makes no difference.
+  by_date.sort_by(at => {
+    entry = entries[at]
+    (
+      entry.date,
+      entry.reference_key[..],
+      entry.gap(),
+      Int(entry.side),
+      entry.original.currency.code[..],
+    )
+  })
+
   Matcher { entries, by_date, verdicts: List.filled(entries.size, none) }
 }
 
@@ -140,19 +157,37 @@ fn Matcher.month_or_else_late(self, members: [Size]) -> List<Size> {
   if in_month.is_empty() { members } else { in_month }
 }
 
-fn Matcher.match_amount_and_date(edit self, window: Days) {
-  groups = @leftovers_by(entry => some((entry.pair, entry.original)))
+type Reach = this_month | any_date
+
+fn Matcher.match_amount_and_date(edit self, reach: Reach, window: Days) {
+  groups = @leftovers_by(entry => {
+    if entry.is_late and reach == :this_month { return none }
+    (entry.pair, entry.original)
+  })
+
   for _, members in groups { @pair_off(members, window, :amount_and_date) }
 }
 
 // Matches an entry with its opposite in the same books.
-fn Matcher.match_reversals(edit self) {
+fn Matcher.match_reversals(edit self, reach: Reach) {
   groups = @leftovers_by(entry => {
+    if entry.is_late and reach == :this_month { return none }
     size = entry.original.amount.abs()
-    some((entry.pair, entry.side, entry.reference_key, entry.original.currency, size))
+    (entry.pair, entry.side, entry.reference_key, entry.original.currency, size)
   })
 
   for _, members in groups { @pair_off(members, none, :reversal) }
+}
+
+// Matches equal amounts up to month end, however far apart, if neither has a reference. Nothing
+// else ties such an entry to the draft that was posted for it at month end.
+fn Matcher.match_without_references(edit self) {
+  groups = @leftovers_by(entry => {
+    if entry.is_late or not entry.reference_key.is_empty() { return none }
+    (entry.pair, entry.original)
+  })
+
+  for _, members in groups { @pair_off(members, none, :amount_alone) }
 }
 
 // Matches gaps of one size and opposite signs, oldest first, and no more than `window` days apart.

@@ -55,8 +55,26 @@ test "equal amounts match up to the edge of the window, in one currency" {
   expect matches(["DE>US 12-11 - -5 USD", "US<DE {each("12-01", "12-21")} X -5 USD"])
     == "[0, 1] amount_and_date timing"
   other = each("11-30 - 5 USD", "12-22 - 5 USD", "12-11 - 5 EUR", "12-11 - 4 USD")
-  expect matches(["DE>US 12-11 - 5 USD", "US<DE {other}"])
+  expect matches(["DE>US 12-11 A 5 USD", "US<DE {other}"])
     == "[0] unmatched one_sided; [1] unmatched one_sided"
+}
+
+test "equal amounts with no reference at all match at any distance, up to month end" {
+  expect matches(["DE>US 12-11 - 5 USD", "US<DE {each("11-30", "12-22")} - 5 USD"])
+    == "[0, 1] amount_alone timing"
+  expect matches(["DE>US 12-11 - 5 USD", "US<DE 01-01 - 5 USD"])
+    == "[0] unmatched one_sided; [1] unmatched timing"
+}
+
+test "an entry that was reversed in the month isn't matched with next month's" {
+  expect matches(["US<DE 12-28 A 5 USD", "US<DE 12-31 A -5 USD", "DE>US 01-02 X 5 USD"])
+    == "[0, 1] reversal timing; [2] unmatched timing"
+}
+
+test "the order of one day's rows makes no difference" {
+  rows = ["US>JP 12-01 A 1 JPY", "JP<US 01-20 A -1 JPY", "US>JP 01-20 A -1 JPY"]
+  expect matches(rows) == "[0, 2] reference timing; [1] unmatched timing"
+  expect matches([rows[0], rows[2], rows[1]]) == "[0, 1] reference timing; [2] unmatched timing"
 }
 
 test "an old entry doesn't hold up a later match" {

@@ -1,7 +1,7 @@
 // The report that's printed on the terminal.
 import unicode
 import ./close { Close }
-import ./drafts { Draft }
+import ./drafts { Draft, Line }
 import ./findings { Finding }
 import ./grid
 import ./group { Group }
@@ -130,8 +130,8 @@ fn drafts_table(close: Close) -> Text {
 }
 
 fn subject(draft: Draft) -> Text {
-  original = draft.lines[0].original
+  Line { original, reference, .. } = draft.lines[0]
   if draft.purpose == :exchange { return "  the balance in {original.currency.code}" }
   size = Money { ..original, amount: original.amount.abs() }
-  if draft.reference.is_empty() { "  {size}" } else { "  {size}, {draft.reference}" }
+  if reference.is_empty() { "  {size}" } else { "  {size}, {reference}" }
 }

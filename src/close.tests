@@ -1,0 +1,233 @@
+// Whole reconciliations of generated ledgers, judged by the rules in NOTES.md.
+import csv
+import ./fixtures { entries_of, row, sample_group }
+import ./journal
+import ./matching { Cause }
+import ./money { Amount }
+import ./report
+
+table Name | text: Str {
+  de       | "DE"
+  us       | "US"
+  jp       | "JP"
+  fr       | "FR"
+}
+
+table Code | text: Str {
+  eur      | "EUR"
+  usd      | "USD"
+  jpy      | "JPY"
+}
+
+fn reconcile(rows: [Text], rule: Rule) -> Close {
+  entries = entries_of(rows.map(each => each[..]))
+  Close(sample_group(), entries, rule, matching.Options { window: 10, transit: 0 })
+}
+
+// Returns the ledger's rows, and then a row for each intercompany line of the saved journal.
+fn posted(rows: [Text], close: Close) -> List<Text> {
+  var all = copy rows
+  for cells in csv.rows(journal.csv_text(close.group, close.drafts), ',')[1..] {
+    [_, date, company, account, sister, _, debit, credit, code, original, reference, _] =
+      cells else panic("the journal has twelve columns")
+    side = account.trim_prefix("Intercompany ")
+    if side != "receivable" and side != "payable" { continue }
+    booked = if credit.is_empty() { debit } else { "-{credit}" }
+    amounts = [original, if booked.is_empty() { "0" } else { booked }].map(
+      amount => if side == "payable" { negated(amount) } else { amount }
+    )
+    all.push("{company},{sister},{side},{date},{reference},{code},{amounts.join(",")}")
+  }
+
+  all
+}
+
+fn negated(amount: Str) -> Text {
+  if amount.strip_prefix("-") is some(positive) { positive } else { "-{amount}" }
+}
+
+// Few values, so that entries often share a reference, an amount or a date by chance.
+table Day | text: Str {
+  early   | "12-01"
+  near    | "12-24"
+  last    | "12-31"
+  first   | "01-01"
+  later   | "01-20"
+}
+
+type Small = Int where -2 <= it <= 3
+type Reference = a | b | blank
+
+data Scribble {
+  company: Name,
+  sister: Name,
+  is_sale: Bool,
+  day: Day,
+  reference: Reference,
+  amount: Small,
+  code: Code,
+  rate: u8,
+}
+
+fn scribbled(scribbles: [Scribble]) -> List<Text> {
+  scribbles.filter(each => each.company != each.sister).map(each => {
+    is_own = fixtures.companies.contains("{each.company.text},{each.code.text}")
+    booked = if is_own {
+      each.amount
+    } else if each.amount == 0 {
+      Int(each.rate)
+    } else {
+      each.amount * each.rate
+    }
+
+    side = if each.is_sale { ">" } else { "<" }
+    reference = if each.reference == :blank { "-" } else { each.reference.name }
+    row(
+      "{each.company.text}{side}{each.sister.text} {each.day.text} {reference} {each.amount} {each.code.text} {booked}"
+    )
+  })
+}
+
+test "posting the journal settles any ledgers" (scribbles: List<Scribble>, rule: Rule) {
+  rows = scribbled(scribbles)
+  close = reconcile(rows, rule)
+  expect report.text(close).contains("Nothing to adjust") == close.drafts.is_empty()
+
+  after = reconcile(posted(rows, close), rule)
+  var gaps = Map<(Pair, Text), Amount>()
+  for entry in after.entries {
+    if entry.date.year == 2026 {
+      gaps.get_or_insert((entry.pair, entry.original.currency.code), 0) += entry.gap()
+    }
+  }
+
+  expect gaps.all((_, gap) => gap == 0)
+
+  // Each side may round two foreign balances, by up to half a cent each.
+  expect after.disagreements.all(each => each.row.difference.abs() <= 2)
+}
+
+test "prevailing books only move an entry or revalue" (scribbles: List<Scribble>, rule: Rule) {
+  for draft in reconcile(scribbled(scribbles), rule).drafts {
+    if draft.purpose is :wrong_sister | :exchange { continue }
+    expect match rule {
+      :seller => draft.lines.all(line => line.account != :receivable)
+      :buyer => draft.lines.all(line => line.account != :payable)
+      :senior => draft.lines.all(line => line.sister < draft.company)
+    }
+  }
+}
+
+test "the order of the rows doesn't change the grid" (scribbles: List<Scribble>) {
+  rows = scribbled(scribbles)
+  expect reconcile(rows, :seller).disagreements.map(each => (each.pair, each.row))
+    == reconcile(rows.reversed(), :seller).disagreements.map(each => (each.pair, each.row))
+}
+
+// What one company gets wrong about a sale that the other books properly.
+type Slip = nothing | split | late | short | missing | twice | wrong_sister | reversed_in_error
+
+// Whether the two companies use one reference, each its own, or none.
+type Naming = agreed | own | blank
+
+data Sale {
+  seller: Name,
+  buyer: Name,
+  code: Code,
+  slip: Slip,
+  is_sellers_slip: Bool,
+  naming: Naming,
+  is_early: Bool,
+}
+
+// Books sales whose slips are known, and works out what each pair should show for each cause.
+type Story { rows: List<Text> = [], expected: Map<(Text, Text, Cause, Text), Int> = Map() }
+
+fn Story.note(edit self, seller: Name, buyer: Name, cause: Cause, code: Code, whole_units: Int) {
+  cents = if code == :jpy { whole_units } else { whole_units * 100 }
+  @expected.get_or_insert((seller.text, buyer.text, cause, code.text), 0) += cents
+}
+
+fn Story.book(edit self, sale: Sale, number: Int) {
+  Sale { seller, buyer, code, slip, is_sellers_slip, is_early, .. } = sale
+  amount = 1000 * (number + 1)
+  third = Name.all.first_where(name => name != seller and name != buyer) else panic("four names")
+  sold = "{seller.text}>{buyer.text}"
+  bought = "{buyer.text}<{seller.text}"
+  (proper, slipping, sign) = if is_sellers_slip { (bought, sold, -1) } else { (sold, bought, 1) }
+  days = if is_early and slip != :late { "12-0" } else { "12-2" }
+
+  // A split or a dispute can only be recognized by its reference.
+  (proper_reference, reference): (Text, Text) = match sale.naming {
+    :own if slip is not :split | :short => ("R{number}", "X{number}")
+    :blank if slip is not :split | :short => ("-", "-")
+    else => ("R{number}", "R{number}")
+  }
+
+  @rows.push(row("{proper} {days}7 {proper_reference} {amount} {code.text}"))
+
+  books = if slip == :wrong_sister { "{slipping[..3]}{third.text}" } else { slipping }
+  booked: List<(Text, Int)> = match slip {
+    :nothing | :wrong_sister => [("{days}8", amount)]
+    :split => [("{days}8", 400), ("{days}9", amount - 400)]
+    :late => [("01-02", amount)]
+    :short => [("{days}8", amount - 7)]
+    :missing => []
+    :twice => [("{days}8", amount), ("{days}9", amount)]
+    :reversed_in_error => [("{days}8", amount), ("{days}9", -amount)]
+  }
+
+  for (day, part) in booked {
+    @rows.push(row("{books} {day} {reference} {part} {code.text}"))
+  }
+
+  match slip {
+    :nothing | :split => {}
+    :late => @note(seller, buyer, :timing, code, sign * amount)
+    :short => @note(seller, buyer, :disputed, code, sign * 7)
+    :missing | :reversed_in_error => @note(seller, buyer, :one_sided, code, sign * amount)
+    :twice => @note(seller, buyer, :one_sided, code, -sign * amount)
+    :wrong_sister => {
+      @note(seller, buyer, :wrong_sister, code, sign * amount)
+      (named_seller, named_buyer) = if is_sellers_slip { (seller, third) } else { (third, buyer) }
+      @note(named_seller, named_buyer, :wrong_sister, code, -sign * amount)
+    }
+  }
+}
+
+fn story_of(sales: [Sale]) -> Story {
+  var story = Story {}
+  for number, sale in sales {
+    if sale.seller != sale.buyer { story.book(sale, number) }
+  }
+
+  story.expected.retain((_, amount) => amount != 0)
+  story
+}
+
+test "each planted slip is given its cause" (sales: List<Sale>) {
+  story = story_of(sales)
+  close = reconcile(story.rows, :seller)
+  var found = Map<(Text, Text, Cause, Text), Int>()
+  for each in close.disagreements {
+    (seller, buyer) = (close.group.name(each.pair.seller), close.group.name(each.pair.buyer))
+    for finding in each.findings {
+      gap = finding.gap
+      found.get_or_insert((seller, buyer, finding.cause, gap.currency.code), 0) += Int(gap.amount)
+    }
+
+    // The grid shows the same findings, at the closing rate.
+    for at, cause in Cause.all {
+      worth = each.findings.filter(one => one.cause == cause).sum(one => one.gap.worth())
+      expect each.row.causes[at] == close.group.currency.nearest(worth)
+    }
+  }
+
+  found.retain((_, amount) => amount != 0)
+  expect found == story.expected
+}
+
+test "once planted slips are mended, a second run drafts nothing" (sales: List<Sale>, rule: Rule) {
+  rows = story_of(sales).rows
+  expect reconcile(posted(rows, reconcile(rows, rule)), rule).drafts == []
+}
