@@ -104,3 +104,9 @@ test "the journal never replaces an input, and bad input leaves none" with scena
     expect read_file("out") is none
   })
 }
+
+test "a warning comes before the figures that it casts doubt on" with scenarios {
+  with_ledger(["DE>FR 12-01 A 5 EUR"], () => {
+    expect reconcile("ledger").stdout.lines()[2].starts_with("Warning: FR has no entries")
+  })
+}

@@ -1,4 +1,5 @@
 // The report that's printed on the terminal.
+import printf
 import unicode
 import ./close { Close }
 import ./drafts { Draft, Line }
@@ -9,10 +10,15 @@ import ./journal
 import ./ledger { Entry }
 import ./matching { Cause }
 import ./money { Amount, Currency, Money }
+import ./warnings
 
 pub fn text(close: Close) -> Text {
   var report = "Sister company balances at {close.group.month.last_day()}\n"
   report += "Pairs that disagree: {close.disagreements.size} of {close.pair_count}\n"
+  for warning in warnings.list(close.group, close.entries) {
+    report += "Warning: {printf.replace_control_chars(warning)}\n"
+  }
+
   if not close.disagreements.is_empty() { report += "\n{grid_table(close)}" }
   if close.disagreements.any(each => not each.findings.is_empty()) {
     report += "\n{findings_table(close)}"

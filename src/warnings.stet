@@ -1,0 +1,40 @@
+// Signs that the input is incomplete or wrong, though each row of it can be read.
+import ./group { CompanyId, Group }
+import ./ledger { Entry }
+
+const max_drift_percent = 10
+
+pub fn list(group: Group, entries: [Entry]) -> List<Text> {
+  missing_ledgers(group, entries) + odd_rates(group, entries)
+}
+
+// A ledger that was left off the command line makes everything that names it look one-sided.
+fn missing_ledgers(group: Group, entries: [Entry]) -> List<Text> {
+  var keepers = Set<CompanyId>(), named = Set<CompanyId>()
+  for entry in entries {
+    keepers.add(entry.company())
+    if not entry.is_late { named.add(entry.sister()) }
+  }
+
+  named.difference(keepers).map(company => {
+    "{group.name(company)} has no entries, though others name it. Is its ledger missing?"
+  })
+}
+
+// A mistyped book amount, or a rate that's quoted the wrong way up, would pass for exchange.
+fn odd_rates(group: Group, entries: [Entry]) -> List<Text> {
+  entries
+    .filter(entry => not entry.is_late and has_odd_rate(entry))
+    .group_by(entry => (entry.company(), entry.original.currency))
+    .map(((company, currency), odd) => {
+      count = odd.size.with_noun("entry", "entries")
+      "{group.name(company)} booked {count} in {currency.code} over {max_drift_percent}% from the "
+        + "closing rate, first at {odd[0].source}. Check the book amounts and the rate."
+    })
+}
+
+fn has_odd_rate(entry: Entry) -> Bool {
+  expected = entry.booked.currency.nearest(entry.original.worth())
+  entry.original.amount != 0
+    and (entry.booked.amount - expected).abs() > max(expected.abs() * max_drift_percent / 100, 1)
+}

@@ -1,0 +1,23 @@
+import ./fixtures { sample_group, short_entries }
+
+fn warnings_for(rows: [Str]) -> List<Text> { list(sample_group(), short_entries(rows)) }
+
+test "a company that's named but has no entries may have been left out" {
+  expect warnings_for(["DE>FR 12-01 A 5 EUR", "DE>US 01-01 B 5 EUR"])
+    == ["FR has no entries, though others name it. Is its ledger missing?"]
+}
+
+test "book amounts far from the closing rate get one warning for each company and currency" {
+  expect warnings_for([
+    "US<DE 12-01 A 100 USD",
+    "DE>US 12-01 A 100 USD 99",
+    "DE>US 12-01 B 100 USD 99.01",
+    "DE>US 12-01 C -100 USD -80.99",
+    "DE>US 12-01 - 0 USD 50",
+    "DE>US 12-01 D 1 JPY 0.00",
+  ])
+    == [
+      "DE booked 2 entries in USD over 10% from the closing rate, first at ledger:4. "
+        + "Check the book amounts and the rate.",
+    ]
+}
