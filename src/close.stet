@@ -9,6 +9,7 @@ import ./matching
 pub data Close {
   group: Group,
   entries: List<Entry>,
+  verdicts: List<matching.Verdict>,  // One for each entry.
   rule: Rule,
   pair_count: Size,
   disagreements: List<Disagreement>,  // In the order of the list of companies.
@@ -39,5 +40,13 @@ pub fn Close.new(
   var all_drafts = drafts.corrections(group, all_findings, rule)
   all_drafts.append(drafts.revaluations(group, entries, all_drafts))
   all_drafts.sort_by(draft => draft.company)
-  Close { group, entries, rule, pair_count: totals.size, disagreements, drafts: all_drafts }
+  Close {
+    group,
+    entries,
+    verdicts,
+    rule,
+    pair_count: totals.size,
+    disagreements,
+    drafts: all_drafts,
+  }
 }

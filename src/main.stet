@@ -12,6 +12,7 @@ import ./ledger
 import ./matching
 import ./report
 import ./sheet { Sheet }
+import ./trail
 
 // Reconciles what the companies of a group say they owe each other at month end.
 data Options {
@@ -22,6 +23,7 @@ data Options {
   currency: CurrencyCode,      // the group's currency
   prevails: drafts.Rule,       // whose books prevail
   journal: cli.File?,          // also save the draft entries here, as CSV
+  matches: cli.File?,          // also save how each entry was matched here, as CSV
   window: matching.Days = 10,  // match by amount alone up to this many days apart
   transit: matching.Days = 0,  // take unmatched entries of this many last days as timing
 }
@@ -47,6 +49,7 @@ fn read_sheet(file: cli.File) -> Sheet {
 fn refuse_repeated_files(options: Options) {
   var files = options.ledgers + [options.companies, options.rates]
   if options.journal is some(file) { files.push(file) }
+  if options.matches is some(file) { files.push(file) }
   for at, file in files {
     if files[..at].any(earlier => io.is_same_file(earlier.path(), file.path())) {
       fail Refusal { message: "{file.text()} is given twice" }
@@ -66,6 +69,11 @@ fn run(options: Options) -> u8 {
   close = Close(group, entries, options.prevails, search)
   if options.journal is some(file) {
     io.save(file.path(), journal.csv_text(close.group, close.drafts))
+  }
+
+  if options.matches is some(file) {
+    refuse_repeated_files(options)  // Two names for a new file can't be compared until it exists.
+    io.save(file.path(), trail.csv_text(close))
   }
 
   io.with_stdout(print => print(report.text(close)))

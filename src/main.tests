@@ -110,3 +110,31 @@ test "a warning comes before the figures that it casts doubt on" with scenarios 
     expect reconcile("ledger").stdout.lines()[2].starts_with("Warning: FR has no entries")
   })
 }
+
+test "the audit trail has every entry, and says how it was matched" with scenarios {
+  rows = [
+    "DE>FR 12-01 A 5 EUR",
+    "DE>FR 12-31 B 9 EUR",
+    "FR<DE 12-02 X 5 EUR",
+    "FR<DE 01-02 B 8 EUR",
+    "FR<DE 01-03 C 1 EUR",
+  ]
+  with_ledger(rows, () => {
+    expect reconcile("ledger --matches out").exit_code == 1
+    expect (read_file("out") else "").lines()[1..] == [
+      "1,amount_and_date,agreed,DE,FR,receivable,2026-12-01,A,EUR,5.00,ledger:2",
+      "2,reference,timing disputed,DE,FR,receivable,2026-12-31,B,EUR,9.00,ledger:3",
+      "1,amount_and_date,agreed,FR,DE,payable,2026-12-02,X,EUR,5.00,ledger:4",
+      "2,reference,timing disputed,FR,DE,payable,2027-01-02,B,EUR,8.00,ledger:5",
+      "5,unmatched,next_month,FR,DE,payable,2027-01-03,C,EUR,1.00,ledger:6",
+    ]
+  })
+}
+
+test "the audit trail replaces neither an input nor the journal" with scenarios {
+  with_ledger([], () => {
+    expect reconcile("ledger --matches ledger") == refused("ledger is given twice")
+    expect reconcile("ledger --journal new --matches ./new") == refused("./new is given twice")
+    expect (read_file("new") else "").starts_with("entry,date,")
+  })
+}
