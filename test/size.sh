@@ -1,0 +1,45 @@
+#!/bin/sh
+# Runs the built program on large ledgers: an ordinary one, and ones whose entries all look alike,
+# which would take hours if any search compared every entry with every other.
+set -eu
+
+sales=${SALES:-100000}
+awk 'BEGIN {
+  print "company,currency"
+  for (n = 0; n < 100; n++) print "C" n "," (n % 2 ? "USD" : "EUR")
+}' > companies.csv
+printf 'date,currency,rate\n2026-12-31,USD,0.8\n' > rates.csv
+
+# Takes a name, awk statements that book sale number n, and how many entries should be drafted.
+check() {
+  awk -v sales="$sales" '
+    function book(company, sister, side, date, reference, euros) {
+      printf "C%d,C%d,%s,%s,%s,EUR,%d,%.2f\n", company, sister, side, date, reference, euros,
+        company % 2 ? euros * 1.25 : euros
+    }
+    BEGIN {
+      print "company,sister,side,date,reference,currency,amount,book_amount"
+      for (n = 0; n < sales; n++) { '"$2"' }
+    }' > ledger.csv
+  start=$(date +%s)
+  code=0
+  "$PROGRAM" --month 2026-12 --currency EUR --companies companies.csv --rates rates.csv \
+    --prevails seller --journal journal.csv --matches matches.csv ledger.csv > report || code=$?
+  echo "$1: $(($(wc -l < ledger.csv) - 1)) entries took $(($(date +%s) - start)) s"
+  test "$code" = 1
+  test "$(wc -l < matches.csv)" = "$(wc -l < ledger.csv)"
+  test "$(wc -l < journal.csv)" = $((2 * $3 + 1))
+}
+
+check "one buyer in a hundred books too little" '
+  seller = n % 100; buyer = (seller + 1 + int(n / 100) % 99) % 100
+  book(seller, buyer, "receivable", "2026-12-10", "R" n, 1000 + n)
+  book(buyer, seller, "payable", "2026-12-11", "R" n, 1000 + n - (n % 100 == 0))' $((sales / 100))
+
+check "every entry has too many candidates under other sisters" '
+  book(0, 1, "receivable", "2026-12-10", "R" n, 500)
+  book(1, 2, "payable", "2026-12-10", "X" n, 500)' $((2 * sales))
+
+check "every entry is in one dispute" '
+  book(0, 1, "receivable", "2026-12-10", "R", 500)
+  book(1, 0, "payable", "2026-12-10", "R", 400)' 1
