@@ -1,5 +1,4 @@
 // Each pair's difference in the group's currency, divided by cause.
-import arrays
 import ./ledger { Entry, Pair, Side }
 import ./matching { Cause, Verdict }
 import ./money { Amount, Currency, Worth }
@@ -137,7 +136,8 @@ pub fn Totals.rounded(self, currency: Currency) -> Row {
   receivable = currency.nearest(@receivable)
   payable = currency.nearest(@payable)
   exchange = currency.nearest(@exchange)
-  causes = arrays.map(@causes, worth => currency.nearest(worth))
+  var causes: [Amount; 4] = [0; 4]
+  for at, worth in @causes { causes[at] = currency.nearest(worth) }
   difference = receivable - payable
   rounding = difference - exchange - causes.sum()
 
