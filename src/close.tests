@@ -231,3 +231,9 @@ test "once planted slips are mended, a second run drafts nothing" (sales: List<S
   rows = story_of(sales).rows
   expect reconcile(posted(rows, reconcile(rows, rule)), rule).drafts == []
 }
+
+test "a wrong sister whose partner is late is mended in one run" {
+  rows = ["FR<US 12-29 X 9 EUR", "DE>FR 01-02 A 9 EUR"].map(short => row(short))
+  rule = each(Rule.all)
+  expect reconcile(posted(rows, reconcile(rows, rule)), rule).drafts == []
+}

@@ -109,7 +109,9 @@ fn give_way(group: Group, finding: Finding, rule: Rule) -> Draft {
 
   side = rule.yielding_side(finding.pair)
   company = finding.pair.keeper(side)
-  earliest = finding.entries.min_by(entry => entry.date) else panic("a match has an entry")
+  own_entries = finding.entries.filter(entry => entry.pair == finding.pair)
+  earliest =
+    own_entries.min_by(entry => entry.date) else panic("a gap comes from its pair's entries")
   original = finding.gap.negated()
   booked = group.companies[company].currency.nearest(original.worth())
   line = Line {
