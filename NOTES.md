@@ -19,3 +19,42 @@
 5. The company whose books prevail is never asked to give way on an amount or a date.
 6. Once the drafts are posted, every pair agrees in every original currency.
 7. Input that can't be read exactly is refused with its file and line, and nothing is drafted.
+
+## Other rules
+Matching:
+- Evidence is tried in this order: a reference's totals, a reference and an amount, a reference alone
+  (a dispute), a reference and an amount under another sister, an amount and a date, a reversal in
+  the same books, and an amount and a date under another sister.
+- Last of all, equal amounts up to month end match at any distance if neither has a reference.
+- Among equal amounts the oldest are matched first, and the month's own before next month's.
+- A wrong sister is only named if each entry is the other's only candidate, in the same amount and
+  currency. Otherwise both stay one-sided.
+- References are compared without case, spaces or ASCII punctuation, and company names and currency
+  codes without ASCII case.
+- An invoice and a payment that share a reference are never in dispute with each other.
+- What A owes B and what B owes A are separate pairs, and are never netted.
+- An entry with an amount of 0 and a book amount is a revaluation, and needs no partner.
+
+Figures and drafts:
+- Disagreements are valued and corrected at the closing rate. What their entries were booked at
+  beyond that is exchange. A move to the right sister keeps the book amount.
+- Ties round away from zero, and the grid's total adds up the rounded rows.
+- A pair that has no difference once it's corrected isn't revalued, even if both sides hold an old
+  rate.
+- Book amounts can't be finer than a cent or a yen, so a pair may show a cent or two of difference
+  with nothing to adjust.
+- In the journal, `original_amount` is positive for a debit. Text that a spreadsheet would run as a
+  formula gets a `'` before it.
+
+Input:
+- Every currency that's used needs a rate dated in the month, even if only next month's entries use
+  it. Two different rates for one currency and day are refused.
+- An amount may have no more decimal places than ISO 4217 gives its currency (two if it's unlisted),
+  and no exponent or thousands separator.
+- A book amount is refused if its sign is opposite to the amount's, or if it differs from an amount
+  in the same currency.
+- So that sums stay exact, an amount has to be under about 9.2 × 10^14, a rate under about
+  9.2 × 10^6 with at most 12 places, and all entries together worth at most 10^20.
+- A file may be named only once, as an input or an output.
+- The report warns of a company that's named but has no entries, and of book amounts more than 10%
+  from the closing rate.

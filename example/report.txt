@@ -15,7 +15,7 @@ Seller  Buyer   Cause            Difference  Why
 Berlin  Boston  Timing        12,000.00 USD  Entries dated after month end close the gap
                                                Berlin: 12,000.00 USD on 2026-12-30, B-104 (berlin.csv:3)
                                                Boston: 12,000.00 USD on 2027-01-04, B104 (boston.csv:3)
-Berlin  London  Disputed       3,600.00 EUR  The same reference, but not the same amount
+Berlin  London  Disputed       3,600.00 EUR  The same reference, but another amount or currency
                                                Berlin: 8,400.00 EUR on 2026-12-10, B-102 (berlin.csv:4)
                                                London: 4,800.00 EUR on 2026-12-11, B-102 (london.csv:2)
 Berlin  Osaka   Wrong sister   3,000.00 EUR  Osaka named London in place of Berlin

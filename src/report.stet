@@ -91,7 +91,7 @@ fn explanation(finding: Finding, group: Group) -> Text {
       named = group.name(wrong.sister())
       "{group.name(wrong.company())} named {named} in place of {group.name(right.company())}"
     }
-    :disputed => "The same reference, but not the same amount"
+    :disputed => "The same reference, but another amount or currency"
     :one_sided => "Only {group.name(finding.entries[0].company())} has booked it"
   }
 
