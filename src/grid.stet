@@ -145,7 +145,6 @@ pub fn Totals.rounded(self, currency: Currency) -> Row {
   spec unit = currency.unit_worth
   prove -4 * unit <= 2 * (causes.sum() * unit - @causes.sum()) <= 4 * unit by {
     prove causes.sum() == causes[0] + causes[1] + causes[2] + causes[3]
-    prove @causes.sum() == @causes[0] + @causes[1] + @causes[2] + @causes[3]
     prove is_nearest(causes[0], @causes[0], currency)
       and is_nearest(causes[1], @causes[1], currency)
     prove is_nearest(causes[2], @causes[2], currency)
