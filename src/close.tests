@@ -2,6 +2,7 @@
 import csv
 import ./fixtures { entries_of, row, sample_group }
 import ./journal
+import ./ledger { Side }
 import ./matching { Cause }
 import ./money { Amount }
 import ./report
@@ -19,15 +20,16 @@ table Code | text: Str {
   jpy      | "JPY"
 }
 
-fn reconcile(rows: [Text], rule: Rule) -> Close {
-  entries = entries_of(rows.map(each => each[..]))
-  Close(sample_group(), entries, rule, matching.Options { window: 10, transit: 0 })
+const usual = matching.Options { window: 10, transit: 0 }
+
+fn reconcile(rows: [Text], rule: Rule, options: matching.Options = usual) -> Close {
+  Close(sample_group(), entries_of(rows.map(each => each[..])), rule, options)
 }
 
 // Returns the ledger's rows, and then a row for each intercompany line of the saved journal.
-fn posted(rows: [Text], close: Close) -> List<Text> {
+fn posted(rows: [Text], drafts: [Draft]) -> List<Text> {
   var all = copy rows
-  for cells in csv.rows(journal.csv_text(close.group, close.drafts), ',')[1..] {
+  for cells in csv.rows(journal.csv_text(sample_group(), drafts), ',')[1..] {
     [_, date, company, account, sister, _, debit, credit, code, original, reference, _] =
       cells else panic("the journal has twelve columns")
     side = account.trim_prefix("Intercompany ")
@@ -48,11 +50,27 @@ fn negated(amount: Str) -> Text {
 
 // Few values, so that entries often share a reference, an amount or a date by chance.
 table Day | text: Str {
+  earlier | "11-20"
   early   | "12-01"
   near    | "12-24"
   last    | "12-31"
   first   | "01-01"
   later   | "01-20"
+}
+
+// These fall on, between and beyond the distances of those days.
+table Span | days: matching.Days {
+  zero     | 0
+  day      | 1
+  week     | 7
+  ten_days | 10
+  months   | 62
+}
+
+data Search { window: Span, transit: Span }
+
+fn Search.options(self) -> matching.Options {
+  matching.Options { window: @window.days, transit: @transit.days }
 }
 
 type Small = Int where -2 <= it <= 3
@@ -88,12 +106,28 @@ fn scribbled(scribbles: [Scribble]) -> List<Text> {
   })
 }
 
-test "posting the journal settles any ledgers" (scribbles: List<Scribble>, rule: Rule) {
+// Each side's balance in each original currency, and its book amount. Zeros are left out.
+fn balances(entries: [Entry]) -> Map<(Pair, Side, Text), (Amount, Amount)> {
+  var sums = Map<(Pair, Side, Text), (Amount, Amount)>()
+  for entry in entries {
+    edit sum = sums.get_or_insert((entry.pair, entry.side, entry.original.currency.code), (0, 0))
+    sum = (sum.0 + entry.original.amount, sum.1 + entry.booked.amount)
+  }
+
+  sums.retain((_, sum) => sum != (0, 0))
+  sums
+}
+
+test "posting the journal settles any ledgers" (
+  scribbles: List<Scribble>,
+  rule: Rule,
+  search: Search,
+) {
   rows = scribbled(scribbles)
-  close = reconcile(rows, rule)
+  close = reconcile(rows, rule, search.options())
   expect report.text(close).contains("Nothing to adjust") == close.drafts.is_empty()
 
-  after = reconcile(posted(rows, close), rule)
+  after = reconcile(posted(rows, close.drafts), rule, search.options())
   var gaps = Map<(Pair, Text), Amount>()
   for entry in after.entries {
     if entry.date.year == 2026 {
@@ -107,8 +141,26 @@ test "posting the journal settles any ledgers" (scribbles: List<Scribble>, rule:
   expect after.disagreements.all(each => each.row.difference.abs() <= 2)
 }
 
-test "prevailing books only move an entry or revalue" (scribbles: List<Scribble>, rule: Rule) {
-  for draft in reconcile(scribbled(scribbles), rule).drafts {
+test "the journal's bridges leave nothing behind on the next day" (
+  scribbles: List<Scribble>,
+  rule: Rule,
+  search: Search,
+) {
+  close = reconcile(scribbled(scribbles), rule, search.options())
+  bridges = close.drafts.filter(draft => draft.lines.any(line => line.account == :in_transit))
+  lines = entries_of(posted([], bridges).map(each => each[..]))
+  timing = close.disagreements.sum(each => each.findings.count(one => one.cause == :timing))
+  expect lines.count(line => "{line.date}" == "2026-12-31") == timing
+  expect lines.count(line => "{line.date}" == "2027-01-01") == timing
+  expect balances(lines).is_empty()
+}
+
+test "prevailing books only move an entry or revalue" (
+  scribbles: List<Scribble>,
+  rule: Rule,
+  search: Search,
+) {
+  for draft in reconcile(scribbled(scribbles), rule, search.options()).drafts {
     if draft.purpose is :wrong_sister | :exchange { continue }
     expect match rule {
       :seller => draft.lines.all(line => line.account != :receivable)
@@ -118,10 +170,12 @@ test "prevailing books only move an entry or revalue" (scribbles: List<Scribble>
   }
 }
 
-test "the order of the rows doesn't change the grid" (scribbles: List<Scribble>) {
+test "the order of the rows doesn't change the grid" (scribbles: List<Scribble>, search: Search) {
   rows = scribbled(scribbles)
-  expect reconcile(rows, :seller).disagreements.map(each => (each.pair, each.row))
-    == reconcile(rows.reversed(), :seller).disagreements.map(each => (each.pair, each.row))
+  forward = reconcile(rows, :seller, search.options())
+  backward = reconcile(rows.reversed(), :seller, search.options())
+  expect forward.disagreements.map(each => (each.pair, each.row))
+    == backward.disagreements.map(each => (each.pair, each.row))
 }
 
 // What one company gets wrong about a sale that the other books properly.
@@ -229,11 +283,11 @@ test "each planted slip is given its cause" (sales: List<Sale>) {
 
 test "once planted slips are mended, a second run drafts nothing" (sales: List<Sale>, rule: Rule) {
   rows = story_of(sales).rows
-  expect reconcile(posted(rows, reconcile(rows, rule)), rule).drafts == []
+  expect reconcile(posted(rows, reconcile(rows, rule).drafts), rule).drafts == []
 }
 
 test "a wrong sister whose partner is late is mended in one run" {
   rows = ["FR<US 12-29 X 9 EUR", "DE>FR 01-02 A 9 EUR"].map(short => row(short))
   rule = each(Rule.all)
-  expect reconcile(posted(rows, reconcile(rows, rule)), rule).drafts == []
+  expect reconcile(posted(rows, reconcile(rows, rule).drafts), rule).drafts == []
 }

@@ -22,6 +22,11 @@ fn refused(message: Str) -> CommandResult {
   CommandResult { exit_code: 2, stderr: "sistermatch: {message}\n" }
 }
 
+// Returns a saved CSV file's rows, without the quotes around their cells.
+fn saved_rows(name: Str) -> List<Text> {
+  csv.rows(read_file(name) else "", ',').map(cells => cells.join(","))
+}
+
 test "books that agree exit with 0" with scenarios {
   with_ledger(["DE>US 12-01 A 100 USD 90", "US<DE 12-01 A 100 USD"], () => {
     expect reconcile("ledger") == CommandResult {
@@ -83,11 +88,22 @@ test "--window and --transit change what's taken as a match" with scenarios {
   })
 }
 
+test "what --transit bridges is reversed on the next day" with scenarios {
+  with_ledger(["DE>US 12-31 A 100 EUR"], () => {
+    expect reconcile("ledger --transit 1 --journal out").exit_code == 1
+    expect saved_rows("out")[1..] == [
+      "1,2026-12-31,US,Intercompany payable,DE,USD,,111.11,EUR,-100.00,A,Bridge month end",
+      "1,2026-12-31,US,In transit,DE,USD,111.11,,EUR,100.00,A,Bridge month end",
+      "2,2027-01-01,US,Intercompany payable,DE,USD,111.11,,EUR,100.00,A,Reverse the month-end bridge",
+      "2,2027-01-01,US,In transit,DE,USD,,111.11,EUR,-100.00,A,Reverse the month-end bridge",
+    ]
+  })
+}
+
 test "the journal is saved as CSV, in which no reference can run as a formula" with scenarios {
   with_ledger(["JP>DE 12-01 =A 100 USD 14682", "DE<JP 12-01 =A 90 USD 81"], () => {
     expect reconcile("ledger --journal out", rule: "buyer").exit_code == 1
-    rows = csv.rows(read_file("out") else "", ',').map(cells => cells.join(","))
-    expect rows[1..] == [
+    expect saved_rows("out")[1..] == [
       "1,2026-12-31,JP,Intercompany receivable,DE,JPY,,1468,USD,-10.00,'=A,Take the prevailing amount",
       "1,2026-12-31,JP,Intercompany suspense,DE,JPY,1468,,USD,10.00,'=A,Take the prevailing amount",
     ]
