@@ -41,9 +41,7 @@ type Ledgers = List<cli.File> where it.size > 0
 type Month = time.YearMonth where it.plus_months(1) is not none, "has no next month"
 type CurrencyCode = Text where messages.is_currency_code(it), "has to be a code such as EUR"
 
-fn read_sheet(file: cli.File) -> Sheet {
-  Sheet { name: file.text(), text: io.read_text(file.path()) }
-}
+fn read_sheet(file: cli.File) -> Sheet { Sheet.decode(file.text(), io.read(file.path())) }
 
 // A ledger that's read twice would double its balances, and an output mustn't replace an input.
 fn refuse_repeated_files(options: Options) {

@@ -72,6 +72,27 @@ test "bad input exits with 2, and prints no report" with scenarios {
   })
 }
 
+test "a file in another encoding is refused with its line" with scenarios {
+  with_ledger(["DE>FR 12-01 A 5 EUR"], () => {
+    file = each("ledger", "rates", "companies")
+    first_lines = (read_file(file) else "").lines()[..2].join("\r\n")
+    latin1: List<u8> = ['M', 0xfc, 'l', 'l', 'e', 'r']
+    write_file(file, concat([first_lines, "\r\n", latin1, "\r\n"]))
+    expect reconcile("ledger --journal out") == refused("{file}:3: the line isn't UTF-8 text")
+    expect read_file("out") is none
+  })
+}
+
+test "a mistake in the last ledger leaves the saved files as they were" with scenarios {
+  with_ledger(["DE>FR 12-01 A 5 EUR"], () => {
+    write_file("second", "{fixtures.header}\n{fixtures.row("FR<DE 12-01 A 5.001 EUR")}")
+    for output in ["journal", "matches"] { write_file("{output}", "last month's") }
+    expect reconcile("ledger second --journal journal --matches matches")
+      == refused(`second:3: "5.001" isn't an amount of EUR such as -1234.56`)
+    expect read_file("journal") == "last month's" and read_file("matches") == "last month's"
+  })
+}
+
 test "a pair whose mistakes offset each other still disagrees" with scenarios {
   with_ledger(["DE>FR 12-01 A 5 EUR", "FR<DE 12-30 - 5 EUR"], () => {
     result = reconcile("ledger")

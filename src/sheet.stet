@@ -20,6 +20,16 @@ pub fn Source.read_date(self, text: Str) -> time.Date {
   time.Date.parse(text) else fail @mistake("\"{text}\" isn't a date such as 2026-12-31")
 }
 
+pub fn Sheet.decode(name: Str, bytes: [u8]) -> Sheet {
+  claim succeeds == (bytes.utf8() is not none)
+  claim if succeeds { result.name == name and result.text.bytes == bytes }
+
+  if bytes.utf8() is some(text) { return Sheet { name, text } }
+  invalid = bytes.find_invalid_utf8() else panic("what isn't UTF-8 has an invalid byte")
+  line = 1 + bytes[..invalid].count(byte => byte == '\n')
+  fail Source { file: name, line }.mistake("the line isn't UTF-8 text")
+}
+
 // Passes each row to `handle`, with its cells trimmed. Columns are found by name, in any case and
 // order, and those that T doesn't have are ignored.
 pub fn Sheet.each_row<T: csv.Csv + Owned>(self, handle: fn(T, Source) fails Mistake) {

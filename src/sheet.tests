@@ -23,3 +23,7 @@ test "a missing column is refused, even if there are no rows" {
 test "a broken row is refused with its line" {
   expect rows_of("a,b\n1,2\n{each("1", "1,2,3", "\"1,2")}").starts_with("f:3: ")
 }
+
+test "two columns of one name are refused, since either could be meant" {
+  expect rows_of("a,b,{each("a", " A")}\n1,2,3") == "f:1: two columns have the same name"
+}
