@@ -1,7 +1,7 @@
 // Each pair's difference in the group's currency, divided by cause.
 import ./ledger { Entry, Pair, Side }
 import ./matching { Cause, Verdict }
-import ./money { Amount, Currency, Worth }
+import ./money { Amount, Currency, Worth, is_nearest }
 
 // Returns what an entry adds to one cause, in its original currency. A late entry isn't in the
 // balances, so whatever it adds to its match's cause, it takes from timing.
@@ -119,10 +119,6 @@ pub type Row {
 }
   claim @difference == @receivable - @payable
   claim @exchange + @causes.sum() + @rounding == @difference
-
-spec fn is_nearest(amount: Int, worth: Int, currency: Currency) -> Bool {
-  -currency.unit_worth <= 2 * (amount * currency.unit_worth - worth) <= currency.unit_worth
-}
 
 // Rounds each figure by itself, so that it can be checked by hand. What that leaves over is shown
 // as rounding, and not hidden in a cause.

@@ -74,7 +74,20 @@ Row is csv.Csv
 // so this keeps them inside an i128.
 const max_total_worth: Worth = 1_000_000_000_000_000_000_000_000_000_000_000_000
 
+// What the claims about the grid and the drafts take an entry to mean.
+pub spec fn is_sound(entry: Entry, group: Group) -> Bool {
+  keeper = if entry.side == :receivable { entry.pair.seller } else { entry.pair.buyer }
+  entry.pair.seller != entry.pair.buyer
+    and entry.is_late == (entry.date > group.month.last_day())
+    and group.companies.get(keeper)?.currency == entry.booked.currency
+    and (entry.booked.currency != entry.original.currency or entry.booked == entry.original)
+}
+
 pub fn read(group: Group, sheets: [Sheet]) -> List<Entry> {
+  claim if succeeds {
+    every entry in result { is_sound(entry, group) }
+  }
+
   var entries = List<Entry>(), room = max_total_worth
   for sheet in sheets {
     sheet.each_row<Row>((row, source) => {
@@ -92,6 +105,8 @@ pub fn read(group: Group, sheets: [Sheet]) -> List<Entry> {
 }
 
 fn read_entry(group: Group, row: Row, source: Source) -> Entry {
+  claim if succeeds { is_sound(result, group) }
+
   company = group.find_company(row.company, source)
   sister = group.find_company(row.sister, source)
   if company == sister { fail source.mistake("{row.company} can't be its own sister") }

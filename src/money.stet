@@ -23,6 +23,9 @@ pub data Money { amount: Amount, currency: Currency }
 pub fn Currency.new(code: Str, rate: Rate) -> Currency {
   require rate > 0
 
+  // A whole unit is worth the rate. Worths have four more decimal places than rates.
+  claim result.unit_worth * 10.power(result.places) == rate.units * 10_000
+
   zero = messages.Money.minor(0, code).amount
   places = Places.of(zero.cut('.').1?.size else 0) else panic("ISO 4217 has at most four places")
   Currency { code, places, unit_worth: i128(rate.units) * Int(10).pow(4 - places) }
@@ -46,9 +49,19 @@ pub fn Currency.digits(self, amount: Amount) -> Text {
   if @places == 0 { "{sign}{digits}" } else { "{sign}{digits[..point]}.{digits[point..]}" }
 }
 
-// Returns the amount of this currency that comes nearest to a worth. Ties go away from zero.
+// Whether an amount is the nearest that its currency can come to a worth. Ties go away from zero.
+pub spec fn is_nearest(amount: Int, worth: Int, currency: Currency) -> Bool {
+  twice_the_excess = 2 * (amount * currency.unit_worth - worth)
+  if worth >= 0 {
+    -currency.unit_worth < twice_the_excess <= currency.unit_worth
+  } else {
+    -currency.unit_worth <= twice_the_excess < currency.unit_worth
+  }
+}
+
+// Returns the amount of this currency that comes nearest to a worth.
 pub fn Currency.nearest(self, worth: Worth) -> Amount {
-  claim -@unit_worth <= 2 * (result * @unit_worth - worth) <= @unit_worth
+  claim is_nearest(result, worth, self)
 
   worth.div_round(@unit_worth, :half_up) else panic("dividing by a positive number can't overflow")
 }
