@@ -1,23 +1,49 @@
 // One month-end reconciliation, from the entries to all that's reported.
 import ./drafts { Draft, Rule }
-import ./findings { Finding }
+import ./findings { Finding, ledger_gap, listed_gap }
 import ./grid
 import ./group { Group }
 import ./ledger { Entry, Pair }
-import ./matching
+import ./matching { Verdict }
+import ./money { Currency }
 
-pub data Close {
-  group: Group,
-  entries: List<Entry>,
-  verdicts: List<matching.Verdict>,  // One for each entry.
-  rule: Rule,
-  pair_count: Size,
-  disagreements: List<Disagreement>,  // In the order of the list of companies.
-  drafts: List<Draft>,                // By company.
+// The report and the saved files are written from a Close alone, so these claims cover them all.
+pub type Close {
+  pub readonly group: Group,
+  pub readonly entries: List<Entry>,
+  pub readonly verdicts: List<Verdict>,  // One for each entry.
+  pub readonly rule: Rule,
+  pub readonly pair_count: Size,
+  pub readonly disagreements: List<Disagreement>,  // In the order of the list of companies.
+  pub readonly drafts: List<Draft>,                // By company.
 }
+  claim is_whole_grid(@disagreements, @entries, @group.currency)
 
 // A pair can disagree with a row of zeros, if its findings offset each other or are tiny.
 pub data Disagreement { pair: Pair, row: grid.Row, findings: List<Finding> }
+
+// Whether a pair is shown with its own figures, and with its whole gap in each original currency.
+spec fn is_faithful(shown: Disagreement, entries: [Entry], currency: Currency) -> Bool {
+  grid.is_row_of(shown.row, entries, shown.pair, currency)
+    and (every finding in shown.findings { finding.pair == shown.pair })
+    and every original: Currency {
+      listed_gap(shown.findings, shown.pair, original) == ledger_gap(entries, shown.pair, original)
+    }
+}
+
+spec fn agrees(entries: [Entry], pair: Pair, currency: Currency) -> Bool {
+  grid.has_equal_balances(entries, pair, currency)
+    and every original: Currency { ledger_gap(entries, pair, original) == 0 }
+}
+
+// Whether every pair that disagrees is shown, faithfully and only once.
+spec fn is_whole_grid(shown: [Disagreement], entries: [Entry], currency: Currency) -> Bool {
+  (every each in shown { is_faithful(each, entries, currency) })
+    and (every at in 1..shown.size { shown[at - 1].pair < shown[at].pair })
+    and every pair: Pair {
+      agrees(entries, pair, currency) or any each in shown { each.pair == pair }
+    }
+}
 
 pub fn Close.new(
   take group: Group,
@@ -25,28 +51,58 @@ pub fn Close.new(
   rule: Rule,
   options: matching.Options,
 ) -> Close {
-  verdicts = matching.pair_up(entries, group.month.last_day(), options)
-  totals = grid.add_up(entries, verdicts)
-  all_findings = findings.list(entries, verdicts)
-  by_pair = all_findings.group_by(finding => finding.pair)
-  var disagreements = List<Disagreement>()
-  for pair in totals.keys().sorted() {
-    row = totals[pair].rounded(group.currency)
-    found = by_pair.get(pair) else []
-    if row.is_clear() and found.is_empty() { continue }
-    disagreements.push(Disagreement { pair, row, findings: found })
-  }
+  claim identical(result.group, old group) and result.entries == old entries and result.rule == rule
 
+  verdicts = matching.pair_up(entries, group.month.last_day(), options)
+  all_findings = findings.list(entries, verdicts)
+  (disagreements, pair_count) = compare_pairs(entries, verdicts, all_findings, group.currency)
   var all_drafts = drafts.corrections(group, all_findings, rule)
   all_drafts.append(drafts.revaluations(group, entries, all_drafts))
   all_drafts.sort_by(draft => draft.company)
-  Close {
-    group,
-    entries,
-    verdicts,
-    rule,
-    pair_count: totals.size,
-    disagreements,
-    drafts: all_drafts,
+  Close { group, entries, verdicts, rule, pair_count, disagreements, drafts: all_drafts }
+}
+
+// Returns the pairs that disagree, and how many pairs there are in all.
+fn compare_pairs(
+  entries: [Entry],
+  verdicts: [Verdict],
+  all_findings: [Finding],
+  currency: Currency,
+) -> (List<Disagreement>, Size) {
+  require verdicts.size == entries.size
+  proved require every pair: Pair {
+    every original: Currency {
+      listed_gap(all_findings, pair, original) == ledger_gap(entries, pair, original)
+    }
   }
+
+  claim is_whole_grid(result.0, entries, currency)
+
+  totals = grid.add_up(entries, verdicts)
+  by_pair = all_findings.group_by(finding => finding.pair)
+  pairs = totals.keys().sorted()
+  var shown = List<Disagreement>()
+  prove every at in 1..pairs.size { pairs[at - 1] < pairs[at] }
+  for done, pair in pairs {
+    invariant every each in shown { is_faithful(each, entries, currency) }
+    invariant every at in 1..shown.size { shown[at - 1].pair < shown[at].pair }
+    invariant shown.size == 0 or (done > 0 and shown[shown.size - 1].pair <= pairs[done - 1])
+    invariant every passed in pairs[..done] {
+      agrees(entries, passed, currency) or any each in shown { each.pair == passed }
+    }
+
+    row = totals[pair].rounded(currency)
+    found = by_pair.get(pair) else []
+    prove found == all_findings.filter(finding => finding.pair == pair)
+    prove every original: Currency {
+      listed_gap(found, pair, original) == listed_gap(all_findings, pair, original)
+    }
+
+    prove grid.is_row_of(row, entries, pair, currency)
+    if row.is_clear() and found.is_empty() { continue }
+    shown.push(Disagreement { pair, row, findings: found })
+  }
+
+  prove every pair: Pair { totals.has(pair) or agrees(entries, pair, currency) }
+  (shown, totals.size)
 }

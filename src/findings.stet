@@ -17,14 +17,14 @@ pub data Finding {
 data Place { pair: Pair, cause: Cause, currency: Currency, match_id: Size }
 
 // One pair's month-end receivable minus payable, in one original currency.
-spec fn ledger_gap(entries: [Entry], pair: Pair, currency: Currency) -> Int {
+pub spec fn ledger_gap(entries: [Entry], pair: Pair, currency: Currency) -> Int {
   entries.sum(entry => {
     if entry.pair != pair or entry.original.currency != currency or entry.is_late { return 0 }
     if entry.side == :receivable { entry.original.amount } else { -entry.original.amount }
   })
 }
 
-spec fn listed_gap(findings: [Finding], pair: Pair, currency: Currency) -> Int {
+pub spec fn listed_gap(findings: [Finding], pair: Pair, currency: Currency) -> Int {
   findings.sum(each => {
     if each.pair == pair and each.gap.currency == currency { each.gap.amount } else { 0 }
   })

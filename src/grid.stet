@@ -127,6 +127,9 @@ pub fn Totals.rounded(self, currency: Currency) -> Row {
   claim is_nearest(result.payable, @payable, currency)
   claim is_nearest(result.exchange, @exchange, currency)
   claim every at in 0..4 { is_nearest(result.causes[at], @causes[at], currency) }
+  claim -2 * currency.unit_worth
+    <= result.causes.sum() * currency.unit_worth - @causes.sum()
+    <= 2 * currency.unit_worth
   claim -3 <= result.rounding <= 3
 
   receivable = currency.nearest(@receivable)
@@ -149,6 +152,28 @@ pub fn Totals.rounded(self, currency: Currency) -> Row {
 
   prove -7 * unit <= 2 * rounding * unit <= 7 * unit
   Row { receivable, payable, difference, exchange, causes, rounding }
+}
+
+// Whether a row has a pair's own figures. Exchange is only what its disagreement in the original
+// currencies leaves of its difference, and the four other causes are each rounded by themselves.
+pub spec fn is_row_of(row: Row, entries: [Entry], pair: Pair, currency: Currency) -> Bool {
+  receivable = balance(entries, pair, :receivable)
+  payable = balance(entries, pair, :payable)
+  disagreed = disagreement(entries, pair)
+  unit = currency.unit_worth
+  is_nearest(row.receivable, receivable, currency)
+    and is_nearest(row.payable, payable, currency)
+    and is_nearest(row.exchange, receivable - payable - disagreed, currency)
+    and -2 * unit <= row.causes.sum() * unit - disagreed <= 2 * unit
+    and -3 <= row.rounding <= 3
+}
+
+// Whether a pair's receivable and payable round to the same figure.
+pub spec fn has_equal_balances(entries: [Entry], pair: Pair, currency: Currency) -> Bool {
+  any figure: Amount {
+    is_nearest(figure, balance(entries, pair, :receivable), currency)
+      and is_nearest(figure, balance(entries, pair, :payable), currency)
+  }
 }
 
 pub fn Row.add(edit self, other: Row) {
