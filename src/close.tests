@@ -178,6 +178,86 @@ test "the order of the rows doesn't change the grid" (scribbles: List<Scribble>,
     == backward.disagreements.map(each => (each.pair, each.row))
 }
 
+// What a whole unit of each currency is worth in the fixtures, in thousandths of a cent.
+table thousandths(code: Str) -> Int {
+  "EUR" => 100_000
+  "USD" => 90_000
+  else  => 613
+}
+
+fn to_cents(worth: Int) -> Int { worth.sign() * ((worth.abs() + 500) / 1000) }
+
+// Works out a pair's receivable, payable, difference and exchange from the text of its rows.
+fn figures_by_hand(rows: [Text], seller: Str, buyer: Str) -> List<Int> {
+  var receivable = 0, payable = 0, exchange = 0
+  for text in rows {
+    [company, sister, side, date, _, code, amount, book_amount] =
+      text.split(',').list() else panic("a row has eight cells")
+    if date.starts_with("2027") { continue }
+    own_code = if company == "US" { "USD" } else if company == "JP" { "JPY" } else { "EUR" }
+    booked = whole(book_amount) * thousandths(own_code)
+    drift = booked - whole(amount) * thousandths(code)
+    if side == "receivable" and company == seller and sister == buyer {
+      receivable += booked
+      exchange += drift
+    } else if side == "payable" and company == buyer and sister == seller {
+      payable += booked
+      exchange -= drift
+    }
+  }
+
+  difference = to_cents(receivable) - to_cents(payable)
+  [to_cents(receivable), to_cents(payable), difference, to_cents(exchange)]
+}
+
+fn whole(text: Str) -> Int { text.to_int() else panic("{text} isn't a whole number") }
+
+// Reads the figures, in cents, of the report's grid line that begins with these words.
+fn printed_figures(printed: Str, label: [Str]) -> List<Int>? {
+  grid_text = try printed.cut_text("Rounding\n").1
+  line = try grid_text.cut_text("\n\n").0
+    .lines()
+    .first_where(each => { each.words().list().first_items(label.size) == label })
+
+  line.words().list()[label.size..].map(cell => {
+    if cell == "-" { 0 } else { whole(cell.replace(",", "").replace(".", "")) }
+  })
+}
+
+test "the printed grid agrees with sums by hand, and with the listed disagreements" (
+  scribbles: List<Scribble>,
+  search: Search,
+) {
+  rows = scribbled(scribbles)
+  close = reconcile(rows, :seller, search.options())
+  printed = report.text(close)
+  listed = close.disagreements.flat_map(each => each.findings)
+  var total = List.filled(9, 0)
+  for seller in Name.all {
+    for buyer in Name.all {
+      var expected = figures_by_hand(rows, seller.text, buyer.text)
+      found = listed.filter(one => one.pair == Pair { seller: Int(seller), buyer: Int(buyer) })
+      for cause in Cause.all {
+        expected.push(to_cents(found.filter(one => one.cause == cause).sum(one => {
+          code = one.gap.currency.code
+          Int(one.gap.amount) * thousandths(code) / if code == "JPY" { 1 } else { 100 }
+        })))
+      }
+
+      expected.push(expected[2] - expected[3..].sum())
+      shown = printed_figures(printed, [seller.text, buyer.text])
+      if found.is_empty() and expected[2..].all(figure => figure == 0) {
+        expect shown is none
+      } else {
+        expect shown == expected
+        for at, figure in expected { total[at] += figure }
+      }
+    }
+  }
+
+  expect (printed_figures(printed, ["Total"]) else List.filled(9, 0)) == total
+}
+
 // What one company gets wrong about a sale that the other books properly.
 type Slip = nothing | split | late | short | missing | twice | wrong_sister | reversed_in_error
 

@@ -1,7 +1,7 @@
 // The report that's printed on the terminal.
 import printf
 import unicode
-import ./close { Close }
+import ./close { Close, Disagreement }
 import ./drafts { Draft, Line }
 import ./findings { Finding }
 import ./grid
@@ -32,26 +32,58 @@ pub fn text(close: Close) -> Text {
 }
 
 fn grid_table(close: Close) -> Text {
-  group = close.group
   var heading: List<Text> = ["Seller", "Buyer", "Receivable", "Payable", "Difference", "Exchange"]
   for cause in Cause.all { heading.push(cause.title) }
   heading.push("Rounding")
+  alignments = List.filled_by(heading.size, at => {
+    if at < 2 { unicode.Align.left } else { unicode.Align.right }
+  })
 
-  var lines: List<List<Text>> = [heading], total = grid.Row.empty()
-  for each in close.disagreements {
-    names: List<Text> = [group.name(each.pair.seller), group.name(each.pair.buyer)]
-    lines.push(names + figures(each.row, group.currency))
+  currency = close.group.currency
+  var lines: List<List<Text>> = [heading]
+  lines.append(grid_lines(close).map(line => line.cells(currency)))
+  "Receivable minus payable, in {currency.code} at closing rates\n"
+    + unicode.format_table(lines, alignments)
+}
+
+data GridLine { seller: Text, buyer: Text, row: grid.Row }
+
+// Returns a line for each pair that disagrees, and then their total.
+fn grid_lines(close: Close) -> List<GridLine> {
+  claim result.size == close.disagreements.size + 1
+  claim every at, each in close.disagreements {
+    result[at].seller == close.group.name(each.pair.seller)
+      and result[at].buyer == close.group.name(each.pair.buyer)
+      and result[at].row == each.row
+  }
+
+  claim is_total(result[result.size - 1].row, close.disagreements)
+
+  var lines = List<GridLine>(), total = grid.Row.empty()
+  for done, each in close.disagreements {
+    invariant is_total(total, close.disagreements[..done])
+
+    seller = close.group.name(each.pair.seller)
+    buyer = close.group.name(each.pair.buyer)
+    lines.push(GridLine { seller, buyer, row: each.row })
     total.add(each.row)
   }
 
-  label: List<Text> = ["Total", ""]
-  lines.push(label + figures(total, group.currency))
-  alignments = List.filled_by(heading.size, at => {
-    if at < label.size { unicode.Align.left } else { unicode.Align.right }
-  })
+  lines.push(GridLine { seller: "Total", buyer: "", row: total })
+  lines
+}
 
-  "Receivable minus payable, in {group.currency.code} at closing rates\n"
-    + unicode.format_table(lines, alignments)
+// The difference and the rounding follow from these, as they do in any row.
+spec fn is_total(total: grid.Row, shown: [Disagreement]) -> Bool {
+  total.receivable == shown.sum(each => each.row.receivable)
+    and total.payable == shown.sum(each => each.row.payable)
+    and total.exchange == shown.sum(each => each.row.exchange)
+    and every at in 0..4 { total.causes[at] == shown.sum(each => each.row.causes[at]) }
+}
+
+fn GridLine.cells(self, currency: Currency) -> List<Text> {
+  names: List<Text> = [@seller, @buyer]
+  names + figures(@row, currency)
 }
 
 fn figures(row: grid.Row, currency: Currency) -> List<Text> {
