@@ -28,10 +28,47 @@ pub data Options {
   transit: Days,  // An unmatched entry from this many last days of the month is taken as timing.
 }
 
+// Whether `right` is the other side of `wrong`, and names the company that keeps `wrong`, but is
+// kept by a company that `wrong` doesn't name.
+pub spec fn is_mix_up(wrong: Entry, right: Entry) -> Bool {
+  same_seller = wrong.pair.seller == right.pair.seller
+  same_buyer = wrong.pair.buyer == right.pair.buyer
+  not wrong.is_late
+    and wrong.original == right.original
+    and wrong.side != right.side
+    and if wrong.side == :receivable {
+      same_seller and not same_buyer
+    } else {
+      same_buyer and not same_seller
+    }
+}
+
+// Whether two entries are a mix-up, and the only two of the match that's named after the wrong one.
+pub spec fn is_mix_up_match(entries: [Entry], verdicts: [Verdict], wrong: Int, right: Int) -> Bool {
+  verdicts.size == entries.size
+    and 0 <= wrong < entries.size
+    and 0 <= right < entries.size
+    and is_mix_up(entries[wrong], entries[right])
+    and verdicts[wrong].cause == :wrong_sister
+    and verdicts[right].cause == :wrong_sister
+    and every at, verdict in verdicts {
+      (verdict.match_id == wrong) == (at == wrong or at == right)
+    }
+}
+
+pub spec fn are_mix_ups_paired(entries: [Entry], verdicts: [Verdict]) -> Bool {
+  every verdict in verdicts {
+    if verdict.cause == :wrong_sister {
+      any right in 0..entries.size { is_mix_up_match(entries, verdicts, verdict.match_id, right) }
+    }
+  }
+}
+
 // Returns each entry's verdict. Stronger evidence is tried first, so that a coincidence of amounts
 // can't take an entry from the partner that its reference names.
 pub fn pair_up(entries: [Entry], month_end: time.Date, options: Options) -> List<Verdict> {
   claim result.size == entries.size
+  claim are_mix_ups_paired(entries, result)
 
   var matcher = Matcher(entries)
   matcher.match_reference_totals()
@@ -64,6 +101,29 @@ fn alone(at: Size, entry: Entry, month_end: time.Date, transit: Days) -> Verdict
 
 // Entries are named by their position in `entries`. Every list of them here is in date order.
 type Matcher { entries: [Entry], by_date: List<Size>, verdicts: List<Verdict?> }
+  claim @verdicts.size == @entries.size
+  claim are_matches_whole(@entries, @verdicts)
+
+// A match is named after one of its entries. A mix-up is named after the wrong one, and has exactly
+// one other.
+spec fn are_matches_whole(entries: [Entry], verdicts: [Verdict?]) -> Bool {
+  verdicts.size == entries.size and every found in verdicts {
+    if found is some(verdict) {
+      verdict.match_id < verdicts.size
+        and verdicts[verdict.match_id] == found
+        and if verdict.cause == :wrong_sister {
+          any right in 0..verdicts.size {
+            is_mix_up(entries[verdict.match_id], entries[right])
+              and every other, theirs in verdicts {
+                (theirs == found) == (other == verdict.match_id or other == right)
+              }
+          }
+        } else {
+          true
+        }
+    }
+  }
+}
 
 fn Matcher.new(entries: [Entry]) -> Matcher {
   var by_date = List<Size>()
@@ -100,9 +160,23 @@ fn Matcher.leftovers_by<K: Key + Copy>(self, key: fn(Entry) -> K?) -> Map<K, Lis
 
 fn Matcher.settle(edit self, members: [Size], basis: Basis, cause: Cause) {
   require members.size > 0, members.all(at => @verdicts[at] is none)
+  proved require if cause == :wrong_sister {
+    members.size == 2
+      and members[0] < @entries.size
+      and members[1] < @entries.size
+      and is_mix_up(@entries[members[0]], @entries[members[1]])
+  }
 
-  for at in members {
-    @verdicts[at] = Verdict { match_id: members[0], basis, cause }
+  claim @entries == old @entries
+
+  verdict = Verdict { match_id: members[0], basis, cause }
+  for done, at in members {
+    invariant @verdicts.size == @entries.size
+    invariant every each, found in @verdicts {
+      found == if members[..done].has(each) { some(verdict) } else { (old @verdicts)[each] }
+    }
+
+    @verdicts[at] = verdict
   }
 }
 
@@ -212,6 +286,7 @@ fn Matcher.pair_off(edit self, members: [Size], window: Days?, basis: Basis) {
 // but is kept by a company that `entry` doesn't name.
 pub fn names_wrong_sister(entry: Entry, partner: Entry) -> Bool {
   entry.side != partner.side
+    and entry.original == partner.original
     and entry.pair != partner.pair
     and entry.pair.keeper(entry.side) == partner.pair.keeper(entry.side)
 }
