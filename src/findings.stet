@@ -1,8 +1,10 @@
 // The single disagreements behind the grid, in their original currencies.
 import ./grid
 import ./ledger { Entry, Pair }
-import ./matching { Basis, Cause, Verdict }
+import ./matching { Basis, Cause, Verdict, is_mix_up }
 import ./money { Amount, Currency, Money }
+
+part proofs/mix_ups
 
 // What one match adds to one cause, for one pair and in one currency.
 pub data Finding {
@@ -16,11 +18,15 @@ pub data Finding {
 
 data Place { pair: Pair, cause: Cause, currency: Currency, match_id: Size }
 
+spec fn signed(entry: Entry) -> Int {
+  if entry.side == :receivable { entry.original.amount } else { -entry.original.amount }
+}
+
 // One pair's month-end receivable minus payable, in one original currency.
 pub spec fn ledger_gap(entries: [Entry], pair: Pair, currency: Currency) -> Int {
   entries.sum(entry => {
     if entry.pair != pair or entry.original.currency != currency or entry.is_late { return 0 }
-    if entry.side == :receivable { entry.original.amount } else { -entry.original.amount }
+    signed(entry)
   })
 }
 
@@ -34,9 +40,49 @@ spec fn placed_gap(gaps: [MapEntry<Place, Amount>], pair: Pair, currency: Curren
   gaps.sum(gap => if gap.key.pair == pair and gap.key.currency == currency { gap.value } else { 0 })
 }
 
+// Whether a finding is what one of a mix-up's two entries adds to its own pair.
+pub spec fn is_half_of(finding: Finding, wrong: Entry, right: Entry) -> Bool {
+  own = if finding.pair == wrong.pair { wrong } else { right }
+  is_mix_up(wrong, right)
+    and (finding.entries == [wrong, right] or finding.entries == [right, wrong])
+    and finding.pair == own.pair
+    and finding.gap.currency == own.original.currency
+    and finding.gap.amount == signed(own)
+}
+
+// The pair in which both entries of a mix-up belong.
+pub spec fn right_pair(finding: Finding) -> Pair {
+  [a, b] = finding.entries else return finding.pair
+  if is_mix_up(a, b) { b.pair } else { a.pair }
+}
+
+// What mix-ups would add to a pair's gap, if all their entries were in the right pairs.
+pub spec fn moved_gap(findings: [Finding], pair: Pair, currency: Currency) -> Int {
+  findings.sum(each => {
+    is_moved_here = each.cause == :wrong_sister and right_pair(each) == pair
+    if is_moved_here and each.gap.currency == currency { each.gap.amount } else { 0 }
+  })
+}
+
+// Whether each wrong sister's finding comes from two of these entries, and is canceled by another.
+pub spec fn are_mix_ups_whole(findings: [Finding], entries: [Entry]) -> Bool {
+  (every finding in findings {
+    if finding.cause == :wrong_sister {
+      any wrong in entries {
+        any right in entries { is_half_of(finding, wrong, right) }
+      }
+    }
+  })
+    and every pair: Pair {
+      every currency: Currency { moved_gap(findings, pair, currency) == 0 }
+    }
+}
+
 // Returns the findings by pair, then by cause, and then in the order of the ledgers.
 pub fn list(entries: [Entry], verdicts: [Verdict]) -> List<Finding> {
   require verdicts.size == entries.size
+
+  claim if matching.are_mix_ups_paired(entries, verdicts) { are_mix_ups_whole(result, entries) }
 
   // Every unit that two companies disagree on is listed, in its own currency.
   claim every pair: Pair {
@@ -45,6 +91,7 @@ pub fn list(entries: [Entry], verdicts: [Verdict]) -> List<Finding> {
     }
   }
 
+  spec is_paired = matching.are_mix_ups_paired(entries, verdicts)
   members = members_by_match(verdicts)
   var findings = List<Finding>()
   gaps = add_up_shares(entries, verdicts).entry_list()
@@ -52,6 +99,25 @@ pub fn list(entries: [Entry], verdicts: [Verdict]) -> List<Finding> {
     invariant every pair: Pair {
       every currency: Currency {
         listed_gap(findings, pair, currency) == placed_gap(gaps[..done], pair, currency)
+      }
+    }
+
+    invariant if is_paired {
+      every finding in findings {
+        if finding.cause == :wrong_sister {
+          any wrong in entries {
+            any right in entries { is_half_of(finding, wrong, right) }
+          }
+        }
+      }
+    }
+
+    invariant if is_paired {
+      every pair: Pair {
+        every currency: Currency {
+          moved_gap(findings, pair, currency)
+            == moved_shares(gaps[..done], entries, verdicts, pair, currency)
+        }
       }
     }
 
@@ -65,6 +131,16 @@ pub fn list(entries: [Entry], verdicts: [Verdict]) -> List<Finding> {
       basis: verdicts[match_id].basis,
       entries: members[match_id].map(at => entries[at]),
     })
+
+    spec right = partner_of(verdicts, match_id)
+    prove if is_paired and cause == :wrong_sister {
+      is_half_of(findings[findings.size - 1], entries[match_id], entries[right])
+    } by {
+      prove is_entry_share(gap.key, gap.value, entries, verdicts, entries.size)
+      prove matching.is_mix_up_match(entries, verdicts, match_id, right)
+      two_members(members[match_id], match_id, right)
+      prove members[match_id] == [min(match_id, right), max(match_id, right)]
+    }
   }
 
   findings.sorted_by(finding => (finding.pair, Int(finding.cause)))
@@ -79,21 +155,90 @@ fn add_up_shares(entries: [Entry], verdicts: [Verdict]) -> Map<Place, Amount> {
     }
   }
 
-  var gaps = Map<Place, Amount>()
-  for at, entry in entries { add_shares(edit gaps, entry, verdicts[at]) }
-  gaps
-}
+  claim if matching.are_mix_ups_paired(entries, verdicts) {
+    every place, gap in result { is_entry_share(place, gap, entries, verdicts, entries.size) }
+  }
 
-fn add_shares(edit gaps: Map<Place, Amount>, entry: Entry, verdict: Verdict) {
-  claim every pair: Pair {
-    every currency: Currency {
-      placed_gap(gaps.entry_list(), pair, currency)
-        == placed_gap((old gaps).entry_list(), pair, currency) + ledger_gap([entry], pair, currency)
+  claim if matching.are_mix_ups_paired(entries, verdicts) {
+    every pair: Pair {
+      every currency: Currency {
+        moved_shares(result.entry_list(), entries, verdicts, pair, currency) == 0
+      }
     }
   }
 
+  var gaps = Map<Place, Amount>()
+  for at in 0..entries.size {
+    invariant if matching.are_mix_ups_paired(entries, verdicts) {
+      every place, gap in gaps { is_entry_share(place, gap, entries, verdicts, at) }
+    }
+
+    invariant every pair: Pair {
+      every currency: Currency {
+        moved_shares(gaps.entry_list(), entries, verdicts, pair, currency)
+          == range_list(0, at).sum(each => moved_share(entries, verdicts, each, pair, currency))
+      }
+    }
+
+    add_shares(edit gaps, entries, verdicts, at)
+  }
+
+  proof mix_ups_cancel(entries, verdicts)
+  gaps
+}
+
+fn add_shares(edit gaps: Map<Place, Amount>, entries: [Entry], verdicts: [Verdict], at: Size) {
+  require at < entries.size, verdicts.size == entries.size
+
+  claim every place, gap in gaps {
+    if place.cause == :wrong_sister {
+      if is_place_of(place, entries[at], verdicts[at]) {
+        gap == ((old gaps).get(place) else 0) + signed(entries[at])
+      } else {
+        (old gaps).get(place) == gap
+      }
+    }
+  }
+
+  claim every pair: Pair {
+    every currency: Currency {
+      moved_shares(gaps.entry_list(), entries, verdicts, pair, currency)
+        == moved_shares((old gaps).entry_list(), entries, verdicts, pair, currency)
+          + moved_share(entries, verdicts, at, pair, currency)
+    }
+  }
+
+  claim every pair: Pair {
+    every currency: Currency {
+      placed_gap(gaps.entry_list(), pair, currency)
+        == placed_gap((old gaps).entry_list(), pair, currency)
+          + ledger_gap(entries[at..=at], pair, currency)
+    }
+  }
+
+  entry = entries[at]
+  verdict = verdicts[at]
   spec var added = 0
   for done, cause in Cause.all {
+    invariant every place, gap in gaps {
+      if place.cause == :wrong_sister {
+        if done > 1 and is_place_of(place, entry, verdict) {
+          gap == ((old gaps).get(place) else 0) + signed(entry)
+        } else {
+          (old gaps).get(place) == gap
+        }
+      }
+    }
+
+    invariant every place, _ in old gaps { gaps.has(place) }
+    invariant every pair: Pair {
+      every currency: Currency {
+        moved_shares(gaps.entry_list(), entries, verdicts, pair, currency)
+          == moved_shares((old gaps).entry_list(), entries, verdicts, pair, currency)
+            + if done > 1 { moved_share(entries, verdicts, at, pair, currency) } else { 0 }
+      }
+    }
+
     invariant added == Cause.all[..done].sum(each => grid.share(entry, verdict, each))
     invariant every pair: Pair {
       every currency: Currency {
@@ -115,11 +260,21 @@ fn add_shares(edit gaps: Map<Place, Amount>, entry: Entry, verdict: Verdict) {
 
     gaps.get_or_insert(place, 0) += share
   }
+
+  prove added == if entry.is_late { 0 } else { signed(entry) }
+  prove entries[at..=at] == [entry]
 }
 
 fn members_by_match(verdicts: [Verdict]) -> Map<Size, List<Size>> {
+  claim are_members(result, verdicts)
+
   var members = Map<Size, List<Size>>()
-  for at, verdict in verdicts { members.get_or_insert(verdict.match_id, []).push(at) }
+  for at, verdict in verdicts {
+    invariant are_members(members, verdicts[..at])
+
+    members.get_or_insert(verdict.match_id, []).push(at)
+  }
+
   members
 }
 
