@@ -18,6 +18,12 @@ pub type Close {
   pub readonly drafts: List<Draft>,                // By company.
 }
   claim is_whole_grid(@disagreements, @entries, @group.currency)
+  claim every draft in @drafts {
+    drafts.is_dated_right(draft, @group)
+      and drafts.respects(draft, @rule)
+      and drafts.is_at_closing_rate(draft, @group)
+  }
+  claim drafts.are_bridges_reversed(@drafts)
 
 // A pair can disagree with a row of zeros, if its findings offset each other or are tiny.
 pub data Disagreement { pair: Pair, row: grid.Row, findings: List<Finding> }
@@ -56,9 +62,7 @@ pub fn Close.new(
   verdicts = matching.pair_up(entries, group.month.last_day(), options)
   all_findings = findings.list(entries, verdicts)
   (disagreements, pair_count) = compare_pairs(entries, verdicts, all_findings, group.currency)
-  var all_drafts = drafts.corrections(group, all_findings, rule)
-  all_drafts.append(drafts.revaluations(group, entries, all_drafts))
-  all_drafts.sort_by(draft => draft.company)
+  all_drafts = drafts.list(group, entries, all_findings, rule)
   Close { group, entries, verdicts, rule, pair_count, disagreements, drafts: all_drafts }
 }
 

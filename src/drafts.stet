@@ -3,7 +3,9 @@ import time
 import ./findings { Finding }
 import ./group { CompanyId, Group }
 import ./ledger { Entry, Pair, Side }
-import ./money { Amount, Currency, Money }
+import ./money { Amount, Currency, Money, is_nearest }
+
+part drafts_rules
 
 // Whose books prevail. The senior company is the one that's listed first.
 pub table Rule | winner: Str {
@@ -69,10 +71,38 @@ fn Line.opposite(self) -> Line {
   Line { ..self, original: @original.negated(), booked: -@booked }
 }
 
+// Returns all of the month's drafts, by company.
+pub fn list(group: Group, entries: [Entry], findings: [Finding], rule: Rule) -> List<Draft> {
+  claim every draft in result { is_dated_right(draft, group) }
+  claim every draft in result { respects(draft, rule) and is_at_closing_rate(draft, group) }
+  claim are_bridges_reversed(result)
+
+  mended = corrections(group, findings, rule)
+  revalued = revaluations(group, entries, mended)
+  var drafts = mended + revalued
+  prove are_bridges_reversed(drafts)
+  spec unsorted = drafts
+  drafts.sort_by(draft => draft.company)
+  prove is_permutation(drafts, unsorted)
+  prove every bridge: Draft { drafts.sum(draft => bridging(draft, bridge)) == 0 } by {
+    permutation_sum(drafts, unsorted, draft => bridging(draft, bridge))
+  }
+
+  drafts
+}
+
 // Returns the drafts that close the findings' gaps in the original currencies.
-pub fn corrections(group: Group, findings: [Finding], rule: Rule) -> List<Draft> {
+fn corrections(group: Group, findings: [Finding], rule: Rule) -> List<Draft> {
+  claim every draft in result { draft.purpose != :exchange and is_dated_right(draft, group) }
+  claim every draft in result { respects(draft, rule) and is_at_closing_rate(draft, group) }
+  claim are_bridges_reversed(result)
+
   var drafts = List<Draft>()
   for finding in findings {
+    invariant every draft in drafts { draft.purpose != :exchange and is_dated_right(draft, group) }
+    invariant every draft in drafts { respects(draft, rule) and is_at_closing_rate(draft, group) }
+    invariant are_bridges_reversed(drafts)
+
     if finding.cause == :wrong_sister {
       // A mix-up is found in both of its pairs, and one entry mends both.
       (wrong, right) = finding.mix_up()
@@ -86,14 +116,6 @@ pub fn corrections(group: Group, findings: [Finding], rule: Rule) -> List<Draft>
   }
 
   drafts
-}
-
-spec fn prevailing(rule: Rule, pair: Pair) -> CompanyId {
-  match rule {
-    :seller => pair.seller
-    :buyer => pair.buyer
-    :senior => min(pair.seller, pair.buyer)
-  }
 }
 
 // The company whose books don't prevail takes the gap, at the closing rate.
@@ -139,6 +161,8 @@ fn give_way(group: Group, finding: Finding, rule: Rule) -> Draft {
 
 // The late entry will arrive by itself, so a bridge has to be taken back the next day.
 fn Draft.reversed(self) -> Draft {
+  claim is_reversal_of(result, self) and @date.plus_days(1) == result.date
+
   Draft {
     ..self,
     date: @date.plus_days(1) else panic("the calendar's last month is never closed"),
@@ -190,7 +214,9 @@ fn Positions.post(edit self, company: CompanyId, line: Line) {
 
 // Returns the drafts that bring foreign balances to the closing rate, in each pair that still has a
 // difference once the corrections are posted.
-pub fn revaluations(group: Group, entries: [Entry], corrections: [Draft]) -> List<Draft> {
+fn revaluations(group: Group, entries: [Entry], corrections: [Draft]) -> List<Draft> {
+  claim every draft in result { draft.purpose == :exchange and is_dated_right(draft, group) }
+
   var positions = Positions {}
   for entry in entries {
     if not entry.is_late { positions.post(entry.company(), line_of(entry)) }
