@@ -24,6 +24,17 @@ pub type Close {
       and drafts.is_at_closing_rate(draft, @group)
   }
   claim drafts.are_bridges_reversed(@drafts)
+  claim every draft in @drafts { drafts.is_fair_move(draft, @entries) }
+  claim every pair: Pair {
+    drafts.drafts_each_gap_once(@drafts, findings_for(pair, @disagreements), pair)
+  }
+
+  // Once the drafts are posted, every pair agrees in every original currency.
+  claim every pair: Pair {
+    every currency: Currency {
+      ledger_gap(@entries, pair, currency) + drafts.drafted_gap(@drafts, pair, currency) == 0
+    }
+  }
 
 // A pair can disagree with a row of zeros, if its findings offset each other or are tiny.
 pub data Disagreement { pair: Pair, row: grid.Row, findings: List<Finding> }
@@ -51,6 +62,10 @@ spec fn is_whole_grid(shown: [Disagreement], entries: [Entry], currency: Currenc
     }
 }
 
+spec fn findings_for(pair: Pair, shown: [Disagreement]) -> [Finding] {
+  if shown.first_where(each => each.pair == pair) is some(each) { each.findings } else { [] }
+}
+
 pub fn Close.new(
   take group: Group,
   take entries: List<Entry>,
@@ -74,6 +89,10 @@ fn compare_pairs(
   currency: Currency,
 ) -> (List<Disagreement>, Size) {
   require verdicts.size == entries.size
+  proved require every finding in all_findings {
+    any entry in entries { entry.pair == finding.pair }
+  }
+
   proved require every pair: Pair {
     every original: Currency {
       listed_gap(all_findings, pair, original) == ledger_gap(entries, pair, original)
@@ -81,6 +100,9 @@ fn compare_pairs(
   }
 
   claim is_whole_grid(result.0, entries, currency)
+  claim every pair: Pair {
+    findings_for(pair, result.0) == all_findings.filter(finding => finding.pair == pair)
+  }
 
   totals = grid.add_up(entries, verdicts)
   by_pair = all_findings.group_by(finding => finding.pair)
@@ -93,6 +115,14 @@ fn compare_pairs(
     invariant shown.size == 0 or (done > 0 and shown[shown.size - 1].pair <= pairs[done - 1])
     invariant every passed in pairs[..done] {
       agrees(entries, passed, currency) or any each in shown { each.pair == passed }
+    }
+
+    invariant every each in shown {
+      each.findings == all_findings.filter(finding => finding.pair == each.pair)
+    }
+
+    invariant every passed in pairs[..done] {
+      not by_pair.has(passed) or any each in shown { each.pair == passed }
     }
 
     row = totals[pair].rounded(currency)

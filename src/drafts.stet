@@ -1,8 +1,9 @@
 // The adjusting entries that bring each pair into agreement.
 import time
-import ./findings { Finding }
+import ./findings { Finding, are_mix_ups_whole, is_half_of, listed_gap, moved_gap, right_pair }
 import ./group { CompanyId, Group }
 import ./ledger { Entry, Pair, Side }
+import ./matching { Cause, is_mix_up }
 import ./money { Amount, Currency, Money, is_nearest }
 
 part drafts_rules
@@ -73,9 +74,18 @@ fn Line.opposite(self) -> Line {
 
 // Returns all of the month's drafts, by company.
 pub fn list(group: Group, entries: [Entry], findings: [Finding], rule: Rule) -> List<Draft> {
+  proved require are_mix_ups_whole(findings, entries)
+
   claim every draft in result { is_dated_right(draft, group) }
   claim every draft in result { respects(draft, rule) and is_at_closing_rate(draft, group) }
   claim are_bridges_reversed(result)
+  claim every draft in result { is_fair_move(draft, entries) }
+  claim every pair: Pair { drafts_each_gap_once(result, findings, pair) }
+  claim every pair: Pair {
+    every currency: Currency {
+      listed_gap(findings, pair, currency) + drafted_gap(result, pair, currency) == 0
+    }
+  }
 
   mended = corrections(group, findings, rule)
   revalued = revaluations(group, entries, mended)
@@ -93,12 +103,39 @@ pub fn list(group: Group, entries: [Entry], findings: [Finding], rule: Rule) -> 
 
 // Returns the drafts that close the findings' gaps in the original currencies.
 fn corrections(group: Group, findings: [Finding], rule: Rule) -> List<Draft> {
+  proved require every finding in findings {
+    finding.cause != :wrong_sister or is_half_of_a_mix_up(finding)
+  }
+
   claim every draft in result { draft.purpose != :exchange and is_dated_right(draft, group) }
   claim every draft in result { respects(draft, rule) and is_at_closing_rate(draft, group) }
   claim are_bridges_reversed(result)
+  claim every draft in result {
+    draft.purpose != :wrong_sister or any finding in findings { is_move_for(draft, finding) }
+  }
+
+  claim every pair: Pair { drafts_each_gap_once(result, findings, pair) }
+  claim every pair: Pair {
+    every currency: Currency {
+      listed_gap(findings, pair, currency) + drafted_gap(result, pair, currency)
+        == moved_gap(findings, pair, currency)
+    }
+  }
 
   var drafts = List<Draft>()
-  for finding in findings {
+  for done, finding in findings {
+    invariant every draft in drafts {
+      draft.purpose != :wrong_sister or any each in findings { is_move_for(draft, each) }
+    }
+
+    invariant every pair: Pair { drafts_each_gap_once(drafts, findings[..done], pair) }
+    invariant every pair: Pair {
+      every currency: Currency {
+        listed_gap(findings[..done], pair, currency) + drafted_gap(drafts, pair, currency)
+          == moved_gap(findings[..done], pair, currency)
+      }
+    }
+
     invariant every draft in drafts { draft.purpose != :exchange and is_dated_right(draft, group) }
     invariant every draft in drafts { respects(draft, rule) and is_at_closing_rate(draft, group) }
     invariant are_bridges_reversed(drafts)
@@ -173,6 +210,9 @@ fn Draft.reversed(self) -> Draft {
 
 // Moves an entry to the sister that keeps its partner, exactly as it was booked.
 fn move(group: Group, entry: Entry, partner: Entry) -> Draft {
+  claim if is_mix_up(entry, partner) { is_move_of(result, entry, partner) }
+  claim result.purpose == :wrong_sister and result.date == group.month.last_day()
+
   line = line_of(entry)
   Draft {
     company: entry.company(),
@@ -216,6 +256,9 @@ fn Positions.post(edit self, company: CompanyId, line: Line) {
 // difference once the corrections are posted.
 fn revaluations(group: Group, entries: [Entry], corrections: [Draft]) -> List<Draft> {
   claim every draft in result { draft.purpose == :exchange and is_dated_right(draft, group) }
+  claim every draft in result {
+    every line in draft.lines { line.original.amount == 0 }
+  }
 
   var positions = Positions {}
   for entry in entries {

@@ -85,3 +85,91 @@ spec fn bridging(draft: Draft, bridge: Draft) -> Int {
 pub spec fn are_bridges_reversed(drafts: [Draft]) -> Bool {
   every bridge: Draft { drafts.sum(draft => bridging(draft, bridge)) == 0 }
 }
+
+// Whether a draft takes the wrong entry out of its pair and puts it in the right one, in the same
+// books and at the amounts at which it was booked.
+spec fn is_move_of(draft: Draft, wrong: Entry, right: Entry) -> Bool {
+  [taken, put] = draft.lines else return false
+  sign = if wrong.side == :receivable { 1 } else { -1 }
+  account: Account = if wrong.side == :receivable { :receivable } else { :payable }
+  taken.account == account
+    and put.account == account
+    and pair_of(draft.company, taken) == wrong.pair
+    and pair_of(draft.company, put) == right.pair
+    and taken.original.currency == wrong.original.currency
+    and put.original.currency == wrong.original.currency
+    and taken.original.amount == -sign * wrong.original.amount
+    and put.original.amount == sign * wrong.original.amount
+    and put.booked == sign * wrong.booked.amount
+}
+
+// Whether a draft is no move, or else moves an entry that did name the wrong sister.
+pub spec fn is_fair_move(draft: Draft, entries: [Entry]) -> Bool {
+  draft.purpose != :wrong_sister or any wrong in entries {
+    any right in entries { is_mix_up(wrong, right) and is_move_of(draft, wrong, right) }
+  }
+}
+
+spec fn is_half_of_a_mix_up(finding: Finding) -> Bool {
+  finding.entries is [a, b] and (is_half_of(finding, a, b) or is_half_of(finding, b, a))
+}
+
+spec fn is_move_for(draft: Draft, finding: Finding) -> Bool {
+  [a, b] = finding.entries else return false
+  finding.cause == :wrong_sister
+    and if is_mix_up(a, b) { is_move_of(draft, a, b) } else { is_move_of(draft, b, a) }
+}
+
+// Whether a draft's first line closes this gap exactly, for this cause.
+spec fn closes(draft: Draft, pair: Pair, cause: Cause, gap: Money) -> Bool {
+  [line, _] = draft.lines else return false
+  purpose: Purpose = match cause {
+    :timing => :timing
+    :wrong_sister => :wrong_sister
+    :disputed => :disputed
+    :one_sided => :one_sided
+  }
+
+  draft.purpose == purpose
+    and pair_of(draft.company, line) == pair
+    and line.original.currency == gap.currency
+    and line.original.amount == -gap.amount
+}
+
+// A mix-up is found in both of its pairs, and is drafted for the wrong one.
+spec fn calls_for(finding: Finding, pair: Pair, cause: Cause, gap: Money) -> Bool {
+  finding.pair == pair
+    and finding.cause == cause
+    and finding.gap == gap
+    and (cause != :wrong_sister or right_pair(finding) != pair)
+}
+
+// Whether each of a pair's gaps has a draft of its own, and no correction is without a gap.
+pub spec fn drafts_each_gap_once(drafts: [Draft], findings: [Finding], pair: Pair) -> Bool {
+  every cause: Cause {
+    every gap: Money {
+      drafts.sum(draft => Int(closes(draft, pair, cause, gap)))
+        == findings.sum(finding => Int(calls_for(finding, pair, cause, gap)))
+    }
+  }
+}
+
+spec fn line_gap(company: CompanyId, line: Line, pair: Pair, currency: Currency) -> Int {
+  if pair_of(company, line) == pair and line.original.currency == currency {
+    line.original.amount
+  } else {
+    0
+  }
+}
+
+spec fn draft_gap(draft: Draft, pair: Pair, currency: Currency) -> Int {
+  [first, second] = draft.lines else return 0
+  if draft.purpose == :timing_reversal { return 0 }
+  line_gap(draft.company, first, pair, currency) + line_gap(draft.company, second, pair, currency)
+}
+
+// What the drafts add to a pair's month-end receivable minus payable, in one original currency.
+// By `is_dated_right`, only the reversals fall after month end.
+pub spec fn drafted_gap(drafts: [Draft], pair: Pair, currency: Currency) -> Int {
+  drafts.sum(draft => draft_gap(draft, pair, currency))
+}

@@ -83,6 +83,9 @@ pub fn list(entries: [Entry], verdicts: [Verdict]) -> List<Finding> {
   require verdicts.size == entries.size
 
   claim if matching.are_mix_ups_paired(entries, verdicts) { are_mix_ups_whole(result, entries) }
+  claim every finding in result {
+    any entry in entries { entry.pair == finding.pair }
+  }
 
   // Every unit that two companies disagree on is listed, in its own currency.
   claim every pair: Pair {
@@ -149,6 +152,10 @@ pub fn list(entries: [Entry], verdicts: [Verdict]) -> List<Finding> {
 fn add_up_shares(entries: [Entry], verdicts: [Verdict]) -> Map<Place, Amount> {
   require verdicts.size == entries.size
 
+  claim every place, _ in result {
+    any entry in entries { entry.pair == place.pair }
+  }
+
   claim every pair: Pair {
     every currency: Currency {
       placed_gap(result.entry_list(), pair, currency) == ledger_gap(entries, pair, currency)
@@ -190,6 +197,7 @@ fn add_up_shares(entries: [Entry], verdicts: [Verdict]) -> Map<Place, Amount> {
 fn add_shares(edit gaps: Map<Place, Amount>, entries: [Entry], verdicts: [Verdict], at: Size) {
   require at < entries.size, verdicts.size == entries.size
 
+  claim every place, _ in gaps { (old gaps).has(place) or place.pair == entries[at].pair }
   claim every place, gap in gaps {
     if place.cause == :wrong_sister {
       if is_place_of(place, entries[at], verdicts[at]) {
@@ -281,6 +289,9 @@ fn members_by_match(verdicts: [Verdict]) -> Map<Size, List<Size>> {
 // Returns the entry that names the wrong sister, and then the one that shows who the right one is.
 pub fn Finding.mix_up(self) -> (Entry, Entry) {
   require @cause == :wrong_sister
+
+  claim if @entries is [a, b] and is_mix_up(a, b) { result == (a, b) }
+  claim if @entries is [a, b] and is_mix_up(b, a) { result == (b, a) }
 
   [a, b] = @entries else panic("a mix-up is always between two entries")
   if matching.names_wrong_sister(a, b) { (a, b) } else { (b, a) }
