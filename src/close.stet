@@ -25,6 +25,8 @@ pub type Close {
   }
   claim drafts.are_bridges_reversed(@drafts)
   claim every draft in @drafts { drafts.is_fair_move(draft, @entries) }
+  claim every draft in @drafts { drafts.is_fair_revaluation(draft, @group, @entries, @drafts) }
+  claim drafts.revalues_at_most_once(@drafts)
   claim every pair: Pair {
     drafts.drafts_each_gap_once(@drafts, findings_for(pair, @disagreements), pair)
   }

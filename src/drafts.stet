@@ -80,6 +80,8 @@ pub fn list(group: Group, entries: [Entry], findings: [Finding], rule: Rule) -> 
   claim every draft in result { respects(draft, rule) and is_at_closing_rate(draft, group) }
   claim are_bridges_reversed(result)
   claim every draft in result { is_fair_move(draft, entries) }
+  claim every draft in result { is_fair_revaluation(draft, group, entries, result) }
+  claim revalues_at_most_once(result)
   claim every pair: Pair { drafts_each_gap_once(result, findings, pair) }
   claim every pair: Pair {
     every currency: Currency {
@@ -87,15 +89,21 @@ pub fn list(group: Group, entries: [Entry], findings: [Finding], rule: Rule) -> 
     }
   }
 
-  mended = corrections(group, findings, rule)
-  revalued = revaluations(group, entries, mended)
-  var drafts = mended + revalued
+  var drafts = corrections(group, findings, rule)
+  spec mended = drafts
+  drafts.append(revaluations(group, entries, drafts))
   prove are_bridges_reversed(drafts)
   spec unsorted = drafts
   drafts.sort_by(draft => draft.company)
   prove is_permutation(drafts, unsorted)
   prove every bridge: Draft { drafts.sum(draft => bridging(draft, bridge)) == 0 } by {
     permutation_sum(drafts, unsorted, draft => bridging(draft, bridge))
+  }
+
+  prove every holding: Holding {
+    corrected(entries, drafts, holding, :original) == corrected(entries, mended, holding, :original)
+      and corrected(entries, drafts, holding, :booked)
+        == corrected(entries, mended, holding, :booked)
   }
 
   drafts
@@ -245,6 +253,13 @@ data Position { original: Amount = 0, booked: Amount = 0 }
 type Positions { by_pair: Map<Pair, Map<(Side, Currency), Position>> = Map() }
 
 fn Positions.post(edit self, company: CompanyId, line: Line) {
+  claim every holding: Holding {
+    @held(holding, :original)
+        == (old self).held(holding, :original) + line_amount(company, line, holding, :original)
+      and @held(holding, :booked)
+        == (old self).held(holding, :booked) + line_amount(company, line, holding, :booked)
+  }
+
   side = line.account.side else return
   edit held = @by_pair.get_or_insert(Pair.kept_by(company, side, line.sister), Map())
   edit position = held.get_or_insert((side, line.original.currency), Position {})
@@ -252,26 +267,65 @@ fn Positions.post(edit self, company: CompanyId, line: Line) {
   position.booked += line.booked
 }
 
+// Returns the month-end balances, as they'll be once the corrections are posted.
+fn post_all(group: Group, entries: [Entry], corrections: [Draft]) -> Positions {
+  proved require every draft in corrections {
+    draft.purpose != :exchange and is_dated_right(draft, group)
+  }
+
+  claim result.holds(entries, corrections)
+
+  var positions = Positions {}
+  for done, entry in entries {
+    invariant positions.holds(entries[..done], [])
+
+    if not entry.is_late { positions.post(entry.company(), line_of(entry)) }
+  }
+
+  for done, draft in corrections {
+    invariant positions.holds(entries, corrections[..done])
+
+    if draft.date > group.month.last_day() { continue }
+    for at, line in draft.lines {
+      invariant every holding: Holding {
+        every measure: Measure {
+          positions.held(holding, measure)
+            == corrected(entries, corrections[..done], holding, measure)
+              + draft.lines[..at].sum(each => line_amount(draft.company, each, holding, measure))
+        }
+      }
+
+      positions.post(draft.company, line)
+    }
+  }
+
+  positions
+}
+
 // Returns the drafts that bring foreign balances to the closing rate, in each pair that still has a
 // difference once the corrections are posted.
 fn revaluations(group: Group, entries: [Entry], corrections: [Draft]) -> List<Draft> {
+  proved require every draft in corrections {
+    draft.purpose != :exchange and is_dated_right(draft, group)
+  }
+
+  claim every draft in result { is_fair_revaluation(draft, group, entries, corrections) }
+  claim revalues_at_most_once(result)
   claim every draft in result { draft.purpose == :exchange and is_dated_right(draft, group) }
   claim every draft in result {
     every line in draft.lines { line.original.amount == 0 }
   }
 
-  var positions = Positions {}
-  for entry in entries {
-    if not entry.is_late { positions.post(entry.company(), line_of(entry)) }
-  }
-
-  for draft in corrections {
-    if draft.date > group.month.last_day() { continue }
-    for line in draft.lines { positions.post(draft.company, line) }
-  }
-
+  positions = post_all(group, entries, corrections)
   var drafts = List<Draft>()
-  for pair in positions.by_pair.keys().sorted() {
+  pairs = positions.by_pair.keys().sorted()
+  for done, pair in pairs {
+    invariant every draft in drafts { is_fair_revaluation(draft, group, entries, corrections) }
+    invariant every holding: Holding {
+      times_revalued(drafts, holding) <= Int(pairs[..done].has(holding.pair))
+    }
+
+    prove not pairs[..done].has(pair)
     held = positions.by_pair[pair]
     difference = held.entry_list().sum(each => {
       currency = group.companies[pair.keeper(each.key.0)].currency
@@ -280,6 +334,16 @@ fn revaluations(group: Group, entries: [Entry], corrections: [Draft]) -> List<Dr
 
     if group.currency.nearest(difference) == 0 { continue }
     for (side, currency), position in held {
+      invariant every draft in drafts { is_fair_revaluation(draft, group, entries, corrections) }
+      invariant every holding: Holding {
+        is_done = holding.pair == pair
+          and held.has((holding.side, holding.currency))
+          and not _rest.has((holding.side, holding.currency))
+        times_revalued(drafts, holding) <= Int(pairs[..done].has(holding.pair) or is_done)
+      }
+
+      prove positions.held(Holding { pair, side, currency }, :original) == position.original
+      prove positions.held(Holding { pair, side, currency }, :booked) == position.booked
       if revalue(group, pair, side, currency, position) is some(draft) { drafts.push(draft) }
     }
   }

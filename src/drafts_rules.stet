@@ -173,3 +173,89 @@ spec fn draft_gap(draft: Draft, pair: Pair, currency: Currency) -> Int {
 pub spec fn drafted_gap(drafts: [Draft], pair: Pair, currency: Currency) -> Int {
   drafts.sum(draft => draft_gap(draft, pair, currency))
 }
+
+// One side of one pair, in one original currency.
+data Holding { pair: Pair, side: Side, currency: Currency }
+
+type Measure = original | booked
+
+spec fn holding_of(company: CompanyId, line: Line) -> Holding? {
+  side: Side = if line.account == :receivable { :receivable } else { :payable }
+  Holding { pair: try pair_of(company, line), side, currency: line.original.currency }
+}
+
+spec fn line_amount(company: CompanyId, line: Line, holding: Holding, measure: Measure) -> Int {
+  if holding_of(company, line) != holding { return 0 }
+  if measure == :original { line.original.amount } else { line.booked }
+}
+
+spec fn entry_amount(entry: Entry, holding: Holding, measure: Measure) -> Int {
+  its_holding = Holding { pair: entry.pair, side: entry.side, currency: entry.original.currency }
+  if entry.is_late or its_holding != holding { return 0 }
+  amount = if measure == :original { entry.original.amount } else { entry.booked.amount }
+  if entry.side == :receivable { amount } else { -amount }
+}
+
+spec fn correction_amount(draft: Draft, holding: Holding, measure: Measure) -> Int {
+  [first, second] = draft.lines else return 0
+  if draft.purpose is :timing_reversal | :exchange { return 0 }
+  line_amount(draft.company, first, holding, measure)
+    + line_amount(draft.company, second, holding, measure)
+}
+
+// A holding's month-end balance, with debits positive, after the corrections and before it's
+// revalued.
+spec fn corrected(entries: [Entry], drafts: [Draft], holding: Holding, measure: Measure) -> Int {
+  entries.sum(entry => entry_amount(entry, holding, measure))
+    + drafts.sum(draft => correction_amount(draft, holding, measure))
+}
+
+// Whether a draft is no revaluation, or else takes one corrected book balance to just what that
+// company's own original balance is worth. The sister's figures play no part in that, so it can't
+// take up what the two disagree on.
+pub spec fn is_fair_revaluation(
+  draft: Draft,
+  group: Group,
+  entries: [Entry],
+  drafts: [Draft],
+) -> Bool {
+  if draft.purpose != :exchange { return true }
+  [line, offset] = draft.lines else return false
+  holding = holding_of(draft.company, line) else return false
+  company = group.companies.get(draft.company) else return false
+  worth = corrected(entries, drafts, holding, :original) * holding.currency.unit_worth
+  offset.account == :exchange
+    and line.booked != 0
+    and is_nearest(
+      corrected(entries, drafts, holding, :booked) + line.booked,
+      worth,
+      company.currency,
+    )
+}
+
+spec fn revalues(draft: Draft, holding: Holding) -> Bool {
+  draft.purpose == :exchange
+    and draft.lines is [line, _]
+    and holding_of(draft.company, line) == holding
+}
+
+spec fn times_revalued(drafts: [Draft], holding: Holding) -> Int {
+  drafts.sum(draft => Int(revalues(draft, holding)))
+}
+
+pub spec fn revalues_at_most_once(drafts: [Draft]) -> Bool {
+  every holding: Holding { times_revalued(drafts, holding) <= 1 }
+}
+
+spec fn Positions.held(self, holding: Holding, measure: Measure) -> Int {
+  held = @by_pair.get(holding.pair) else return 0
+  position = held.get((holding.side, holding.currency)) else return 0
+  if measure == :original { position.original } else { position.booked }
+}
+
+spec fn Positions.holds(self, entries: [Entry], drafts: [Draft]) -> Bool {
+  every holding: Holding {
+    @held(holding, :original) == corrected(entries, drafts, holding, :original)
+      and @held(holding, :booked) == corrected(entries, drafts, holding, :booked)
+  }
+}
