@@ -27,6 +27,7 @@ pub type Close {
   claim every draft in @drafts { drafts.is_fair_move(draft, @entries) }
   claim every draft in @drafts { drafts.is_fair_revaluation(draft, @group, @entries, @drafts) }
   claim drafts.revalues_at_most_once(@drafts)
+  claim drafts.revalues_all_that_differs(@drafts, @group, @entries)
   claim every pair: Pair {
     drafts.drafts_each_gap_once(@drafts, findings_for(pair, @disagreements), pair)
   }

@@ -4,7 +4,7 @@ import ./findings { Finding, are_mix_ups_whole, is_half_of, listed_gap, moved_ga
 import ./group { CompanyId, Group }
 import ./ledger { Entry, Pair, Side }
 import ./matching { Cause, is_mix_up }
-import ./money { Amount, Currency, Money, is_nearest }
+import ./money { Amount, Currency, Money, Worth, is_nearest }
 
 part drafts_rules
 
@@ -81,7 +81,7 @@ pub fn list(group: Group, entries: [Entry], findings: [Finding], rule: Rule) -> 
   claim are_bridges_reversed(result)
   claim every draft in result { is_fair_move(draft, entries) }
   claim every draft in result { is_fair_revaluation(draft, group, entries, result) }
-  claim revalues_at_most_once(result)
+  claim revalues_at_most_once(result) and revalues_all_that_differs(result, group, entries)
   claim every pair: Pair { drafts_each_gap_once(result, findings, pair) }
   claim every pair: Pair {
     every currency: Currency {
@@ -104,6 +104,12 @@ pub fn list(group: Group, entries: [Entry], findings: [Finding], rule: Rule) -> 
     corrected(entries, drafts, holding, :original) == corrected(entries, mended, holding, :original)
       and corrected(entries, drafts, holding, :booked)
         == corrected(entries, mended, holding, :booked)
+  }
+
+  prove every pair: Pair {
+    every side: Side {
+      corrected_side(entries, drafts, pair, side) == corrected_side(entries, mended, pair, side)
+    }
   }
 
   drafts
@@ -260,6 +266,12 @@ fn Positions.post(edit self, company: CompanyId, line: Line) {
         == (old self).held(holding, :booked) + line_amount(company, line, holding, :booked)
   }
 
+  claim every pair: Pair {
+    every side: Side {
+      @booked(pair, side) == (old self).booked(pair, side) + line_booked(company, line, pair, side)
+    }
+  }
+
   side = line.account.side else return
   edit held = @by_pair.get_or_insert(Pair.kept_by(company, side, line.sister), Map())
   edit position = held.get_or_insert((side, line.original.currency), Position {})
@@ -295,6 +307,14 @@ fn post_all(group: Group, entries: [Entry], corrections: [Draft]) -> Positions {
         }
       }
 
+      invariant every pair: Pair {
+        every side: Side {
+          positions.booked(pair, side)
+            == corrected_side(entries, corrections[..done], pair, side)
+              + draft.lines[..at].sum(each => line_booked(draft.company, each, pair, side))
+        }
+      }
+
       positions.post(draft.company, line)
     }
   }
@@ -311,6 +331,11 @@ fn revaluations(group: Group, entries: [Entry], corrections: [Draft]) -> List<Dr
 
   claim every draft in result { is_fair_revaluation(draft, group, entries, corrections) }
   claim revalues_at_most_once(result)
+  claim every holding: Holding {
+    times_revalued(result, holding) >= 1
+      or needs_no_revaluation(holding, group, entries, corrections)
+  }
+
   claim every draft in result { draft.purpose == :exchange and is_dated_right(draft, group) }
   claim every draft in result {
     every line in draft.lines { line.original.amount == 0 }
@@ -325,13 +350,16 @@ fn revaluations(group: Group, entries: [Entry], corrections: [Draft]) -> List<Dr
       times_revalued(drafts, holding) <= Int(pairs[..done].has(holding.pair))
     }
 
+    invariant every holding: Holding {
+      not pairs[..done].has(holding.pair)
+        or times_revalued(drafts, holding) >= 1
+        or needs_no_revaluation(holding, group, entries, corrections)
+    }
+
     prove not pairs[..done].has(pair)
     held = positions.by_pair[pair]
-    difference = held.entry_list().sum(each => {
-      currency = group.companies[pair.keeper(each.key.0)].currency
-      Money { amount: each.value.booked, currency }.worth()
-    })
-
+    difference =
+      book_worth(group, pair, :receivable, held) + book_worth(group, pair, :payable, held)
     if group.currency.nearest(difference) == 0 { continue }
     for (side, currency), position in held {
       invariant every draft in drafts { is_fair_revaluation(draft, group, entries, corrections) }
@@ -342,6 +370,13 @@ fn revaluations(group: Group, entries: [Entry], corrections: [Draft]) -> List<Dr
         times_revalued(drafts, holding) <= Int(pairs[..done].has(holding.pair) or is_done)
       }
 
+      invariant every holding: Holding {
+        is_done = holding.pair == pair and not _rest.has((holding.side, holding.currency))
+        not (pairs[..done].has(holding.pair) or is_done)
+          or times_revalued(drafts, holding) >= 1
+          or needs_no_revaluation(holding, group, entries, corrections)
+      }
+
       prove positions.held(Holding { pair, side, currency }, :original) == position.original
       prove positions.held(Holding { pair, side, currency }, :booked) == position.booked
       if revalue(group, pair, side, currency, position) is some(draft) { drafts.push(draft) }
@@ -349,6 +384,20 @@ fn revaluations(group: Group, entries: [Entry], corrections: [Draft]) -> List<Dr
   }
 
   drafts
+}
+
+// What one side's book balance is worth, over all its original currencies.
+fn book_worth(
+  group: Group,
+  pair: Pair,
+  side: Side,
+  held: Map<(Side, Currency), Position>,
+) -> Worth {
+  claim group.companies.get(pair.keeper(side)) is some(keeper)
+    and result == side_total(held, side) * keeper.currency.unit_worth
+
+  amount = held.entry_list().sum(each => if each.key.0 == side { each.value.booked } else { 0 })
+  Money { amount, currency: group.companies[pair.keeper(side)].currency }.worth()
 }
 
 fn revalue(group: Group, pair: Pair, side: Side, currency: Currency, position: Position) -> Draft? {

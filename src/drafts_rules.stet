@@ -247,6 +247,56 @@ pub spec fn revalues_at_most_once(drafts: [Draft]) -> Bool {
   every holding: Holding { times_revalued(drafts, holding) <= 1 }
 }
 
+spec fn line_booked(company: CompanyId, line: Line, pair: Pair, side: Side) -> Int {
+  line_amount(company, line, Holding { pair, side, currency: line.original.currency }, :booked)
+}
+
+// One side's corrected book balance, over all its original currencies.
+spec fn corrected_side(entries: [Entry], drafts: [Draft], pair: Pair, side: Side) -> Int {
+  entries.sum(
+    entry => entry_amount(entry, Holding { pair, side, currency: entry.original.currency }, :booked)
+  ) + drafts.sum(draft => correction_booked(draft, pair, side))
+}
+
+spec fn correction_booked(draft: Draft, pair: Pair, side: Side) -> Int {
+  [first, second] = draft.lines else return 0
+  if draft.purpose is :timing_reversal | :exchange { return 0 }
+  line_booked(draft.company, first, pair, side) + line_booked(draft.company, second, pair, side)
+}
+
+// Whether a holding needs no revaluation, as its pair has no difference once it's corrected, or
+// it's at the closing rate already.
+spec fn needs_no_revaluation(
+  holding: Holding,
+  group: Group,
+  entries: [Entry],
+  drafts: [Draft],
+) -> Bool {
+  seller = group.companies.get(holding.pair.seller) else return true
+  buyer = group.companies.get(holding.pair.buyer) else return true
+  difference = corrected_side(entries, drafts, holding.pair, :receivable)
+      * seller.currency.unit_worth
+    + corrected_side(entries, drafts, holding.pair, :payable) * buyer.currency.unit_worth
+  keeper = if holding.side == :receivable { seller } else { buyer }
+  worth = corrected(entries, drafts, holding, :original) * holding.currency.unit_worth
+  is_nearest(0, difference, group.currency)
+    or is_nearest(corrected(entries, drafts, holding, :booked), worth, keeper.currency)
+}
+
+pub spec fn revalues_all_that_differs(drafts: [Draft], group: Group, entries: [Entry]) -> Bool {
+  every holding: Holding {
+    times_revalued(drafts, holding) >= 1 or needs_no_revaluation(holding, group, entries, drafts)
+  }
+}
+
+spec fn side_total(held: Map<(Side, Currency), Position>, side: Side) -> Int {
+  held.entry_list().sum(each => if each.key.0 == side { each.value.booked } else { 0 })
+}
+
+spec fn Positions.booked(self, pair: Pair, side: Side) -> Int {
+  if @by_pair.get(pair) is some(held) { side_total(held, side) } else { 0 }
+}
+
 spec fn Positions.held(self, holding: Holding, measure: Measure) -> Int {
   held = @by_pair.get(holding.pair) else return 0
   position = held.get((holding.side, holding.currency)) else return 0
@@ -254,8 +304,14 @@ spec fn Positions.held(self, holding: Holding, measure: Measure) -> Int {
 }
 
 spec fn Positions.holds(self, entries: [Entry], drafts: [Draft]) -> Bool {
-  every holding: Holding {
-    @held(holding, :original) == corrected(entries, drafts, holding, :original)
-      and @held(holding, :booked) == corrected(entries, drafts, holding, :booked)
-  }
+  (every holding: Holding {
+    every measure: Measure {
+      @held(holding, measure) == corrected(entries, drafts, holding, measure)
+    }
+  })
+    and every pair: Pair {
+      every side: Side {
+        @booked(pair, side) == corrected_side(entries, drafts, pair, side)
+      }
+    }
 }
