@@ -7,7 +7,7 @@ import ./ledger { Entry, Pair }
 import ./matching { Verdict }
 import ./money { Currency }
 
-// The report and the saved files are written from a Close alone, so these claims cover them all.
+// The report and the saved files show what a Close holds, so the rules are claimed here.
 pub type Close {
   pub readonly group: Group,
   pub readonly entries: List<Entry>,
@@ -30,6 +30,11 @@ pub type Close {
   claim drafts.revalues_all_that_differs(@drafts, @group, @entries)
   claim every pair: Pair {
     drafts.drafts_each_gap_once(@drafts, findings_for(pair, @disagreements), pair)
+  }
+
+  // An exchange gain or loss is never posted on a debt in the company's own currency.
+  claim if every entry in @entries { ledger.is_sound(entry, @group) } {
+    every draft in @drafts { not drafts.blames_rates_at_home(draft, @group) }
   }
 
   // Once the drafts are posted, every pair agrees in every original currency.
@@ -81,6 +86,12 @@ pub fn Close.new(
   all_findings = findings.list(entries, verdicts)
   (disagreements, pair_count) = compare_pairs(entries, verdicts, all_findings, group.currency)
   all_drafts = drafts.list(group, entries, all_findings, rule)
+  prove if every entry in entries { ledger.is_sound(entry, group) } {
+    every draft in all_drafts { not drafts.blames_rates_at_home(draft, group) }
+  } by {
+    drafts.rates_are_not_blamed_at_home(group, entries, all_drafts, rule)
+  }
+
   Close { group, entries, verdicts, rule, pair_count, disagreements, drafts: all_drafts }
 }
 

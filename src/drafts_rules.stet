@@ -233,6 +233,50 @@ pub spec fn is_fair_revaluation(
     )
 }
 
+// Whether a draft posts an exchange gain or loss on a debt in the company's own currency, which no
+// rate could have caused.
+pub spec fn blames_rates_at_home(draft: Draft, group: Group) -> Bool {
+  draft.lines is [line, _]
+    and (any each in draft.lines { each.account == :exchange })
+    and group.companies.get(draft.company)?.currency == line.original.currency
+}
+
+pub proof fn rates_are_not_blamed_at_home(
+  group: Group,
+  entries: [Entry],
+  drafts: [Draft],
+  rule: Rule,
+) {
+  require every entry in entries { ledger.is_sound(entry, group) }
+  require every draft in drafts {
+    respects(draft, rule)
+      and is_at_closing_rate(draft, group)
+      and is_fair_move(draft, entries)
+      and is_fair_revaluation(draft, group, entries, drafts)
+  }
+
+  claim every draft in drafts { not blames_rates_at_home(draft, group) }
+
+  prove every holding: Holding {
+    if is_at_home(holding, group) {
+      corrected(entries, drafts, holding, :booked) == corrected(entries, drafts, holding, :original)
+    }
+  } by {
+    prove every entry in entries {
+      entry_amount(entry, holding, :booked) == entry_amount(entry, holding, :original)
+    }
+
+    prove every draft in drafts {
+      correction_amount(draft, holding, :booked) == correction_amount(draft, holding, :original)
+    }
+  }
+}
+
+spec fn is_at_home(holding: Holding, group: Group) -> Bool {
+  keeper = if holding.side == :receivable { holding.pair.seller } else { holding.pair.buyer }
+  group.companies.get(keeper)?.currency == holding.currency
+}
+
 spec fn revalues(draft: Draft, holding: Holding) -> Bool {
   draft.purpose == :exchange
     and draft.lines is [line, _]
