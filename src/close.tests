@@ -155,6 +155,26 @@ test "the journal's bridges leave nothing behind on the next day" (
   expect balances(lines).is_empty()
 }
 
+// A gap that's wrongly called timing would be bridged each month, and never mended.
+test "a match that's put down to timing closes by itself" (
+  scribbles: List<Scribble>,
+  search: Search,
+) {
+  close = reconcile(scribbled(scribbles), :seller, search.options())
+  positions = List.filled_by(close.entries.size, at => at)
+  for verdict, members in positions.group_by(at => close.verdicts[at]) {
+    entries = members.map(at => close.entries[at])
+    if verdict.cause != :timing or verdict.basis == :revaluation { continue }
+    if verdict.basis == :unmatched {
+      [only] = entries else panic("an unmatched entry is alone")
+      expect only.is_late or only.date.plus_days(search.transit.days)?.year == 2027
+    } else {
+      expect entries.sum(entry => entry.gap()) == 0
+      expect entries.all(entry => entry.original.currency == entries[0].original.currency)
+    }
+  }
+}
+
 test "prevailing books only move an entry or revalue" (
   scribbles: List<Scribble>,
   rule: Rule,

@@ -1,9 +1,9 @@
 import ./fixtures { short_entries }
 
 // Lists each match as its rows' positions, its basis and its cause.
-fn matches(rows: [Str], transit: Days = 0) -> Text {
+fn matches(rows: [Str], transit: Days = 0, window: Days = 10) -> Text {
   month_end = time.Date { year: 2026, month: 12, day: 31 }
-  verdicts = pair_up(short_entries(rows), month_end, Options { window: 10, transit })
+  verdicts = pair_up(short_entries(rows), month_end, Options { window, transit })
   List
     .filled_by(rows.size, at => at)
     .group_by(at => verdicts[at])
@@ -82,6 +82,28 @@ test "an old entry doesn't hold up a later match" {
     == "[0] unmatched one_sided; [1, 2] amount_and_date timing"
 }
 
+test "an old entry on the buyer's side doesn't hold one up either" {
+  expect matches(["US<DE 11-01 A 5 USD", "US<DE 12-20 B 5 USD", "DE>US 12-21 C 5 USD"])
+    == "[0] unmatched one_sided; [1, 2] amount_and_date timing"
+}
+
+test "the same number in another currency is no match, even with no reference" {
+  expect matches(["DE>US 11-01 - 5 USD", "US<DE 12-20 - 5 EUR"])
+    == "[0] unmatched one_sided; [1] unmatched one_sided"
+}
+
+test "a reversal has its entry's reference and currency" {
+  expect matches(["DE>US 12-01 A 5 USD", "DE>US 12-02 {each("B -5 USD", "- -5 USD", "A -5 EUR")}"])
+    == "[0] unmatched one_sided; [1] unmatched one_sided"
+}
+
+test "a reversal may be next month's, but the sister's late entry outranks it" {
+  own = ["DE>US 12-30 A 5 USD", "DE>US 01-02 A -5 USD"]
+  expect matches(own) == "[0, 1] reversal timing"
+  expect matches([own[0], own[1], "US<DE 01-03 X 5 USD"])
+    == "[0, 2] amount_and_date timing; [1] unmatched timing"
+}
+
 test "a reversal cancels its entry, unless the sister has booked both" {
   own = ["DE>US 12-01 A 5 USD", "DE>US 12-20 A -5 USD"]
   expect matches(own) == "[0, 1] reversal timing"
@@ -106,6 +128,17 @@ test "an entry is found under another sister, whichever side named the wrong one
     == "[0, 1] reference wrong_sister"
   expect matches(["DE>US 12-11 A 5 USD", "US<FR {each("12-01", "12-21")} X 5 USD"])
     == "[0, 1] amount_and_date wrong_sister"
+}
+
+test "the search under other sisters keeps to the window" {
+  rows = ["DE>US 12-11 A 5 USD", "US<FR 12-14 X 5 USD"]
+  expect matches(rows, window: 3) == "[0, 1] amount_and_date wrong_sister"
+  expect matches(rows, window: 2) == "[0] unmatched one_sided; [1] unmatched one_sided"
+}
+
+test "a near date under another sister outranks a far one with no reference" {
+  expect matches(["DE>US 12-11 - 5 USD", "US<FR 12-11 - 5 USD", "US<DE 11-01 - 5 USD"])
+    == "[0, 1] amount_and_date wrong_sister; [2] unmatched one_sided"
 }
 
 test "entries of other pairs need a company, an amount and some other evidence in common" {
