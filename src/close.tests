@@ -6,6 +6,7 @@ import ./ledger { Side }
 import ./matching { Cause }
 import ./money { Amount }
 import ./report
+import ./trail
 
 table Name | text: Str {
   de       | "DE"
@@ -276,6 +277,73 @@ test "the printed grid agrees with sums by hand, and with the listed disagreemen
   }
 
   expect (printed_figures(printed, ["Total"]) else List.filled(9, 0)) == total
+}
+
+// Returns the lines of one of the report's tables, below its heading, with single spaces.
+fn printed_table(printed: Str, title: Str) -> List<Text> {
+  section = printed.split_text("\n\n").first_where(each => each.starts_with(title)) else return []
+  section.lines()[2..].map(line => squeezed(line))
+}
+
+fn squeezed(text: Str) -> Text { text.words().list().join(" ") }
+
+test "the report prints every disagreement, with every entry behind it" (
+  scribbles: List<Scribble>,
+  search: Search,
+) {
+  close = reconcile(scribbled(scribbles), :seller, search.options())
+  lines = printed_table(report.text(close), "Disagreements in the original currency")
+  var at = 0
+  for finding in close.disagreements.flat_map(each => each.findings) {
+    names = "{Name.all[finding.pair.seller].text} {Name.all[finding.pair.buyer].text}"
+    expect lines[at].starts_with("{names} {finding.cause.title} {finding.gap} ")
+    at += 1
+    for position, entry in close.entries {
+      if close.verdicts[position].match_id != finding.match_id { continue }
+      expect lines[at].starts_with(
+        "{Name.all[entry.company()].text}: {entry.original} on {entry.date}"
+      )
+      expect lines[at].ends_with("(ledger:{position + 2})")
+      at += 1
+    }
+  }
+
+  expect at == lines.size
+}
+
+test "the report prints the drafts that the journal saves, and they balance as written" (
+  scribbles: List<Scribble>,
+  rule: Rule,
+  search: Search,
+) {
+  close = reconcile(scribbled(scribbles), rule, search.options())
+  lines =
+    printed_table(report.text(close), "Draft adjusting entries, where the books of {rule.winner}")
+  saved = csv.rows(journal.csv_text(close.group, close.drafts), ',')[1..]
+  expect lines.size == 2 * close.drafts.size and saved.size == lines.size
+  for at, cells in saved {
+    [number, date, company, account, sister, code, debit, credit, ..] =
+      cells else panic("short row")
+    start = if at % 2 == 0 { "{number} {date} {company}" } else { "" }
+    amount = "{debit}{credit}".with_commas()
+    expect lines[at].starts_with(squeezed("{start} {account} {sister} {amount} {code}"))
+    expect fixtures.companies.contains("{company},{code}")
+
+    other = saved[if at % 2 == 0 { at + 1 } else { at - 1 }]
+    expect (other[0], other[6], other[7]) == (number, credit, debit)
+  }
+}
+
+test "the audit trail has each row of the ledger once, as it was given" (
+  scribbles: List<Scribble>,
+) {
+  rows = scribbled(scribbles)
+  saved = csv.rows(trail.csv_text(reconcile(rows, :seller)), ',')[1..]
+  expect saved.size == rows.size
+  for at, cells in saved {
+    expect cells[3..10].join(",").trim_suffix(".00") == rows[at].cut_last(',').0
+    expect cells[10] == "ledger:{at + 2}"
+  }
 }
 
 // What one company gets wrong about a sale that the other books properly.

@@ -109,6 +109,61 @@ test "--window and --transit change what's taken as a match" with scenarios {
   })
 }
 
+test "unless it's told otherwise, the window is 10 days and nothing is in transit" with scenarios {
+  rows = [
+    "DE>FR 12-01 A 5 EUR",
+    "FR<DE 12-11 B 5 EUR",
+    "DE>FR 12-20 C 7 EUR",
+    "FR<DE 12-31 D 7 EUR",
+  ]
+  with_ledger(rows, () => {
+    expect reconcile("ledger --matches out").exit_code == 1
+    expect saved_rows("out")[1..].map(row => row.split(',').list()[2].text())
+      == ["agreed", "agreed", "one_sided", "one_sided"]
+  })
+}
+
+test "a difference that's finer than the books can hold exits with 0" with scenarios {
+  with_ledger(
+    [
+      "DE>JP 12-01 A 0.01 USD 0.01",
+      "JP<DE 12-01 A 0.01 USD 1",
+      "DE>JP 12-01 B 1 JPY 0.01",
+      "JP<DE 12-01 B 1 JPY",
+    ],
+    () => {
+      result = reconcile("ledger")
+      expect result.exit_code == 0
+      expect result.stdout.contains("Pairs that disagree: 1 of 1")
+      expect result.stdout.ends_with("Nothing to adjust.\n")
+    },
+  )
+}
+
+test "the report says on what evidence a gap is timing" with scenarios {
+  (second, why) = each(
+    ("FR<DE 01-02 A 5 EUR", "Entries dated after month end close the gap"),
+    (
+      "FR<DE 01-02 X 5 EUR",
+      "Entries dated after month end close the gap (matched by amount and date only)",
+    ),
+    ("DE>FR 01-02 A -5 EUR", "Reversed after month end"),
+  )
+  with_ledger(["DE>FR 12-30 A 5 EUR", second], () => {
+    expect reconcile("ledger").stdout.contains("5.00 EUR  {why}\n")
+  })
+}
+
+test "no name or reference can send the terminal a control character" with scenarios {
+  with_ledger([], () => {
+    write_file("companies", "company,currency\nDE,EUR\n\u{1b}[2J,EUR\n")
+    write_file("ledger", "{fixtures.header}DE,\u{1b}[2J,payable,2026-12-01,\u{1b}[2J,EUR,5,")
+    result = reconcile("ledger")
+    expect result.exit_code == 1 and result.stdout.contains("Warning: ")
+    expect not result.stdout.contains("\u{1b}")
+  })
+}
+
 test "what --transit bridges is reversed on the next day" with scenarios {
   with_ledger(["DE>US 12-31 A 100 EUR"], () => {
     expect reconcile("ledger --transit 1 --journal out").exit_code == 1
