@@ -38,7 +38,7 @@ test "a row that can't be read exactly is refused" {
 test "a book amount that no rate could explain is refused" {
   expect refusal("DE,US,payable,2026-12-01,,EUR,100,90")
     == "the amount and the book amount are both in EUR, but differ"
-  expect refusal("DE,US,payable,2026-12-01,,USD,-100,90")
+  expect refusal("DE,US,payable,2026-12-01,,USD,{each("-100,90", "100,-90")}")
     == "the amount and the book amount have opposite signs"
   expect refusal("DE,US,payable,2026-12-31,revaluation,USD,0,-3.20") == "accepted"
 }
@@ -53,6 +53,28 @@ test "entries that are too large to add up are refused" {
   row = "A,B,payable,2026-12-01,,XAU,-922337203685477.58,0"
   expect read(group, [Sheet { name: "ledger", text: "{header}{row}" }]) fails Mistake {
     message: "the entries are worth over 10^20 EUR in all",
+    ..,
+  }
+}
+
+test "the limit is on all the ledgers together, and counts book amounts too" {
+  group = Group.read(
+    time.YearMonth { year: 2026, month: 12 },
+    "EUR",
+    Sheet { name: "companies", text: "company,currency\nA,GBP\nB,EUR" },
+    Sheet { name: "rates", text: "date,currency,rate\n2026-12-31,GBP,100000" },
+  )
+
+  // Each row is worth half of the limit.
+  row = each(
+    "B,A,payable,2026-12-01,,GBP,500000000000000,0",
+    "A,B,payable,2026-12-01,,EUR,0,-500000000000000",
+  )
+  half = Sheet { name: "half", text: "{header}{row}" }
+  cent = Sheet { name: "cent", text: "{header}B,A,payable,2026-12-01,,EUR,0.01," }
+  expect read(group, [half, half]).size == 2
+  expect read(group, [half, half, cent]) fails Mistake {
+    source: Source { file: "cent", line: 2 },
     ..,
   }
 }

@@ -13,6 +13,7 @@ test "each currency has its own decimal places" {
 test "an amount is never rounded or guessed as it's read" {
   expect euro().read(each("", "-", "1.005", "1,000", "1 000", "(5)", "5 EUR", "1e3")) is none
   expect euro().read("1000000000000000") is none
+  expect euro().read("1.23457E+11") is none
   expect yen().read("0.5") is none
 }
 
