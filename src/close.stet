@@ -17,20 +17,25 @@ pub type Close {
   pub readonly disagreements: List<Disagreement>,  // In the order of the list of companies.
   pub readonly drafts: List<Draft>,                // By company.
 }
+  // Every pair that disagrees has one row, with its own figures.
   claim is_whole_grid(@disagreements, @entries, @group.currency)
+
+  // Each listed gap is corrected once, and the prevailing books never give way.
+  claim every pair: Pair {
+    drafts.drafts_each_gap_once(@drafts, findings_for(pair, @disagreements), pair)
+  }
   claim every draft in @drafts {
     drafts.is_dated_right(draft, @group)
       and drafts.respects(draft, @rule)
       and drafts.is_at_closing_rate(draft, @group)
   }
-  claim drafts.are_bridges_reversed(@drafts)
   claim every draft in @drafts { drafts.is_fair_move(draft, @entries) }
+  claim drafts.are_bridges_reversed(@drafts)
+
+  // Revaluations bring each company's own balances to the closing rate, and do nothing else.
   claim every draft in @drafts { drafts.is_fair_revaluation(draft, @group, @entries, @drafts) }
   claim drafts.revalues_at_most_once(@drafts)
   claim drafts.revalues_all_that_differs(@drafts, @group, @entries)
-  claim every pair: Pair {
-    drafts.drafts_each_gap_once(@drafts, findings_for(pair, @disagreements), pair)
-  }
 
   // An exchange gain or loss is never posted on a debt in the company's own currency.
   claim if every entry in @entries { ledger.is_sound(entry, @group) } {

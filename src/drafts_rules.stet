@@ -1,5 +1,5 @@
-// The terms in which the claims say what the drafts have to be. None of this runs, and it calls
-// none of the code that it judges.
+// The terms in which the claims say what the drafts have to be. None of this runs, and it
+// mustn't be merged with the code that it judges.
 part of drafts
 
 spec fn prevailing(rule: Rule, pair: Pair) -> CompanyId {

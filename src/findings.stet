@@ -228,17 +228,6 @@ fn add_shares(edit gaps: Map<Place, Amount>, entries: [Entry], verdicts: [Verdic
   verdict = verdicts[at]
   spec var added = 0
   for done, cause in Cause.all {
-    invariant every place, gap in gaps {
-      if place.cause == :wrong_sister {
-        if done > 1 and is_place_of(place, entry, verdict) {
-          gap == ((old gaps).get(place) else 0) + signed(entry)
-        } else {
-          (old gaps).get(place) == gap
-        }
-      }
-    }
-
-    invariant every place, _ in old gaps { gaps.has(place) }
     invariant every pair: Pair {
       every currency: Currency {
         moved_shares(gaps.entry_list(), entries, verdicts, pair, currency)
@@ -247,7 +236,6 @@ fn add_shares(edit gaps: Map<Place, Amount>, entries: [Entry], verdicts: [Verdic
       }
     }
 
-    invariant added == Cause.all[..done].sum(each => grid.share(entry, verdict, each))
     invariant every pair: Pair {
       every currency: Currency {
         placed_gap(gaps.entry_list(), pair, currency)
@@ -268,9 +256,6 @@ fn add_shares(edit gaps: Map<Place, Amount>, entries: [Entry], verdicts: [Verdic
 
     gaps.get_or_insert(place, 0) += share
   }
-
-  prove added == if entry.is_late { 0 } else { signed(entry) }
-  prove entries[at..=at] == [entry]
 }
 
 fn members_by_match(verdicts: [Verdict]) -> Map<Size, List<Size>> {

@@ -9,7 +9,7 @@ spec fn partner_of(verdicts: [Verdict], at: Int) -> Int {
     else at
 }
 
-// Whether a match is a mix-up in this currency, whose entries both belong in this pair.
+// Whether this is the pair of a mix-up's right entry.
 spec fn belongs_in(entries: [Entry], verdicts: [Verdict], match_id: Int, pair: Pair) -> Bool {
   entries.get(partner_of(verdicts, match_id))?.pair == pair
 }
@@ -80,8 +80,6 @@ proof fn two_members(members: [Size], a: Int, b: Int) {
   }
 
   claim members.size == 2 and members[0] == min(a, b) and members[1] == max(a, b)
-
-  if members.size > 2 { prove members[0] < members[1] < members[2] }
 }
 
 spec fn has_partner(entries: [Entry], verdicts: [Verdict], at: Int) -> Bool {
@@ -102,12 +100,10 @@ proof fn partners_are_mutual(entries: [Entry], verdicts: [Verdict], at: Int) {
 
   claim has_partner(entries, verdicts, at)
 
+  // The search from the wrong entry finds the right one, and the search from that finds it again.
   wrong = verdicts[at].match_id
-  right = partner_of(verdicts, wrong)
-  prove matching.is_mix_up_match(entries, verdicts, wrong, right)
-  prove wrong != right and verdicts[wrong].match_id == wrong and verdicts[right].match_id == wrong
+  prove matching.is_mix_up_match(entries, verdicts, wrong, partner_of(verdicts, wrong))
   prove range_list(0, verdicts.size)[wrong] == wrong
-  prove partner_of(verdicts, right) == wrong
 }
 
 proof fn mix_ups_cancel(entries: [Entry], verdicts: [Verdict]) {
@@ -156,6 +152,7 @@ proof fn opposites_cancel(count: Int, partner: fn(Int) -> Int, term: fn(Int) -> 
 
   claim range_list(0, count).sum(term) == 0
 
+  // Think of a table in which each row has its term in its partner's column.
   all = range_list(0, count)
   prove every row in 0..count {
     all.sum(column => if column == partner(row) { term(row) } else { 0 }) == term(row)
@@ -170,6 +167,7 @@ proof fn opposites_cancel(count: Int, partner: fn(Int) -> Int, term: fn(Int) -> 
     }
   }
 
+  // Each column has only its partner's term, so the total equals its own negation.
   prove every column in 0..count {
     all.sum(row => if column == partner(row) { term(row) } else { 0 }) == -term(column)
   } by {
