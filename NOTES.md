@@ -33,6 +33,7 @@ Matching:
   codes without ASCII case.
 - An invoice and a payment that share a reference are never in dispute with each other.
 - What A owes B and what B owes A are separate pairs, and are never netted.
+- `--transit` counts back from month end, so more days than the month has reach into earlier months.
 - An entry with an amount of 0 and a book amount is a revaluation, and needs no partner.
 
 Figures and drafts:
@@ -50,7 +51,8 @@ Input:
 - Every currency that's used needs a rate dated in the month, even if only next month's entries use
   it. Two different rates for one currency and day are refused.
 - An amount may have no more decimal places than ISO 4217 gives its currency (two if it's unlisted),
-  and no exponent or thousands separator.
+  apart from trailing zeros, and no exponent or thousands separator.
+- Two columns with the same name are refused, even if they'd be ignored.
 - A book amount is refused if its sign is opposite to the amount's, or if it differs from an amount
   in the same currency.
 - So that sums stay exact, an amount has to be under about 9.2 × 10^14, a rate under about

@@ -57,20 +57,49 @@ amounts like -1234.50.
 Rounding is what's left when each figure is rounded by itself to the group's currency.
 
 ## What's proved and what's tested
-These are proved for any entries, however they were matched:
-- Every draft's debits equal its credits, in its company's currency.
-- A pair's receivable and payable count each of its entries up to month end once, and its causes add
-  up to their difference. That's exact before rounding. In the grid's figures it includes Rounding,
-  which is at most 3 of the currency's smallest unit for a pair.
-- A pair's causes other than Exchange add up to its whole disagreement in the original currencies, at
-  the closing rates, and the listed disagreements add up to it in each currency. Exchange is zero
-  where neither company converted anything.
-- A draft that posts to exchange gain or loss changes no original amount.
-- The draft that's made for a timing, disputed or one-sided gap is in the books that don't prevail,
-  and closes that gap exactly in the original currency.
+These are proved of every reconciliation that finishes, for any entries, rule, window and transit
+days. The claims are gathered in src/close.stet.
 
-The rest is only tested: reading the files (including which entries fall after month end), matching,
-which of the four other causes a gap is given, that every gap gets its draft, the book amounts of
-drafts, and the printing. Tests on generated ledgers plant known mistakes and look for their causes,
-and post the saved journal to see that every pair then agrees. A million entries took 3 seconds and
-0.5 GB, or 15 seconds and 2.6 GB when none of them matched.
+The grid:
+- A pair has a row if its receivable and payable round to different figures, or if it disagrees in
+  any original currency. No pair has two, and the Total line adds up the rows.
+- A row's receivable and payable count each of the pair's entries up to month end once, and its
+  causes add up to their difference. That includes Rounding, which is at most 3 of the currency's
+  smallest unit for a pair.
+- Exchange is only what's left of the difference once the pair's whole disagreement in the original
+  currencies is taken out, at the closing rates. The four other causes hold that disagreement, to
+  within their rounding, and the listed disagreements add up to it exactly in each currency.
+
+The drafts:
+- Every draft's debits equal its credits, in its company's currency.
+- Once they're all posted, every pair agrees at month end in every original currency.
+- Each listed disagreement has one draft that closes it exactly, and there's no correction without
+  one. A wrong sister is listed under two pairs, and one move closes both.
+- No draft for timing, a dispute or a one-sided entry is in the books that prevail. Its book amount
+  is its original amount at the closing rate, to the nearest cent or yen.
+- Each bridge is reversed exactly, once, on the day after month end. All else is dated at month end.
+- A move takes an entry, at the amounts at which it was booked, to a sister that has the other side
+  of the same amount and names that entry's company.
+- A revaluation changes no original amount. It takes a company's own corrected balance to the closing
+  rate, to the nearest cent or yen, so it can't take up a disagreement. In a pair that still has a
+  difference after the corrections, each balance that's off that rate is revalued once.
+- No exchange gain or loss is posted on a debt in the company's own currency.
+
+Of reading, it's proved that an entry is left out of the balances exactly when it's dated after
+month end, and that its book amount is in its company's currency.
+
+The proofs start at the entries and closing rates that were read, and stop at the figures that are
+handed over to be printed or saved. So these are only tested:
+- Reading: that every row becomes one entry with the right amounts, which rate is the closing rate,
+  and that bad input is refused with its file and line and nothing is drafted.
+- Matching: which entries belong together, and so which of the four other causes a gap is given.
+  Tests on generated ledgers plant known mistakes and look for their causes, and check that what's
+  called timing does close by itself.
+- That each of those four columns shows its own cause's disagreements, and the references on drafts.
+- The options, the exit code, the warnings, and the text of the report and the saved files. Tests on
+  generated ledgers compare the printed grid with sums by hand and the printed drafts with the
+  journal, and post the journal to see that every pair then agrees.
+
+It isn't proved that a run finishes. Overflow and a few assumptions, such as that no entry is matched
+twice, are checked as it runs, and would stop it with an error. A million entries
+took 3 seconds and 0.5 GB, or 15 seconds and 2.6 GB when none of them matched.
