@@ -230,3 +230,11 @@ test "the audit trail replaces neither an input nor the journal" with scenarios 
     expect (read_file("new") else "").starts_with("entry,date,")
   })
 }
+
+test "two ditto marks don't hide the rows between them" with scenarios {
+  rows = [`DE>FR 12-01 " 100 EUR`, "DE>FR 12-02 B 7 EUR", `DE>FR 12-03 " 50 EUR`]
+  with_ledger([rows[0], rows[1], rows[2], "FR<DE 12-01 - 50 EUR"], () => {
+    expect reconcile("ledger")
+      == refused("ledger:2: a quote that opens here takes in other rows, so it may be a stray one")
+  })
+}
