@@ -53,6 +53,8 @@ Input:
 - An amount may have no more decimal places than ISO 4217 gives its currency (two if it's unlisted),
   apart from trailing zeros, and no exponent or thousands separator.
 - Two columns with the same name are refused, even if they'd be ignored.
+- A quoted cell may run over several lines. It's refused if it also has a row's worth of commas and a
+  date between them, since that's what two stray quotes make of the rows that they enclose.
 - A book amount is refused if its sign is opposite to the amount's, or if it differs from an amount
   in the same currency.
 - So that sums stay exact, an amount has to be under about 9.2 × 10^14, a rate under about

@@ -40,14 +40,29 @@ pub fn Sheet.each_row<T: csv.Csv + Owned>(self, handle: fn(T, Source) fails Mist
     }
   }
 
+  refuse_hidden_rows(reader.names, Source { file: @name, line: 1 })
   while (reader.next() catch e { fail @unreadable(e) }) {
     if reader.row.all(cell => cell.is_blank()) { continue }
     source = Source { file: @name, line: reader.line }
+    refuse_hidden_rows(reader.row, source)
     row = reader.decode<T>(csv.RecordOptions { trim_cells: true }) catch e {
       fail source.mistake("{e.column}: {e.message}")
     }
 
     handle(row, source)
+  }
+}
+
+const cell_ends = ascii_set(",\n")
+
+// Two stray quotes in one column are valid CSV, and make one cell of all that's between them. Such
+// a cell has a line break and the rest of a row, with its commas and its date.
+fn refuse_hidden_rows(cells: [Text], source: Source) {
+  for cell in cells {
+    if not cell.has('\n') or cell.count(",") < cells.size - 1 { continue }
+    if cell.split_in(cell_ends).any(piece => time.Date.parse(piece.trim()) is not none) {
+      fail source.mistake("a quote that opens here takes in other rows, so it may be a stray one")
+    }
   }
 }
 
