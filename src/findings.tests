@@ -22,3 +22,18 @@ test "mistakes that offset each other are both listed" {
 test "a single yen is listed" {
   expect found(["JP>US 12-01 A 1001 JPY", "US<JP 12-01 A 1000 JPY"]) == "disputed 1 JPY"
 }
+
+test "an invoice that the buyer never booked isn't timing, just because it's paid next month" {
+  expect found(["DE>US 12-01 A 100 USD", "US<DE 01-05 A -100 USD", "DE>US 01-05 A -100 USD"])
+    == "one_sided 100.00 USD"
+}
+
+test "nor is one that the buyer booked twice" {
+  expect found([
+    "DE>US 12-01 A 100 USD",
+    "US<DE 12-01 A 100 USD",
+    "US<DE 12-02 A 100 USD",
+    "US<DE 01-05 A -100 USD",
+    "DE>US 01-06 A -100 USD",
+  ]) == "one_sided -100.00 USD"
+}
