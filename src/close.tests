@@ -449,6 +449,50 @@ test "each planted slip is given its cause" (sales: List<Sale>) {
   expect found == story.expected
 }
 
+fn causes(close: Close) -> List<(Pair, Cause, Text)> {
+  listed = close.disagreements.flat_map(each => each.findings)
+  listed
+    .map(finding => (finding.pair, finding.cause, "{finding.gap}"))
+    .sorted_by(each => (each.0, Int(each.1), each.2[..]))
+}
+
+// What both companies book next month under a sale's reference, whether or not the sale was right.
+type Sequel = payment | credit_note | extra_charge
+type Halves = together | seller_first | buyer_first | seller_splits | buyer_splits
+
+test "what both sides book next month doesn't change this month's causes" (
+  sales: List<(Sale, Sequel, Halves)>,
+) {
+  rows = story_of(sales.map(each => each.0)).rows
+  var later = List<Text>()
+  for number, (sale, sequel, halves) in sales {
+    if sale.seller == sale.buyer { continue }
+    amount = match sequel {
+      :payment => -1000 * (number + 1)
+      :credit_note => -7
+      :extra_charge => 7
+    }
+
+    // An extra charge in parts can't be told from a correction of the invoice.
+    part = if sequel == :extra_charge { 0 } else { -3 }
+    sold = "{sale.seller.text}>{sale.buyer.text}"
+    bought = "{sale.buyer.text}<{sale.seller.text}"
+    booked: List<(Text, Int, Int)> = match halves {
+      :together => [(sold, 5, amount), (bought, 5, amount)]
+      :seller_first => [(sold, 5, amount), (bought, 6, amount)]
+      :buyer_first => [(sold, 6, amount), (bought, 5, amount)]
+      :seller_splits => [(sold, 6, amount - part), (sold, 7, part), (bought, 5, amount)]
+      :buyer_splits => [(sold, 5, amount), (bought, 6, amount - part), (bought, 7, part)]
+    }
+
+    for (books, day, each) in booked {
+      later.push(row("{books} 01-0{day} R{number} {each} {sale.code.text}"))
+    }
+  }
+
+  expect causes(reconcile(rows + later, :seller)) == causes(reconcile(rows, :seller))
+}
+
 test "once planted slips are mended, a second run drafts nothing" (sales: List<Sale>, rule: Rule) {
   rows = story_of(sales).rows
   expect reconcile(posted(rows, reconcile(rows, rule).drafts), rule).drafts == []
