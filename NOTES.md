@@ -25,6 +25,8 @@ Matching:
 - Evidence is tried in this order: a reference's totals, a reference and an amount, a reference alone
   (a dispute), a reference and an amount under another sister, an amount and a date, a reversal in
   the same books, and an amount and a date under another sister.
+- What both companies have booked next month under one reference, in the same amount or total, is no
+  evidence of timing, unless the month's own entries are still waiting for just that amount.
 - Last of all, equal amounts up to month end match at any distance if neither has a reference.
 - Among equal amounts the oldest are matched first, and the month's own before next month's.
 - A wrong sister is only named if each entry is the other's only candidate, in the same amount and

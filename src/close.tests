@@ -467,6 +467,9 @@ test "what both sides book next month doesn't change this month's causes" (
   var later = List<Text>()
   for number, (sale, sequel, halves) in sales {
     if sale.seller == sale.buyer { continue }
+
+    // A full reversal looks like this payment, and the month's own entries are matched first.
+    if sale.slip == :reversed_in_error and sequel == :payment { continue }
     amount = match sequel {
       :payment => -1000 * (number + 1)
       :credit_note => -7

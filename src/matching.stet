@@ -71,6 +71,7 @@ pub fn pair_up(entries: [Entry], month_end: time.Date, options: Options) -> List
   claim are_mix_ups_paired(entries, result)
 
   var matcher = Matcher(entries)
+  matcher.match_next_month()
   matcher.match_reference_totals()
   matcher.match_reference_and_amount()
   matcher.match_disputes()
@@ -184,6 +185,34 @@ fn reference_of(entry: Entry) -> Text? {
   if entry.reference_key.is_empty() { none } else { entry.reference_key }
 }
 
+// Matches what both sides have booked next month under one reference, in the same amount or total.
+// It leaves the month's gap as it was, so half of it mustn't be taken to close that. But the
+// month's own entries have first call on the same amount or total.
+fn Matcher.match_next_month(edit self) {
+  var awaited = Set<Size>()
+  groups = @leftovers_by(entry => (entry.pair, try reference_of(entry), entry.original))
+  for _, members in groups {
+    for (up, down) in @opposites(members, none) {
+      match (@entries[up].is_late, @entries[down].is_late) {
+        (true, true) => @settle([up, down], :reference, :timing)
+        (true, false) => awaited.add(up)
+        (false, true) => awaited.add(down)
+        (false, false) => {}
+      }
+    }
+  }
+
+  totals = @leftovers_by(entry => {
+    (entry.pair, try reference_of(entry), entry.original.currency, entry.original.amount > 0)
+  })
+
+  for _, members in totals {
+    for_month = if @entries[members[0]].is_late { 0 } else { @count_until_agreed(members) else 0 }
+    rest = members[for_month..].filter(at => @entries[at].is_late and not awaited.has(at))
+    if @count_until_agreed(rest) is some(count) { @settle(rest[..count], :reference, :timing) }
+  }
+}
+
 // Matches a reference whose totals agree at month end, or come to agree afterward. Either side may
 // have split it over several entries.
 fn Matcher.match_reference_totals(edit self) {
@@ -264,11 +293,15 @@ fn Matcher.match_without_references(edit self) {
   for _, members in groups { @pair_off(members, none, :amount_alone) }
 }
 
-// Matches gaps of one size and opposite signs, oldest first, and no more than `window` days apart.
 fn Matcher.pair_off(edit self, members: [Size], window: Days?, basis: Basis) {
+  for (up, down) in @opposites(members, window) { @settle([up, down], basis, :timing) }
+}
+
+// Pairs gaps of one size and opposite signs, oldest first, and no more than `window` days apart.
+fn Matcher.opposites(self, members: [Size], window: Days?) -> List<(Size, Size)> {
   raising = members.filter(at => @entries[at].gap() > 0)
   lowering = members.filter(at => @entries[at].gap() < 0)
-  var up = 0, down = 0
+  var pairs = List<(Size, Size)>(), up = 0, down = 0
   while up < raising.size and down < lowering.size {
     days = time.days_between(@entries[raising[up]].date, @entries[lowering[down]].date)
     if window is some(limit) and days.abs() > limit {
@@ -276,10 +309,12 @@ fn Matcher.pair_off(edit self, members: [Size], window: Days?, basis: Basis) {
       continue
     }
 
-    @settle([raising[up], lowering[down]], basis, :timing)
+    pairs.push((raising[up], lowering[down]))
     up += 1
     down += 1
   }
+
+  pairs
 }
 
 // Whether `entry` names the wrong sister: `partner` is the other side of it, and names its keeper,

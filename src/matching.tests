@@ -73,8 +73,36 @@ test "an entry that was reversed in the month isn't matched with next month's" {
 
 test "the order of one day's rows makes no difference" {
   rows = ["US>JP 12-01 A 1 JPY", "JP<US 01-20 A -1 JPY", "US>JP 01-20 A -1 JPY"]
-  expect matches(rows) == "[0, 2] reference timing; [1] unmatched timing"
-  expect matches([rows[0], rows[2], rows[1]]) == "[0, 1] reference timing; [2] unmatched timing"
+  expect matches(rows) == "[0] unmatched one_sided; [1, 2] reference timing"
+  expect matches([rows[0], rows[2], rows[1]]) == "[0] unmatched one_sided; [1, 2] reference timing"
+
+  [sale, first, second, payment] = [
+    "US>JP 12-01 A 3 JPY",
+    "JP<US 01-20 A 1 JPY",
+    "JP<US 01-20 A 2 JPY",
+    "JP<US 01-20 A -5 JPY",
+  ]
+  expect matches([sale, first, second, payment])
+    == "[0, 1, 2] reference timing; [3] unmatched timing"
+  expect matches([sale, payment, first, second])
+    == "[0, 2, 3] reference timing; [1] unmatched timing"
+}
+
+test "a fee that the buyer always books late is matched with the month's own first" {
+  expect matches(["DE>US 12-31 FEE 5 USD", "US<DE 01-02 FEE 5 USD", "DE>US 01-31 FEE 5 USD"])
+    == "[0, 1] reference timing; [2] unmatched timing"
+  expect matches([
+    "DE>US 12-31 FEE 5 USD",
+    "US<DE 01-02 FEE 2 USD",
+    "US<DE 01-02 FEE 3 USD",
+    "DE>US 01-31 FEE 5 USD",
+  ]) == "[0, 1, 2] reference timing; [3] unmatched timing"
+  expect matches([
+    "DE>US 11-30 FEE 4 USD",
+    "DE>US 12-31 FEE 5 USD",
+    "US<DE 01-02 FEE 5 USD",
+    "DE>US 01-31 FEE 5 USD",
+  ]) == "[0] unmatched one_sided; [1, 2] reference timing; [3] unmatched timing"
 }
 
 test "an old entry doesn't hold up a later match" {
