@@ -73,3 +73,9 @@ test "what a settled invoice left behind is cleared" {
 test "a pair that agrees is left alone, even at an old rate" {
   expect revalued(:seller, ["DE>FR 12-01 A 100 USD 95", "FR<DE 12-01 A 100 USD 95"]) == []
 }
+
+test "an entry that was taken back isn't moved, at the cost of the sister that it named" {
+  rows = ["DE>US 12-01 A 5 EUR", "DE>US 12-02 A -5 EUR", "FR<DE 12-01 A 5 EUR"]
+  expect corrected(:seller, rows)
+    == ["FR 2026-12-31: payable DE 5.00 EUR 500, suspense DE -5.00 EUR -500"]
+}
