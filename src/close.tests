@@ -362,6 +362,10 @@ data Sale {
   is_early: Bool,
 }
 
+fn Sale.bystander(self) -> Name {
+  Name.all.first_where(name => name != @seller and name != @buyer) else panic("four names")
+}
+
 // Books sales whose slips are known, and works out what each pair should show for each cause.
 type Story { rows: List<Text> = [], expected: Map<(Text, Text, Cause, Text), Int> = Map() }
 
@@ -373,7 +377,7 @@ fn Story.note(edit self, seller: Name, buyer: Name, cause: Cause, code: Code, wh
 fn Story.book(edit self, sale: Sale, number: Int) {
   Sale { seller, buyer, code, slip, is_sellers_slip, is_early, .. } = sale
   amount = 1000 * (number + 1)
-  third = Name.all.first_where(name => name != seller and name != buyer) else panic("four names")
+  third = sale.bystander()
   sold = "{seller.text}>{buyer.text}"
   bought = "{buyer.text}<{seller.text}"
   (proper, slipping, sign) = if is_sellers_slip { (bought, sold, -1) } else { (sold, bought, 1) }
@@ -494,6 +498,38 @@ test "what both sides book next month doesn't change this month's causes" (
   }
 
   expect causes(reconcile(rows + later, :seller)) == causes(reconcile(rows, :seller))
+}
+
+test "an entry that named a bystander, and was taken back, changes nothing" (sales: List<Sale>) {
+  rows = story_of(sales).rows
+  var undone = List<Text>()
+  for number, sale in sales {
+    // A second entry under the wrong sister would be a second candidate, and stop the move.
+    if sale.seller == sale.buyer or sale.slip == :wrong_sister { continue }
+    third = sale.bystander()
+    books = if sale.is_sellers_slip { "{sale.seller.text}>" } else { "{sale.buyer.text}<" }
+    reference = if sale.naming == :agreed { "R{number}" } else { "Y{number}" }
+    for (day, sign) in [("12-25", 1), ("12-26", -1)] {
+      amount = sign * 1000 * (number + 1)
+      undone.push(row("{books}{third.text} {day} {reference} {amount} {sale.code.text}"))
+    }
+  }
+
+  expect causes(reconcile(rows + undone, :seller)) == causes(reconcile(rows, :seller))
+}
+
+test "no move leaves its entry's own reversal behind" (scribbles: List<Scribble>, search: Search) {
+  rows = scribbled(scribbles)
+  close = reconcile(rows, :seller, search.options())
+  listed = close.disagreements.flat_map(each => each.findings)
+  alone = listed.filter(finding => finding.basis == :unmatched).map(finding => finding.entries[0])
+  for finding in listed.filter(each => each.cause == :wrong_sister) {
+    moved = finding.mix_up().0
+    expect not alone.any(entry => {
+      (entry.pair, entry.side, entry.reference) == (moved.pair, moved.side, moved.reference)
+        and entry.original == moved.original.negated()
+    })
+  }
 }
 
 test "once planted slips are mended, a second run drafts nothing" (sales: List<Sale>, rule: Rule) {
