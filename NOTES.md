@@ -31,6 +31,8 @@ Matching:
 - Among equal amounts the oldest are matched first, and the month's own before next month's.
 - A wrong sister is only named if each entry is the other's only candidate, in the same amount and
   currency. Otherwise both stay one-sided.
+- An entry isn't moved if that would leave its own reversal, dated up to month end, unmatched. The
+  two cancel each other.
 - References are compared without case, spaces or ASCII punctuation, and company names and currency
   codes without ASCII case.
 - An invoice and a payment that share a reference are never in dispute with each other.

@@ -1,7 +1,7 @@
 // Pairs entries in their original currency. Book amounts and rates play no part here.
 import time
 import ./group { CompanyId }
-import ./ledger { Entry, Side }
+import ./ledger { Entry, Pair, Side }
 import ./money { Amount, Money }
 
 // Why two companies disagree in the original currency. Exchange rates aren't among these, so no
@@ -64,30 +64,27 @@ pub spec fn are_mix_ups_paired(entries: [Entry], verdicts: [Verdict]) -> Bool {
   }
 }
 
-// Returns each entry's verdict. Stronger evidence is tried first, so that a coincidence of amounts
-// can't take an entry from the partner that its reference names.
+// Returns each entry's verdict.
 pub fn pair_up(entries: [Entry], month_end: time.Date, options: Options) -> List<Verdict> {
   claim result.size == entries.size
   claim are_mix_ups_paired(entries, result)
 
-  var matcher = Matcher(entries)
-  matcher.match_next_month()
-  matcher.match_reference_totals()
-  matcher.match_reference_and_amount()
-  matcher.match_disputes()
-  matcher.search_other_pairs(:reference, none)
+  // A reversal looks like a payment, so it's only known for one when nothing else explains it. Its
+  // entry may have been matched by then, so the two are set aside, and the matching starts again.
+  var reversals = List<(Size, Size)>()
+  loop {
+    var matcher = Matcher(entries)
+    for (entry, reversal) in reversals { matcher.settle([entry, reversal], :reversal, :timing) }
+    matcher.match_all(options.window)
+    overlooked = matcher.reversed_moves()
+    if overlooked.is_empty() {
+      return List.filled_by(entries.size, at => {
+        matcher.verdicts[at] else alone(at, entries[at], month_end, options.transit)
+      })
+    }
 
-  // What the month explains by itself isn't offered to next month's entries.
-  for reach in Reach.all {
-    matcher.match_amount_and_date(reach, options.window)
-    matcher.match_reversals(reach)
+    reversals.append(overlooked)
   }
-
-  matcher.search_other_pairs(:amount_and_date, options.window)
-  matcher.match_without_references()
-  List.filled_by(entries.size, at => {
-    matcher.verdicts[at] else alone(at, entries[at], month_end, options.transit)
-  })
 }
 
 fn alone(at: Size, entry: Entry, month_end: time.Date, transit: Days) -> Verdict {
@@ -145,6 +142,27 @@ fn Matcher.new(entries: [Entry]) -> Matcher {
   })
 
   Matcher { entries, by_date, verdicts: List.filled(entries.size, none) }
+}
+
+// Stronger evidence is tried first, so that a coincidence of amounts can't take an entry from the
+// partner that its reference names.
+fn Matcher.match_all(edit self, window: Days) {
+  claim @entries == old @entries
+
+  @match_next_month()
+  @match_reference_totals()
+  @match_reference_and_amount()
+  @match_disputes()
+  @search_other_pairs(:reference, none)
+
+  // What the month explains by itself isn't offered to next month's entries.
+  for reach in Reach.all {
+    @match_amount_and_date(reach, window)
+    @match_reversals(reach)
+  }
+
+  @search_other_pairs(:amount_and_date, window)
+  @match_without_references()
 }
 
 // Groups the entries that are still unmatched, and leaves out those that have no key.
@@ -380,4 +398,32 @@ fn Matcher.dated_near(self, date: time.Date, window: Days?, members: [Size]) -> 
   from = members.partition_point(at => time.days_between(@entries[at].date, date) > limit)
   to = members.partition_point(at => time.days_between(date, @entries[at].date) <= limit)
   members[from..to]
+}
+
+// What one company has booked with one sister under one reference.
+data Booking { pair: Pair, side: Side, reference_key: Text, original: Money }
+
+fn Booking.of(entry: Entry) -> Booking {
+  Entry { pair, side, reference_key, original, .. } = entry
+  Booking { pair, side, reference_key, original }
+}
+
+fn Booking.reversed(self) -> Booking { Booking { ..self, original: @original.negated() } }
+
+// Returns each entry that would be moved to another sister, with the leftover that takes it back.
+// To move it would leave the sister that it names with a debt that was never there.
+fn Matcher.reversed_moves(self) -> List<(Size, Size)> {
+  var moves = Map<Booking, Size>()
+  for at in @by_date {
+    if @verdicts[at] is some(verdict)
+        and verdict.cause == :wrong_sister
+        and verdict.match_id == at {
+      moves[Booking.of(@entries[at]).reversed()] = at
+    }
+  }
+
+  @by_date.filter_map(at => {
+    if @verdicts[at] is not none or @entries[at].is_late { return none }
+    (try moves.swap_remove(Booking.of(@entries[at])), at)
+  })
 }
