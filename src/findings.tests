@@ -37,3 +37,12 @@ test "nor is one that the buyer booked twice" {
     "DE>US 01-06 A -100 USD",
   ]) == "one_sided -100.00 USD"
 }
+
+test "last month's bridge is no disagreement, once the entry that it waited for is in" {
+  expect found([
+    "DE>US 11-29 A 100 USD",
+    "US<DE 11-30 A 100 USD",
+    "US<DE 12-01 A -100 USD",
+    "US<DE 12-02 X 100 USD",
+  ]) == ""
+}
