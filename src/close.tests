@@ -1,11 +1,13 @@
 // Whole reconciliations of generated ledgers, judged by the rules in NOTES.md.
 import csv
+import time
 import ./fixtures { entries_of, row, sample_group }
 import ./journal
 import ./ledger { Side }
 import ./matching { Cause }
 import ./money { Amount }
 import ./report
+import ./sheet { Sheet }
 import ./trail
 
 table Name | text: Str {
@@ -530,6 +532,40 @@ test "no move leaves its entry's own reversal behind" (scribbles: List<Scribble>
         and entry.original == moved.original.negated()
     })
   }
+}
+
+fn reconcile_january(rows: [Text]) -> Close {
+  group = Group.read(
+    time.YearMonth { year: 2027, month: 1 },
+    "EUR",
+    Sheet { name: "companies", text: fixtures.companies },
+    Sheet { name: "rates", text: fixtures.rates.replace("2026-12", "2027-01") },
+  )
+  entries = ledger.read(group, [Sheet { name: "ledger", text: fixtures.header + rows.join("\n") }])
+  Close(group, entries, :seller, usual)
+}
+
+// Whether a sale is paid in January, and then under what references.
+type Payment = unpaid | unrelated | seller_cites_sale | buyer_cites_sale
+
+test "posting the bridges doesn't change next month's causes" (
+  sales: List<(Sale, Payment)>,
+  rule: Rule,
+  transit: Span,
+) {
+  var rows = story_of(sales.map(each => each.0)).rows
+  drafts = reconcile(rows, rule, matching.Options { ..usual, transit: transit.days }).drafts
+  bridges = drafts.filter(draft => draft.purpose is :timing | :timing_reversal)
+  for number, (sale, payment) in sales {
+    if sale.seller == sale.buyer or sale.slip != :late or payment == :unpaid { continue }
+    received = if payment == :seller_cites_sale { "R{number}" } else { "BANK{number}" }
+    paid = if payment == :buyer_cites_sale { "R{number}" } else { "PAY{number}" }
+    money = "{-1000 * (number + 1)} {sale.code.text}"
+    rows.push(row("{sale.seller.text}>{sale.buyer.text} 01-09 {received} {money}"))
+    rows.push(row("{sale.buyer.text}<{sale.seller.text} 01-08 {paid} {money}"))
+  }
+
+  expect causes(reconcile_january(posted(rows, bridges))) == causes(reconcile_january(rows))
 }
 
 test "once planted slips are mended, a second run drafts nothing" (sales: List<Sale>, rule: Rule) {
