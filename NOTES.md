@@ -33,6 +33,9 @@ Matching:
   currency. Otherwise both stay one-sided.
 - An entry isn't moved if that would leave its own reversal, dated up to month end, unmatched. The
   two cancel each other.
+- An entry on the last day of an earlier month that's taken back the next day, under its reference,
+  is taken for a bridge. The two cancel each other if matching them like any others would leave one
+  of them over, or two other entries of their amounts in the same books.
 - References are compared without case, spaces or ASCII punctuation, and company names and currency
   codes without ASCII case.
 - An invoice and a payment that share a reference are never in dispute with each other.

@@ -76,7 +76,8 @@ pub fn pair_up(entries: [Entry], month_end: time.Date, options: Options) -> List
     var matcher = Matcher(entries)
     for (entry, reversal) in reversals { matcher.settle([entry, reversal], :reversal, :timing) }
     matcher.match_all(options.window)
-    overlooked = matcher.reversed_moves()
+    var overlooked = matcher.stale_bridges()
+    if overlooked.is_empty() { overlooked = matcher.reversed_moves() }
     if overlooked.is_empty() {
       return List.filled_by(entries.size, at => {
         matcher.verdicts[at] else alone(at, entries[at], month_end, options.transit)
@@ -425,5 +426,34 @@ fn Matcher.reversed_moves(self) -> List<(Size, Size)> {
   @by_date.filter_map(at => {
     if @verdicts[at] is not none or @entries[at].is_late { return none }
     (try moves.swap_remove(Booking.of(@entries[at])), at)
+  })
+}
+
+// Returns the bridges of earlier months that have taken other entries' partners, each with its
+// reversal. A bridge is an entry on a month's last day that's taken back on the next. It shows that
+// it's in the way if one of the two is left over, or its books have leftovers like both.
+fn Matcher.stale_bridges(self) -> List<(Size, Size)> {
+  var awaiting = Map<(Booking, time.Date), List<Size>>(), bridges = List<(Size, Size)>()
+  for at in @by_date {
+    entry = @entries[at]
+    if entry.is_late or @verdicts[at]?.basis == :reversal { continue }
+    if entry.date.plus_days(1) is some(next) and next.day == 1 {
+      awaiting.get_or_insert((Booking.of(entry).reversed(), next), []).push(at)
+    } else if entry.date.day == 1 {
+      edit waiting = awaiting.get((Booking.of(entry), entry.date)) else continue
+      if waiting.pop() is some(bridge) { bridges.push((bridge, at)) }
+    }
+  }
+
+  if bridges.is_empty() { return [] }
+  leftovers = @leftovers_by(entry => {
+    if entry.is_late { none } else { (entry.pair, entry.side, entry.original) }
+  })
+
+  bridges.filter(((bridge, reversal)) => {
+    Entry { pair, side, original, .. } = @entries[bridge]
+    @verdicts[bridge] is none
+      or @verdicts[reversal] is none
+      or (leftovers.has((pair, side, original)) and leftovers.has((pair, side, original.negated())))
   })
 }

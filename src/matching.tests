@@ -139,6 +139,25 @@ test "a reversal cancels its entry, unless the sister has booked both" {
     == "[0, 2] amount_and_date timing; [1, 3] amount_and_date timing"
 }
 
+test "an accrual that both sides reversed isn't taken for a bridge" {
+  expect matches([
+    "DE>US 11-30 A 5 USD",
+    "DE>US 12-01 A -5 USD",
+    "US<DE 11-30 X 5 USD",
+    "US<DE 12-01 Y -5 USD",
+    "DE>US 12-20 B 5 USD",
+  ]) == "[0, 2] amount_and_date timing; [1, 3] amount_and_date timing; [4] unmatched one_sided"
+}
+
+test "an old bridge doesn't hide what became of its entry" {
+  (arrived, verdict) = each(
+    ("US<DE 12-02 A 4 USD", "reference disputed"),
+    ("US<FR 12-02 A 5 USD", "reference wrong_sister"),
+  )
+  expect matches(["DE>US 11-29 A 5 USD", "US<DE 11-30 A 5 USD", "US<DE 12-01 A -5 USD", arrived])
+    == "[0, 3] {verdict}; [1, 2] reversal timing"
+}
+
 test "only the last days that were asked for count as in transit" {
   rows = ["DE>US 12-29 A 1 USD", "DE>US 12-30 B 2 USD", "DE>US 12-31 C 3 USD"]
   expect matches(rows, transit: 2)
