@@ -238,3 +238,10 @@ test "two ditto marks don't hide the rows between them" with scenarios {
       == refused("ledger:2: a quote that opens here takes in other rows, so it may be a stray one")
   })
 }
+
+test "a late entry under the wrong sister isn't said to close the gap" with scenarios {
+  with_ledger(["DE>FR 12-30 A 5 EUR", "FR<JP 01-02 A 5 EUR"], () => {
+    expect reconcile("ledger").stdout
+      .contains("Timing    5.00 EUR  Booked after month end, but FR named JP in place of DE\n")
+  })
+}
