@@ -313,6 +313,27 @@ test "the report prints every disagreement, with every entry behind it" (
   expect at == lines.size
 }
 
+test "where the report says that later entries close a gap, the pair's own do" (
+  scribbles: List<Scribble>,
+  search: Search,
+) {
+  close = reconcile(scribbled(scribbles), :seller, search.options())
+  lines = printed_table(report.text(close), "Disagreements in the original currency")
+  var at = 0
+  for finding in close.disagreements.flat_map(each => each.findings) {
+    if lines[at].contains("close the gap") or lines[at].contains("Reversed after") {
+      later = finding.entries.filter(entry => {
+        entry.is_late
+          and (entry.pair, entry.original.currency) == (finding.pair, finding.gap.currency)
+      })
+
+      expect finding.gap.amount + later.sum(entry => entry.gap()) == 0
+    }
+
+    at += 1 + finding.entries.size
+  }
+}
+
 test "the report prints the drafts that the journal saves, and they balance as written" (
   scribbles: List<Scribble>,
   rule: Rule,
