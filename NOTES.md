@@ -31,6 +31,8 @@ Matching:
 - Among equal amounts the oldest are matched first, and the month's own before next month's.
 - A wrong sister is only named if each entry is the other's only candidate, in the same amount and
   currency. Otherwise both stay one-sided.
+- An entry that's booked after month end under the wrong sister is timing for now. The report says
+  whom it named, and the next close moves it.
 - An entry isn't moved if that would leave its own reversal, dated up to month end, unmatched. The
   two cancel each other.
 - An entry on the last day of an earlier month that's taken back the next day, under its reference,

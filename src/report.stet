@@ -7,7 +7,7 @@ import ./findings { Finding }
 import ./grid
 import ./group { Group }
 import ./journal
-import ./ledger { Entry }
+import ./ledger { Entry, Pair }
 import ./matching { Cause }
 import ./money { Amount, Currency, Money }
 import ./warnings
@@ -117,17 +117,27 @@ fn explanation(finding: Finding, group: Group) -> Text {
   why: Text = match finding.cause {
     :timing if finding.basis == :unmatched => "Taken to be in transit at month end"
     :timing if finding.basis == :reversal => "Reversed after month end"
+    :timing
+        if finding.entries.first_where(entry => entry.is_late) is some(late)
+          and late.pair != finding.pair => {
+      "Booked after month end, but {misnaming(late, finding.pair, group)}"
+    }
     :timing => "Entries dated after month end close the gap"
     :wrong_sister => {
       (wrong, right) = finding.mix_up()
-      named = group.name(wrong.sister())
-      "{group.name(wrong.company())} named {named} in place of {group.name(right.company())}"
+      misnaming(wrong, right.pair, group)
     }
     :disputed => "The same reference, but another amount or currency"
     :one_sided => "Only {group.name(finding.entries[0].company())} has booked it"
   }
 
   if finding.basis == :amount_and_date { "{why} (matched by amount and date only)" } else { why }
+}
+
+// Says whom an entry names, and whom it should.
+fn misnaming(entry: Entry, right: Pair, group: Group) -> Text {
+  meant = group.name(right.keeper(entry.side.other()))
+  "{group.name(entry.company())} named {group.name(entry.sister())} in place of {meant}"
 }
 
 fn evidence(entry: Entry, group: Group) -> Text {
