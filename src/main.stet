@@ -48,8 +48,10 @@ fn refuse_repeated_files(options: Options) {
   var files = options.ledgers + [options.companies, options.rates]
   if options.journal is some(file) { files.push(file) }
   if options.matches is some(file) { files.push(file) }
-  for at, file in files {
-    if files[..at].any(earlier => io.is_same_file(earlier.path(), file.path())) {
+  var seen = Set<(Int, Int)>()
+  for file in files {
+    stat = io.stat(file.path()) else continue
+    if not seen.add((stat.device, stat.inode)) {
       fail Refusal { message: "{file.text()} is given twice" }
     }
   }
