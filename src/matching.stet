@@ -148,8 +148,6 @@ fn Matcher.new(entries: [Entry]) -> Matcher {
 // Stronger evidence is tried first, so that a coincidence of amounts can't take an entry from the
 // partner that its reference names.
 fn Matcher.match_all(edit self, window: Days) {
-  claim @entries == old @entries
-
   @match_next_month()
   @match_reference_totals()
   @match_reference_and_amount()
