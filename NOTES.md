@@ -10,6 +10,20 @@
   the seller's books, the buyer's, or those of the more senior company.
 - **What shows that a difference is timing?** We ask for evidence: an entry dated after month end
   that closes the gap. The user may also name a number of last days that count as in transit.
+- **How late may that evidence be?** Under one reference, any later date counts, so a year that's
+  mistyped as 2062 passes for timing. We could refuse, or warn of, entries past the next month.
+- **Is a missed monthly fee timing?** If a fee keeps its reference and amount, the buyer's January
+  entry is matched with the seller's December one, even if the seller has booked January's too. That's
+  right for a buyer who's always late, but a missed month is bridged at every close. We could prefer
+  the nearest date.
+- **Can the ledgers say whether a negative entry is a payment or a reversal?** Today they don't, and
+  it's mostly taken for a payment. So 90 that's reversed and rebooked as 95, against the sister's 100,
+  shows as -85 disputed and 90 one-sided. And an invoice that a company got by mistake and reversed
+  can still show that its sender named the wrong sister. A column for the kind of entry would settle
+  both.
+- **Should more doubtful input get a warning?** There's none for a closing rate from early in the
+  month, for a copy of a ledger under another name, or for a company that has only next month's
+  entries, as when its own month's file is left out. Each may be meant.
 
 ## Rules that must always hold
 1. Every proposed entry balances exactly in its company's currency.
@@ -25,8 +39,9 @@ Matching:
 - Evidence is tried in this order: a reference's totals, a reference and an amount, a reference alone
   (a dispute), a reference and an amount under another sister, an amount and a date, a reversal in
   the same books, and an amount and a date under another sister.
-- What both companies have booked next month under one reference, in the same amount or total, is no
-  evidence of timing, unless the month's own entries are still waiting for just that amount.
+- What both companies have booked next month under one reference, in the same amount or total, is
+  matched before all that. It's no evidence of timing, unless the month's own entries are still
+  waiting for just that amount.
 - Last of all, equal amounts up to month end match at any distance if neither has a reference.
 - Among equal amounts the oldest are matched first, and the month's own before next month's.
 - A wrong sister is only named if each entry is the other's only candidate, in the same amount and

@@ -43,7 +43,8 @@ amounts like -1234.50.
   files. `side` is `receivable` or `payable`. `amount` is in the transaction's `currency`, and
   `book_amount` in the company's own, or blank if that's the same. Invoices are positive on both
   sides, and payments and credit notes are negative. Give all the entries that make up the balances,
-  and those booked so far in the next month, which are the evidence of timing.
+  and those booked so far in the next month, which are the evidence of timing. Post drafts with
+  their references, so that later runs can match them.
 
 ## The causes
 | Cause | What it means | What's drafted |
@@ -93,8 +94,9 @@ handed over to be printed or saved. So these are only tested:
 - Reading: that every row becomes one entry with the right amounts, which rate is the closing rate,
   and that bad input is refused with its file and line and nothing is drafted.
 - Matching: which entries belong together, and so which of the four other causes a gap is given.
-  Tests on generated ledgers plant known mistakes and look for their causes, and check that what's
-  called timing does close by itself.
+  Tests on generated ledgers plant known mistakes and look for their causes. They check that the
+  causes stay the same when both sides book more next month, when an entry under a third company was
+  taken back, and when last month's bridges have been posted.
 - That each of those four columns shows its own cause's disagreements, and the references on drafts.
 - The options, the exit code, the warnings, and the text of the report and the saved files. Tests on
   generated ledgers compare the printed grid with sums by hand and the printed drafts with the
@@ -102,4 +104,5 @@ handed over to be printed or saved. So these are only tested:
 
 It isn't proved that a run finishes. Overflow and a few assumptions, such as that no entry is matched
 twice, are checked as it runs, and would stop it with an error. A million entries
-took 3 seconds and 0.5 GB, or 15 seconds and 2.6 GB when none of them matched.
+took 3 seconds and 0.5 GB, or 15 seconds and 2.6 GB when none of them matched. Old bridges, or an
+entry that was taken back from the wrong sister, can make a run two or three times as long.
