@@ -1,29 +1,7 @@
 # Notes
 
 ## Open questions about the spec
-- **Does the rule about whose books prevail cover every cause?** We apply it to timing, disputed
-  amounts and one-sided entries. An entry booked against the wrong sister is moved by the company
-  that named the wrong sister, and a foreign balance is revalued by the company that holds it, even
-  if that company prevails. Otherwise a bystander would book a debt that it never had, or a company
-  would change an amount that both sides agree on.
-- **Which rule does the group have?** The spec doesn't say, so the user has to choose on each run:
-  the seller's books, the buyer's, or those of the more senior company.
-- **What shows that a difference is timing?** We ask for evidence: an entry dated after month end
-  that closes the gap. The user may also name a number of last days that count as in transit.
-- **How late may that evidence be?** Under one reference, any later date counts, so a year that's
-  mistyped as 2062 passes for timing. We could refuse, or warn of, entries past the next month.
-- **Is a missed monthly fee timing?** If a fee keeps its reference and amount, the buyer's January
-  entry is matched with the seller's December one, even if the seller has booked January's too. That's
-  right for a buyer who's always late, but a missed month is bridged at every close. We could prefer
-  the nearest date.
-- **Can the ledgers say whether a negative entry is a payment or a reversal?** Today they don't, and
-  it's mostly taken for a payment. So 90 that's reversed and rebooked as 95, against the sister's 100,
-  shows as -85 disputed and 90 one-sided. And an invoice that a company got by mistake and reversed
-  can still show that its sender named the wrong sister. A column for the kind of entry would settle
-  both.
-- **Should more doubtful input get a warning?** There's none for a closing rate from early in the
-  month, for a copy of a ledger under another name, or for a company that has only next month's
-  entries, as when its own month's file is left out. Each may be meant.
+None.
 
 ## Rules that must always hold
 1. Every proposed entry balances exactly in its company's currency.
@@ -33,9 +11,15 @@
 5. The company whose books prevail is never asked to give way on an amount or a date.
 6. Once the drafts are posted, every pair agrees in every original currency.
 7. Input that can't be read exactly is refused with its file and line, and nothing is drafted.
+8. Entries that cancel each other are in the same books, with the same sister, and add up to nothing
+   in their original currency.
+9. No move rests on an entry whose reversal, dated up to month end, is left unmatched.
+10. A warning changes no figure, draft or exit code.
 
 ## Other rules
 Matching:
+- Timing needs evidence: an entry dated after month end, however long after, that closes the gap.
+  Only `--transit` does without it.
 - Evidence is tried in this order: a reference's totals, a reference and an amount, a reference alone
   (a dispute), a reference and an amount under another sister, an amount and a date, a reversal in
   the same books, and an amount and a date under another sister.
@@ -61,6 +45,8 @@ Matching:
 - An entry with an amount of 0 and a book amount is a revaluation, and needs no partner.
 
 Figures and drafts:
+- Whose books prevail is chosen on each run, with no default. It covers timing, disputes and
+  one-sided entries. A move or a revaluation is drafted even in the books that prevail.
 - Disagreements are valued and corrected at the closing rate. What their entries were booked at
   beyond that is exchange. A move to the right sister keeps the book amount.
 - Ties round away from zero, and the grid's total adds up the rounded rows.
@@ -84,5 +70,13 @@ Input:
 - So that sums stay exact, an amount has to be under about 9.2 × 10^14, a rate under about
   9.2 × 10^6 with at most 12 places, and all entries together worth at most 10^20.
 - A file may be named only once, as an input or an output.
-- The report warns of a company that's named but has no entries, and of book amounts more than 10%
-  from the closing rate.
+
+Warnings, in the order in which they're printed:
+- A company that's named up to month end, and has no entries of its own by then.
+- Book amounts more than 10% from the closing rate, once for each company and currency.
+- Entries dated after the end of next month, once for each company, in the order of the list of
+  companies. It gives their number, and the first that was read.
+- A closing rate dated more than 7 days before month end, for each currency that a listed company or
+  an entry uses, apart from the group's, in order of code.
+
+There's no warning for a copy of a ledger under another name.
