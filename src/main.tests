@@ -245,3 +245,51 @@ test "a late entry under the wrong sister isn't said to close the gap" with scen
       .contains("Timing    5.00 EUR  Booked after month end, but FR named JP in place of DE\n")
   })
 }
+
+// Closes December for Berlin, Paris and Boston, and compares all that's printed.
+fn expect_report(
+  rows: [Str],
+  options: Str,
+  exit_code: u8,
+  report: Str,
+  rates: [Str] = ["2026-12-31,USD,0.92"],
+) {
+  scenarios.run(main, autostart: false, () => {
+    write_file("companies", "company,currency\nBerlin,EUR\nParis,EUR\nBoston,USD\n")
+    write_file("rates", "date,currency,rate\n{rates.join("\n")}\n")
+    write_file("ledger.csv", "{fixtures.header}{rows.join("\n")}\n")
+    expect run_command("--month 2026-12 {tables} {options} ledger.csv")
+      == CommandResult { exit_code, stdout: "{report}\n" }
+  })
+}
+
+test "an invoice that a bystander booked and reversed stays with the sister that it names"
+    with scenarios {
+  rows = [
+    "Berlin,Paris,receivable,2026-12-01,INV-5,EUR,92.00,",
+    "Boston,Berlin,payable,2026-12-02,INV-5,EUR,92.00,100.00",
+    "Boston,Berlin,payable,2026-12-09,INV-5,EUR,-92.00,-100.00",
+    "Berlin,Paris,receivable,2026-12-15,INV-6,EUR,40.00,",
+    "Paris,Berlin,payable,2026-12-16,INV-6,EUR,40.00,",
+  ]
+  report = """
+    Sister company balances at 2026-12-31
+    Pairs that disagree: 1 of 2
+
+    Receivable minus payable, in EUR at closing rates
+    Seller  Buyer  Receivable  Payable  Difference  Exchange  Timing  Wrong sister  Disputed  One-sided  Rounding
+    Berlin  Paris      132.00    40.00       92.00         -       -             -         -      92.00         -
+    Total              132.00    40.00       92.00         -       -             -         -      92.00         -
+
+    Disagreements in the original currency
+    Seller  Buyer  Cause      Difference  Why
+    Berlin  Paris  One-sided   92.00 EUR  Only Berlin has booked it
+                                            Berlin: 92.00 EUR on 2026-12-01, INV-5 (ledger.csv:2)
+
+    Draft adjusting entries, where the books of the seller prevail
+    Entry  Date        Company  Account                Sister  Debit  Credit       Memo
+        1  2026-12-31  Paris    Intercompany payable   Berlin          92.00  EUR  Follow the prevailing books
+                                Intercompany suspense  Berlin  92.00          EUR    92.00 EUR, INV-5
+    """
+  expect_report(rows, "--prevails seller", 1, report)
+}
