@@ -541,17 +541,63 @@ test "an entry that named a bystander, and was taken back, changes nothing" (sal
   expect causes(reconcile(rows + undone, :seller)) == causes(reconcile(rows, :seller))
 }
 
-test "no move leaves its entry's own reversal behind" (scribbles: List<Scribble>, search: Search) {
-  rows = scribbled(scribbles)
-  close = reconcile(rows, :seller, search.options())
+test "an entry that a bystander booked, and took back, changes nothing" (
+  sales: List<(Sale, Side)>,
+) {
+  rows = story_of(sales.map(each => each.0)).rows
+  var undone = List<Text>()
+  for number, (sale, side) in sales {
+    // Here too, a second candidate would stop the move.
+    if sale.seller == sale.buyer or sale.slip == :wrong_sister { continue }
+    sister = if side == :receivable { ">{sale.buyer.text}" } else { "<{sale.seller.text}" }
+    for (day, sign) in [("12-25", 1), ("12-26", -1)] {
+      amount = sign * 1000 * (number + 1)
+      undone.push(row("{sale.bystander().text}{sister} {day} R{number} {amount} {sale.code.text}"))
+    }
+  }
+
+  expect causes(reconcile(rows + undone, :seller)) == causes(reconcile(rows, :seller))
+}
+
+fn are_opposites(a: Entry, b: Entry) -> Bool {
+  (a.company(), a.sister(), a.side, a.reference) == (b.company(), b.sister(), b.side, b.reference)
+    and a.original.currency == b.original.currency
+    and a.original.amount + b.original.amount == 0
+}
+
+// Follows some scribbles with their opposites, which would seldom come up by chance.
+fn with_reversals(scribbles: [(Scribble, Day?)]) -> List<Text> {
+  var all = scribbles.map(each => each.0)
+  for (scribble, reversed_on) in scribbles {
+    if reversed_on is some(day) and Small.of(-scribble.amount) is some(amount) {
+      all.push(Scribble { ..scribble, day, amount })
+    }
+  }
+
+  scribbled(all)
+}
+
+test "no move rests on an entry whose reversal is left behind" (
+  scribbles: List<(Scribble, Day?)>,
+  search: Search,
+) {
+  close = reconcile(with_reversals(scribbles), :seller, search.options())
   listed = close.disagreements.flat_map(each => each.findings)
   alone = listed.filter(finding => finding.basis == :unmatched).map(finding => finding.entries[0])
   for finding in listed.filter(each => each.cause == :wrong_sister) {
-    moved = finding.mix_up().0
-    expect not alone.any(entry => {
-      (entry.pair, entry.side, entry.reference) == (moved.pair, moved.side, moved.reference)
-        and entry.original == moved.original.negated()
-    })
+    for half in finding.entries { expect not alone.any(entry => are_opposites(entry, half)) }
+  }
+}
+
+test "entries that cancel each other are opposites in the same books" (
+  scribbles: List<(Scribble, Day?)>,
+  search: Search,
+) {
+  close = reconcile(with_reversals(scribbles), :seller, search.options())
+  positions = List.filled_by(close.entries.size, at => at)
+  for verdict, members in positions.group_by(at => close.verdicts[at]) {
+    if verdict.basis != :reversal { continue }
+    expect members is [a, b] and are_opposites(close.entries[a], close.entries[b])
   }
 }
 
