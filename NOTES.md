@@ -32,8 +32,8 @@ Matching:
   currency. Otherwise both stay one-sided.
 - An entry that's booked after month end under the wrong sister is timing for now. The report says
   whom it named, and the next close moves it.
-- An entry isn't moved if that would leave its own reversal, dated up to month end, unmatched. The
-  two cancel each other.
+- A move rests on two entries: the one that's moved, and the one that shows where to. If either would
+  leave its own reversal, dated up to month end, unmatched, those two cancel each other instead.
 - An entry on the last day of an earlier month that's taken back the next day, under its reference,
   is taken for a bridge. The two cancel each other if matching them like any others would leave one
   of them over, or two other entries of their amounts in the same books.

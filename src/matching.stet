@@ -409,16 +409,12 @@ fn Booking.of(entry: Entry) -> Booking {
 
 fn Booking.reversed(self) -> Booking { Booking { ..self, original: @original.negated() } }
 
-// Returns each entry that would be moved to another sister, with the leftover that takes it back.
-// To move it would leave the sister that it names with a debt that was never there.
+// Returns each entry that a move to another sister rests on, with the leftover that takes it back.
+// Whichever of the move's two it is, a bystander would be left with a debt that was never there.
 fn Matcher.reversed_moves(self) -> List<(Size, Size)> {
   var moves = Map<Booking, Size>()
   for at in @by_date {
-    if @verdicts[at] is some(verdict)
-        and verdict.cause == :wrong_sister
-        and verdict.match_id == at {
-      moves[Booking.of(@entries[at]).reversed()] = at
-    }
+    if @verdicts[at]?.cause == :wrong_sister { moves[Booking.of(@entries[at]).reversed()] = at }
   }
 
   @by_date.filter_map(at => {

@@ -226,3 +226,21 @@ test "a fee that's disputed by two sisters isn't taken for a mix-up between them
     "FR<DE 12-01 FEE 100 EUR",
   ]) == "[0, 1] reference disputed; [2, 3] reference disputed"
 }
+
+test "an entry that was taken back is no evidence for a move, unless that was next month" {
+  (sent, received) = each(("DE>FR", "US<DE"), ("DE<FR", "US>DE"))
+  rows = ["{sent} 12-01 A 5 USD", "{received} 12-02 A 5 USD"]
+  expect matches([rows[0], rows[1], "{received} 12-31 A -5 USD"])
+    == "[0] unmatched one_sided; [1, 2] reversal timing"
+  expect matches([rows[0], rows[1], "{received} 01-01 A -5 USD"])
+    == "[0, 1] reference wrong_sister; [2] unmatched timing"
+}
+
+test "a move still rests on an entry that was paid, if the payment has its partner" {
+  expect matches([
+    "DE>FR 12-01 A 5 USD",
+    "US<DE 12-02 A 5 USD",
+    "US<DE 12-09 A -5 USD",
+    "DE>US 12-10 BANK -5 USD",
+  ]) == "[0, 1] reference wrong_sister; [2, 3] amount_and_date timing"
+}
