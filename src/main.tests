@@ -293,3 +293,131 @@ test "an invoice that a bystander booked and reversed stays with the sister that
     """
   expect_report(rows, "--prevails seller", 1, report)
 }
+
+test "an invoice that's reversed and rebooked is one dispute" with scenarios {
+  rows = [
+    "Berlin,Paris,receivable,2026-12-03,INV-1,EUR,100.00,",
+    "Paris,Berlin,payable,2026-12-04,INV-1,EUR,90.00,",
+    "Paris,Berlin,payable,2026-12-10,INV-1,EUR,-90.00,",
+    "Paris,Berlin,payable,2026-12-10,INV-1,EUR,95.00,",
+  ]
+  report = """
+    Sister company balances at 2026-12-31
+    Pairs that disagree: 1 of 1
+
+    Receivable minus payable, in EUR at closing rates
+    Seller  Buyer  Receivable  Payable  Difference  Exchange  Timing  Wrong sister  Disputed  One-sided  Rounding
+    Berlin  Paris      100.00    95.00        5.00         -       -             -      5.00          -         -
+    Total              100.00    95.00        5.00         -       -             -      5.00          -         -
+
+    Disagreements in the original currency
+    Seller  Buyer  Cause     Difference  Why
+    Berlin  Paris  Disputed    5.00 EUR  The same reference, but another amount or currency
+                                           Berlin: 100.00 EUR on 2026-12-03, INV-1 (ledger.csv:2)
+                                           Paris: 95.00 EUR on 2026-12-10, INV-1 (ledger.csv:5)
+
+    Draft adjusting entries, where the books of the seller prevail
+    Entry  Date        Company  Account                Sister  Debit  Credit       Memo
+        1  2026-12-31  Paris    Intercompany payable   Berlin           5.00  EUR  Take the prevailing amount
+                                Intercompany suspense  Berlin   5.00          EUR    5.00 EUR, INV-1
+    """
+  expect_report(rows, "--prevails seller", 1, report)
+}
+
+test "a rebooking is one dispute even if the sister has the first amount" with scenarios {
+  rows = [
+    "Berlin,Paris,receivable,2026-12-03,INV-2,EUR,500.00,",
+    "Berlin,Paris,receivable,2026-12-14,INV-2,EUR,-500.00,",
+    "Berlin,Paris,receivable,2026-12-15,INV-2,EUR,450.00,",
+    "Paris,Berlin,payable,2026-12-04,inv2,EUR,500.00,",
+  ]
+  report = """
+    Sister company balances at 2026-12-31
+    Pairs that disagree: 1 of 1
+
+    Receivable minus payable, in EUR at closing rates
+    Seller  Buyer  Receivable  Payable  Difference  Exchange  Timing  Wrong sister  Disputed  One-sided  Rounding
+    Berlin  Paris      450.00   500.00      -50.00         -       -             -    -50.00          -         -
+    Total              450.00   500.00      -50.00         -       -             -    -50.00          -         -
+
+    Disagreements in the original currency
+    Seller  Buyer  Cause     Difference  Why
+    Berlin  Paris  Disputed  -50.00 EUR  The same reference, but another amount or currency
+                                           Berlin: 450.00 EUR on 2026-12-15, INV-2 (ledger.csv:4)
+                                           Paris: 500.00 EUR on 2026-12-04, inv2 (ledger.csv:5)
+
+    Draft adjusting entries, where the books of the buyer prevail
+    Entry  Date        Company  Account                  Sister  Debit  Credit       Memo
+        1  2026-12-31  Berlin   Intercompany receivable  Paris   50.00          EUR  Take the prevailing amount
+                                Intercompany suspense    Paris           50.00  EUR    50.00 EUR, inv2
+    """
+  expect_report(rows, "--prevails buyer", 1, report)
+}
+
+test "an invoice may be rebooked in another currency" with scenarios {
+  rows = [
+    "Berlin,Boston,receivable,2026-12-03,INV-3,EUR,100.00,",
+    "Boston,Berlin,payable,2026-12-04,INV-3,USD,100.00,",
+    "Boston,Berlin,payable,2026-12-10,INV-3,USD,-100.00,",
+    "Boston,Berlin,payable,2026-12-10,INV-3,EUR,92.00,100.00",
+  ]
+  report = """
+    Sister company balances at 2026-12-31
+    Pairs that disagree: 1 of 1
+
+    Receivable minus payable, in EUR at closing rates
+    Seller  Buyer   Receivable  Payable  Difference  Exchange  Timing  Wrong sister  Disputed  One-sided  Rounding
+    Berlin  Boston      100.00    92.00        8.00         -       -             -      8.00          -         -
+    Total               100.00    92.00        8.00         -       -             -      8.00          -         -
+
+    Disagreements in the original currency
+    Seller  Buyer   Cause     Difference  Why
+    Berlin  Boston  Disputed    8.00 EUR  The same reference, but another amount or currency
+                                            Berlin: 100.00 EUR on 2026-12-03, INV-3 (ledger.csv:2)
+                                            Boston: 92.00 EUR on 2026-12-10, INV-3 (ledger.csv:5)
+
+    Draft adjusting entries, where the books of the seller prevail
+    Entry  Date        Company  Account                Sister  Debit  Credit       Memo
+        1  2026-12-31  Boston   Intercompany payable   Berlin           8.70  USD  Take the prevailing amount
+                                Intercompany suspense  Berlin   8.70          USD    8.00 EUR, INV-3
+    """
+  expect_report(rows, "--prevails seller", 1, report)
+}
+
+test "a payment with a partner, or before a fee that the sister has, is no reversal"
+    with scenarios {
+  rows = [
+    "Berlin,Paris,receivable,2026-12-03,INV-4,EUR,100.00,",
+    "Paris,Berlin,payable,2026-12-04,INV-4,EUR,90.00,",
+    "Paris,Berlin,payable,2026-12-10,INV-4,EUR,-90.00,",
+    "Berlin,Paris,receivable,2026-12-11,BANK-77,EUR,-90.00,",
+    "Paris,Berlin,payable,2026-12-15,INV-4,EUR,10.00,",
+    "Berlin,Paris,receivable,2026-11-02,FEE,EUR,300.00,",
+    "Paris,Berlin,payable,2026-11-03,FEE,EUR,300.00,",
+    "Paris,Berlin,payable,2026-12-29,FEE,EUR,-300.00,",
+    "Berlin,Paris,receivable,2026-12-30,FEE,EUR,300.00,",
+    "Paris,Berlin,payable,2026-12-30,FEE,EUR,300.00,",
+  ]
+  report = """
+    Sister company balances at 2026-12-31
+    Pairs that disagree: 1 of 1
+
+    Receivable minus payable, in EUR at closing rates
+    Seller  Buyer  Receivable  Payable  Difference  Exchange  Timing  Wrong sister  Disputed  One-sided  Rounding
+    Berlin  Paris      610.00   310.00      300.00         -  300.00             -         -          -         -
+    Total              610.00   310.00      300.00         -  300.00             -         -          -         -
+
+    Disagreements in the original currency
+    Seller  Buyer  Cause   Difference  Why
+    Berlin  Paris  Timing  300.00 EUR  Taken to be in transit at month end
+                                         Paris: -300.00 EUR on 2026-12-29, FEE (ledger.csv:9)
+
+    Draft adjusting entries, where the books of the seller prevail
+    Entry  Date        Company  Account               Sister   Debit  Credit       Memo
+        1  2026-12-31  Paris    Intercompany payable  Berlin          300.00  EUR  Bridge month end
+                                In transit            Berlin  300.00          EUR    300.00 EUR, FEE
+        2  2027-01-01  Paris    Intercompany payable  Berlin  300.00          EUR  Reverse the month-end bridge
+                                In transit            Berlin          300.00  EUR    300.00 EUR, FEE
+    """
+  expect_report(rows, "--prevails seller --transit 3", 1, report)
+}
