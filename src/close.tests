@@ -389,6 +389,16 @@ fn Sale.bystander(self) -> Name {
   Name.all.first_where(name => name != @seller and name != @buyer) else panic("four names")
 }
 
+// Returns the reference in the books that are right, and the one in those that slip. A split or a
+// dispute can only be recognized by its reference.
+fn Sale.references(self, number: Int) -> (Text, Text) {
+  match @naming {
+    :own if @slip is not :split | :short => ("R{number}", "X{number}")
+    :blank if @slip is not :split | :short => ("-", "-")
+    else => ("R{number}", "R{number}")
+  }
+}
+
 // Books sales whose slips are known, and works out what each pair should show for each cause.
 type Story { rows: List<Text> = [], expected: Map<(Text, Text, Cause, Text), Int> = Map() }
 
@@ -406,13 +416,7 @@ fn Story.book(edit self, sale: Sale, number: Int) {
   (proper, slipping, sign) = if is_sellers_slip { (bought, sold, -1) } else { (sold, bought, 1) }
   days = if is_early and slip != :late { "12-0" } else { "12-2" }
 
-  // A split or a dispute can only be recognized by its reference.
-  (proper_reference, reference): (Text, Text) = match sale.naming {
-    :own if slip is not :split | :short => ("R{number}", "X{number}")
-    :blank if slip is not :split | :short => ("-", "-")
-    else => ("R{number}", "R{number}")
-  }
-
+  (proper_reference, reference) = sale.references(number)
   @rows.push(row("{proper} {days}7 {proper_reference} {amount} {code.text}"))
 
   books = if slip == :wrong_sister { "{slipping[..3]}{third.text}" } else { slipping }
@@ -598,6 +602,76 @@ test "entries that cancel each other are opposites in the same books" (
   for verdict, members in positions.group_by(at => close.verdicts[at]) {
     if verdict.basis != :reversal { continue }
     expect members is [a, b] and are_opposites(close.entries[a], close.entries[b])
+  }
+}
+
+// What a company booked for a sale, and reversed, before the entry that stands.
+type FirstTry = full_amount | other_amount | other_currency
+data Rebooked { sale: Sale, tries: List<FirstTry>, is_same_day: Bool }
+
+test "what was reversed and then rebooked changes nothing" (sales: List<Rebooked>) {
+  rows = story_of(sales.map(each => each.sale)).rows
+  var undone = List<Text>()
+  for number, Rebooked { sale, tries, is_same_day } in sales {
+    reference = sale.references(number).1
+    has_new_entry = sale.slip is :nothing | :split | :short | :twice
+    if sale.seller == sale.buyer or reference == "-" or not has_new_entry { continue }
+    (seller, buyer) = (sale.seller.text, sale.buyer.text)
+    books = if sale.is_sellers_slip { "{seller}>{buyer}" } else { "{buyer}<{seller}" }
+    days = if sale.is_early { "12-0" } else { "12-2" }
+    for first in tries {
+      amount = 1000 * (number + 1) + if first == :other_amount { 11 } else { 0 }
+      code = Code.all[(Int(sale.code) + if first == :other_currency { 1 } else { 0 }) % 3]
+      for (day, sign) in [(5, 1), (6, -1)] {
+        date = "{days}{if is_same_day { 8 } else { day }}"
+        undone.push(row("{books} {date} {reference} {sign * amount} {code.text}"))
+      }
+    }
+  }
+
+  expect causes(reconcile(rows + undone, :seller)) == causes(reconcile(rows, :seller))
+}
+
+// Puts all scribbles in one pair, where three are likely to make a rebooking.
+fn in_one_pair(scribbles: [(Scribble, Day?)]) -> List<(Scribble, Day?)> {
+  scribbles.map(((scribble, reversed_on)) => {
+    (company, sister): (Name, Name) = if scribble.is_sale { (:de, :us) } else { (:us, :de) }
+    (Scribble { ..scribble, company, sister }, reversed_on)
+  })
+}
+
+test "no rebooking's reversal is left without a partner" (
+  scribbles: List<(Scribble, Day?)>,
+  search: Search,
+) {
+  close = reconcile(with_reversals(in_one_pair(scribbles)), :seller, search.options())
+  for at, opposite in close.entries {
+    if close.verdicts[at].basis != :unmatched or opposite.reference.is_empty() { continue }
+    related = List
+      .filled_by(close.entries.size, each => (close.entries[each], close.verdicts[each].basis))
+      .filter(((entry, _)) => entry.reference == opposite.reference)
+
+    // An entry is only taken back once, and the oldest opposite has first call on it.
+    canceled = related.filter(each => each.1 == :reversal).map(each => each.0)
+    if canceled.any(entry => entry.side == opposite.side and entry.original == opposite.original) {
+      continue
+    }
+
+    (sisters, own) = (
+      related.map(each => each.0).filter(entry => entry.side != opposite.side),
+      related
+        .filter(each => each.0.side == opposite.side and each.1 != :reversal)
+        .map(each => each.0),
+    )
+    for first in own.filter(entry => entry.original.amount > 0 and are_opposites(entry, opposite)) {
+      expect not own.any(new => {
+        new != first
+          and new.original.amount > 0
+          and first.date <= opposite.date <= new.date
+          and new.date.year == 2026
+          and not sisters.any(entry => entry.original == new.original)
+      })
+    }
   }
 }
 
