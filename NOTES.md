@@ -34,6 +34,9 @@ Matching:
   whom it named, and the next close moves it.
 - A move rests on two entries: the one that's moved, and the one that shows where to. If either would
   leave its own reversal, dated up to month end, unmatched, those two cancel each other instead.
+- In a rebooking (README.md), "the sister has no entry" looks at the same pair, at any date. Each
+  opposite takes back the oldest entry of its amount, and an entry that has been canceled that way, or
+  as a bridge, is nobody's new entry.
 - An entry on the last day of an earlier month that's taken back the next day, under its reference,
   is taken for a bridge. The two cancel each other if matching them like any others would leave one
   of them over, or two other entries of their amounts in the same books.

@@ -57,6 +57,25 @@ amounts like -1234.50.
 
 Rounding is what's left when each figure is rounded by itself to the group's currency.
 
+## Reversals and payments
+The ledgers don't say whether a negative entry is a reversal or a payment. If its entry is left over
+too, the two cancel. Otherwise it's taken for a payment, apart from last month's bridges and these
+two cases, in which it's dated up to month end and would be left without a partner:
+
+- **A rebooking** is a positive entry, then its exact opposite, then a new positive entry in any
+  currency. All three are in one company's books up to month end, with the same sister, side and
+  nonblank reference, and may be on the same day. If the sister has no entry under that reference in
+  the new one's amount and currency, the first two cancel. So 90, -90 and 95 against the sister's 100
+  are one dispute of 5.
+- **A move** to another sister rests on two entries. If either is taken back in its own books, under
+  its reference, it cancels with its reversal, and the move isn't made.
+
+These rules can be wrong both ways. A real payment that the sister hasn't booked is taken for a
+reversal if a new charge follows under its reference, or if it pays an entry of a move. A real
+reversal is taken for a payment if it happens to find a partner, or if the new entry comes before it,
+next month, under another reference or not at all. Each pair's difference is still right, but its
+causes and drafts may not be.
+
 ## What's proved and what's tested
 These are proved of every reconciliation that finishes, for any entries, rule, window and transit
 days. The claims are gathered in src/close.stet.
@@ -96,13 +115,16 @@ handed over to be printed or saved. So these are only tested:
 - Matching: which entries belong together, and so which of the four other causes a gap is given.
   Tests on generated ledgers plant known mistakes and look for their causes. They check that the
   causes stay the same when both sides book more next month, when an entry under a third company was
-  taken back, and when last month's bridges have been posted.
+  taken back, when a third company booked and reversed one, when an invoice was reversed and rebooked,
+  and when last month's bridges have been posted. They also check that no move rests on an entry
+  whose reversal is left unmatched.
 - That each of those four columns shows its own cause's disagreements, and the references on drafts.
 - The options, the exit code, the warnings, and the text of the report and the saved files. Tests on
   generated ledgers compare the printed grid with sums by hand and the printed drafts with the
   journal, and post the journal to see that every pair then agrees.
 
 It isn't proved that a run finishes. Overflow and a few assumptions, such as that no entry is matched
-twice, are checked as it runs, and would stop it with an error. A million entries
-took 3 seconds and 0.5 GB, or 15 seconds and 2.6 GB when none of them matched. Old bridges, or an
-entry that was taken back from the wrong sister, can make a run two or three times as long.
+twice and that entries which cancel are opposites in the same books, are checked as it runs, and would
+stop it with an error. A million entries took 3 seconds and 0.5 GB, or 15 seconds and 2.6 GB when none
+of them matched. Old bridges, rebookings and moves that were taken back each make the matching run
+again, so a run can take several times as long.

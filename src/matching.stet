@@ -74,9 +74,10 @@ pub fn pair_up(entries: [Entry], month_end: time.Date, options: Options) -> List
   var reversals = List<(Size, Size)>()
   loop {
     var matcher = Matcher(entries)
-    for (entry, reversal) in reversals { matcher.settle([entry, reversal], :reversal, :timing) }
+    matcher.set_aside(reversals)
     matcher.match_all(options.window)
     var overlooked = matcher.stale_bridges()
+    if overlooked.is_empty() { overlooked = matcher.rebookings() }
     if overlooked.is_empty() { overlooked = matcher.reversed_moves() }
     if overlooked.is_empty() {
       return List.filled_by(entries.size, at => {
@@ -145,6 +146,14 @@ fn Matcher.new(entries: [Entry]) -> Matcher {
   Matcher { entries, by_date, verdicts: List.filled(entries.size, none) }
 }
 
+// Cancels each entry with its reversal, and hides the two from all that follows.
+fn Matcher.set_aside(edit self, reversals: [(Size, Size)]) {
+  claim @entries == old @entries
+
+  for (entry, reversal) in reversals { @settle([entry, reversal], :reversal, :timing) }
+  @by_date = @by_date.filter(at => @verdicts[at] is none)
+}
+
 // Stronger evidence is tried first, so that a coincidence of amounts can't take an entry from the
 // partner that its reference names.
 fn Matcher.match_all(edit self, window: Days) {
@@ -178,6 +187,10 @@ fn Matcher.leftovers_by<K: Key + Copy>(self, key: fn(Entry) -> K?) -> Map<K, Lis
 
 fn Matcher.settle(edit self, members: [Size], basis: Basis, cause: Cause) {
   require members.size > 0, members.all(at => @verdicts[at] is none)
+  require if basis == :reversal {
+    members is [a, b] and Booking.of(@entries[a]) == Booking.of(@entries[b]).reversed()
+  }
+
   proved require if cause == :wrong_sister {
     members.size == 2
       and members[0] < @entries.size
@@ -421,6 +434,62 @@ fn Matcher.reversed_moves(self) -> List<(Size, Size)> {
     if @verdicts[at] is not none or @entries[at].is_late { return none }
     (try moves.swap_remove(Booking.of(@entries[at])), at)
   })
+}
+
+// Returns the first two entries of each rebooking whose reversal is left over. A rebooking is a
+// positive entry, then its opposite, then a new positive entry that the sister doesn't have, all
+// under one reference and up to month end.
+fn Matcher.rebookings(self) -> List<(Size, Size)> {
+  opposites = @by_date.filter(at => {
+    entry = @entries[at]
+    @verdicts[at] is none
+      and entry.original.amount < 0
+      and not entry.is_late
+      and not entry.reference_key.is_empty()
+  })
+
+  if opposites.is_empty() { return [] }
+  by_reference = @by_date.group_by(at => (@entries[at].pair, @entries[at].reference_key[..]))
+  var found = List<(Size, Size)>()
+  for (pair, reference_key, side), own in opposites.group_by(at => {
+    (@entries[at].pair, @entries[at].reference_key[..], @entries[at].side)
+  }) {
+    found.append(@rebookings_among(by_reference[(pair, reference_key)], side, own))
+  }
+
+  found
+}
+
+// Finds the entry that each of `opposites` takes back, if it's rebooked afterward. They're all on
+// one side, and `members` is all that either side has under their reference.
+fn Matcher.rebookings_among(
+  self,
+  members: [Size],
+  side: Side,
+  opposites: [Size],
+) -> List<(Size, Size)> {
+  sisters = Set.of(members.filter(at => @entries[at].side != side).map(at => @entries[at].original))
+  charges = members.filter(at => {
+    @entries[at].side == side and @entries[at].original.amount > 0 and not @entries[at].is_late
+  })
+
+  // If any entry can be the new one, one of the latest can. So one of those always has to stand.
+  new = charges.filter(at => not sisters.has(@entries[at].original))
+  last = new.last() else return []
+  var latest = Set.of(new.filter(at => @entries[at].date == @entries[last].date))
+  var oldest_last = charges.reversed().group_by(at => @entries[at].original)
+  var found = List<(Size, Size)>()
+  for at in opposites {
+    edit standing = oldest_last.get(@entries[at].original.negated()) else continue
+    first = standing.last() else continue
+    is_in_order = @entries[first].date <= @entries[at].date <= @entries[last].date
+    if not is_in_order or (latest.size == 1 and latest.has(first)) { continue }
+    _ = standing.pop()
+    _ = latest.swap_remove(first)
+    found.push((first, at))
+  }
+
+  found
 }
 
 // Returns the bridges of earlier months that have taken other entries' partners, each with its

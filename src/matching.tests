@@ -244,3 +244,90 @@ test "a move still rests on an entry that was paid, if the payment has its partn
     "DE>US 12-10 BANK -5 USD",
   ]) == "[0, 1] reference wrong_sister; [2, 3] amount_and_date timing"
 }
+
+test "a rebooking may all be on one day, or end on the month's last" {
+  (opposite, new) = each(("04", "04"), ("04", "31"), ("31", "31"))
+  expect matches([
+    "DE>US 12-01 A 100 USD",
+    "US<DE 12-{new} A {each("95 USD", "100 EUR")}",
+    "US<DE 12-{opposite} A -90 USD",
+    "US<DE 12-04 A 90 USD",
+  ]) == "[0, 1] reference disputed; [2, 3] reversal timing"
+}
+
+test "an opposite that isn't between an entry and a new one is taken for a payment" {
+  (first, opposite, new) = each(("11", "10", "12"), ("04", "10", "09"))
+  expect matches([
+    "DE>US 12-01 A 100 USD",
+    "US<DE 12-{first} A 90 USD",
+    "US<DE 12-{opposite} A -90 USD",
+    "US<DE 12-{new} A 95 USD",
+  ]) == "[0, 1, 3] reference disputed; [2] unmatched one_sided"
+}
+
+test "a new entry has to be in the month, in the same books and under the same reference" {
+  new = each("US<DE 01-01 A", "US<DE 12-20 B", "US<JP 12-20 A", "US>DE 12-20 A")
+  expect matches([
+    "DE>US 12-01 A 100 USD",
+    "US<DE 12-04 A 90 USD",
+    "US<DE 12-04 A -90 USD",
+    "{new} 95 USD",
+  ]).starts_with("[0, 1] reference disputed; [2] unmatched one_sided; [3] unmatched")
+}
+
+test "there's no rebooking without a reference" {
+  expect matches([
+    "DE>US 12-01 - 90 USD",
+    "US<DE 12-04 - 90 USD",
+    "US<DE 12-10 - -90 USD",
+    "US<DE 12-10 - 95 USD",
+  ]) == "[0, 1] amount_and_date timing; [2] unmatched one_sided; [3] unmatched one_sided"
+}
+
+test "an entry that the sister has too, even next month, isn't a new one" {
+  expect matches([
+    "DE>US 12-01 A 90 USD",
+    "US<DE 12-04 A 90 USD",
+    "US<DE 12-10 A -90 USD",
+    "US<DE 12-20 A 95 USD",
+    "DE>US {each("12-21", "01-02")} A 95 USD",
+  ]) == "[0, 1] reference timing; [2] unmatched one_sided; [3, 4] reference timing"
+}
+
+test "an opposite whose partner is next month's is no reversal" {
+  expect matches([
+    "DE>US 12-01 A 100 USD",
+    "US<DE 12-04 A 90 USD",
+    "US<DE 12-30 A -90 USD",
+    "US<DE 12-30 A 95 USD",
+    "DE>US 01-02 BANK -90 USD",
+  ]) == "[0, 1, 3] reference disputed; [2, 4] amount_and_date timing"
+}
+
+test "each opposite takes back the oldest entry that still stands" {
+  expect matches([
+    "DE>US 12-01 A 100 USD",
+    "US<DE 12-04 A 90 USD",
+    "US<DE 12-05 A -90 USD",
+    "US<DE 12-05 A 90 USD",
+    "US<DE 12-06 A -90 USD",
+    "US<DE 12-06 A 90 USD",
+  ]) == "[0, 5] reference disputed; [1, 2] reversal timing; [3, 4] reversal timing"
+}
+
+test "an entry that was canceled is no other's new entry" {
+  expect matches([
+    "DE>US 12-01 A 100 USD",
+    "US<DE 12-04 A 90 USD",
+    "US<DE 12-04 A -90 USD",
+    "US<DE 12-04 A 90 USD",
+    "US<DE 12-04 A -90 USD",
+  ]) == "[0, 3] reference disputed; [1, 2] reversal timing; [4] unmatched one_sided"
+  expect matches([
+    "DE>US 11-01 A 100 USD",
+    "US<DE 11-04 A 90 USD",
+    "US<DE 11-10 A -90 USD",
+    "US<DE 11-30 A 95 USD",
+    "US<DE 12-01 A -95 USD",
+  ]) == "[0, 1] reference disputed; [2] unmatched one_sided; [3, 4] reversal timing"
+}
