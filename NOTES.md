@@ -37,6 +37,8 @@ Matching:
 - In a rebooking (README.md), "the sister has no entry" looks at the same pair, at any date. Each
   opposite takes back the oldest entry of its amount, and an entry that has been canceled that way, or
   as a bridge, is nobody's new entry.
+- Once a rebooking is canceled, so are the others of its amount in the same books whose opposite has
+  no partner elsewhere.
 - An entry on the last day of an earlier month that's taken back the next day, under its reference,
   is taken for a bridge. The two cancel each other if matching them like any others would leave one
   of them over, or two other entries of their amounts in the same books.

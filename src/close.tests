@@ -619,10 +619,11 @@ test "what was reversed and then rebooked changes nothing" (sales: List<Rebooked
     (seller, buyer) = (sale.seller.text, sale.buyer.text)
     books = if sale.is_sellers_slip { "{seller}>{buyer}" } else { "{buyer}<{seller}" }
     days = if sale.is_early { "12-0" } else { "12-2" }
-    for first in tries {
+    for count, first in tries {
       amount = 1000 * (number + 1) + if first == :other_amount { 11 } else { 0 }
       code = Code.all[(Int(sale.code) + if first == :other_currency { 1 } else { 0 }) % 3]
-      for (day, sign) in [(5, 1), (6, -1)] {
+      booked_on = 2 + 2 * (count % 3)
+      for (day, sign) in [(booked_on, 1), (booked_on + 1, -1)] {
         date = "{days}{if is_same_day { 8 } else { day }}"
         undone.push(row("{books} {date} {reference} {sign * amount} {code.text}"))
       }

@@ -440,24 +440,44 @@ fn Matcher.reversed_moves(self) -> List<(Size, Size)> {
 // positive entry, then its opposite, then a new positive entry that the sister doesn't have, all
 // under one reference and up to month end.
 fn Matcher.rebookings(self) -> List<(Size, Size)> {
-  opposites = @by_date.filter(at => {
-    entry = @entries[at]
-    @verdicts[at] is none
-      and entry.original.amount < 0
-      and not entry.is_late
-      and not entry.reference_key.is_empty()
+  opposites = @possible_reversals()
+  if opposites.all(at => @verdicts[at] is not none) { return [] }
+  by_reference = @by_date.group_by(at => (@entries[at].pair, @entries[at].reference_key[..]))
+  by_books = opposites.group_by(at => {
+    (@entries[at].pair, @entries[at].reference_key[..], @entries[at].side)
   })
 
-  if opposites.is_empty() { return [] }
-  by_reference = @by_date.group_by(at => (@entries[at].pair, @entries[at].reference_key[..]))
   var found = List<(Size, Size)>()
-  for (pair, reference_key, side), own in opposites.group_by(at => {
-    (@entries[at].pair, @entries[at].reference_key[..], @entries[at].side)
-  }) {
+  for (pair, reference_key, side), own in by_books {
     found.append(@rebookings_among(by_reference[(pair, reference_key)], side, own))
   }
 
-  found
+  // The partner that one rebooking gives up would be matched with the next of that amount, and so
+  // on, a round for each. So those that have canceled by themselves are set aside along with it.
+  left_over = Set.of(found.filter_map(((_, at)) => {
+    if @verdicts[at] is none { amount_in_books(@entries[at]) } else { none }
+  }))
+
+  found.filter(((_, at)) => left_over.has(amount_in_books(@entries[at])))
+}
+
+fn amount_in_books(entry: Entry) -> (Pair, Side, Money) { (entry.pair, entry.side, entry.original) }
+
+// Returns the negative entries up to month end that have a reference, and are either left over or
+// canceled by then in their own books.
+fn Matcher.possible_reversals(self) -> List<Size> {
+  var canceled = Set<Size>(), negative = List<Size>()
+  for at in @by_date {
+    entry = @entries[at]
+    if entry.is_late or entry.reference_key.is_empty() { continue }
+    if entry.original.amount < 0 {
+      negative.push(at)
+    } else if @verdicts[at] is some(verdict) and verdict.basis == :reversal {
+      canceled.add(verdict.match_id)
+    }
+  }
+
+  negative.filter(at => @verdicts[at].map(verdict => canceled.has(verdict.match_id)) else true)
 }
 
 // Finds the entry that each of `opposites` takes back, if it's rebooked afterward. They're all on
@@ -509,9 +529,7 @@ fn Matcher.stale_bridges(self) -> List<(Size, Size)> {
   }
 
   if bridges.is_empty() { return [] }
-  leftovers = @leftovers_by(entry => {
-    if entry.is_late { none } else { (entry.pair, entry.side, entry.original) }
-  })
+  leftovers = @leftovers_by(entry => if entry.is_late { none } else { amount_in_books(entry) })
 
   bridges.filter(((bridge, reversal)) => {
     Entry { pair, side, original, .. } = @entries[bridge]

@@ -331,3 +331,25 @@ test "an entry that was canceled is no other's new entry" {
     "US<DE 12-01 A -95 USD",
   ]) == "[0, 1] reference disputed; [2] unmatched one_sided; [3, 4] reversal timing"
 }
+
+test "an invoice that's rebooked twice is one dispute, though the sister has the first amount" {
+  expect matches([
+    "DE>US 12-01 A 90 USD",
+    "US<DE 12-04 A 90 USD",
+    "US<DE 12-05 A -90 USD",
+    "US<DE 12-06 A 90 USD",
+    "US<DE 12-07 A -90 USD",
+    "US<DE 12-08 A 95 USD",
+  ]) == "[0, 5] reference disputed; [1, 2] reversal timing; [3, 4] reversal timing"
+}
+
+test "an opposite that's reversed next month leaves its entry to the one that's left over" {
+  expect matches([
+    "DE>US 12-01 A 100 USD",
+    "US<DE 12-04 A 90 USD",
+    "US<DE 12-05 A -90 USD",
+    "US<DE 12-06 A -90 USD",
+    "US<DE 12-08 A 95 USD",
+    "US<DE 01-08 A 90 USD",
+  ]) == "[0, 4] reference disputed; [1, 3] reversal timing; [2, 5] reversal timing"
+}

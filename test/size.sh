@@ -43,3 +43,21 @@ check "every entry has too many candidates under other sisters" '
 check "every entry is in one dispute" '
   book(0, 1, "receivable", "2026-12-10", "R", 500)
   book(1, 0, "payable", "2026-12-10", "R", 400)' 1
+
+check "every invoice is rebooked" '
+  book(0, 1, "receivable", "2026-12-10", "R" n, 1000 + n)
+  book(1, 0, "payable", "2026-12-10", "R" n, 900 + n)
+  book(1, 0, "payable", "2026-12-11", "R" n, -900 - n)
+  book(1, 0, "payable", "2026-12-11", "R" n, 950 + n)' "$sales"
+
+check "one entry could be the partner of any rebooked invoice" '
+  if (n == 0) book(0, 1, "receivable", "2026-12-10", "X", 90)
+  book(1, 0, "payable", "2026-12-10", "R" n, 90)
+  book(1, 0, "payable", "2026-12-11", "R" n, -90)
+  book(1, 0, "payable", "2026-12-11", "R" n, 95)' $((sales + 1))
+
+check "one invoice is rebooked over and over" '
+  if (n == 0) book(0, 1, "receivable", "2026-12-10", "R", 90)
+  if (n == 0) book(1, 0, "payable", "2026-12-11", "R", 95)
+  book(1, 0, "payable", "2026-12-10", "R", 90)
+  book(1, 0, "payable", "2026-12-11", "R", -90)' 1
