@@ -4,7 +4,7 @@ fn warnings_for(rows: [Str]) -> List<Text> { list(sample_group(), short_entries(
 
 test "a company that's named but has no entries may have been left out" {
   expect warnings_for(["DE>FR 12-01 A 5 EUR", "DE>US 01-01 B 5 EUR"])
-    == ["FR has no entries, though others name it. Is its ledger missing?"]
+    == ["FR has no entries up to month end, though others name it. Is its ledger missing?"]
 }
 
 test "book amounts far from the closing rate get one warning for each company and currency" {
@@ -20,4 +20,9 @@ test "book amounts far from the closing rate get one warning for each company an
       "DE booked 2 entries in USD over 10% from the closing rate, first at ledger:4. "
         + "Check the book amounts and the rate.",
     ]
+}
+
+test "next month's entries don't stand in for a company's own month" {
+  expect warnings_for(["DE>FR 12-01 A 5 EUR", "FR<DE 01-01 B 5 EUR"])
+    == ["FR has no entries up to month end, though others name it. Is its ledger missing?"]
 }
