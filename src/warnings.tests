@@ -26,3 +26,25 @@ test "next month's entries don't stand in for a company's own month" {
   expect warnings_for(["DE>FR 12-01 A 5 EUR", "FR<DE 01-01 B 5 EUR"])
     == ["FR has no entries up to month end, though others name it. Is its ledger missing?"]
 }
+
+type Company = de | fr | us
+data Booked { company: Company, sister: Company, is_late: Bool }
+
+test "a ledger is said to be missing just when the month names its company, and has none of it" (
+  drawn: List<Booked>,
+) {
+  booked = drawn.filter(each => each.company != each.sister)
+  rows = booked.map(each => {
+    books = "{each.company.name}>{each.sister.name}".upper_ascii()
+    "{books} {if each.is_late { "01-01" } else { "12-31" }} A 0 EUR"
+  })
+
+  warnings = warnings_for(rows.map(row => row[..]))
+  in_month = booked.filter(each => not each.is_late)
+  for company in Company.all {
+    is_missing = in_month.any(each => each.sister == company)
+      and not in_month.any(each => each.company == company)
+    start = "{company.name.upper_ascii()} has no entries"
+    expect warnings.count(warning => warning.starts_with(start)) == if is_missing { 1 } else { 0 }
+  }
+}
