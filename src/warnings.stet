@@ -12,12 +12,14 @@ pub fn list(group: Group, entries: [Entry]) -> List<Text> {
 fn missing_ledgers(group: Group, entries: [Entry]) -> List<Text> {
   var keepers = Set<CompanyId>(), named = Set<CompanyId>()
   for entry in entries {
+    if entry.is_late { continue }
     keepers.add(entry.company())
-    if not entry.is_late { named.add(entry.sister()) }
+    named.add(entry.sister())
   }
 
   named.difference(keepers).map(company => {
-    "{group.name(company)} has no entries, though others name it. Is its ledger missing?"
+    "{group.name(company)} has no entries up to month end, though others name it. "
+      + "Is its ledger missing?"
   })
 }
 
