@@ -5,7 +5,7 @@ import ./ledger { Entry }
 const max_drift_percent = 10
 
 pub fn list(group: Group, entries: [Entry]) -> List<Text> {
-  missing_ledgers(group, entries) + odd_rates(group, entries)
+  missing_ledgers(group, entries) + odd_rates(group, entries) + far_dates(group, entries)
 }
 
 // A ledger that was left off the command line makes everything that names it look one-sided.
@@ -39,4 +39,17 @@ fn has_odd_rate(entry: Entry) -> Bool {
   expected = entry.booked.currency.nearest(entry.original.worth())
   entry.original.amount != 0
     and (entry.booked.amount - expected).abs() > max(expected.abs() * max_drift_percent / 100, 1)
+}
+
+// A mistyped year would pass for timing.
+fn far_dates(group: Group, entries: [Entry]) -> List<Text> {
+  entries
+    .filter(entry => group.month.months_until(entry.date.year_month()) > 1)
+    .sorted_by(entry => entry.company())
+    .group_by(entry => entry.company())
+    .map((company, far) => {
+      count = far.size.with_noun("entry", "entries")
+      "{group.name(company)} has {count} dated after next month, first at {far[0].source}. "
+        + "Check the dates."
+    })
 }

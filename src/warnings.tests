@@ -1,4 +1,4 @@
-import ./fixtures { sample_group, short_entries }
+import ./fixtures { entries_of, sample_group, short_entries }
 
 fn warnings_for(rows: [Str]) -> List<Text> { list(sample_group(), short_entries(rows)) }
 
@@ -47,4 +47,18 @@ test "a ledger is said to be missing just when the month names its company, and 
     start = "{company.name.upper_ascii()} has no entries"
     expect warnings.count(warning => warning.starts_with(start)) == if is_missing { 1 } else { 0 }
   }
+}
+
+test "entries after next month get one warning for each company, in the order of the list" {
+  entries = entries_of([
+    "FR,DE,payable,2027-01-31,A,EUR,5,",
+    "FR,DE,payable,2062-12-04,B,EUR,5,",
+    "FR,US,receivable,2027-02-01,C,EUR,5,",
+    "US,DE,payable,{each("2027-02-01", "2028-01-01", "9999-12-31")},D,USD,5,",
+    "DE,FR,receivable,2027-01-31,A,EUR,5,",
+  ])
+  expect list(sample_group(), entries) == [
+    "US has 1 entry dated after next month, first at ledger:5. Check the dates.",
+    "FR has 2 entries dated after next month, first at ledger:3. Check the dates.",
+  ]
 }
