@@ -15,8 +15,11 @@ pub type Group {
   pub readonly currency: Currency,
   pub readonly companies: List<Company>,
   ids: Map<Text, CompanyId>,
-  currencies: Map<Text, Currency>,
+  rates: Map<Text, ClosingRate>,
 }
+
+// The group's own currency needs no rate, so it has no date.
+data ClosingRate { currency: Currency, date: time.Date? }
 
 data CompanyRow { company: Text, currency: Text }
 data RateRow { date: Text, currency: Text, rate: Text }
@@ -27,8 +30,8 @@ RateRow is csv.Csv
 // `code` is the currency that the rates are quoted in, and that the grid is shown in.
 pub fn Group.read(month: time.YearMonth, code: Str, companies: Sheet, rates: Sheet) -> Group {
   currency = Currency(code.upper_ascii(), 1)
-  currencies = read_closing_rates(rates, month, currency)
-  var group = Group { month, currency, companies: [], ids: Map(), currencies }
+  closing = read_closing_rates(rates, month, currency)
+  var group = Group { month, currency, companies: [], ids: Map(), rates: closing }
   companies.each_row<CompanyRow>((row, source) => group.add_company(row, source))
   group
 }
@@ -43,7 +46,11 @@ fn Group.add_company(edit self, row: CompanyRow, source: Source) {
 }
 
 // A currency's closing rate is its last one in the month. A rate from another month is never used.
-fn read_closing_rates(rates: Sheet, month: time.YearMonth, base: Currency) -> Map<Text, Currency> {
+fn read_closing_rates(
+  rates: Sheet,
+  month: time.YearMonth,
+  base: Currency,
+) -> Map<Text, ClosingRate> {
   var quotes = Map<(time.Date, Text), Rate>()
   rates.each_row<RateRow>((row, source) => {
     date = source.read_date(row.date)
@@ -58,10 +65,12 @@ fn read_closing_rates(rates: Sheet, month: time.YearMonth, base: Currency) -> Ma
     }
   })
 
-  var closing = Map.of_pairs([(base.code, base)])
+  var closing = Map.of_pairs([(base.code, ClosingRate { currency: base, date: none })])
   for quote in quotes.entry_list().sorted_by(each => each.key.0) {
     (date, code) = quote.key
-    if date.year_month() == month { closing[code] = Currency(code, quote.value) }
+    if date.year_month() == month and code != base.code {
+      closing[code] = ClosingRate { currency: Currency(code, quote.value), date }
+    }
   }
 
   closing
@@ -82,8 +91,12 @@ fn read_code(text: Str, source: Source) -> Text {
 
 pub fn Group.find_currency(self, text: Str, source: Source) -> Currency {
   code = read_code(text, source)
-  @currencies.get(code) else fail source.mistake("there's no rate for {code} dated in {@month}")
+  rate = @rates.get(code) else fail source.mistake("there's no rate for {code} dated in {@month}")
+  rate.currency
 }
+
+// Returns the date of a currency's closing rate, or none for the group's own.
+pub fn Group.rate_date(self, code: Str) -> time.Date? { @rates[code].date }
 
 pub fn Group.find_company(self, name: Str, source: Source) -> CompanyId {
   @ids.get(name.upper_ascii()) else fail source.mistake("\"{name}\" isn't in the list of companies")

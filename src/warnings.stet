@@ -1,11 +1,16 @@
 // Signs that the input is incomplete or wrong, though each row of it can be read.
+import time
 import ./group { CompanyId, Group }
 import ./ledger { Entry }
 
 const max_drift_percent = 10
+const max_rate_age_days = 7
 
 pub fn list(group: Group, entries: [Entry]) -> List<Text> {
-  missing_ledgers(group, entries) + odd_rates(group, entries) + far_dates(group, entries)
+  missing_ledgers(group, entries)
+    + odd_rates(group, entries)
+    + far_dates(group, entries)
+    + early_rates(group, entries)
 }
 
 // A ledger that was left off the command line makes everything that names it look one-sided.
@@ -52,4 +57,15 @@ fn far_dates(group: Group, entries: [Entry]) -> List<Text> {
       "{group.name(company)} has {count} dated after next month, first at {far[0].source}. "
         + "Check the dates."
     })
+}
+
+// If the rate for month end is left out, an earlier one is taken for the closing rate.
+fn early_rates(group: Group, entries: [Entry]) -> List<Text> {
+  var used = Set.of(group.companies.map(company => company.currency.code[..]))
+  for entry in entries { used.add(entry.original.currency.code) }
+  used.keys().sorted().filter_map(code => {
+    date = try group.rate_date(code)
+    if time.days_between(date, group.month.last_day()) <= max_rate_age_days { return none }
+    "The closing rate of {code} is dated {date}, over {max_rate_age_days} days before month end."
+  })
 }

@@ -1,4 +1,7 @@
+import time
 import ./fixtures { entries_of, sample_group, short_entries }
+import ./ledger
+import ./sheet { Sheet }
 
 fn warnings_for(rows: [Str]) -> List<Text> { list(sample_group(), short_entries(rows)) }
 
@@ -61,4 +64,21 @@ test "entries after next month get one warning for each company, in the order of
     "US has 1 entry dated after next month, first at ledger:5. Check the dates.",
     "FR has 2 entries dated after next month, first at ledger:3. Check the dates.",
   ]
+}
+
+test "an early rate is counted from its own month's end, even if only later entries use it" {
+  group = Group.read(
+    time.YearMonth { year: 2027, month: 2 },
+    "usd",
+    Sheet { name: "companies", text: "company,currency\nA,USD\nB,EUR" },
+    Sheet {
+      name: "rates",
+      text: "date,currency,rate\n2027-02-21,EUR,1\n2027-02-20,gbp,1\n2027-02-01,GBP,2\n"
+        + "2027-02-01,USD,1\n2027-03-01,GBP,1",
+    },
+  )
+  row = "A,B,payable,2027-03-31,,GBP,5,5"
+  entries = ledger.read(group, [Sheet { name: "ledger", text: "{fixtures.header}{row}" }])
+  expect list(group, entries)
+    == ["The closing rate of GBP is dated 2027-02-20, over 7 days before month end."]
 }
