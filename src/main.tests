@@ -482,3 +482,20 @@ test "an early rate gets a warning if its currency is used, and the exit code st
     """
   expect_report(rows, "--prevails seller", 0, report, rates)
 }
+
+test "a warning changes no figure, draft or exit code" with scenarios {
+  booked = each("90", "95")
+  rows = ["DE>US 12-01 A 100 USD {booked}", "US<DE 12-01 A 100 USD", "DE>US 01-15 B 5 EUR"]
+  with_ledger([rows[0], rows[1], rows[2]], () => {
+    plain = reconcile("ledger --journal plain")
+    write_file("rates", fixtures.rates.replace("12-31", "12-01"))
+    write_file("ledger", (read_file("ledger") else "").replace("2027-01-15", "2062-01-15"))
+    warned = reconcile("ledger --journal warned")
+
+    lines = warned.stdout.lines()
+    expect lines[2..5].all(line => line.starts_with("Warning: "))
+    expect lines[..2] + lines[5..] == plain.stdout.lines()
+    expect warned.exit_code == plain.exit_code
+    expect saved_rows("warned") == saved_rows("plain")
+  })
+}
