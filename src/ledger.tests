@@ -32,7 +32,8 @@ test "a row that can't be read exactly is refused" {
   expect refusal("DE,US,payable,2026-12-01,,GBP,1,1") == "there's no rate for GBP dated in 2026-12"
   expect refusal("JP,US,payable,2026-12-01,,USD,1,146.8")
     == `"146.8" isn't an amount of JPY such as -123456`
-  expect refusal("DE,US,payable,2026-12-01,,USD,1,") == `"" isn't an amount of EUR such as -1234.56`
+  expect refusal("DE,US,payable,2026-12-01,,USD,1,")
+    == "book_amount is blank, but the entry is in USD and the books are in EUR"
 }
 
 test "a book amount that no rate could explain is refused" {

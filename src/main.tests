@@ -499,3 +499,11 @@ test "a warning changes no figure, draft or exit code" with scenarios {
     expect saved_rows("warned") == saved_rows("plain")
   })
 }
+
+test "a foreign entry with no book amount is refused by that column's name" with scenarios {
+  with_ledger([], () => {
+    write_file("ledger", "{fixtures.header}DE,US,receivable,2026-12-01,INV-12,USD,100.00,\n")
+    expect reconcile("ledger")
+      == refused("ledger:2: book_amount is blank, but the entry is in USD and the books are in EUR")
+  })
+}
