@@ -79,3 +79,10 @@ test "the limit is on all the ledgers together, and counts book amounts too" {
     ..,
   }
 }
+
+test "a blank book amount is accepted in a company's own currency, and named in any other" {
+  (company, own) = each(("DE", "EUR"), ("US", "USD"), ("JP", "JPY"))
+  (code, amount) = (each("EUR", "USD", "JPY"), each(-1, 0, 1))
+  answer = refusal("{company},FR,payable,2026-12-01,,{code},{amount},{each("", " ", `""`)}")
+  expect if code == own { answer == "accepted" } else { answer.contains("book_amount") }
+}
