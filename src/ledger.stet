@@ -131,7 +131,14 @@ fn read_entry(group: Group, row: Row, source: Source) -> Entry {
 // refuses what no rate could explain.
 fn read_booked(text: Str, currency: Currency, original: Money, source: Source) -> Money {
   is_foreign = currency != original.currency
-  if text.is_empty() and not is_foreign { return original }
+  if text.is_empty() {
+    if not is_foreign { return original }
+    fail source.mistake(
+      "book_amount is blank, but the entry is in {original.currency.code} and the books are in "
+        + currency.code
+    )
+  }
+
   booked = read_money(text, currency, source)
   if not is_foreign and booked != original {
     fail source.mistake("the amount and the book amount are both in {currency.code}, but differ")
