@@ -353,3 +353,8 @@ test "an opposite that's reversed next month leaves its entry to the one that's 
     "US<DE 01-08 A 90 USD",
   ]) == "[0, 4] reference disputed; [1, 3] reversal timing; [2, 5] reversal timing"
 }
+
+test "next month's entry is no evidence for a move, if it only undoes one of this month's" {
+  expect matches(["DE>FR 12-01 A 5 USD", "US<DE 12-20 A -5 USD", "US<DE 01-02 A 5 USD"])
+    == "[0] unmatched one_sided; [1, 2] reversal timing"
+}
