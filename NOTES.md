@@ -1,7 +1,10 @@
 # Notes
 
 ## Open questions about the spec
-None.
+- **Should a reversed entry also be no evidence when the entry under the wrong sister is next
+  month's?** Say Boston books an invoice by mistake and reverses it in December, and Berlin only books
+  it, to Paris, in January. No move is drafted yet, so the rule about moves doesn't apply: Boston's
+  entry is timing and its reversal one-sided. We could cancel the two here as well.
 
 ## Rules that must always hold
 1. Every proposed entry balances exactly in its company's currency.
@@ -32,11 +35,11 @@ Matching:
   currency. Otherwise both stay one-sided.
 - An entry that's booked after month end under the wrong sister is timing for now. The report says
   whom it named, and the next close moves it.
-- A move rests on two entries: the one that's moved, and the one that shows where to. If either would
-  leave its own reversal, dated up to month end, unmatched, those two cancel each other instead.
+- A move rests on two entries: the one that's moved, and the one that shows where to. If either
+  would leave its own reversal, dated up to month end, unmatched, those two cancel each other.
 - In a rebooking (README.md), "the sister has no entry" looks at the same pair, at any date. Each
-  opposite takes back the oldest entry of its amount, and an entry that has been canceled that way, or
-  as a bridge, is nobody's new entry.
+  opposite takes back the oldest entry of its amount that no earlier one has, and an entry that has
+  been canceled that way, or as a bridge, is nobody's new entry.
 - Once a rebooking is canceled, so are the others of its amount in the same books whose opposite has
   no partner elsewhere.
 - An entry on the last day of an earlier month that's taken back the next day, under its reference,

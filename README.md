@@ -76,6 +76,15 @@ reversal is taken for a payment if it happens to find a partner, or if the new e
 next month, under another reference or not at all. Each pair's difference is still right, but its
 causes and drafts may not be.
 
+Equal amounts are matched oldest first, so a missed monthly fee under one reference can pass for
+timing: the buyer's January entry is matched with the seller's December one.
+
+## Warnings
+The report warns, above the grid, of a company that's named but has no entries up to month end, of
+book amounts over 10% from the closing rate, of entries dated after next month, and of a closing rate
+dated over 7 days before month end. A warning changes no figure, draft or exit code, so an entry
+whose year is mistyped as 2062 still counts as evidence of timing.
+
 ## What's proved and what's tested
 These are proved of every reconciliation that finishes, for any entries, rule, window and transit
 days. The claims are gathered in src/close.stet.
@@ -115,16 +124,16 @@ handed over to be printed or saved. So these are only tested:
 - Matching: which entries belong together, and so which of the four other causes a gap is given.
   Tests on generated ledgers plant known mistakes and look for their causes. They check that the
   causes stay the same when both sides book more next month, when an entry under a third company was
-  taken back, when a third company booked and reversed one, when an invoice was reversed and rebooked,
-  and when last month's bridges have been posted. They also check that no move rests on an entry
-  whose reversal is left unmatched.
+  taken back, when a third company booked and reversed one, when an invoice was reversed and
+  rebooked, and when last month's bridges have been posted. They also check that no move rests on an
+  entry whose reversal is left unmatched.
 - That each of those four columns shows its own cause's disagreements, and the references on drafts.
 - The options, the exit code, the warnings, and the text of the report and the saved files. Tests on
   generated ledgers compare the printed grid with sums by hand and the printed drafts with the
   journal, and post the journal to see that every pair then agrees.
 
 It isn't proved that a run finishes. Overflow and a few assumptions, such as that no entry is matched
-twice and that entries which cancel are opposites in the same books, are checked as it runs, and would
-stop it with an error. A million entries took 3 seconds and 0.5 GB, or 15 seconds and 2.6 GB when none
-of them matched. Old bridges, rebookings and moves that were taken back each make the matching run
-again, so a run can take several times as long.
+twice and that entries which cancel are opposites in the same books, are checked as it runs, and
+would stop it with an error. A million entries took 3 seconds and 0.5 GB, or 15 seconds and 2.6 GB
+when none of them matched. Old bridges, rebookings and moves that were taken back each make the
+matching run again, so a run can take several times as long.
