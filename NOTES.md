@@ -2,9 +2,10 @@
 
 ## Open questions about the spec
 - **Should a reversed entry also be no evidence when the entry under the wrong sister is next
-  month's?** Say Boston books an invoice by mistake and reverses it in December, and Berlin only books
-  it, to Paris, in January. No move is drafted yet, so the rule about moves doesn't apply: Boston's
-  entry is timing and its reversal one-sided. We could cancel the two here as well.
+  month's?** Say Boston books an invoice by mistake and reverses it in December, and Berlin only
+  books it, to Paris, in January. No move is drafted yet, so the rule about moves doesn't apply:
+  Boston's entry is timing and its reversal one-sided, which can draft a debt that Boston never had.
+  We could cancel the two here as well.
 
 ## Rules that must always hold
 1. Every proposed entry balances exactly in its company's currency.
