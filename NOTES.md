@@ -1,11 +1,7 @@
 # Notes
 
 ## Open questions about the spec
-- **Should a reversed entry also be no evidence when the entry under the wrong sister is next
-  month's?** Say Boston books an invoice by mistake and reverses it in December, and Berlin only
-  books it, to Paris, in January. No move is drafted yet, so the rule about moves doesn't apply:
-  Boston's entry is timing and its reversal one-sided, which can draft a debt that Boston never had.
-  We could cancel the two here as well.
+None.
 
 ## Rules that must always hold
 1. Every proposed entry balances exactly in its company's currency.
@@ -19,6 +15,10 @@
    in their original currency.
 9. No move rests on an entry whose reversal, dated up to month end, is left unmatched.
 10. A warning changes no figure, draft or exit code.
+11. A batch is matched whole, and only with an entry that accounts for its total exactly, in the same
+    original currency.
+12. `--batches` changes no pair's receivable, payable, difference or exchange.
+13. A move takes one entry, as booked, to a sister whose other half names that entry's company.
 
 ## Other rules
 Matching:
@@ -36,8 +36,9 @@ Matching:
   currency. Otherwise both stay one-sided.
 - An entry that's booked after month end under the wrong sister is timing for now. The report says
   whom it named, and the next close moves it.
-- A move rests on two entries: the one that's moved, and the one that shows where to. If either
-  would leave its own reversal, dated up to month end, unmatched, those two cancel each other.
+- A wrong sister has two halves: the entry that names it, and what shows the right one. If either
+  would leave its own reversal, dated up to month end, unmatched, those two cancel each other. That
+  holds even if the entry under the wrong sister is next month's, so that no move is due yet.
 - In a rebooking (README.md), "the sister has no entry" looks at the same pair, at any date. Each
   opposite takes back the oldest entry of its amount that no earlier one has, and an entry that has
   been canceled that way, or as a bridge, is nobody's new entry.
@@ -52,6 +53,18 @@ Matching:
 - What A owes B and what B owes A are separate pairs, and are never netted.
 - `--transit` counts back from month end, so more days than the month has reach into earlier months.
 - An entry with an amount of 0 and a book amount is a revaluation, and needs no partner.
+
+Batches, with `--batches`:
+- A batch is tried with an entry that quotes it just before disputes, and with one that's dated near
+  it just before and just after each search for reversals. It's tried with its own reversal at the
+  end of each such search, and under another sister just after single entries are, by amount and date.
+- Within a pair, matches that lie wholly in the month are made first, then those across month end,
+  and then next month's. Among those, batches of one sign go before mixed ones, and then the oldest
+  batch takes the oldest entry.
+- Under another sister, the entry and the batch must be each other's only candidate, among both single
+  entries and batches. A batch that names the wrong sister is a candidate too, but is never moved.
+- A bridge takes the reference of the earlier half in its pair, and a move's new line takes the
+  batch's. A batch's reference is the first that's read and isn't blank or only punctuation.
 
 Figures and drafts:
 - Whose books prevail is chosen on each run, with no default. It covers timing, disputes and
