@@ -588,8 +588,12 @@ test "no move rests on an entry whose reversal is left behind" (
   close = reconcile(with_reversals(scribbles), :seller, search.options())
   listed = close.disagreements.flat_map(each => each.findings)
   alone = listed.filter(finding => finding.basis == :unmatched).map(finding => finding.entries[0])
-  for finding in listed.filter(each => each.cause == :wrong_sister) {
-    for half in finding.entries { expect not alone.any(entry => are_opposites(entry, half)) }
+  positions = List.filled_by(close.entries.size, at => at)
+  for _, members in positions.group_by(at => close.verdicts[at]) {
+    // This takes in the moves that are only due next month.
+    entries = members.map(at => close.entries[at])
+    if entries.all(entry => entry.pair == entries[0].pair) { continue }
+    for half in entries { expect not alone.any(entry => are_opposites(entry, half)) }
   }
 }
 

@@ -507,3 +507,21 @@ test "a foreign entry with no book amount is refused by that column's name" with
       == refused("ledger:2: book_amount is blank, but the entry is in USD and the books are in EUR")
   })
 }
+
+test "a bystander's reversed invoice cancels, though the seller only books it next month"
+    with scenarios {
+  rows = [
+    "Berlin,Paris,receivable,2026-12-02,A1,EUR,300,",
+    "Paris,Berlin,payable,2026-12-02,A1,EUR,300,",
+    "Boston,Berlin,payable,2026-12-10,A2,EUR,92,100",
+    "Boston,Berlin,payable,2026-12-12,A2,EUR,-92,-100",
+    "Berlin,Paris,receivable,2027-01-04,A2,EUR,92,",
+  ]
+  report = """
+    Sister company balances at 2026-12-31
+    Pairs that disagree: 0 of 2
+
+    Nothing to adjust.
+    """
+  expect_report(rows, "--prevails seller", 0, report)
+}

@@ -422,14 +422,21 @@ fn Booking.of(entry: Entry) -> Booking {
 
 fn Booking.reversed(self) -> Booking { Booking { ..self, original: @original.negated() } }
 
+// Returns the entries of the matches that span two pairs, whether their move is due now or next
+// month.
+fn Matcher.mixed_up(self) -> List<Size> {
+  wrong = Set.of(@by_date.filter_map(at => {
+    first = try @verdicts[at]?.match_id
+    if @entries[first].pair == @entries[at].pair { none } else { first }
+  }))
+
+  @by_date.filter(at => @verdicts[at] is some(verdict) and wrong.has(verdict.match_id))
+}
+
 // Returns each entry that a move to another sister rests on, with the leftover that takes it back.
 // Whichever of the move's two it is, a bystander would be left with a debt that was never there.
 fn Matcher.reversed_moves(self) -> List<(Size, Size)> {
-  var moves = Map<Booking, Size>()
-  for at in @by_date {
-    if @verdicts[at]?.cause == :wrong_sister { moves[Booking.of(@entries[at]).reversed()] = at }
-  }
-
+  var moves = Map.of(@mixed_up(), at => (Booking.of(@entries[at]).reversed(), at))
   @by_date.filter_map(at => {
     if @verdicts[at] is not none or @entries[at].is_late { return none }
     (try moves.swap_remove(Booking.of(@entries[at])), at)

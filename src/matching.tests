@@ -358,3 +358,18 @@ test "next month's entry is no evidence for a move, if it only undoes one of thi
   expect matches(["DE>FR 12-01 A 5 USD", "US<DE 12-20 A -5 USD", "US<DE 01-02 A 5 USD"])
     == "[0] unmatched one_sided; [1, 2] reversal timing"
 }
+
+test "an entry that was taken back is no evidence for next month's wrong sister either" {
+  (sent, received) = each(("DE>FR", "US<DE"), ("DE<FR", "US>DE"))
+  rows = ["{sent} 01-04 A 5 USD", "{received} 12-02 A 5 USD"]
+  expect matches([rows[0], rows[1], "{received} 12-31 A -5 USD"])
+    == "[0] unmatched timing; [1, 2] reversal timing"
+  expect matches([rows[0], rows[1], "{received} 01-01 A -5 USD"])
+    == "[0, 1] reference timing; [2] unmatched timing"
+}
+
+test "next month's entry names no wrong sister, if it only undoes one of this month's" {
+  (day, cause) = each(("12-02", "one_sided"), ("01-02", "timing"))
+  expect matches(["DE>FR 01-04 A 5 USD", "DE>FR 12-20 A -5 USD", "US<DE {day} A 5 USD"])
+    == "[0, 1] reversal timing; [2] unmatched {cause}"
+}
