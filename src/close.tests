@@ -70,10 +70,10 @@ table Span | days: matching.Days {
   months   | 62
 }
 
-data Search { window: Span, transit: Span }
+data Search { window: Span, transit: Span, batches: Bool }
 
 fn Search.options(self) -> matching.Options {
-  matching.Options { window: @window.days, transit: @transit.days }
+  matching.Options { window: @window.days, transit: @transit.days, batches: @batches }
 }
 
 type Small = Int where -2 <= it <= 3

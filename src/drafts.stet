@@ -183,8 +183,9 @@ fn give_way(group: Group, finding: Finding, rule: Rule) -> Draft {
   side = rule.yielding_side(finding.pair)
   company = finding.pair.keeper(side)
   own_entries = finding.entries.filter(entry => entry.pair == finding.pair)
-  earliest =
-    own_entries.min_by(entry => entry.date) else panic("a gap comes from its pair's entries")
+  first_day =
+    own_entries.map(entry => entry.date).min() else panic("a gap comes from its pair's entries")
+  earliest = ledger.first_with_reference(own_entries.filter(entry => entry.date == first_day))
   original = finding.gap.negated()
   booked = group.companies[company].currency.nearest(original.worth())
   line = Line {

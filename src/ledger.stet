@@ -57,6 +57,13 @@ pub fn Entry.gap(self) -> Amount {
   }
 }
 
+// Returns the first entry that has a reference, or else the first. A batch goes by its reference.
+pub fn first_with_reference(entries: [Entry]) -> Entry {
+  require entries.size > 0
+
+  entries.first_where(entry => not entry.reference_key.is_empty()) else entries[0]
+}
+
 data Row {
   company: Text,
   sister: Text,

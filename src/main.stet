@@ -26,6 +26,7 @@ data Options {
   matches: cli.File?,          // also save how each entry was matched here, as CSV
   window: matching.Days = 10,  // match by amount alone up to this many days apart
   transit: matching.Days = 0,  // take unmatched entries of this many last days as timing
+  batches: Bool,               // also match one entry with the total of a day's unmatched entries
 }
 
 Options is cli.Cli {
@@ -65,7 +66,12 @@ fn run(options: Options) -> u8 {
   companies = read_sheet(options.companies)
   group = Group.read(options.month, options.currency, companies, read_sheet(options.rates))
   entries = ledger.read(group, options.ledgers.map(file => read_sheet(file)))
-  search = matching.Options { window: options.window, transit: options.transit }
+  search = matching.Options {
+    window: options.window,
+    transit: options.transit,
+    batches: options.batches,
+  }
+
   close = Close(group, entries, options.prevails, search)
   if options.journal is some(file) {
     io.save(file.path(), journal.csv_text(close.group, close.drafts))

@@ -525,3 +525,22 @@ test "a bystander's reversed invoice cancels, though the seller only books it ne
     """
   expect_report(rows, "--prevails seller", 0, report)
 }
+
+test "a batch is bridged once, under its first reference, and is saved as one match"
+    with scenarios {
+  rows = [
+    "FR<DE 12-30 - -1 EUR",
+    "FR<DE 12-30 B -2 EUR",
+    "DE>FR 01-20 A -7 EUR",
+    "FR<DE 12-30 A -4 EUR",
+  ]
+  with_ledger(rows, () => {
+    expect reconcile("ledger --batches --journal journal --matches matches").stdout
+      .contains("7.00 EUR  Entries dated after month end close the gap (matched as a batch)\n")
+    expect saved_rows("journal")[1..].filter(row => row.contains("payable")) == [
+      "1,2026-12-31,FR,Intercompany payable,DE,EUR,,7.00,EUR,-7.00,B,Bridge month end",
+      "2,2027-01-01,FR,Intercompany payable,DE,EUR,7.00,,EUR,7.00,B,Reverse the month-end bridge",
+    ]
+    expect saved_rows("matches")[1..].count(row => row.starts_with("3,batch,timing,")) == 4
+  })
+}

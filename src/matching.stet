@@ -2,7 +2,9 @@
 import time
 import ./group { CompanyId }
 import ./ledger { Entry, Pair, Side }
-import ./money { Amount, Money }
+import ./money { Amount, Currency, Money }
+
+part batches
 
 // Why two companies disagree in the original currency. Exchange rates aren't among these, so no
 // mistake in pairing can blame them.
@@ -14,7 +16,14 @@ pub table Cause | title: Str {
 }
 
 // What ties the entries of a match together.
-pub type Basis = reference | amount_and_date | amount_alone | reversal | revaluation | unmatched
+pub type Basis =
+  | reference
+  | amount_and_date
+  | amount_alone
+  | batch
+  | reversal
+  | revaluation
+  | unmatched
 
 // Each entry gets one verdict, and the entries of a match get the same one. An entry with no
 // partner is a match by itself. `cause` is what any gap in the match is put down to. It's :timing
@@ -24,8 +33,9 @@ pub data Verdict { match_id: Size, basis: Basis, cause: Cause }
 pub type Days = Int where it >= 0
 
 pub data Options {
-  window: Days,   // How far apart two entries may be dated, if only their amount ties them.
+  window: Days,  // How far apart two entries may be dated, if only their amount ties them.
   transit: Days,  // An unmatched entry from this many last days of the month is taken as timing.
+  batches: Bool = false,  // Whether one entry may be matched with a batch.
 }
 
 // Whether `right` is the other side of `wrong`, and names the company that keeps `wrong`, but is
@@ -75,7 +85,7 @@ pub fn pair_up(entries: [Entry], month_end: time.Date, options: Options) -> List
   loop {
     var matcher = Matcher(entries)
     matcher.set_aside(reversals)
-    matcher.match_all(options.window)
+    matcher.match_all(options)
     var overlooked = matcher.stale_bridges()
     if overlooked.is_empty() { overlooked = matcher.rebookings() }
     if overlooked.is_empty() { overlooked = matcher.reversed_moves() }
@@ -156,10 +166,12 @@ fn Matcher.set_aside(edit self, reversals: [(Size, Size)]) {
 
 // Stronger evidence is tried first, so that a coincidence of amounts can't take an entry from the
 // partner that its reference names.
-fn Matcher.match_all(edit self, window: Days) {
+fn Matcher.match_all(edit self, options: Options) {
+  Options { window, batches, .. } = options
   @match_next_month()
   @match_reference_totals()
   @match_reference_and_amount()
+  if batches { @match_batches() }
   @match_disputes()
   @search_other_pairs(:reference, none)
 
@@ -191,6 +203,7 @@ fn Matcher.settle(edit self, members: [Size], basis: Basis, cause: Cause) {
     members is [a, b] and Booking.of(@entries[a]) == Booking.of(@entries[b]).reversed()
   }
 
+  require if basis == :batch { @cancel_out(members) }
   proved require if cause == :wrong_sister {
     members.size == 2
       and members[0] < @entries.size
@@ -209,6 +222,12 @@ fn Matcher.settle(edit self, members: [Size], basis: Basis, cause: Cause) {
 
     @verdicts[at] = verdict
   }
+}
+
+// Whether entries are all in one currency, and leave no gap between them.
+fn Matcher.cancel_out(self, members: [Size]) -> Bool {
+  members.all(at => @entries[at].original.currency == @entries[members[0]].original.currency)
+    and members.sum(at => @entries[at].gap()) == 0
 }
 
 fn reference_of(entry: Entry) -> Text? {

@@ -1,9 +1,9 @@
 import ./fixtures { short_entries }
 
 // Lists each match as its rows' positions, its basis and its cause.
-fn matches(rows: [Str], transit: Days = 0, window: Days = 10) -> Text {
+fn matches(rows: [Str], transit: Days = 0, window: Days = 10, batches: Bool = false) -> Text {
   month_end = time.Date { year: 2026, month: 12, day: 31 }
-  verdicts = pair_up(short_entries(rows), month_end, Options { window, transit })
+  verdicts = pair_up(short_entries(rows), month_end, Options { window, transit, batches })
   List
     .filled_by(rows.size, at => at)
     .group_by(at => verdicts[at])
@@ -372,4 +372,87 @@ test "next month's entry names no wrong sister, if it only undoes one of this mo
   (day, cause) = each(("12-02", "one_sided"), ("01-02", "timing"))
   expect matches(["DE>FR 01-04 A 5 USD", "DE>FR 12-20 A -5 USD", "US<DE {day} A 5 USD"])
     == "[0, 1] reversal timing; [2] unmatched {cause}"
+}
+
+// Lists the matches that --batches makes, without the entries that are left over.
+fn batched(rows: [Str], window: Days = 10) -> Text {
+  all = matches(rows, window: window, batches: true)
+  all.split_text("; ").filter(each => not each.contains("unmatched")).join("; ")
+}
+
+test "a transfer that quotes one of its invoices is no dispute, at any date" {
+  day = each("11-01", "12-20", "01-30")
+  rows = ["US<DE {day} {each("A", "b")} -3 USD", "DE>US 12-20 A -1 USD", "DE>US 12-20 B -2 USD"]
+  expect batched(rows) == "[0, 1, 2] batch timing"
+  expect matches(rows).contains("reference disputed")
+}
+
+test "a batch is all of a day's entries of one sign, or all of both" {
+  (total, members) = each((-3, "0, 1, 2"), (12, "0, 3, 4"), (9, "0, 1, 2, 3, 4"))
+  expect batched([
+    "US<DE 11-01 A {total} USD",
+    "DE>US 12-20 A -1 USD",
+    "DE>US 12-20 B -2 USD",
+    "DE>US 12-20 A 4 USD",
+    "DE>US 12-20 D 8 USD",
+  ]) == "[{members}] batch timing"
+}
+
+test "a batch is on one day, in one currency and in one company's books with one sister" {
+  second = each(
+    "DE>US 12-21 B -2 USD",
+    "DE>US 12-20 B -2 EUR",
+    "DE>FR 12-20 B -2 USD",
+    "DE<US 12-20 B -2 USD",
+  )
+  expect batched(["US<DE 12-20 A -3 USD", "DE>US 12-20 A -1 USD", second])
+    == "[0, 1] reference disputed"
+}
+
+test "a transfer has to have the whole total, in the same currency" {
+  lines = ["DE>US 12-20 A -1 USD", "DE>US 12-20 B -2 USD"]
+  expect batched(["US<DE 12-20 A {each("-2.99 USD", "-3 EUR")}", lines[0], lines[1]])
+    == "[0, 1] reference disputed"
+  expect batched(["US<DE 12-20 A -3 USD", lines[0], lines[1], "DE>US 12-20 C -4 USD"])
+    == "[0, 1] reference disputed"
+}
+
+test "a blank reference quotes no batch" {
+  expect batched(["US<DE 11-01 - -3 USD", "DE>US 12-20 - -1 USD", "DE>US 12-20 B -2 USD"]) == ""
+}
+
+test "an entry that has found a batch of its own no longer spoils another" {
+  day = each("12-01", "12-20", "01-20")
+  expect batched([
+    "US<DE 11-01 A -3 USD",
+    "DE>US 12-10 A -1 USD",
+    "DE>US 12-10 B -2 USD",
+    "DE>US 12-10 C -12 USD",
+    "US<DE {day} C -4 USD",
+    "US<DE {day} D -8 USD",
+  ]) == "[0, 1, 2] batch timing; [3, 4, 5] batch timing"
+}
+
+test "the month's own batch goes first, then one of one sign, and then the oldest" {
+  (plain_day, other_day, others, members) = each(
+    ("01-02", "12-20", ["A -7", "D 4"], "0, 3, 4"),
+    ("12-20", "12-10", ["A -7", "D 4"], "0, 1, 2"),
+    ("12-20", "12-10", ["A -1.50", "D -1.50"], "0, 3, 4"),
+  )
+  expect batched([
+    "US<DE {each("12-15", "01-15")} A -3 USD",
+    "DE>US {plain_day} A -1 USD",
+    "DE>US {plain_day} B -2 USD",
+    "DE>US {other_day} {others[0]} USD",
+    "DE>US {other_day} {others[1]} USD",
+  ]) == "[{members}] batch timing"
+}
+
+test "a batch takes the oldest entry that quotes it" {
+  expect batched([
+    "US<DE {each("12-02", "01-02")} A -3 USD",
+    "US<DE 12-01 B -3 USD",
+    "DE>US 12-20 A -1 USD",
+    "DE>US 12-20 B -2 USD",
+  ]) == "[1, 2, 3] batch timing"
 }

@@ -131,7 +131,11 @@ fn explanation(finding: Finding, group: Group) -> Text {
     :one_sided => "Only {group.name(finding.entries[0].company())} has booked it"
   }
 
-  if finding.basis == :amount_and_date { "{why} (matched by amount and date only)" } else { why }
+  match finding.basis {
+    :amount_and_date => "{why} (matched by amount and date only)"
+    :batch => "{why} (matched as a batch)"
+    :reference | :amount_alone | :reversal | :revaluation | :unmatched => why
+  }
 }
 
 // Says whom an entry names, and whom it should.

@@ -1,0 +1,76 @@
+// Matches one entry with a batch, such as a transfer with a line for each invoice that it pays.
+part of matching
+
+// One day of one company's books with one sister, in one currency. A batch lies within one.
+data Page { pair: Pair, side: Side, currency: Currency, date: time.Date }
+
+fn Page.of(entry: Entry) -> Page {
+  Page { pair: entry.pair, side: entry.side, currency: entry.original.currency, date: entry.date }
+}
+
+// Returns the batches of one sign, or else the mixed one, that a page's unmatched entries make.
+fn Matcher.batches_on(self, page: [Size], is_mixed: Bool) -> List<List<Size>> {
+  positive = page.filter(at => @verdicts[at] is none and @entries[at].original.amount > 0)
+  negative = page.filter(at => @verdicts[at] is none and @entries[at].original.amount < 0)
+  if is_mixed and (positive.is_empty() or negative.is_empty()) { return [] }
+  groups: List<List<Size>> = if is_mixed { [positive + negative] } else { [positive, negative] }
+  groups.filter(members => members.size >= 2 and @total(members).amount != 0)
+}
+
+fn Matcher.total(self, batch: [Size]) -> Money {
+  Money { ..@entries[batch[0]].original, amount: batch.sum(at => @entries[at].original.amount) }
+}
+
+// The order in which batches are matched. `late_halves` is how many of the entry and the batch are
+// next month's.
+table Turn     | late_halves: Int | is_mixed: Bool {
+  own          | 0                | false
+  own_mixed    | 0                | true
+  across       | 1                | false
+  across_mixed | 1                | true
+  next         | 2                | false
+  next_mixed   | 2                | true
+}
+
+// Matches each batch with the sister's entry that has its total and one of its references.
+fn Matcher.match_batches(edit self) {
+  pages = @leftovers_by(entry => Page.of(entry))
+  singles = @leftovers_by(entry => {
+    if entry.reference_key.is_empty() { none } else { (Booking.of(entry), entry.is_late) }
+  })
+
+  var waiting = List.filled(Turn.all.size, Set.of(pages.keys()))
+  while waiting.find_where(due => not due.is_empty()) is some(number) {
+    turn = Turn.all[number]
+    due = replace(edit waiting[number], Set()).keys()
+    for page in due.sorted_by(each => (each.date, Int(each.side))) {
+      for batch in @batches_on(pages[page], turn.is_mixed) {
+        single = @oldest_partner(batch, turn, singles) else continue
+        @settle([single] + batch, :batch, :timing)
+
+        // That entry may have been all that spoiled a total on its own page.
+        for edit again in waiting { again.add(Page.of(@entries[single])) }
+      }
+    }
+  }
+}
+
+fn Matcher.oldest_partner(
+  self,
+  batch: [Size],
+  turn: Turn,
+  singles: Map<(Booking, Bool), List<Size>>,
+) -> Size? {
+  Entry { pair, side, is_late, .. } = @entries[batch[0]]
+  late_singles = turn.late_halves - Int(is_late)
+  if late_singles is not 0 | 1 { return none }
+  original = @total(batch)
+  references = Set.of(batch.map(at => @entries[at].reference_key)).keys()
+  found = references.filter_map(reference_key => {
+    wanted = Booking { pair, side: side.other(), reference_key, original }
+    members = try singles.get((wanted, late_singles == 1))
+    try members.first_where(at => @verdicts[at] is none)
+  })
+
+  try found.min_by(at => (@entries[at].date, @entries[at].reference_key[..]))
+}
