@@ -32,11 +32,22 @@ table Turn     | late_halves: Int | is_mixed: Bool {
   next_mixed   | 2                | true
 }
 
-// Matches each batch with the sister's entry that has its total and one of its references.
-fn Matcher.match_batches(edit self) {
-  pages = @leftovers_by(entry => Page.of(entry))
+// What ties an entry to a batch, besides the total.
+type Tie =
+  | quoted      // It's the sister's, and has one of the batch's references.
+  | near(Days)  // It's the sister's, and is dated within so many days.
+
+// The reference by which an entry is looked up. It's none if the entry lacks one that's needed.
+fn Tie.key_of(self, entry: Entry) -> Text? {
+  if self is :near(_) { "" } else { reference_of(entry) }
+}
+
+// Matches each batch with an entry of its own pair.
+fn Matcher.match_batches(edit self, tie: Tie, reach: Reach) {
+  pages = @leftovers_by(entry => if reach.covers(entry) { Page.of(entry) } else { none })
   singles = @leftovers_by(entry => {
-    if entry.reference_key.is_empty() { none } else { (Booking.of(entry), entry.is_late) }
+    if not reach.covers(entry) { return none }
+    (Booking { ..Booking.of(entry), reference_key: try tie.key_of(entry) }, entry.is_late)
   })
 
   var waiting = List.filled(Turn.all.size, Set.of(pages.keys()))
@@ -45,7 +56,7 @@ fn Matcher.match_batches(edit self) {
     due = replace(edit waiting[number], Set()).keys()
     for page in due.sorted_by(each => (each.date, Int(each.side))) {
       for batch in @batches_on(pages[page], turn.is_mixed) {
-        single = @oldest_partner(batch, turn, singles) else continue
+        single = @oldest_partner(batch, tie, turn, singles) else continue
         @settle([single] + batch, :batch, :timing)
 
         // That entry may have been all that spoiled a total on its own page.
@@ -58,18 +69,20 @@ fn Matcher.match_batches(edit self) {
 fn Matcher.oldest_partner(
   self,
   batch: [Size],
+  tie: Tie,
   turn: Turn,
   singles: Map<(Booking, Bool), List<Size>>,
 ) -> Size? {
-  Entry { pair, side, is_late, .. } = @entries[batch[0]]
+  Entry { pair, side, date, is_late, .. } = @entries[batch[0]]
   late_singles = turn.late_halves - Int(is_late)
   if late_singles is not 0 | 1 { return none }
   original = @total(batch)
-  references = Set.of(batch.map(at => @entries[at].reference_key)).keys()
+  window: Days? = if tie is :near(days) { days } else { none }
+  references = Set.of(batch.filter_map(at => tie.key_of(@entries[at]))).keys()
   found = references.filter_map(reference_key => {
     wanted = Booking { pair, side: side.other(), reference_key, original }
     members = try singles.get((wanted, late_singles == 1))
-    try members.first_where(at => @verdicts[at] is none)
+    try @dated_near(date, window, members).first_where(at => @verdicts[at] is none)
   })
 
   try found.min_by(at => (@entries[at].date, @entries[at].reference_key[..]))

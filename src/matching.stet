@@ -171,14 +171,18 @@ fn Matcher.match_all(edit self, options: Options) {
   @match_next_month()
   @match_reference_totals()
   @match_reference_and_amount()
-  if batches { @match_batches() }
+  if batches { @match_batches(:quoted, :any_date) }
   @match_disputes()
   @search_other_pairs(:reference, none)
 
   // What the month explains by itself isn't offered to next month's entries.
   for reach in Reach.all {
     @match_amount_and_date(reach, window)
+    if batches { @match_batches(:near(window), reach) }
     @match_reversals(reach)
+
+    // A batch may only add up now that the reversed entries are out of it.
+    if batches { @match_batches(:near(window), reach) }
   }
 
   @search_other_pairs(:amount_and_date, window)
@@ -311,9 +315,11 @@ fn Matcher.month_or_else_late(self, members: [Size]) -> List<Size> {
 
 type Reach = this_month | any_date
 
+fn Reach.covers(self, entry: Entry) -> Bool { self == :any_date or not entry.is_late }
+
 fn Matcher.match_amount_and_date(edit self, reach: Reach, window: Days) {
   groups = @leftovers_by(entry => {
-    if entry.is_late and reach == :this_month { return none }
+    if not reach.covers(entry) { return none }
     (entry.pair, entry.original)
   })
 
@@ -323,7 +329,7 @@ fn Matcher.match_amount_and_date(edit self, reach: Reach, window: Days) {
 // Matches an entry with its opposite in the same books.
 fn Matcher.match_reversals(edit self, reach: Reach) {
   groups = @leftovers_by(entry => {
-    if entry.is_late and reach == :this_month { return none }
+    if not reach.covers(entry) { return none }
     size = entry.original.amount.abs()
     (entry.pair, entry.side, entry.reference_key, entry.original.currency, size)
   })

@@ -456,3 +456,58 @@ test "a batch takes the oldest entry that quotes it" {
     "DE>US 12-20 B -2 USD",
   ]) == "[1, 2, 3] batch timing"
 }
+
+test "under another reference or none, a batch is matched up to the edge of the window" {
+  lines = ["DE>US 12-29 A -1 USD", "DE>US 12-29 - -2 USD"]
+  transfer = "{each("X", "-")} -3 USD"
+  expect batched(["US<DE {each("12-25", "01-02")} {transfer}", lines[0], lines[1]], window: 4)
+    == "[0, 1, 2] batch timing"
+  expect batched(["US<DE {each("12-24", "01-03")} {transfer}", lines[0], lines[1]], window: 4) == ""
+}
+
+test "a quoted reference outranks a single equal amount, which outranks a near date" {
+  (reference, found) = each(("A", "[0, 1, 2] batch"), ("X", "[0, 3] amount_and_date"))
+  expect batched([
+    "US<DE 12-20 {reference} -3 USD",
+    "DE>US 12-20 A -1 USD",
+    "DE>US 12-20 B -2 USD",
+    "DE>US 12-21 Y -3 USD",
+  ]) == "{found} timing"
+}
+
+test "the month's own batch outranks next month's single entry" {
+  expect batched([
+    "US<DE 12-30 X -3 USD",
+    "DE>US 12-30 A -1 USD",
+    "DE>US 12-30 B -2 USD",
+    "DE>US 01-02 Y -3 USD",
+  ]) == "[0, 1, 2] batch timing"
+}
+
+test "a batch's line is no reversal of an invoice that the sister lacks" {
+  expect batched([
+    "US<DE 12-20 X -3 USD",
+    "DE>US 12-20 A -1 USD",
+    "DE>US 12-20 B -2 USD",
+    "DE>US 11-01 A 1 USD",
+  ]) == "[0, 1, 2] batch timing"
+}
+
+test "a line that was reversed doesn't spoil its batch" {
+  expect batched([
+    "US<DE 12-30 X -3 USD",
+    "DE>US 12-30 A -1 USD",
+    "DE>US 12-30 B -2 USD",
+    "DE>US 12-30 C -4 USD",
+    "DE>US {each("12-31", "01-20")} C 4 USD",
+  ]) == "[0, 1, 2] batch timing; [3, 4] reversal timing"
+}
+
+test "two transfers aren't matched with one batch" {
+  expect batched([
+    "US<DE 12-20 X -3 USD",
+    "US<DE {each("12-20", "12-21")} Y -4 USD",
+    "DE>US 12-20 A -2 USD",
+    "DE>US 12-20 B -5 USD",
+  ]) == ""
+}
