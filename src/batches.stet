@@ -36,6 +36,7 @@ table Turn     | late_halves: Int | is_mixed: Bool {
 type Tie =
   | quoted      // It's the sister's, and has one of the batch's references.
   | near(Days)  // It's the sister's, and is dated within so many days.
+  | reversal    // It's in the batch's own books, and has one of its references.
 
 // The reference by which an entry is looked up. It's none if the entry lacks one that's needed.
 fn Tie.key_of(self, entry: Entry) -> Text? {
@@ -57,7 +58,7 @@ fn Matcher.match_batches(edit self, tie: Tie, reach: Reach) {
     for page in due.sorted_by(each => (each.date, Int(each.side))) {
       for batch in @batches_on(pages[page], turn.is_mixed) {
         single = @oldest_partner(batch, tie, turn, singles) else continue
-        @settle([single] + batch, :batch, :timing)
+        @settle([single] + batch, if tie is :reversal { :reversal } else { :batch }, :timing)
 
         // That entry may have been all that spoiled a total on its own page.
         for edit again in waiting { again.add(Page.of(@entries[single])) }
@@ -76,13 +77,22 @@ fn Matcher.oldest_partner(
   Entry { pair, side, date, is_late, .. } = @entries[batch[0]]
   late_singles = turn.late_halves - Int(is_late)
   if late_singles is not 0 | 1 { return none }
-  original = @total(batch)
+  total = @total(batch)
+  (its_side, original) = if tie is :reversal {
+    (side, total.negated())
+  } else {
+    (side.other(), total)
+  }
+
   window: Days? = if tie is :near(days) { days } else { none }
   references = Set.of(batch.filter_map(at => tie.key_of(@entries[at]))).keys()
   found = references.filter_map(reference_key => {
-    wanted = Booking { pair, side: side.other(), reference_key, original }
+    wanted = Booking { pair, side: its_side, reference_key, original }
     members = try singles.get((wanted, late_singles == 1))
-    try @dated_near(date, window, members).first_where(at => @verdicts[at] is none)
+    try @dated_near(date, window, members).first_where(at => {
+      is_in_batch = turn.is_mixed and its_side == side and @entries[at].date == date
+      @verdicts[at] is none and not is_in_batch
+    })
   })
 
   try found.min_by(at => (@entries[at].date, @entries[at].reference_key[..]))

@@ -88,25 +88,52 @@ data Scribble {
   amount: Small,
   code: Code,
   rate: u8,
+  lines: Lines?,
+}
+
+// Two more entries that add up to a scribble, which would seldom come up by chance.
+data Lines { kept_by: Keeper, day: Day, first: Small, references: (Reference, Reference) }
+type Keeper = sister | same_company | bystander
+
+fn Scribble.with_lines(self) -> List<Scribble> {
+  lines = @lines else return [self]
+  third =
+    Name.all.first_where(name => name != @company and name != @sister) else panic("four names")
+  line = match lines.kept_by {
+    :sister => Scribble { ..self, company: @sister, sister: @company, is_sale: not @is_sale }
+    :bystander => Scribble { ..self, company: third, sister: @company, is_sale: not @is_sale }
+    :same_company => self
+  }
+
+  total = if lines.kept_by == :same_company { -@amount } else { @amount }
+  rest = Small.of(total - lines.first) else return [self]
+  [
+    self,
+    Scribble { ..line, day: lines.day, reference: lines.references.0, amount: lines.first },
+    Scribble { ..line, day: lines.day, reference: lines.references.1, amount: rest },
+  ]
 }
 
 fn scribbled(scribbles: [Scribble]) -> List<Text> {
-  scribbles.filter(each => each.company != each.sister).map(each => {
-    is_own = fixtures.companies.contains("{each.company.text},{each.code.text}")
-    booked = if is_own {
-      each.amount
-    } else if each.amount == 0 {
-      Int(each.rate)
-    } else {
-      each.amount * each.rate
-    }
+  scribbles
+    .filter(each => each.company != each.sister)
+    .flat_map(each => each.with_lines())
+    .map(each => {
+      is_own = fixtures.companies.contains("{each.company.text},{each.code.text}")
+      booked = if is_own {
+        each.amount
+      } else if each.amount == 0 {
+        Int(each.rate)
+      } else {
+        each.amount * each.rate
+      }
 
-    side = if each.is_sale { ">" } else { "<" }
-    reference = if each.reference == :blank { "-" } else { each.reference.name }
-    row(
-      "{each.company.text}{side}{each.sister.text} {each.day.text} {reference} {each.amount} {each.code.text} {booked}"
-    )
-  })
+      side = if each.is_sale { ">" } else { "<" }
+      reference = if each.reference == :blank { "-" } else { each.reference.name }
+      row(
+        "{each.company.text}{side}{each.sister.text} {each.day.text} {reference} {each.amount} {each.code.text} {booked}"
+      )
+    })
 }
 
 // Each side's balance in each original currency, and its book amount. Zeros are left out.
@@ -574,7 +601,7 @@ fn with_reversals(scribbles: [(Scribble, Day?)]) -> List<Text> {
   var all = scribbles.map(each => each.0)
   for (scribble, reversed_on) in scribbles {
     if reversed_on is some(day) and Small.of(-scribble.amount) is some(amount) {
-      all.push(Scribble { ..scribble, day, amount })
+      all.push(Scribble { ..scribble, day, amount, lines: none })
     }
   }
 
@@ -605,7 +632,14 @@ test "entries that cancel each other are opposites in the same books" (
   positions = List.filled_by(close.entries.size, at => at)
   for verdict, members in positions.group_by(at => close.verdicts[at]) {
     if verdict.basis != :reversal { continue }
-    expect members is [a, b] and are_opposites(close.entries[a], close.entries[b])
+    entries = members.map(at => close.entries[at])
+    if search.batches and entries.size > 2 {
+      expect Set.of(entries.map(entry => (entry.pair, entry.side, entry.original.currency))).size
+        == 1
+      expect entries.sum(entry => entry.original.amount) == 0
+    } else {
+      expect entries is [a, b] and are_opposites(a, b)
+    }
   }
 }
 
@@ -654,7 +688,7 @@ test "no rebooking's reversal is left without a partner" (
     if close.verdicts[at].basis != :unmatched or opposite.reference.is_empty() { continue }
     related = List
       .filled_by(close.entries.size, each => (close.entries[each], close.verdicts[each].basis))
-      .filter(((entry, _)) => entry.reference == opposite.reference)
+      .filter(((entry, _)) => entry.pair == opposite.pair and entry.reference == opposite.reference)
 
     // An entry is only taken back once, and the oldest opposite has first call on it.
     canceled = related.filter(each => each.1 == :reversal).map(each => each.0)

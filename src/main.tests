@@ -739,3 +739,34 @@ test "a transfer that's a cent short, or outside the window, stays one-sided" wi
     """
   expect_report(rows, "--prevails seller --batches --window 3", 1, report)
 }
+
+test "a batch that's taken back next month reads like any reversal" with scenarios {
+  with_ledger(["FR<DE 12-30 A 1 EUR", "FR<DE 12-30 B 2 EUR", "FR<DE 01-20 B -3 EUR"], () => {
+    expect reconcile("ledger --batches --matches out").stdout
+      .contains("-3.00 EUR  Reversed after month end\n")
+    expect saved_rows("out")[1..].count(row => row.starts_with("3,reversal,timing,")) == 3
+  })
+}
+
+test "a posted bridge finds its batch" with scenarios {
+  rows = [
+    "Berlin,Paris,receivable,2026-11-02,A1,EUR,100,",
+    "Berlin,Paris,receivable,2026-11-03,A2,EUR,200,",
+    "Berlin,Paris,receivable,2026-11-04,A3,EUR,450,",
+    "Paris,Berlin,payable,2026-11-05,A1,EUR,100,",
+    "Paris,Berlin,payable,2026-11-05,A2,EUR,200,",
+    "Paris,Berlin,payable,2026-11-05,A3,EUR,450,",
+    "Paris,Berlin,payable,2026-12-30,A2,EUR,-200,",
+    "Paris,Berlin,payable,2026-12-30,A1,EUR,-100,",
+    "Berlin,Paris,receivable,2027-01-04,BANK-9,EUR,-300,",
+    "Paris,Berlin,payable,2026-12-31,A2,EUR,300,",
+    "Paris,Berlin,payable,2027-01-01,A2,EUR,-300,",
+  ]
+  report = """
+    Sister company balances at 2026-12-31
+    Pairs that disagree: 0 of 1
+
+    Nothing to adjust.
+    """
+  expect_report(rows, "--prevails seller --batches", 0, report)
+}

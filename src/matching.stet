@@ -180,9 +180,12 @@ fn Matcher.match_all(edit self, options: Options) {
     @match_amount_and_date(reach, window)
     if batches { @match_batches(:near(window), reach) }
     @match_reversals(reach)
+    if batches {
+      @match_batches(:reversal, reach)
 
-    // A batch may only add up now that the reversed entries are out of it.
-    if batches { @match_batches(:near(window), reach) }
+      // A batch may only add up now that the reversed entries are out of it.
+      @match_batches(:near(window), reach)
+    }
   }
 
   @search_other_pairs(:amount_and_date, window)
@@ -203,11 +206,8 @@ fn Matcher.leftovers_by<K: Key + Copy>(self, key: fn(Entry) -> K?) -> Map<K, Lis
 
 fn Matcher.settle(edit self, members: [Size], basis: Basis, cause: Cause) {
   require members.size > 0, members.all(at => @verdicts[at] is none)
-  require if basis == :reversal {
-    members is [a, b] and Booking.of(@entries[a]) == Booking.of(@entries[b]).reversed()
-  }
-
-  require if basis == :batch { @cancel_out(members) }
+  require if basis is :batch | :reversal { @cancel_out(members) }
+  require if basis == :reversal { @is_taken_back(members[0], members[1..]) }
   proved require if cause == :wrong_sister {
     members.size == 2
       and members[0] < @entries.size
@@ -232,6 +232,13 @@ fn Matcher.settle(edit self, members: [Size], basis: Basis, cause: Cause) {
 fn Matcher.cancel_out(self, members: [Size]) -> Bool {
   members.all(at => @entries[at].original.currency == @entries[members[0]].original.currency)
     and members.sum(at => @entries[at].gap()) == 0
+}
+
+// Whether `others` are all in an entry's own books, and one of them has its reference.
+fn Matcher.is_taken_back(self, entry: Size, others: [Size]) -> Bool {
+  Entry { pair, side, reference_key, .. } = @entries[entry]
+  others.all(at => @entries[at].pair == pair and @entries[at].side == side)
+    and others.any(at => @entries[at].reference_key == reference_key)
 }
 
 fn reference_of(entry: Entry) -> Text? {
@@ -496,20 +503,23 @@ fn Matcher.rebookings(self) -> List<(Size, Size)> {
 fn amount_in_books(entry: Entry) -> (Pair, Side, Money) { (entry.pair, entry.side, entry.original) }
 
 // Returns the negative entries up to month end that have a reference, and are either left over or
-// canceled by then in their own books.
+// canceled by then with their own opposite. One that's canceled as part of a batch has a partner.
 fn Matcher.possible_reversals(self) -> List<Size> {
-  var canceled = Set<Size>(), negative = List<Size>()
+  var canceled = Set<(Size, Booking)>(), negative = List<Size>()
   for at in @by_date {
     entry = @entries[at]
     if entry.is_late or entry.reference_key.is_empty() { continue }
     if entry.original.amount < 0 {
       negative.push(at)
     } else if @verdicts[at] is some(verdict) and verdict.basis == :reversal {
-      canceled.add(verdict.match_id)
+      canceled.add((verdict.match_id, Booking.of(entry).reversed()))
     }
   }
 
-  negative.filter(at => @verdicts[at].map(verdict => canceled.has(verdict.match_id)) else true)
+  negative.filter(at => {
+    verdict = @verdicts[at] else return true
+    verdict.basis == :reversal and canceled.has((verdict.match_id, Booking.of(@entries[at])))
+  })
 }
 
 // Finds the entry that each of `opposites` takes back, if it's rebooked afterward. They're all on

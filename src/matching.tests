@@ -511,3 +511,51 @@ test "two transfers aren't matched with one batch" {
     "DE>US 12-20 B -5 USD",
   ]) == ""
 }
+
+test "a batch cancels with the opposite of its total, under one of its references, at any date" {
+  lines = ["US<DE 12-20 A -1 USD", "US<DE 12-20 B -2 USD"]
+  day = each("11-01", "12-20", "01-30")
+  expect batched(["US<DE {day} {each("A", "B")} 3 USD", lines[0], lines[1]])
+    == "[0, 1, 2] reversal timing"
+}
+
+test "a batch's reversal is in its own books and currency, and has a reference of its own" {
+  other = each(
+    "US<DE 12-21 X 3 USD",
+    "US<DE 12-21 - 3 USD",
+    "US<DE 12-21 A 3 EUR",
+    "US<DE 12-21 A -3 USD",
+    "US<FR 12-21 A 3 USD",
+    "US>DE 12-21 A 3 USD",
+  )
+  expect batched([other, "US<DE 12-20 A -1 USD", "US<DE 12-20 - -2 USD"]) == ""
+}
+
+test "a batch isn't reversed by one of its own entries" {
+  expect batched(["US<DE 12-20 A 3 USD", "US<DE 12-20 B -2 USD", "US<DE 12-20 C -4 USD"]) == ""
+}
+
+test "the sister's entry outranks a batch's reversal, unless it's next month's" {
+  (day, found) = each(("12-31", "[0, 1, 3] batch"), ("01-01", "[0, 1, 2] reversal"))
+  expect batched([
+    "US<DE 12-30 A -1 USD",
+    "US<DE 12-30 B -2 USD",
+    "US<DE 12-31 A 3 USD",
+    "DE>US {day} X -3 USD",
+  ]) == "{found} timing"
+}
+
+test "another invoice's rebooking doesn't take a line out of a batch that's canceled" {
+  expect batched([
+    "DE>US 11-01 A 2 USD",
+    "US<DE 11-01 A 2 USD",
+    "US<DE 12-30 A -2 USD",
+    "US<DE 12-30 B -1 USD",
+    "US<DE 12-31 A 3 USD",
+    "DE>US 12-01 C 9 USD",
+    "US<DE 12-02 C 2 USD",
+    "US<DE 12-03 C -2 USD",
+    "US<DE 12-04 C 8 USD",
+  ])
+    == "[0, 1] reference timing; [2, 3, 4] reversal timing; [5, 8] reference disputed; [6, 7] reversal timing"
+}
