@@ -97,3 +97,30 @@ fn Matcher.oldest_partner(
 
   try found.min_by(at => (@entries[at].date, @entries[at].reference_key[..]))
 }
+
+// Returns all the batches that unmatched entries make, with those of one sign first. They may
+// overlap.
+fn Matcher.batches(self) -> List<List<Size>> {
+  pages = @leftovers_by(entry => Page.of(entry)).values()
+  [false, true].flat_map(is_mixed => pages.flat_map(page => @batches_on(page, is_mixed)))
+}
+
+// Matches an entry that names the wrong sister with the batch that's its other half. The usual
+// search is run on stand-ins, in which each batch is one entry, so both kinds count as candidates.
+fn Matcher.search_other_pairs_for_batches(edit self, window: Days) {
+  batches = @batches()
+  totals = Set.of(batches.map(batch => @total(batch)))
+  singles = @by_date.filter(at => @verdicts[at] is none and totals.has(@entries[at].original))
+  stand_ins = singles.map(at => @entries[at])
+    + batches.map(batch => Entry { ..@entries[batch[0]], original: @total(batch) })
+
+  var trial = Matcher(stand_ins)
+  trial.search_other_pairs(:amount_and_date, window)
+  for number, batch in batches {
+    // A mix-up is named after its wrong half, and only a single entry is ever moved.
+    wrong = trial.verdicts[singles.size + number]?.match_id else continue
+    single = singles.get(wrong) else continue
+    members = [single] + batch
+    if members.all(at => @verdicts[at] is none) { @settle_if_mixed_up(members, :batch) }
+  }
+}

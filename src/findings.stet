@@ -272,12 +272,14 @@ fn members_by_match(verdicts: [Verdict]) -> Map<Size, List<Size>> {
 }
 
 // Returns the entry that names the wrong sister, and then the one that shows who the right one is.
+// If that's a batch, it's the entry that has the batch's reference.
 pub fn Finding.mix_up(self) -> (Entry, Entry) {
   require @cause == :wrong_sister
 
   claim if @entries is [a, b] and is_mix_up(a, b) { result == (a, b) }
   claim if @entries is [a, b] and is_mix_up(b, a) { result == (b, a) }
 
-  [a, b] = @entries else panic("a mix-up is always between two entries")
-  if matching.names_wrong_sister(a, b) { (a, b) } else { (b, a) }
+  sold = ledger.first_with_reference(@entries.filter(entry => entry.side == :receivable))
+  bought = ledger.first_with_reference(@entries.filter(entry => entry.side == :payable))
+  if matching.names_wrong_sister(sold, bought) { (sold, bought) } else { (bought, sold) }
 }

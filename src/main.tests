@@ -770,3 +770,77 @@ test "a posted bridge finds its batch" with scenarios {
     """
   expect_report(rows, "--prevails seller --batches", 0, report)
 }
+
+test "a move's new line and its bridge take the reference of next month's batch" with scenarios {
+  rows = [
+    "DE>FR 01-02 - -1 EUR",
+    "DE>FR 01-02 B -2 EUR",
+    "FR<JP 12-30 X -7 EUR",
+    "DE>FR 01-02 A -4 EUR",
+  ]
+  with_ledger(rows, () => {
+    printed = reconcile("ledger --batches --journal journal --matches matches").stdout
+    expect printed.count("FR named JP in place of DE (matched as a batch)\n") == 2
+    expect printed.count("Entries dated after month end close the gap (matched as a batch)\n") == 1
+    expect saved_rows("journal")[1..].filter(row => row.contains("payable")) == [
+      "1,2026-12-31,FR,Intercompany payable,DE,EUR,,7.00,EUR,-7.00,B,Bridge month end",
+      "2,2027-01-01,FR,Intercompany payable,DE,EUR,7.00,,EUR,7.00,B,Reverse the month-end bridge",
+      "3,2026-12-31,FR,Intercompany payable,JP,EUR,,7.00,EUR,-7.00,X,Move to the right sister",
+      "3,2026-12-31,FR,Intercompany payable,DE,EUR,7.00,,EUR,7.00,B,Move to the right sister",
+    ]
+    expect saved_rows("matches")[1..].count(row => row.starts_with("3,batch,")) == 4
+  })
+}
+
+test "next month's transfer under the wrong sister is timing for now" with scenarios {
+  with_ledger(["DE>FR 12-30 A -1 EUR", "DE>FR 12-30 B -2 EUR", "FR<JP 01-02 X -3 EUR"], () => {
+    printed = reconcile("ledger --batches").stdout
+    expect printed.contains(
+      "-3.00 EUR  Booked after month end, but FR named JP in place of DE (matched as a batch)\n"
+    )
+    expect printed.contains("3.00 EUR, A\n") and not printed.contains("Move to the right sister")
+  })
+}
+
+test "a transfer under the wrong sister is moved to its batch" with scenarios {
+  rows = [
+    "Berlin,Paris,receivable,2026-11-02,A1,EUR,100,",
+    "Berlin,Paris,receivable,2026-11-03,A2,EUR,200,",
+    "Berlin,Paris,receivable,2026-11-04,A3,EUR,450,",
+    "Paris,Berlin,payable,2026-11-05,A1,EUR,100,",
+    "Paris,Berlin,payable,2026-11-05,A2,EUR,200,",
+    "Paris,Berlin,payable,2026-11-05,A3,EUR,450,",
+    "Boston,Paris,receivable,2026-11-09,U1,EUR,920,1000",
+    "Paris,Boston,payable,2026-11-10,U1,EUR,920,",
+    "Paris,Boston,payable,2026-12-14,PAY-1,EUR,-300,",
+    "Berlin,Paris,receivable,2026-12-16,A1,EUR,-100,",
+    "Berlin,Paris,receivable,2026-12-16,A2,EUR,-200,",
+  ]
+  report = """
+    Sister company balances at 2026-12-31
+    Pairs that disagree: 2 of 2
+
+    Receivable minus payable, in EUR at closing rates
+    Seller  Buyer  Receivable   Payable  Difference  Exchange  Timing  Wrong sister  Disputed  One-sided  Rounding
+    Berlin  Paris      450.00    750.00     -300.00         -       -       -300.00         -          -         -
+    Boston  Paris      920.00    620.00      300.00         -       -        300.00         -          -         -
+    Total            1,370.00  1,370.00           -         -       -             -         -          -         -
+
+    Disagreements in the original currency
+    Seller  Buyer  Cause          Difference  Why
+    Berlin  Paris  Wrong sister  -300.00 EUR  Paris named Boston in place of Berlin (matched as a batch)
+                                                Paris: -300.00 EUR on 2026-12-14, PAY-1 (ledger.csv:10)
+                                                Berlin: -100.00 EUR on 2026-12-16, A1 (ledger.csv:11)
+                                                Berlin: -200.00 EUR on 2026-12-16, A2 (ledger.csv:12)
+    Boston  Paris  Wrong sister   300.00 EUR  Paris named Boston in place of Berlin (matched as a batch)
+                                                Paris: -300.00 EUR on 2026-12-14, PAY-1 (ledger.csv:10)
+                                                Berlin: -100.00 EUR on 2026-12-16, A1 (ledger.csv:11)
+                                                Berlin: -200.00 EUR on 2026-12-16, A2 (ledger.csv:12)
+
+    Draft adjusting entries, where the books of the seller prevail
+    Entry  Date        Company  Account               Sister   Debit  Credit       Memo
+        1  2026-12-31  Paris    Intercompany payable  Boston          300.00  EUR  Move to the right sister
+                                Intercompany payable  Berlin  300.00          EUR    300.00 EUR, PAY-1
+    """
+  expect_report(rows, "--prevails seller --batches", 1, report)
+}

@@ -189,6 +189,7 @@ fn Matcher.match_all(edit self, options: Options) {
   }
 
   @search_other_pairs(:amount_and_date, window)
+  if batches { @search_other_pairs_for_batches(window) }
   @match_without_references()
 }
 
@@ -379,11 +380,10 @@ fn Matcher.opposites(self, members: [Size], window: Days?) -> List<(Size, Size)>
   pairs
 }
 
-// Whether `entry` names the wrong sister: `partner` is the other side of it, and names its keeper,
-// but is kept by a company that `entry` doesn't name.
+// Whether `entry` names the wrong sister, if `partner` belongs with it: that's on the other side,
+// and names its keeper, but is kept by a company that `entry` doesn't name.
 pub fn names_wrong_sister(entry: Entry, partner: Entry) -> Bool {
   entry.side != partner.side
-    and entry.original == partner.original
     and entry.pair != partner.pair
     and entry.pair.keeper(entry.side) == partner.pair.keeper(entry.side)
 }
@@ -412,11 +412,20 @@ fn Matcher.search_other_pairs(edit self, basis: Basis, window: Days?) {
     if @verdicts[at] is not none { continue }
     partner = @only_candidate(at, index, basis, window) else continue
     if @only_candidate(partner, index, basis, window) != at { continue }
-    if not names_wrong_sister(@entries[at], @entries[partner]) { continue }
-
-    // A mistake that's dated next month hasn't reached this month's balances.
-    @settle([at, partner], basis, if @entries[at].is_late { :timing } else { :wrong_sister })
+    @settle_if_mixed_up([at, partner], basis)
   }
+}
+
+// Matches the first entry with the others, if it names the wrong sister and they're its other half.
+fn Matcher.settle_if_mixed_up(edit self, members: [Size], basis: Basis) {
+  entry = @entries[members[0]]
+  partner = @entries[members[1]]
+  is_one_half =
+    members[1..].all(at => @entries[at].pair == partner.pair and @entries[at].side == partner.side)
+  if not (names_wrong_sister(entry, partner) and is_one_half and @cancel_out(members)) { return }
+
+  // A mistake that's dated next month hasn't reached this month's balances.
+  @settle(members, basis, if entry.is_late { :timing } else { :wrong_sister })
 }
 
 fn Matcher.only_candidate(

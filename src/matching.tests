@@ -559,3 +559,45 @@ test "another invoice's rebooking doesn't take a line out of a batch that's canc
   ])
     == "[0, 1] reference timing; [2, 3, 4] reversal timing; [5, 8] reference disputed; [6, 7] reversal timing"
 }
+
+test "an entry under the wrong sister is matched with a batch, up to the edge of the window" {
+  lines = ["DE>US 12-11 A -4 USD", "DE>US 12-11 B 1 USD"]
+  expect batched(["US<FR {each("12-01", "12-21")} X -3 USD", lines[0], lines[1]])
+    == "[0, 1, 2] batch wrong_sister"
+  other = each("11-30 A -3 USD", "12-22 A -3 USD", "12-11 A -3 EUR", "12-11 A -2.99 USD")
+  expect batched(["US<FR {other}", lines[0], lines[1]]) == ""
+}
+
+test "a batch that names the wrong sister is never moved" {
+  lines = ["US<FR 12-11 A -1 USD", "US<FR 12-11 B -2 USD"]
+  expect batched([lines[0], lines[1], "DE>US 12-11 X -3 USD"]) == ""
+  expect batched([lines[0], lines[1], "DE>US 12-11 X -1.50 USD", "DE>US 12-11 Y -1.50 USD"]) == ""
+}
+
+test "with another candidate for the entry or the batch, no sister is guessed" {
+  rows: List<Str> = ["US<FR 12-11 X -3 USD", "DE>US 12-11 A -1 USD", "DE>US 12-11 B -2 USD"]
+  books = each("JP>US", "FR>JP", "US<JP", "JP<DE")
+  expect batched(rows + ["{books} 12-12 C -1.50 USD", "{books} 12-12 D -1.50 USD"]) == ""
+  expect batched(rows + ["{books} 12-12 C -3 USD", "{books} 12-13 D -3 USD"]) == ""
+  expect batched(rows + ["US<JP 12-12 C -3 USD"]) == ""
+  expect batched(rows + ["{books} 12-22 C -3 USD"]) == "[0, 1, 2] batch wrong_sister"
+}
+
+test "a single entry under another sister outranks a batch" {
+  expect batched([
+    "US<FR 12-11 X -3 USD",
+    "DE>US 12-11 A -1 USD",
+    "DE>US 12-11 B -2 USD",
+    "JP>US 12-12 C -3 USD",
+  ]) == "[0, 3] amount_and_date wrong_sister"
+}
+
+test "of two batches that overlap, only the one of one sign is matched under another sister" {
+  expect batched([
+    "US<FR 12-10 X 1 USD",
+    "US<FR 12-12 Y -3 USD",
+    "DE>US 12-11 A -1 USD",
+    "DE>US 12-11 B -2 USD",
+    "DE>US 12-11 C 4 USD",
+  ]) == "[1, 2, 3] batch wrong_sister"
+}
