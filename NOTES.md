@@ -63,6 +63,8 @@ Batches, with `--batches`:
   batch takes the oldest entry.
 - Under another sister, the entry and the batch must be each other's only candidate, among both single
   entries and batches. A batch that names the wrong sister is a candidate too, but is never moved.
+- A batch and its reversal cancel even if one of them would be half of a wrong sister, so long as the
+  other is dated up to month end and would be left unmatched (rule 9).
 - A bridge takes the reference of the earlier half in its pair, and a move's new line takes the
   batch's. A batch's reference is the first that's read and isn't blank or only punctuation.
 

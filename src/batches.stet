@@ -124,3 +124,39 @@ fn Matcher.search_other_pairs_for_batches(edit self, window: Days) {
     if members.all(at => @verdicts[at] is none) { @settle_if_mixed_up(members, :batch) }
   }
 }
+
+// Like `reversed_moves`, but where either the move's half or what takes it back is a batch. Each
+// list has the single entry first.
+fn Matcher.moves_reversed_as_batches(self) -> List<List<Size>> {
+  halves = @mixed_up().group_by(at => (@verdicts[at]?.match_id, @entries[at].side)).values()
+  if halves.is_empty() { return [] }
+  moved = halves.filter_map(half => if half is [only] { only } else { none })
+  left_over = @by_date.filter(at => @verdicts[at] is none and not @entries[at].is_late)
+  found = @reversals_between(moved, @batches().filter(batch => not @entries[batch[0]].is_late))
+  if found.is_empty() {
+    @reversals_between(left_over, halves.filter(half => half.size > 1))
+  } else {
+    found
+  }
+}
+
+// Cancels batches with single entries, and uses no entry twice.
+fn Matcher.reversals_between(self, singles: [Size], batches: [List<Size>]) -> List<List<Size>> {
+  if batches.is_empty() { return [] }
+  var by_booking = Map.of(singles.reversed(), at => (Booking.of(@entries[at]), at))
+  var used = Set<Size>(), found = List<List<Size>>()
+  for batch in batches {
+    if batch.any(at => used.has(at)) { continue }
+    original = @total(batch).negated()
+    for at in batch {
+      if @entries[at].reference_key.is_empty() { continue }
+      single =
+        by_booking.swap_remove(Booking { ..Booking.of(@entries[at]), original }) else continue
+      used.extend(batch)
+      found.push([single] + batch)
+      break
+    }
+  }
+
+  found
+}

@@ -81,7 +81,7 @@ pub fn pair_up(entries: [Entry], month_end: time.Date, options: Options) -> List
 
   // A reversal looks like a payment, so it's only known for one when nothing else explains it. Its
   // entry may have been matched by then, so the two are set aside, and the matching starts again.
-  var reversals = List<(Size, Size)>()
+  var reversals = List<List<Size>>()
   loop {
     var matcher = Matcher(entries)
     matcher.set_aside(reversals)
@@ -89,13 +89,15 @@ pub fn pair_up(entries: [Entry], month_end: time.Date, options: Options) -> List
     var overlooked = matcher.stale_bridges()
     if overlooked.is_empty() { overlooked = matcher.rebookings() }
     if overlooked.is_empty() { overlooked = matcher.reversed_moves() }
-    if overlooked.is_empty() {
+    var canceled: List<List<Size>> = overlooked.map(((entry, reversal)) => [entry, reversal])
+    if canceled.is_empty() and options.batches { canceled = matcher.moves_reversed_as_batches() }
+    if canceled.is_empty() {
       return List.filled_by(entries.size, at => {
         matcher.verdicts[at] else alone(at, entries[at], month_end, options.transit)
       })
     }
 
-    reversals.append(overlooked)
+    reversals.append(canceled)
   }
 }
 
@@ -157,10 +159,10 @@ fn Matcher.new(entries: [Entry]) -> Matcher {
 }
 
 // Cancels each entry with its reversal, and hides the two from all that follows.
-fn Matcher.set_aside(edit self, reversals: [(Size, Size)]) {
+fn Matcher.set_aside(edit self, reversals: [List<Size>]) {
   claim @entries == old @entries
 
-  for (entry, reversal) in reversals { @settle([entry, reversal], :reversal, :timing) }
+  for members in reversals { @settle(members, :reversal, :timing) }
   @by_date = @by_date.filter(at => @verdicts[at] is none)
 }
 

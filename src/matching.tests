@@ -601,3 +601,28 @@ test "of two batches that overlap, only the one of one sign is matched under ano
     "DE>US 12-11 C 4 USD",
   ]) == "[1, 2, 3] batch wrong_sister"
 }
+
+test "an entry that a batch takes back is no half of a move, unless that's next month" {
+  (books, other) = each(("DE>FR", "US<DE"), ("US<DE", "DE>FR"))
+  (day, found) =
+    each(("12-31", "[0, 2, 3] reversal timing"), ("01-01", "[0, 1] reference wrong_sister"))
+  expect batched([
+    "{books} 12-01 A 3 USD",
+    "{other} 12-02 A 3 USD",
+    "{books} {day} A -1 USD",
+    "{books} {day} B -2 USD",
+  ]) == found
+}
+
+test "nor is a batch that's taken back, though it only adds up once a stray entry is moved" {
+  (day, found) =
+    each(("12-31", "[1, 2, 3] reversal timing"), ("01-01", "[0, 1, 2] batch wrong_sister"))
+  expect batched([
+    "US<FR 12-11 X 3 USD",
+    "DE>US 12-11 A 1 USD",
+    "DE>US 12-11 B 2 USD",
+    "DE>US {day} B -3 USD",
+    "DE>US 12-11 C 7 USD",
+    "JP<DE 12-11 Y 7 USD",
+  ]) == "{found}; [4, 5] amount_and_date wrong_sister"
+}
