@@ -10,7 +10,8 @@ awk 'BEGIN {
 }' > companies.csv
 printf 'date,currency,rate\n2026-12-31,USD,0.8\n' > rates.csv
 
-# Takes a name, awk statements that book sale number n, and how many entries should be drafted.
+# Takes a name, awk statements that book sale number n, how many entries should be drafted, and
+# any option.
 check() {
   awk -v sales="$sales" '
     function book(company, sister, side, date, reference, euros) {
@@ -24,7 +25,8 @@ check() {
   start=$(date +%s)
   code=0
   "$PROGRAM" --month 2026-12 --currency EUR --companies companies.csv --rates rates.csv \
-    --prevails seller --journal journal.csv --matches matches.csv ledger.csv > report || code=$?
+    --prevails seller --journal journal.csv --matches matches.csv ${4:-} ledger.csv > report ||
+    code=$?
   echo "$1: $(($(wc -l < ledger.csv) - 1)) entries took $(($(date +%s) - start)) s"
   test "$code" = 1
   test "$(wc -l < matches.csv)" = "$(wc -l < ledger.csv)"
@@ -61,3 +63,25 @@ check "one invoice is rebooked over and over" '
   if (n == 0) book(1, 0, "payable", "2026-12-11", "R", 95)
   book(1, 0, "payable", "2026-12-10", "R", 90)
   book(1, 0, "payable", "2026-12-11", "R", -90)' 1
+
+# In these, a batch has 2,000 lines.
+check "each transfer pays a batch, and one in ten is in transit" '
+  run = int(n / 2000); seller = run % 100; buyer = (seller + 1 + int(run / 100)) % 100
+  book(seller, buyer, "receivable", "2026-11-10", "R" n, 10 + run)
+  book(buyer, seller, "payable", "2026-11-11", "R" n, 10 + run)
+  book(seller, buyer, "receivable", run % 10 ? "2026-12-30" : "2027-01-04", "R" n, -10 - run)
+  if (n % 2000 == 0)
+    book(buyer, seller, "payable", "2026-12-29", run % 3 ? "PAY" : "R" n, -2000 * (10 + run))
+  ' $((sales / 10000)) --batches
+
+check "each batch has a transfer under the wrong sister" '
+  run = int(n / 2000); seller = run % 100; buyer = (seller + 1 + int(run / 100)) % 100
+  book(seller, buyer, "receivable", "2026-12-10", "R" n, -10 - run)
+  if (n % 2000 == 0)
+    book(buyer, (buyer + 50) % 100, "payable", "2026-12-11", "PAY", -2000 * (10 + run))
+  ' $((sales / 2000)) --batches
+
+check "every batch has the total of a great many entries that it doesn't quote" '
+  date = sprintf("%d-01-01", 1000 + n % (sales / 100))
+  book(0, 1, "receivable", date, "R" n, 5)
+  book(1, 0, "payable", "2026-12-10", "X" n, 500)' $((2 * sales)) --batches
