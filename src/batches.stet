@@ -8,13 +8,23 @@ fn Page.of(entry: Entry) -> Page {
   Page { pair: entry.pair, side: entry.side, currency: entry.original.currency, date: entry.date }
 }
 
-// Returns the batches of one sign, or else the mixed one, that a page's unmatched entries make.
-fn Matcher.batches_on(self, page: [Size], is_mixed: Bool) -> List<List<Size>> {
+type Signs = positive | negative | both
+
+fn signs_of(is_mixed: Bool) -> List<Signs> {
+  if is_mixed { [:both] } else { [:positive, :negative] }
+}
+
+// Returns a page's unmatched entries of these signs, if they make a batch.
+fn Matcher.batch_on(self, page: [Size], signs: Signs) -> List<Size>? {
   positive = page.filter(at => @verdicts[at] is none and @entries[at].original.amount > 0)
   negative = page.filter(at => @verdicts[at] is none and @entries[at].original.amount < 0)
-  if is_mixed and (positive.is_empty() or negative.is_empty()) { return [] }
-  groups: List<List<Size>> = if is_mixed { [positive + negative] } else { [positive, negative] }
-  groups.filter(members => members.size >= 2 and @total(members).amount != 0)
+  members: List<Size> = match signs {
+    :positive => positive
+    :negative => negative
+    :both => if positive.is_empty() or negative.is_empty() { [] } else { positive + negative }
+  }
+
+  if members.size >= 2 and @total(members).amount != 0 { members } else { none }
 }
 
 fn Matcher.total(self, batch: [Size]) -> Money {
@@ -56,7 +66,8 @@ fn Matcher.match_batches(edit self, tie: Tie, reach: Reach) {
     turn = Turn.all[number]
     due = replace(edit waiting[number], Set()).keys()
     for page in due.sorted_by(each => (each.date, Int(each.side))) {
-      for batch in @batches_on(pages[page], turn.is_mixed) {
+      for signs in signs_of(turn.is_mixed) {
+        batch = @batch_on(pages[page], signs) else continue
         single = @oldest_partner(batch, tie, turn, singles) else continue
         @settle([single] + batch, if tie is :reversal { :reversal } else { :batch }, :timing)
 
@@ -102,7 +113,9 @@ fn Matcher.oldest_partner(
 // overlap.
 fn Matcher.batches(self) -> List<List<Size>> {
   pages = @leftovers_by(entry => Page.of(entry)).values()
-  [false, true].flat_map(is_mixed => pages.flat_map(page => @batches_on(page, is_mixed)))
+  [false, true].flat_map(is_mixed => {
+    pages.flat_map(page => signs_of(is_mixed).filter_map(signs => @batch_on(page, signs)))
+  })
 }
 
 // Matches an entry that names the wrong sister with the batch that's its other half. The usual

@@ -626,3 +626,18 @@ test "nor is a batch that's taken back, though it only adds up once a stray entr
     "JP<DE 12-11 Y 7 USD",
   ]) == "{found}; [4, 5] amount_and_date wrong_sister"
 }
+
+test "a batch's reversal is no longer part of its own day's batch" {
+  (amount, found) = each(
+    ("12", "[0, 1, 2] reversal timing"),
+    ("9", "[0, 1, 2] reversal timing; [3, 4, 5] reversal timing"),
+  )
+  expect batched([
+    "US<DE 12-20 A 1 USD",
+    "US<DE 12-20 B 2 USD",
+    "US<DE 12-20 A -3 USD",
+    "US<DE 12-20 C -4 USD",
+    "US<DE 12-20 D -5 USD",
+    "US<DE 12-21 C {amount} USD",
+  ]) == found
+}
