@@ -485,9 +485,7 @@ fn story_of(sales: [Sale]) -> Story {
   story
 }
 
-test "each planted slip is given its cause" (sales: List<Sale>) {
-  story = story_of(sales)
-  close = reconcile(story.rows, :seller)
+fn gaps_by_cause(close: Close) -> Map<(Text, Text, Cause, Text), Int> {
   var found = Map<(Text, Text, Cause, Text), Int>()
   for each in close.disagreements {
     (seller, buyer) = (close.group.name(each.pair.seller), close.group.name(each.pair.buyer))
@@ -495,16 +493,25 @@ test "each planted slip is given its cause" (sales: List<Sale>) {
       gap = finding.gap
       found.get_or_insert((seller, buyer, finding.cause, gap.currency.code), 0) += Int(gap.amount)
     }
+  }
 
-    // The grid shows the same findings, at the closing rate.
+  found.retain((_, amount) => amount != 0)
+  found
+}
+
+test "each planted slip is given its cause" (sales: List<Sale>) {
+  story = story_of(sales)
+  close = reconcile(story.rows, :seller)
+
+  // The grid shows the same findings, at the closing rate.
+  for each in close.disagreements {
     for at, cause in Cause.all {
       worth = each.findings.filter(one => one.cause == cause).sum(one => one.gap.worth())
       expect each.row.causes[at] == close.group.currency.nearest(worth)
     }
   }
 
-  found.retain((_, amount) => amount != 0)
-  expect found == story.expected
+  expect gaps_by_cause(close) == story.expected
 }
 
 fn causes(close: Close) -> List<(Pair, Cause, Text)> {
@@ -714,7 +721,7 @@ test "no rebooking's reversal is left without a partner" (
   }
 }
 
-fn reconcile_january(rows: [Text]) -> Close {
+fn reconcile_january(rows: [Text], options: matching.Options = usual) -> Close {
   group = Group.read(
     time.YearMonth { year: 2027, month: 1 },
     "EUR",
@@ -722,7 +729,7 @@ fn reconcile_january(rows: [Text]) -> Close {
     Sheet { name: "rates", text: fixtures.rates.replace("2026-12", "2027-01") },
   )
   entries = ledger.read(group, [Sheet { name: "ledger", text: fixtures.header + rows.join("\n") }])
-  Close(group, entries, :seller, usual)
+  Close(group, entries, :seller, options)
 }
 
 // Whether a sale is paid in January, and then under what references.
@@ -757,4 +764,107 @@ test "a wrong sister whose partner is late is mended in one run" {
   rows = ["FR<US 12-29 X 9 EUR", "DE>FR 01-02 A 9 EUR"].map(short => row(short))
   rule = each(Rule.all)
   expect reconcile(posted(rows, reconcile(rows, rule).drafts), rule).drafts == []
+}
+
+test "--batches changes no pair's receivable, payable, difference or exchange" (
+  scribbles: List<Scribble>,
+  search: Search,
+) {
+  rows = scribbled(scribbles)
+  with_batches = reconcile(rows, :seller, matching.Options { ..search.options(), batches: true })
+  without = reconcile(rows, :seller, matching.Options { ..search.options(), batches: false })
+  expect with_batches.pair_count == without.pair_count
+  expect without.verdicts.all(verdict => verdict.basis != :batch)
+  for (one, other) in [(with_batches, without), (without, with_batches)] {
+    for Disagreement { pair, row: shown, .. } in one.disagreements {
+      // A pair that's only listed for mistakes that offset each other may come to agree.
+      theirs = other.disagreements.first_where(each => each.pair == pair)?.row else {
+        expect shown.difference == 0 and shown.exchange == 0
+        continue
+      }
+
+      expect (shown.receivable, shown.payable, shown.difference, shown.exchange)
+        == (theirs.receivable, theirs.payable, theirs.difference, theirs.exchange)
+    }
+  }
+}
+
+// One transfer that pays several invoices, which both companies have booked.
+type Mishap = nothing | lines_are_late | transfer_is_late | wrong_sister
+
+data PaymentRun {
+  sale: Sale,  // Only its companies, its currency and whose books have the transfer count.
+  mishap: Mishap,
+  quotes_an_invoice: Bool,
+  nets_a_credit_note: Bool,
+}
+
+// Each run has a pair or a currency of its own, or else two would make one batch.
+fn story_of_payments(runs: [PaymentRun]) -> Story {
+  var story = Story {}, taken = Set<(Name, Name, Code)>()
+  for number, run in runs {
+    Sale { seller, buyer, code, is_sellers_slip, .. } = run.sale
+    if seller == buyer or not taken.add((seller, buyer, code)) { continue }
+    (sold, bought) = ("{seller.text}>{buyer.text}", "{buyer.text}<{seller.text}")
+    (itemized, lumped, sign) = if is_sellers_slip { (bought, sold, -1) } else { (sold, bought, 1) }
+    var amounts: List<Int> = [1000 * (number + 1), 100 + number]
+    if run.nets_a_credit_note { amounts.push(-10 - number) }
+    lines_day = if run.mishap == :lines_are_late { "01-03" } else { "12-29" }
+    for at, amount in amounts {
+      for books in [sold, bought] {
+        story.rows.push(row("{books} 11-02 R{number}x{at} {amount} {code.text}"))
+      }
+
+      story.rows.push(row("{itemized} {lines_day} R{number}x{at} {-amount} {code.text}"))
+    }
+
+    (total, third) = (amounts.sum(), run.sale.bystander())
+    books = if run.mishap == :wrong_sister { "{lumped[..3]}{third.text}" } else { lumped }
+    day = if run.mishap == :transfer_is_late { "01-03" } else { "12-30" }
+    reference = if run.quotes_an_invoice { "R{number}x1" } else { "PAY{number}" }
+    story.rows.push(row("{books} {day} {reference} {-total} {code.text}"))
+    match run.mishap {
+      :nothing => {}
+      :lines_are_late => story.note(seller, buyer, :timing, code, sign * total)
+      :transfer_is_late => story.note(seller, buyer, :timing, code, -sign * total)
+      :wrong_sister => {
+        story.note(seller, buyer, :wrong_sister, code, -sign * total)
+        (named_seller, named_buyer) = if is_sellers_slip { (seller, third) } else { (third, buyer) }
+        story.note(named_seller, named_buyer, :wrong_sister, code, sign * total)
+      }
+    }
+  }
+
+  story.expected.retain((_, amount) => amount != 0)
+  story
+}
+
+const batched = matching.Options { ..usual, batches: true }
+
+test "each transfer for a batch is given its cause, and is settled once the drafts are posted" (
+  runs: List<PaymentRun>,
+  rule: Rule,
+) {
+  story = story_of_payments(runs)
+  close = reconcile(story.rows, rule, batched)
+  expect gaps_by_cause(close) == story.expected
+
+  rows = posted(story.rows, close.drafts)
+  again = reconcile(rows, rule, batched)
+  expect gaps_by_cause(again).is_empty()
+
+  // Next month's transfer that quotes a batch is matched before a bridge in the batch's own books
+  // is, unless both quote the same line. That leaves two bridges that offset each other (NOTES.md).
+  outranked = close.disagreements.flat_map(each => each.findings).count(finding => {
+    [line, .., transfer] = finding.entries else return false
+    transfer.is_late
+      and transfer.reference.ends_with("x1")
+      and close.drafts.any(draft => {
+        draft.company == line.company() and draft.lines[0].reference == line.reference
+      })
+      and not line.is_late
+  })
+
+  expect again.drafts.size == 4 * outranked
+  expect causes(reconcile_january(rows, batched)) == []
 }

@@ -641,3 +641,163 @@ test "a batch's reversal is no longer part of its own day's batch" {
     "US<DE 12-21 C {amount} USD",
   ]) == found
 }
+
+// Few values, so that totals often agree by chance.
+table Day | text: Str {
+  near    | "12-20"
+  last    | "12-31"
+  first   | "01-01"
+  later   | "01-20"
+}
+
+type Small = Int where -3 <= it <= 3
+type Reference = a | b | blank
+data Jotting { books: Books, day: Day, amounts: Amounts }
+type Amounts = List<(Small, Reference)> where it.size <= 4
+type Jottings = List<Jotting> where it.size <= 8
+
+table Books | text: Str {
+  seller    | "DE>US"
+  buyer     | "US<DE"
+  misnamed  | "US<FR"
+  bystander | "JP>US"
+}
+
+fn jotted(jottings: [Jotting]) -> List<Entry> {
+  rows = jottings.flat_map(each => {
+    each.amounts.filter(line => line.0 != 0).map(((amount, reference)) => {
+      "{each.books.text} {each.day.text} {if reference == :blank { "-" } else { reference.name }} {amount} USD"
+    })
+  })
+
+  short_entries(rows.map(row => row[..]))
+}
+
+// A slow model of the ticket's words follows. It shares no code with src/batches.stet.
+fn plain_batches(entries: [Entry], left: [Size]) -> List<List<Size>> {
+  var found = List<List<Size>>()
+  for at in left {
+    day = left.filter(other => {
+      (entries[other].company(), entries[other].sister(), entries[other].side, entries[other].date)
+        == (entries[at].company(), entries[at].sister(), entries[at].side, entries[at].date)
+    })
+
+    alike = day.filter(
+      other => entries[other].original.amount.sign() == entries[at].original.amount.sign()
+    )
+    for batch in [alike, day] {
+      if batch.size >= 2 and plain_total(entries, batch) != 0 { found.push_unique(batch) }
+    }
+  }
+
+  found
+}
+
+fn plain_total(entries: [Entry], members: [Size]) -> Amount {
+  members.sum(at => entries[at].original.amount)
+}
+
+fn is_plainly_tied(entries: [Entry], single: Size, batch: [Size], tie: Tie) -> Bool {
+  (entry, line, total) = (entries[single], entries[batch[0]], plain_total(entries, batch))
+  quotes = entry.reference != "" and batch.any(at => entries[at].reference == entry.reference)
+  entry.pair == line.pair and not batch.has(single) and match tie {
+    :quoted => entry.side != line.side and entry.original.amount == total and quotes
+    :reversal => entry.side == line.side and entry.original.amount == -total and quotes
+    :near(days) => entry.side != line.side
+      and entry.original.amount == total
+      and time.days_between(entry.date, line.date).abs() <= days
+  }
+}
+
+// Returns all the matches that could be made, with the one that should be made first at the front.
+fn plain_choices(entries: [Entry], left: [Size], tie: Tie) -> List<(Size, List<Size>)> {
+  choices = plain_batches(entries, left).flat_map(batch => {
+    left.filter(at => is_plainly_tied(entries, at, batch, tie)).map(at => (at, batch))
+  })
+
+  choices.sorted_by(((single, batch)) => {
+    (entry, line) = (entries[single], entries[batch[0]])
+    signs = Set.of(batch.map(at => entries[at].original.amount.sign()))
+    (
+      (Int(entry.is_late) + Int(line.is_late), signs.size),
+      (line.date, Int(line.side), line.original.amount < 0),
+      (entry.date, entries[single].reference[..], single),
+    )
+  })
+}
+
+// Returns the matches that a matcher has made, each as its first entry and the others.
+fn Matcher.made(self) -> Set<(Size, List<Size>)> {
+  positions = List.filled_by(@entries.size, at => Size(at)).filter(at => @verdicts[at] is not none)
+  Set.of(positions
+    .group_by(at => @verdicts[at]?.match_id else at)
+    .map((first, members) => { (first, members.filter(at => at != first)) }))
+}
+
+test "within a pair, batches are matched as in a plain model" (jottings: Jottings, reach: Reach) {
+  tie = each(Tie.quoted, Tie.near(11), Tie.reversal)
+  entries = jotted(jottings.map(each => Jotting { ..each, books: Books.all[Int(each.books) % 2] }))
+  var matcher = Matcher(entries)
+  matcher.match_batches(tie, reach)
+  made = matcher.made()
+
+  all = List
+    .filled_by(entries.size, at => Size(at))
+    .filter(at => reach == :any_date or not entries[at].is_late)
+  unmatched = all.filter(at => matcher.verdicts[at] is none)
+  expect plain_choices(entries, unmatched, tie) == []
+  for (single, batch) in made {
+    expect is_plainly_tied(entries, single, batch, tie)
+
+    // It's whole: nothing that's left over belongs in it.
+    expect plain_batches(entries, (unmatched + batch).sorted()).has(batch)
+  }
+
+  at_first = plain_choices(entries, all, tie)
+  var left = copy all, expected = Set<(Size, List<Size>)>()
+  loop {
+    choices = plain_choices(entries, left, tie)
+
+    // The ticket doesn't say when it's the turn of a batch that another match brings to light.
+    if choices.any(choice => not at_first.has(choice)) { return }
+    (single, batch) = choices.first() else break
+    expected.add((single, batch))
+    left.retain(at => at != single and not batch.has(at))
+  }
+
+  expect made == expected
+}
+
+fn are_plain_candidates(entries: [Entry], one: [Size], other: [Size]) -> Bool {
+  (a, b) = (entries[one[0]], entries[other[0]])
+  a.side != b.side
+    and (a.pair.seller == b.pair.seller or a.pair.buyer == b.pair.buyer)
+    and plain_total(entries, one) == plain_total(entries, other)
+    and time.days_between(a.date, b.date).abs() <= 11
+}
+
+test "under other sisters, batches are matched as in a plain model" (jottings: Jottings) {
+  entries = jotted(jottings)
+  var matcher = Matcher(entries)
+  matcher.search_other_pairs_for_batches(11)
+  made = matcher.made()
+
+  all = List.filled_by(entries.size, at => Size(at))
+  batches = plain_batches(entries, all)
+  halves: List<List<Size>> = batches + all.map(at => [at])
+  var allowed = Set<(Size, List<Size>)>()
+  for batch in batches {
+    [[single]] = halves.filter(half => are_plain_candidates(entries, half, batch)) else continue
+    (entry, line) = (entries[single], entries[batch[0]])
+    is_misnamed = line.sister() == entry.company() and entry.sister() != line.company()
+    if is_misnamed and halves.count(half => are_plain_candidates(entries, half, [single])) == 1 {
+      allowed.add((single, batch))
+    }
+  }
+
+  // One may only be left out if it shares an entry with another.
+  expect allowed.has_all(made)
+  for (single, batch) in allowed {
+    expect (batch + [single]).any(at => matcher.verdicts[at] is not none)
+  }
+}
