@@ -29,7 +29,7 @@ pub type Close {
       and drafts.respects(draft, @rule)
       and drafts.is_at_closing_rate(draft, @group)
   }
-  claim every draft in @drafts { drafts.is_fair_move(draft, @entries) }
+  claim every draft in @drafts { drafts.is_fair_move(draft, @entries, @verdicts) }
   claim drafts.are_bridges_reversed(@drafts)
 
   // Revaluations bring each company's own balances to the closing rate, and do nothing else.
@@ -91,10 +91,11 @@ pub fn Close.new(
   all_findings = findings.list(entries, verdicts)
   (disagreements, pair_count) = compare_pairs(entries, verdicts, all_findings, group.currency)
   all_drafts = drafts.list(group, entries, all_findings, rule)
+  prove every draft in all_drafts { drafts.is_fair_move(draft, entries, verdicts) }
   prove if every entry in entries { ledger.is_sound(entry, group) } {
     every draft in all_drafts { not drafts.blames_rates_at_home(draft, group) }
   } by {
-    drafts.rates_are_not_blamed_at_home(group, entries, all_drafts, rule)
+    drafts.rates_are_not_blamed_at_home(group, entries, verdicts, all_drafts, rule)
   }
 
   Close { group, entries, verdicts, rule, pair_count, disagreements, drafts: all_drafts }

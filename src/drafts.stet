@@ -1,9 +1,11 @@
 // The adjusting entries that bring each pair into agreement.
 import time
-import ./findings { Finding, are_mix_ups_whole, is_half_of, listed_gap, moved_gap, right_pair }
+import ./findings {
+  Finding, are_mix_ups_whole, is_half_of_a_mix_up, listed_gap, moved_gap, right_pair,
+}
 import ./group { CompanyId, Group }
 import ./ledger { Entry, Pair, Side }
-import ./matching { Cause, is_mix_up }
+import ./matching { Cause, Verdict, is_mix_up, is_mix_up_match }
 import ./money { Amount, Currency, Money, Worth, is_nearest }
 
 part drafts_rules
@@ -74,12 +76,15 @@ fn Line.opposite(self) -> Line {
 
 // Returns all of the month's drafts, by company.
 pub fn list(group: Group, entries: [Entry], findings: [Finding], rule: Rule) -> List<Draft> {
-  proved require are_mix_ups_whole(findings, entries)
+  proved require are_mix_ups_whole(findings)
 
   claim every draft in result { is_dated_right(draft, group) }
   claim every draft in result { respects(draft, rule) and is_at_closing_rate(draft, group) }
   claim are_bridges_reversed(result)
-  claim every draft in result { is_fair_move(draft, entries) }
+  claim every draft in result {
+    draft.purpose != :wrong_sister or any finding in findings { is_move_for(draft, finding) }
+  }
+
   claim every draft in result { is_fair_revaluation(draft, group, entries, result) }
   claim revalues_at_most_once(result) and revalues_all_that_differs(result, group, entries)
   claim every pair: Pair { drafts_each_gap_once(result, findings, pair) }

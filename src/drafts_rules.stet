@@ -103,21 +103,23 @@ spec fn is_move_of(draft: Draft, wrong: Entry, right: Entry) -> Bool {
     and put.booked == sign * wrong.booked.amount
 }
 
-// Whether a draft is no move, or else moves an entry that did name the wrong sister.
-pub spec fn is_fair_move(draft: Draft, entries: [Entry]) -> Bool {
-  draft.purpose != :wrong_sister or any wrong in entries {
-    any right in entries { is_mix_up(wrong, right) and is_move_of(draft, wrong, right) }
+// Whether a draft is no move, or else moves one entry that did name the wrong sister. The rest of
+// its match is in the right sister's books, names that entry's company and adds up to its amount.
+pub spec fn is_fair_move(draft: Draft, entries: [Entry], verdicts: [Verdict]) -> Bool {
+  draft.purpose != :wrong_sister or any wrong in 0..entries.size {
+    any right in 0..entries.size {
+      is_mix_up_match(entries, verdicts, wrong, right)
+        and is_move_of(draft, entries[wrong], entries[right])
+    }
   }
 }
 
-spec fn is_half_of_a_mix_up(finding: Finding) -> Bool {
-  finding.entries is [a, b] and (is_half_of(finding, a, b) or is_half_of(finding, b, a))
-}
-
-spec fn is_move_for(draft: Draft, finding: Finding) -> Bool {
-  [a, b] = finding.entries else return false
-  finding.cause == :wrong_sister
-    and if is_mix_up(a, b) { is_move_of(draft, a, b) } else { is_move_of(draft, b, a) }
+pub spec fn is_move_for(draft: Draft, finding: Finding) -> Bool {
+  finding.cause == :wrong_sister and every wrong in finding.entries {
+    every right in finding.entries {
+      if is_mix_up(wrong, right) { is_move_of(draft, wrong, right) }
+    }
+  }
 }
 
 // Whether a draft's first line closes this gap exactly, for this cause.
@@ -244,6 +246,7 @@ pub spec fn blames_rates_at_home(draft: Draft, group: Group) -> Bool {
 pub proof fn rates_are_not_blamed_at_home(
   group: Group,
   entries: [Entry],
+  verdicts: [Verdict],
   drafts: [Draft],
   rule: Rule,
 ) {
@@ -251,7 +254,7 @@ pub proof fn rates_are_not_blamed_at_home(
   require every draft in drafts {
     respects(draft, rule)
       and is_at_closing_rate(draft, group)
-      and is_fair_move(draft, entries)
+      and is_fair_move(draft, entries, verdicts)
       and is_fair_revaluation(draft, group, entries, drafts)
   }
 

@@ -1,7 +1,7 @@
 // The single disagreements behind the grid, in their original currencies.
 import ./grid
 import ./ledger { Entry, Pair }
-import ./matching { Basis, Cause, Verdict, is_mix_up }
+import ./matching { Basis, Cause, Verdict, is_beside, is_mix_up, signed }
 import ./money { Amount, Currency, Money }
 
 part proofs/mix_ups
@@ -17,10 +17,6 @@ pub data Finding {
 }
 
 data Place { pair: Pair, cause: Cause, currency: Currency, match_id: Size }
-
-spec fn signed(entry: Entry) -> Int {
-  if entry.side == :receivable { entry.original.amount } else { -entry.original.amount }
-}
 
 // One pair's month-end receivable minus payable, in one original currency.
 pub spec fn ledger_gap(entries: [Entry], pair: Pair, currency: Currency) -> Int {
@@ -40,19 +36,22 @@ spec fn placed_gap(gaps: [MapEntry<Place, Amount>], pair: Pair, currency: Curren
   gaps.sum(gap => if gap.key.pair == pair and gap.key.currency == currency { gap.value } else { 0 })
 }
 
-// Whether a finding is what one of a mix-up's two entries adds to its own pair.
+// Whether a finding is what one of a mix-up's two halves adds to its own pair.
 pub spec fn is_half_of(finding: Finding, wrong: Entry, right: Entry) -> Bool {
-  own = if finding.pair == wrong.pair { wrong } else { right }
   is_mix_up(wrong, right)
-    and (finding.entries == [wrong, right] or finding.entries == [right, wrong])
-    and finding.pair == own.pair
-    and finding.gap.currency == own.original.currency
-    and finding.gap.amount == signed(own)
+    and finding.entries.has(wrong)
+    and finding.entries.has(right)
+    and (every entry in finding.entries { entry == wrong or is_beside(entry, right) })
+    and (finding.pair == wrong.pair or finding.pair == right.pair)
+    and finding.gap.currency == wrong.original.currency
+    and finding.gap.amount
+      == if finding.pair == wrong.pair { signed(wrong) } else { -signed(wrong) }
 }
 
-// The pair in which both entries of a mix-up belong.
+// The pair in which all entries of a mix-up belong.
 pub spec fn right_pair(finding: Finding) -> Pair {
-  [a, b] = finding.entries else return finding.pair
+  a = finding.entries.first() else return finding.pair
+  b = finding.entries.first_where(entry => entry.side != a.side) else return finding.pair
   if is_mix_up(a, b) { b.pair } else { a.pair }
 }
 
@@ -64,25 +63,39 @@ pub spec fn moved_gap(findings: [Finding], pair: Pair, currency: Currency) -> In
   })
 }
 
-// Whether each wrong sister's finding comes from two of these entries, and is canceled by another.
-pub spec fn are_mix_ups_whole(findings: [Finding], entries: [Entry]) -> Bool {
+// Whether a wrong sister's finding comes from a mix-up among these entries.
+pub spec fn is_from_mix_up(finding: Finding, entries: [Entry], verdicts: [Verdict]) -> Bool {
+  finding.cause != :wrong_sister or any right in 0..entries.size {
+    matching.is_mix_up_match(entries, verdicts, finding.match_id, right)
+      and is_half_of(finding, entries[finding.match_id], entries[right])
+  }
+}
+
+// Whether each wrong sister's finding is half of a mix-up, and is canceled by another.
+pub spec fn are_mix_ups_whole(findings: [Finding]) -> Bool {
   (every finding in findings {
-    if finding.cause == :wrong_sister {
-      any wrong in entries {
-        any right in entries { is_half_of(finding, wrong, right) }
-      }
-    }
+    finding.cause != :wrong_sister or is_half_of_a_mix_up(finding)
   })
     and every pair: Pair {
       every currency: Currency { moved_gap(findings, pair, currency) == 0 }
     }
 }
 
+pub spec fn is_half_of_a_mix_up(finding: Finding) -> Bool {
+  any wrong in finding.entries {
+    any right in finding.entries { is_half_of(finding, wrong, right) }
+  }
+}
+
 // Returns the findings by pair, then by cause, and then in the order of the ledgers.
 pub fn list(entries: [Entry], verdicts: [Verdict]) -> List<Finding> {
   require verdicts.size == entries.size
 
-  claim if matching.are_mix_ups_paired(entries, verdicts) { are_mix_ups_whole(result, entries) }
+  claim if matching.are_mix_ups_paired(entries, verdicts) {
+    are_mix_ups_whole(result)
+      and every finding in result { is_from_mix_up(finding, entries, verdicts) }
+  }
+
   claim every finding in result {
     any entry in entries { entry.pair == finding.pair }
   }
@@ -106,13 +119,7 @@ pub fn list(entries: [Entry], verdicts: [Verdict]) -> List<Finding> {
     }
 
     invariant if is_paired {
-      every finding in findings {
-        if finding.cause == :wrong_sister {
-          any wrong in entries {
-            any right in entries { is_half_of(finding, wrong, right) }
-          }
-        }
-      }
+      every finding in findings { is_from_mix_up(finding, entries, verdicts) }
     }
 
     invariant if is_paired {
@@ -136,13 +143,16 @@ pub fn list(entries: [Entry], verdicts: [Verdict]) -> List<Finding> {
     })
 
     spec right = partner_of(verdicts, match_id)
+    spec finding = findings[findings.size - 1]
     prove if is_paired and cause == :wrong_sister {
-      is_half_of(findings[findings.size - 1], entries[match_id], entries[right])
+      matching.is_mix_up_match(entries, verdicts, match_id, right)
+        and is_half_of(finding, entries[match_id], entries[right])
+        and right_pair(finding) == entries[right].pair
     } by {
-      prove is_entry_share(gap.key, gap.value, entries, verdicts, entries.size)
-      prove matching.is_mix_up_match(entries, verdicts, match_id, right)
-      two_members(members[match_id], match_id, right)
-      prove members[match_id] == [min(match_id, right), max(match_id, right)]
+      prove gap.value == place_gap(gap.key, entries, verdicts, entries.size)
+      gap_of_half(gap.key, entries, verdicts)
+      prove members[match_id].has(match_id) and members[match_id].has(right)
+      prove is_half_of(finding, entries[match_id], entries[right])
     }
   }
 
@@ -162,8 +172,10 @@ fn add_up_shares(entries: [Entry], verdicts: [Verdict]) -> Map<Place, Amount> {
     }
   }
 
-  claim if matching.are_mix_ups_paired(entries, verdicts) {
-    every place, gap in result { is_entry_share(place, gap, entries, verdicts, entries.size) }
+  claim every place: Place {
+    if place.cause == :wrong_sister {
+      (result.get(place) else 0) == place_gap(place, entries, verdicts, entries.size)
+    }
   }
 
   claim if matching.are_mix_ups_paired(entries, verdicts) {
@@ -176,8 +188,10 @@ fn add_up_shares(entries: [Entry], verdicts: [Verdict]) -> Map<Place, Amount> {
 
   var gaps = Map<Place, Amount>()
   for at in 0..entries.size {
-    invariant if matching.are_mix_ups_paired(entries, verdicts) {
-      every place, gap in gaps { is_entry_share(place, gap, entries, verdicts, at) }
+    invariant every place: Place {
+      if place.cause == :wrong_sister {
+        (gaps.get(place) else 0) == place_gap(place, entries, verdicts, at)
+      }
     }
 
     invariant every pair: Pair {
@@ -190,7 +204,18 @@ fn add_up_shares(entries: [Entry], verdicts: [Verdict]) -> Map<Place, Amount> {
     add_shares(edit gaps, entries, verdicts, at)
   }
 
-  proof mix_ups_cancel(entries, verdicts)
+  prove every pair: Pair {
+    every currency: Currency {
+      if matching.are_mix_ups_paired(entries, verdicts) {
+        moved_shares(gaps.entry_list(), entries, verdicts, pair, currency) == 0
+      }
+    }
+  } by {
+    if matching.are_mix_ups_paired(entries, verdicts) {
+      mix_ups_cancel(entries, verdicts, pair, currency)
+    }
+  }
+
   gaps
 }
 
@@ -198,13 +223,10 @@ fn add_shares(edit gaps: Map<Place, Amount>, entries: [Entry], verdicts: [Verdic
   require at < entries.size, verdicts.size == entries.size
 
   claim every place, _ in gaps { (old gaps).has(place) or place.pair == entries[at].pair }
-  claim every place, gap in gaps {
+  claim every place: Place {
     if place.cause == :wrong_sister {
-      if is_place_of(place, entries[at], verdicts[at]) {
-        gap == ((old gaps).get(place) else 0) + signed(entries[at])
-      } else {
-        (old gaps).get(place) == gap
-      }
+      (gaps.get(place) else 0)
+        == ((old gaps).get(place) else 0) + place_share(place, entries, verdicts, at)
     }
   }
 
@@ -276,8 +298,13 @@ fn members_by_match(verdicts: [Verdict]) -> Map<Size, List<Size>> {
 pub fn Finding.mix_up(self) -> (Entry, Entry) {
   require @cause == :wrong_sister
 
-  claim if @entries is [a, b] and is_mix_up(a, b) { result == (a, b) }
-  claim if @entries is [a, b] and is_mix_up(b, a) { result == (b, a) }
+  claim every wrong in @entries {
+    every right in @entries {
+      if is_half_of(self, wrong, right) {
+        result.0 == wrong and is_beside(result.1, right) and right_pair(self) == right.pair
+      }
+    }
+  }
 
   sold = ledger.first_with_reference(@entries.filter(entry => entry.side == :receivable))
   bought = ledger.first_with_reference(@entries.filter(entry => entry.side == :payable))

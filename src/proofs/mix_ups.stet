@@ -1,7 +1,7 @@
 // Why the two findings of a mix-up cancel each other, once its wrong entry is moved.
 part of findings
 
-// The other entry of the mix-up that an entry is in.
+// The first of the other entries in an entry's match.
 spec fn partner_of(verdicts: [Verdict], at: Int) -> Int {
   match_id = verdicts.get(at)?.match_id
   range_list(0, verdicts.size)
@@ -9,7 +9,7 @@ spec fn partner_of(verdicts: [Verdict], at: Int) -> Int {
     else at
 }
 
-// Whether this is the pair of a mix-up's right entry.
+// Whether this is the pair of a mix-up's right half.
 spec fn belongs_in(entries: [Entry], verdicts: [Verdict], match_id: Int, pair: Pair) -> Bool {
   entries.get(partner_of(verdicts, match_id))?.pair == pair
 }
@@ -40,25 +40,19 @@ spec fn moved_shares(
   })
 }
 
-spec fn is_place_of(place: Place, entry: Entry, verdict: Verdict) -> Bool {
-  place.pair == entry.pair
+spec fn place_share(place: Place, entries: [Entry], verdicts: [Verdict], at: Int) -> Int {
+  entry = entries.get(at) else return 0
+  verdict = verdicts.get(at) else return 0
+  is_here = place.pair == entry.pair
     and place.currency == entry.original.currency
     and place.cause == verdict.cause
     and place.match_id == verdict.match_id
+  if is_here { signed(entry) } else { 0 }
 }
 
-// Whether a wrong sister's gap is that of just one of the first `count` entries.
-spec fn is_entry_share(
-  place: Place,
-  gap: Int,
-  entries: [Entry],
-  verdicts: [Verdict],
-  count: Int,
-) -> Bool {
-  place.cause != :wrong_sister
-    or (count <= entries.size and count <= verdicts.size and any at in 0..count {
-      is_place_of(place, entries[at], verdicts[at]) and gap == signed(entries[at])
-    })
+// What the first `count` entries add to a wrong sister's gap.
+spec fn place_gap(place: Place, entries: [Entry], verdicts: [Verdict], count: Int) -> Int {
+  range_list(0, count).sum(at => place_share(place, entries, verdicts, at))
 }
 
 // Whether each match has its own entries, in order, and no others.
@@ -73,119 +67,130 @@ spec fn are_members(by_match: Map<Size, List<Size>>, verdicts: [Verdict]) -> Boo
     }
 }
 
-proof fn two_members(members: [Size], a: Int, b: Int) {
-  require a != b, (any at in members { at == a }), any at in members { at == b }
-  require every position, at in members {
-    (at == a or at == b) and (position == 0 or members[position - 1] < at)
-  }
-
-  claim members.size == 2 and members[0] == min(a, b) and members[1] == max(a, b)
-}
-
-spec fn has_partner(entries: [Entry], verdicts: [Verdict], at: Int) -> Bool {
-  partner = partner_of(verdicts, at)
-  verdicts.size == entries.size
-    and 0 <= at < entries.size
-    and 0 <= partner < entries.size
-    and partner_of(verdicts, partner) == at
-    and verdicts[partner].match_id == verdicts[at].match_id
-    and verdicts[partner].cause == verdicts[at].cause
-    and entries[partner].original.currency == entries[at].original.currency
-    and signed(entries[partner]) == -signed(entries[at])
-}
-
-proof fn partners_are_mutual(entries: [Entry], verdicts: [Verdict], at: Int) {
+// Any entry of a mix-up's right half can stand for it, and so the first can.
+proof fn partner_is_right(entries: [Entry], verdicts: [Verdict], at: Int) {
   require matching.are_mix_ups_paired(entries, verdicts), 0 <= at < verdicts.size
   require verdicts[at].cause == :wrong_sister
 
-  claim has_partner(entries, verdicts, at)
-
-  // The search from the wrong entry finds the right one, and the search from that finds it again.
-  wrong = verdicts[at].match_id
-  prove matching.is_mix_up_match(entries, verdicts, wrong, partner_of(verdicts, wrong))
-  prove range_list(0, verdicts.size)[wrong] == wrong
+  claim matching.is_mix_up_match(
+    entries,
+    verdicts,
+    verdicts[at].match_id,
+    partner_of(verdicts, verdicts[at].match_id),
+  )
 }
 
-proof fn mix_ups_cancel(entries: [Entry], verdicts: [Verdict]) {
-  require verdicts.size == entries.size
+// A mix-up's gap is the wrong entry's in one pair, and its opposite in the other.
+proof fn gap_of_half(place: Place, entries: [Entry], verdicts: [Verdict]) {
+  require matching.are_mix_ups_paired(entries, verdicts), verdicts.size == entries.size
+  require place.cause == :wrong_sister, place_gap(place, entries, verdicts, entries.size) != 0
 
-  claim if matching.are_mix_ups_paired(entries, verdicts) {
-    every pair: Pair {
-      every currency: Currency {
-        range_list(0, entries.size).sum(at => moved_share(entries, verdicts, at, pair, currency))
-          == 0
-      }
+  claim matching.is_mix_up_match(
+    entries,
+    verdicts,
+    place.match_id,
+    partner_of(verdicts, place.match_id),
+  )
+  claim place.currency == entries[place.match_id].original.currency
+  claim place.pair == entries[place.match_id].pair
+    or belongs_in(entries, verdicts, place.match_id, place.pair)
+  claim place_gap(place, entries, verdicts, entries.size)
+    == if place.pair == entries[place.match_id].pair {
+      signed(entries[place.match_id])
+    } else {
+      -signed(entries[place.match_id])
     }
-  }
 
-  if matching.are_mix_ups_paired(entries, verdicts) {
-    prove every at, verdict in verdicts {
-      if verdict.cause == :wrong_sister { has_partner(entries, verdicts, at) }
-    } by {
-      partners_are_mutual(entries, verdicts, at)
-    }
-
-    prove every pair: Pair {
-      every currency: Currency {
-        range_list(0, entries.size).sum(at => moved_share(entries, verdicts, at, pair, currency))
-          == 0
-      }
-    } by {
-      opposites_cancel(
-        entries.size,
-        at => partner_of(verdicts, at),
-        at => moved_share(entries, verdicts, at, pair, currency),
-      )
-    }
+  all = range_list(0, entries.size)
+  wrong = place.match_id
+  member = all.first_where(at => place_share(place, entries, verdicts, at) != 0) else return
+  partner_is_right(entries, verdicts, member)
+  if place.pair == entries[wrong].pair {
+    sum_differs_at(all, wrong, at => place_share(place, entries, verdicts, at), _ => 0)
+  } else {
+    sum_differs_at(
+      all,
+      wrong,
+      at => place_share(place, entries, verdicts, at),
+      at => matching.match_share(entries, verdicts.get(at), at, wrong),
+    )
   }
 }
 
-// Terms add up to zero if each has a partner of its own that's its opposite.
-proof fn opposites_cancel(count: Int, partner: fn(Int) -> Int, term: fn(Int) -> Int) {
-  require count >= 0
-  require every at in 0..count {
-    term(at) == 0
-      or (0 <= partner(at) < count
-        and partner(partner(at)) == at
-        and term(partner(at)) == -term(at))
+// What an entry adds to a pair through one match, if that's a mix-up that belongs there.
+spec fn moved_by(
+  entries: [Entry],
+  verdicts: [Verdict],
+  match_id: Int,
+  at: Int,
+  pair: Pair,
+  currency: Currency,
+) -> Int {
+  if verdicts.get(at)?.match_id == match_id {
+    moved_share(entries, verdicts, at, pair, currency)
+  } else {
+    0
   }
+}
 
-  claim range_list(0, count).sum(term) == 0
+proof fn one_mix_up_cancels(
+  entries: [Entry],
+  verdicts: [Verdict],
+  match_id: Int,
+  pair: Pair,
+  currency: Currency,
+) {
+  require matching.are_mix_ups_paired(entries, verdicts), verdicts.size == entries.size
 
-  // Think of a table in which each row has its term in its partner's column.
-  all = range_list(0, count)
-  prove every row in 0..count {
-    all.sum(column => if column == partner(row) { term(row) } else { 0 }) == term(row)
+  claim range_list(0, entries.size)
+      .sum(at => moved_by(entries, verdicts, match_id, at, pair, currency))
+    == 0
+
+  all = range_list(0, entries.size)
+  member = all.first_where(at => moved_by(entries, verdicts, match_id, at, pair, currency) != 0)
+    else return
+  partner_is_right(entries, verdicts, member)
+  sum_same(
+    all,
+    at => moved_by(entries, verdicts, match_id, at, pair, currency),
+    at => matching.match_share(entries, verdicts.get(at), at, match_id),
+  )
+}
+
+proof fn mix_ups_cancel(entries: [Entry], verdicts: [Verdict], pair: Pair, currency: Currency) {
+  require matching.are_mix_ups_paired(entries, verdicts), verdicts.size == entries.size
+
+  claim range_list(0, entries.size).sum(at => moved_share(entries, verdicts, at, pair, currency))
+    == 0
+
+  // Think of a table in which each entry's row has its share in its match's column.
+  all = range_list(0, entries.size)
+  prove every at in 0..entries.size {
+    all.sum(match_id => moved_by(entries, verdicts, match_id, at, pair, currency))
+      == moved_share(entries, verdicts, at, pair, currency)
   } by {
-    if term(row) != 0 {
+    if verdicts[at].cause == :wrong_sister {
       sum_differs_at(
         all,
-        partner(row),
-        column => if column == partner(row) { term(row) } else { 0 },
+        verdicts[at].match_id,
+        match_id => moved_by(entries, verdicts, match_id, at, pair, currency),
         _ => 0,
       )
     }
   }
 
-  // Each column has only its partner's term, so the total equals its own negation.
-  prove every column in 0..count {
-    all.sum(row => if column == partner(row) { term(row) } else { 0 }) == -term(column)
+  // Each column adds up to nothing, so the rows do too.
+  prove every match_id in 0..entries.size {
+    all.sum(at => moved_by(entries, verdicts, match_id, at, pair, currency)) == 0
   } by {
-    if term(column) != 0 {
-      sum_differs_at(
-        all,
-        partner(column),
-        row => if column == partner(row) { term(row) } else { 0 },
-        _ => 0,
-      )
-    }
+    one_mix_up_cancels(entries, verdicts, match_id, pair, currency)
   }
 
   sum_by_rows_or_columns(
     all,
     all,
-    (row, column) => if column == partner(row) { term(row) } else { 0 },
-    term,
-    column => -term(column),
+    (at, match_id) => moved_by(entries, verdicts, match_id, at, pair, currency),
+    at => moved_share(entries, verdicts, at, pair, currency),
+    _ => 0,
   )
 }
