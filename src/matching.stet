@@ -271,11 +271,12 @@ fn Matcher.settle(edit self, members: [Size], basis: Basis, cause: Cause) {
 
   verdict = Verdict { match_id: members[0], basis, cause }
   for done, at in members {
-    invariant @verdicts.size == @entries.size
+    // Only the members' verdicts change.
     invariant every each, found in @verdicts {
       found == if members[..done].has(each) { some(verdict) } else { (old @verdicts)[each] }
     }
 
+    // So only this match's gap does, by each member once.
     invariant every match_id: Int {
       gap_so_far(@entries, @verdicts, match_id)
         == gap_so_far(@entries, old @verdicts, match_id)

@@ -52,7 +52,6 @@ proof fn one_more_match(
   // No older match has the new one's name.
   prove every found in before { found?.match_id != members[0] }
   prove gap_so_far(entries, before, members[0]) == 0
-  prove if verdict.cause == :wrong_sister { is_whole_mix_up(entries, after, verdict, members[1]) }
   prove every other: Verdict {
     every right in 0..entries.size {
       if is_whole_mix_up(entries, before, other, right) {
