@@ -1,7 +1,18 @@
 # Notes
 
 ## Open questions about the spec
-None.
+- **Should a posted bridge find its batch in these three cases too?** They follow the ticket's
+  words. If the same month is run again once the bridge is posted in the batch's own books, the
+  pair's difference is nil, but drafts that offset each other are listed. The next month's close is
+  clean.
+  - Next month's transfer quotes a line other than the one whose reference the bridge took. It's
+    matched with the batch first, and the bridge is then "Reversed after month end".
+  - The batch has both signs and is dated at month end, so the bridge is part of it, and makes its
+    total zero. With just one line of the total's sign, they do cancel.
+  - The batch has no reference at all, so neither has the bridge.
+- **Does rule 9 cover a reversal that is a batch, or takes one back?** The ticket only matches a
+  batch with an unmatched entry. We let the rule win, and cancel them in place of the move, since a
+  bystander would otherwise be left with a debt that it never had.
 
 ## Rules that must always hold
 1. Every proposed entry balances exactly in its company's currency.
@@ -15,8 +26,8 @@ None.
    in their original currency.
 9. No move rests on an entry whose reversal, dated up to month end, is left unmatched.
 10. A warning changes no figure, draft or exit code.
-11. A batch is matched whole, and only with an entry that accounts for its total exactly, in the same
-    original currency.
+11. A batch is matched whole, and only with an entry that accounts for its total exactly, in the
+    same original currency.
 12. `--batches` changes no pair's receivable, payable, difference or exchange.
 13. A move takes one entry, as booked, to a sister whose other half names that entry's company.
 
@@ -57,14 +68,19 @@ Matching:
 Batches, with `--batches`:
 - A batch is tried with an entry that quotes it just before disputes, and with one that's dated near
   it just before and just after each search for reversals. It's tried with its own reversal at the
-  end of each such search, and under another sister just after single entries are, by amount and date.
+  end of each such search, and under another sister just after single entries are, by amount and
+  date.
 - Within a pair, matches that lie wholly in the month are made first, then those across month end,
   and then next month's. Among those, batches of one sign go before mixed ones, and then the oldest
-  batch takes the oldest entry.
-- Under another sister, the entry and the batch must be each other's only candidate, among both single
-  entries and batches. A batch that names the wrong sister is a candidate too, but is never moved.
-- A batch and its reversal cancel even if one of them would be half of a wrong sister, so long as the
-  other is dated up to month end and would be left unmatched (rule 9).
+  batch takes the oldest entry. On one day, the seller's batch goes first, and a positive one before
+  a negative one. A batch that only adds up once another has taken its stray entry is tried again.
+- Under another sister, the entry and the batch must be each other's only candidate, among both
+  single entries and batches. A batch that names the wrong sister is a candidate too, but is never
+  moved. If two such matches would share an entry, a batch of one sign goes first, and then the
+  older.
+- A batch and its reversal cancel even if one of them would be half of a wrong sister, so long as
+  the other is dated up to month end and would be left unmatched (rule 9).
+- In the saved matches, a batch has its single entry's number, and a canceled one is a `reversal`.
 - A bridge takes the reference of the earlier half in its pair, and a move's new line takes the
   batch's. A batch's reference is the first that's read and isn't blank or only punctuation.
 

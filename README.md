@@ -28,6 +28,7 @@ That prints this grid, then the entries behind each disagreement, and then the d
 | `--matches FILE` | Saves every entry as CSV, with what it was matched to and on what evidence. |
 | `--window DAYS` | How far apart equal amounts may be dated if their references differ (10). |
 | `--transit DAYS` | Takes unmatched entries from this many last days of the month as timing (0). |
+| `--batches` | Also matches one entry with [a day's lines](#batches) that add up to it. |
 
 It exits with 0 if there's nothing to adjust, 1 if there are drafts, and 2 if the input is refused or
 a file can't be read or saved.
@@ -68,7 +69,8 @@ two cases, in which it's dated up to month end and would be left without a partn
   the new one's amount and currency, the first two cancel. So 90, -90 and 95 against the sister's 100
   are one dispute of 5.
 - **A move** to another sister rests on two entries. If either is taken back in its own books, under
-  its reference, it cancels with its reversal, and the move isn't made.
+  its reference, it cancels with its reversal, and the move isn't made. That's also so if the entry
+  under the wrong sister is dated next month.
 
 These rules can be wrong both ways. A real payment that the sister hasn't booked is taken for a
 reversal if a new charge follows under its reference, or if it pays an entry of a move. A real
@@ -79,6 +81,34 @@ causes and drafts may not be.
 Equal amounts are matched oldest first, so a missed monthly fee under one reference can pass for
 timing: the buyer's January entry is matched with the seller's December one.
 
+## Batches
+Say Paris pays thirty invoices in one transfer, and Berlin books a line for each. `--batches`
+matches the transfer with those lines. It changes no pair's receivable, payable, difference or
+exchange.
+
+A batch is two or more entries that one company still has unmatched with one sister, on one side, in
+one currency and on one day: all the positive ones, all the negative ones, or both together. Its
+total can't be zero. It's matched whole, with one other entry in its currency:
+
+| The entry | Its amount | Its date | The result |
+|-|-|-|-|
+| The sister's, under one of the batch's references | The total | Any | They agree |
+| The sister's, under any reference or none | The total | Within `--window` | They agree |
+| In the batch's own books, under one of its references, as a posted bridge is | The opposite | Any | They cancel |
+| Under the wrong sister, if each is the other's only candidate | The total | Within `--window` | The entry is moved |
+
+If month end falls between the two, that's one timing disagreement, with one bridge for the total.
+Unless they cancel, the reason ends "(matched as a batch)", and the saved matches say `batch`.
+
+Totals must be exact. So these aren't matched as a batch, and come out as they do without the
+option: a short-paid transfer, a total that a stray entry spoils, lines spread over several days,
+and two transfers against one batch. A batch that names the wrong sister is never moved. And totals
+can be equal by chance, so entries that have nothing to do with each other may be matched, which
+hides their mistakes. The saved matches show every batch.
+
+If you run a month again after posting a batch's bridge, it can list drafts that offset each other.
+[NOTES.md](NOTES.md) says when.
+
 ## Warnings
 The report warns, above the grid, of a company that's named but has no entries up to month end, of
 book amounts over 10% from the closing rate, of entries dated after next month, and of a closing rate
@@ -87,7 +117,7 @@ whose year is mistyped as 2062 still counts as evidence of timing.
 
 ## What's proved and what's tested
 These are proved of every reconciliation that finishes, for any entries, rule, window and transit
-days. The claims are gathered in src/close.stet.
+days, with or without `--batches`. The claims are gathered in src/close.stet.
 
 The grid:
 - A pair has a row if its receivable and payable round to different figures, or if it disagrees in
@@ -107,8 +137,9 @@ The drafts:
 - No draft for timing, a dispute or a one-sided entry is in the books that prevail. Its book amount
   is its original amount at the closing rate, to the nearest cent or yen.
 - Each bridge is reversed exactly, once, on the day after month end. All else is dated at month end.
-- A move takes an entry, at the amounts at which it was booked, to a sister that has the other side
-  of the same amount and names that entry's company.
+- A move takes one entry, at the amounts at which it was booked, to the sister that has the rest of
+  its match. Those entries are on the other side, name that entry's company, and add up to its
+  amount in its currency.
 - A revaluation changes no original amount. It takes a company's own corrected balance to the closing
   rate, to the nearest cent or yen, so it can't take up a disagreement. In a pair that still has a
   difference after the corrections, each balance that's off that rate is revalued once.
@@ -127,13 +158,19 @@ handed over to be printed or saved. So these are only tested:
   taken back, when a third company booked and reversed one, when an invoice was reversed and
   rebooked, and when last month's bridges have been posted. They also check that no move rests on an
   entry whose reversal is left unmatched.
+- Batches: that each is matched whole, and with which entry. Tests compare that with a plain model,
+  and plant transfers that are late or under the wrong sister.
 - That each of those four columns shows its own cause's disagreements, and the references on drafts.
 - The options, the exit code, the warnings, and the text of the report and the saved files. Tests on
   generated ledgers compare the printed grid with sums by hand and the printed drafts with the
   journal, and post the journal to see that every pair then agrees.
 
-It isn't proved that a run finishes. Overflow and a few assumptions, such as that no entry is matched
-twice and that entries which cancel are opposites in the same books, are checked as it runs, and
-would stop it with an error. A million entries took 3 seconds and 0.5 GB, or 15 seconds and 2.6 GB
-when none of them matched. Old bridges, rebookings and moves that were taken back each make the
-matching run again, so a run can take several times as long.
+It isn't proved that a run finishes. Overflow and a few assumptions, such as that no entry is
+matched twice, that entries which cancel are in the same books and add up to nothing, and that a
+batch's total is exactly its entry's in one currency, are checked as it runs, and would stop it with
+an error.
+
+A million entries took 3 seconds and 0.5 GB, or 15 seconds and 2.6 GB when none of them matched.
+With `--batches`, 1.5 million with batches of 2,000 lines took 5 seconds, and a million that didn't
+match took 18. Old bridges, rebookings and moves that were taken back each make the matching run
+again, so a run can take several times as long.

@@ -868,3 +868,17 @@ test "each transfer for a batch is given its cause, and is settled once the draf
   expect again.drafts.size == 4 * outranked
   expect causes(reconcile_january(rows, batched)) == []
 }
+
+test "a bridge that can't find its batch leaves gaps that offset, and none next month" {
+  (day, [a, b, c], last) = each(("12-31", ["A", "B", "C"], 5), ("12-30", ["-", "-", "-"], -1))
+  rows = [
+    "FR<DE {day} {a} -7 EUR",
+    "FR<DE {day} {b} -2 EUR",
+    "FR<DE {day} {c} {last} EUR",
+    "DE>FR 01-04 BANK {last - 9} EUR",
+  ].map(short => row(short))
+  bridged = posted(rows, reconcile(rows, :seller, batched).drafts)
+  again = reconcile(bridged, :seller, batched)
+  expect causes(again).size == 4 and gaps_by_cause(again).is_empty()
+  expect causes(reconcile_january(bridged, batched)) == []
+}
