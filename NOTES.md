@@ -1,18 +1,13 @@
 # Notes
 
 ## Open questions about the spec
-- **Should a posted bridge find its batch in these three cases too?** They follow the ticket's
-  words. If the same month is run again once the bridge is posted in the batch's own books, the
-  pair's difference is nil, but drafts that offset each other are listed. The next month's close is
-  clean.
-  - Next month's transfer quotes a line other than the one whose reference the bridge took. It's
-    matched with the batch first, and the bridge is then "Reversed after month end".
-  - The batch has both signs and is dated at month end, so the bridge is part of it, and makes its
-    total zero. With just one line of the total's sign, they do cancel.
-  - The batch has no reference at all, so neither has the bridge.
-- **Does rule 9 cover a reversal that is a batch, or takes one back?** The ticket only matches a
-  batch with an unmatched entry. We let the rule win, and cancel them in place of the move, since a
-  bystander would otherwise be left with a debt that it never had.
+- **Should `--tolerance` also pass over a pair that disagrees in an original currency?** The ticket
+  goes by the Difference alone, but it doesn't name rule 6, and such a pair would still disagree if
+  nothing were drafted for it. We let the rule win, so a dispute of 2.00 EUR keeps its row and its
+  draft under a tolerance of 5.00. Passing it over would need an exception to rule 6.
+- **Should it pass over a pair whose mistakes offset each other?** We follow the ticket and do, since
+  rule 6 holds. But the mistakes may be large: two one-sided entries of a million, one in each
+  company's books, then only show in the saved matches.
 
 ## Rules that must always hold
 1. Every proposed entry balances exactly in its company's currency.
@@ -24,12 +19,17 @@
 7. Input that can't be read exactly is refused with its file and line, and nothing is drafted.
 8. Entries that cancel each other are in the same books, with the same sister, and add up to nothing
    in their original currency.
-9. No move rests on an entry whose reversal, dated up to month end, is left unmatched.
+9. No move rests on an entry whose reversal, dated up to month end, is left unmatched. That
+   covers batches too.
 10. A warning changes no figure, draft or exit code.
 11. A batch is matched whole, and only with an entry that accounts for its total exactly, in the
     same original currency.
 12. `--batches` changes no pair's receivable, payable, difference or exchange.
 13. A move takes one entry, as booked, to a sister whose other half names that entry's company.
+14. `--tolerance` changes no row, disagreement or draft of a pair that isn't passed over, and no
+    warning or saved match. Without it, no pair is passed over.
+15. The Total line's Difference and the net difference that's passed over add up to the Total line's
+    Difference without `--tolerance`.
 
 ## Other rules
 Matching:
@@ -96,6 +96,13 @@ Figures and drafts:
   with nothing to adjust.
 - In the journal, `original_amount` is positive for a debit. Text that a spreadsheet would run as a
   formula gets a `'` before it.
+
+Passing over, with `--tolerance`:
+- A pair whose printed Difference is at most the tolerance either way is passed over, so long as its
+  two companies' month-end balances agree in every original currency (rule 6).
+- A move is a draft of both of its pairs, so they're passed over together or not at all. A pair
+  that's kept for that reason keeps the pairs of its other moves too.
+- `--tolerance 0` isn't the same as no tolerance. It passes over a row whose Difference is nil.
 
 Input:
 - Every currency that's used needs a rate dated in the month, even if only next month's entries use

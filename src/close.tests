@@ -854,7 +854,7 @@ test "each transfer for a batch is given its cause, and is settled once the draf
   expect gaps_by_cause(again).is_empty()
 
   // Next month's transfer that quotes a batch is matched before a bridge in the batch's own books
-  // is, unless both quote the same line. That leaves two bridges that offset each other (NOTES.md).
+  // is, unless both quote the same line. That leaves two bridges that offset (README.md).
   outranked = close.disagreements.flat_map(each => each.findings).count(finding => {
     [line, .., transfer] = finding.entries else return false
     transfer.is_late
