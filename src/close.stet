@@ -5,7 +5,8 @@ import ./grid
 import ./group { Group }
 import ./ledger { Entry, Pair }
 import ./matching { Verdict }
-import ./money { Currency }
+import ./money { Amount, Currency }
+import ./tolerance { pairs_within }
 
 // The report and the saved files show what a Close holds, so the rules are claimed here.
 pub type Close {
@@ -13,8 +14,10 @@ pub type Close {
   pub readonly entries: List<Entry>,
   pub readonly verdicts: List<Verdict>,  // One for each entry.
   pub readonly rule: Rule,
+  pub readonly tolerance: Amount?,  // In the group's currency.
   pub readonly pair_count: Size,
   pub readonly disagreements: List<Disagreement>,  // In the order of the list of companies.
+  pub readonly passed_over: List<Disagreement>,    // Those that the tolerance takes off the grid.
   pub readonly drafts: List<Draft>,                // By company.
 }
   // Every pair that disagrees has one row, with its own figures.
@@ -84,13 +87,17 @@ pub fn Close.new(
   take entries: List<Entry>,
   rule: Rule,
   options: matching.Options,
+  limit: Amount? = none,
 ) -> Close {
   claim identical(result.group, old group) and result.entries == old entries and result.rule == rule
 
   verdicts = matching.pair_up(entries, group.month.last_day(), options)
-  all_findings = findings.list(entries, verdicts)
-  (disagreements, pair_count) = compare_pairs(entries, verdicts, all_findings, group.currency)
-  all_drafts = drafts.list(group, entries, all_findings, rule)
+  var listed = findings.list(entries, verdicts)
+  (compared, pair_count) = compare_pairs(entries, verdicts, listed, group.currency)
+  passed = if limit is some(amount) { pairs_within(compared, amount) } else { Set<Pair>() }
+  (disagreements, passed_over) = set_aside(compared, passed)
+  listed.retain(finding => not passed.has(finding.pair))
+  all_drafts = drafts.list(group, entries, listed, rule, passed)
   prove every draft in all_drafts { drafts.is_fair_move(draft, entries, verdicts) }
   prove if every entry in entries { ledger.is_sound(entry, group) } {
     every draft in all_drafts { not drafts.blames_rates_at_home(draft, group) }
@@ -98,7 +105,30 @@ pub fn Close.new(
     drafts.rates_are_not_blamed_at_home(group, entries, verdicts, all_drafts, rule)
   }
 
-  Close { group, entries, verdicts, rule, pair_count, disagreements, drafts: all_drafts }
+  Close {
+    group,
+    entries,
+    verdicts,
+    rule,
+    tolerance: limit,
+    pair_count,
+    disagreements,
+    passed_over,
+    drafts: all_drafts,
+  }
+}
+
+// Returns the pairs that keep their rows, and then those that are passed over.
+fn set_aside(
+  take compared: List<Disagreement>,
+  passed: Set<Pair>,
+) -> (List<Disagreement>, List<Disagreement>) {
+  var shown = List<Disagreement>(), passed_over = List<Disagreement>()
+  for each in take compared {
+    if passed.has(each.pair) { passed_over.push(each) } else { shown.push(each) }
+  }
+
+  (shown, passed_over)
 }
 
 // Returns the pairs that disagree, and how many pairs there are in all.

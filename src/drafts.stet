@@ -74,8 +74,14 @@ fn Line.opposite(self) -> Line {
   Line { ..self, original: @original.negated(), booked: -@booked }
 }
 
-// Returns all of the month's drafts, by company.
-pub fn list(group: Group, entries: [Entry], findings: [Finding], rule: Rule) -> List<Draft> {
+// Returns all of the month's drafts, by company. Pairs that are passed over aren't revalued.
+pub fn list(
+  group: Group,
+  entries: [Entry],
+  findings: [Finding],
+  rule: Rule,
+  passed: Set<Pair>,
+) -> List<Draft> {
   proved require are_mix_ups_whole(findings)
 
   claim every draft in result { is_dated_right(draft, group) }
@@ -96,7 +102,7 @@ pub fn list(group: Group, entries: [Entry], findings: [Finding], rule: Rule) -> 
 
   var drafts = corrections(group, findings, rule)
   spec mended = drafts
-  drafts.append(revaluations(group, entries, drafts))
+  drafts.append(revaluations(group, entries, drafts, passed))
   prove are_bridges_reversed(drafts)
   spec unsorted = drafts
   drafts.sort_by(draft => draft.company)
@@ -329,8 +335,13 @@ fn post_all(group: Group, entries: [Entry], corrections: [Draft]) -> Positions {
 }
 
 // Returns the drafts that bring foreign balances to the closing rate, in each pair that still has a
-// difference once the corrections are posted.
-fn revaluations(group: Group, entries: [Entry], corrections: [Draft]) -> List<Draft> {
+// difference once the corrections are posted, and isn't passed over.
+fn revaluations(
+  group: Group,
+  entries: [Entry],
+  corrections: [Draft],
+  passed: Set<Pair>,
+) -> List<Draft> {
   proved require every draft in corrections {
     draft.purpose != :exchange and is_dated_right(draft, group)
   }
@@ -363,6 +374,7 @@ fn revaluations(group: Group, entries: [Entry], corrections: [Draft]) -> List<Dr
     }
 
     prove not pairs[..done].has(pair)
+    if passed.has(pair) { continue }
     held = positions.by_pair[pair]
     difference =
       book_worth(group, pair, :receivable, held) + book_worth(group, pair, :payable, held)

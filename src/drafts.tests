@@ -49,7 +49,7 @@ test "whoever named the wrong sister moves the entry as it was booked, under any
 fn revalued(rule: Rule, rows: [Str]) -> List<Text> {
   entries = short_entries(rows)
   mended = corrections(sample_group(), findings.list(entries, verdicts_of(entries)), rule)
-  shown(revaluations(sample_group(), entries, mended))
+  shown(revaluations(sample_group(), entries, mended, passed: Set()))
 }
 
 test "each company revalues its own foreign balance, under any rule" {

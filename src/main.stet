@@ -10,23 +10,25 @@ import ./group { Group }
 import ./journal
 import ./ledger
 import ./matching
+import ./money { Amount, Currency }
 import ./report
 import ./sheet { Sheet }
 import ./trail
 
 // Reconciles what the companies of a group say they owe each other at month end.
 data Options {
-  ledgers: Ledgers,            // entries, with those booked so far in the next month
-  month: Month,                // the month to close, such as 2026-12
-  companies: cli.File,         // each company and its currency, most senior first
-  rates: cli.File,             // what one unit of each currency costs in the group's
-  currency: CurrencyCode,      // the group's currency
-  prevails: drafts.Rule,       // whose books prevail
-  journal: cli.File?,          // also save the draft entries here, as CSV
-  matches: cli.File?,          // also save how each entry was matched here, as CSV
+  ledgers: Ledgers,  // entries, with those booked so far in the next month
+  month: Month,  // the month to close, such as 2026-12
+  companies: cli.File,  // each company and its currency, most senior first
+  rates: cli.File,  // what one unit of each currency costs in the group's
+  currency: CurrencyCode,  // the group's currency
+  prevails: drafts.Rule,  // whose books prevail
+  journal: cli.File?,  // also save the draft entries here, as CSV
+  matches: cli.File?,  // also save how each entry was matched here, as CSV
   window: matching.Days = 10,  // match by amount alone up to this many days apart
   transit: matching.Days = 0,  // take unmatched entries of this many last days as timing
-  batches: Bool,               // also match one entry with the total of a day's unmatched entries
+  batches: Bool,  // also match one entry with the total of a day's unmatched entries
+  tolerance: Text?,  // pass over pairs that differ by at most this, in the group's currency
 }
 
 Options is cli.Cli {
@@ -35,7 +37,8 @@ Options is cli.Cli {
   currency as "--currency CODE",
   prevails as "--prevails",
   window as "--window DAYS",
-  transit as "--transit DAYS"
+  transit as "--transit DAYS",
+  tolerance as "--tolerance AMOUNT"
 }
 
 type Ledgers = List<cli.File> where it.size > 0
@@ -58,6 +61,14 @@ fn refuse_repeated_files(options: Options) {
   }
 }
 
+fn read_tolerance(text: Str, currency: Currency) -> Amount {
+  if currency.read(text) is some(limit) and limit.amount >= 0 { return limit.amount }
+  fail Refusal {
+    message: "--tolerance: \"{text}\" isn't an amount of {currency.code} that's 0 or more, such as "
+      + currency.digits(500),
+  }
+}
+
 type Refusal { message: Text }
 
 // Returns 0 if there's nothing to adjust, and 1 if there is.
@@ -65,6 +76,7 @@ fn run(options: Options) -> u8 {
   refuse_repeated_files(options)
   companies = read_sheet(options.companies)
   group = Group.read(options.month, options.currency, companies, read_sheet(options.rates))
+  tolerance = options.tolerance.map(text => read_tolerance(text, group.currency))
   entries = ledger.read(group, options.ledgers.map(file => read_sheet(file)))
   search = matching.Options {
     window: options.window,
@@ -72,7 +84,7 @@ fn run(options: Options) -> u8 {
     batches: options.batches,
   }
 
-  close = Close(group, entries, options.prevails, search)
+  close = Close(group, entries, options.prevails, search, tolerance)
   if options.journal is some(file) {
     io.save(file.path(), journal.csv_text(close.group, close.drafts))
   }

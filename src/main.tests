@@ -254,12 +254,14 @@ fn expect_report(
   report: Str,
   rates: [Str] = ["2026-12-31,USD,0.92"],
   month: Str = "2026-12",
+  currency: Str = "EUR",
 ) {
   scenarios.run(main, autostart: false, () => {
     write_file("companies", "company,currency\nBerlin,EUR\nParis,EUR\nBoston,USD\n")
     write_file("rates", "date,currency,rate\n{rates.join("\n")}\n")
     write_file("ledger.csv", "{fixtures.header}{rows.join("\n")}\n")
-    expect run_command("--month {month} {tables} {options} ledger.csv")
+    files = "--companies companies --rates rates ledger.csv"
+    expect run_command("--month {month} --currency {currency} {options} {files}")
       == CommandResult { exit_code, stdout: "{report}\n" }
   })
 }
@@ -843,4 +845,211 @@ test "a transfer under the wrong sister is moved to its batch" with scenarios {
                                 Intercompany payable  Berlin  300.00          EUR    300.00 EUR, PAY-1
     """
   expect_report(rows, "--prevails seller --batches", 1, report)
+}
+
+test "a pair within the tolerance has no row and no draft" with scenarios {
+  rows = [
+    "Berlin,Boston,receivable,2026-12-03,B-1,USD,1000.00,917.00",
+    "Boston,Berlin,payable,2026-12-04,B-1,USD,1000.00,",
+  ]
+  report = """
+    Sister company balances at 2026-12-31
+    Pairs that disagree: 0 of 1
+    Within the tolerance of 5.00 EUR: 1, with a net difference of -3.00 EUR
+
+    Nothing to adjust.
+    """
+  expect_report(rows, "--prevails seller --tolerance 5", 0, report)
+}
+
+test "the tolerance holds either way, and not a cent beyond" with scenarios {
+  rows = [
+    "Paris,Boston,receivable,2026-12-07,P-1,USD,1000.00,925.01",
+    "Boston,Paris,payable,2026-12-08,P-1,USD,1000.00,",
+    "Berlin,Boston,receivable,2026-12-03,B-1,USD,1000.00,925.00",
+    "Boston,Berlin,payable,2026-12-04,B-1,USD,1000.00,",
+    "Boston,Berlin,receivable,2026-12-10,U-1,USD,2000.00,",
+    "Berlin,Boston,payable,2026-12-11,U-1,USD,2000.00,1845.00",
+  ]
+  report = """
+    Sister company balances at 2026-12-31
+    Pairs that disagree: 1 of 3
+    Within the tolerance of 5.00 EUR: 2, with a net difference of 0.00 EUR
+
+    Receivable minus payable, in EUR at closing rates
+    Seller  Buyer   Receivable  Payable  Difference  Exchange  Timing  Wrong sister  Disputed  One-sided  Rounding
+    Paris   Boston      925.01   920.00        5.01      5.01       -             -         -          -         -
+    Total               925.01   920.00        5.01      5.01       -             -         -          -         -
+
+    Draft adjusting entries, where the books of the seller prevail
+    Entry  Date        Company  Account                  Sister  Debit  Credit       Memo
+        1  2026-12-31  Paris    Intercompany receivable  Boston           5.01  EUR  Revalue to the closing rate
+                                Exchange gain or loss    Boston   5.01          EUR    the balance in USD
+    """
+  expect_report(rows, "--prevails seller --tolerance 5.00", 1, report)
+}
+
+test "other pairs keep their small drafts, and the tolerance comes before a warning"
+    with scenarios {
+  rows = [
+    "Paris,Boston,receivable,2026-12-07,P-1,USD,1000.00,919.40",
+    "Boston,Paris,payable,2026-12-08,P-1,USD,900.00,",
+    "Berlin,Boston,receivable,2026-12-03,B-1,USD,1000.00,921.75",
+    "Boston,Berlin,payable,2026-12-04,B-1,USD,1000.00,",
+  ]
+  report = """
+    Sister company balances at 2026-12-31
+    Pairs that disagree: 1 of 2
+    Within the tolerance of 2.50 EUR: 1, with a net difference of 1.75 EUR
+    Warning: The closing rate of USD is dated 2026-12-18, over 7 days before month end.
+
+    Receivable minus payable, in EUR at closing rates
+    Seller  Buyer   Receivable  Payable  Difference  Exchange  Timing  Wrong sister  Disputed  One-sided  Rounding
+    Paris   Boston      919.40   828.00       91.40     -0.60       -             -     92.00          -         -
+    Total               919.40   828.00       91.40     -0.60       -             -     92.00          -         -
+
+    Disagreements in the original currency
+    Seller  Buyer   Cause     Difference  Why
+    Paris   Boston  Disputed  100.00 USD  The same reference, but another amount or currency
+                                            Paris: 1,000.00 USD on 2026-12-07, P-1 (ledger.csv:2)
+                                            Boston: 900.00 USD on 2026-12-08, P-1 (ledger.csv:3)
+
+    Draft adjusting entries, where the books of the seller prevail
+    Entry  Date        Company  Account                  Sister   Debit  Credit       Memo
+        1  2026-12-31  Paris    Intercompany receivable  Boston    0.60          EUR  Revalue to the closing rate
+                                Exchange gain or loss    Boston            0.60  EUR    the balance in USD
+        2  2026-12-31  Boston   Intercompany payable     Paris           100.00  USD  Take the prevailing amount
+                                Intercompany suspense    Paris   100.00          USD    100.00 USD, P-1
+    """
+  expect_report(rows, "--prevails seller --tolerance 2.5", 1, report, ["2026-12-18,USD,0.92"])
+}
+
+test "what two companies owe each other isn't netted to fit the tolerance" with scenarios {
+  rows = [
+    "Berlin,Boston,receivable,2026-12-03,B-1,USD,1000.00,928.00",
+    "Boston,Berlin,payable,2026-12-04,B-1,USD,1000.00,",
+    "Boston,Berlin,receivable,2026-12-10,U-1,USD,1000.00,",
+    "Berlin,Boston,payable,2026-12-11,U-1,USD,1000.00,928.00",
+    "Berlin,Paris,receivable,2026-12-14,B-2,EUR,400.00,",
+    "Paris,Berlin,payable,2026-12-15,B-2,EUR,400.00,",
+  ]
+  report = """
+    Sister company balances at 2026-12-31
+    Pairs that disagree: 2 of 3
+
+    Receivable minus payable, in EUR at closing rates
+    Seller  Buyer   Receivable   Payable  Difference  Exchange  Timing  Wrong sister  Disputed  One-sided  Rounding
+    Berlin  Boston      928.00    920.00        8.00      8.00       -             -         -          -         -
+    Boston  Berlin      920.00    928.00       -8.00     -8.00       -             -         -          -         -
+    Total             1,848.00  1,848.00           -         -       -             -         -          -         -
+
+    Draft adjusting entries, where the books of the seller prevail
+    Entry  Date        Company  Account                  Sister  Debit  Credit       Memo
+        1  2026-12-31  Berlin   Intercompany receivable  Boston           8.00  EUR  Revalue to the closing rate
+                                Exchange gain or loss    Boston   8.00          EUR    the balance in USD
+        2  2026-12-31  Berlin   Intercompany payable     Boston   8.00          EUR  Revalue to the closing rate
+                                Exchange gain or loss    Boston           8.00  EUR    the balance in USD
+    """
+  expect_report(rows, "--prevails seller --tolerance 5", 1, report)
+}
+
+test "the tolerance is in the group's currency, with its decimal places" with scenarios {
+  rows = [
+    "Berlin,Paris,receivable,2026-12-30,B-2,EUR,400.00,",
+    "Paris,Berlin,payable,2027-01-04,B-2,EUR,400.00,",
+    "Berlin,Boston,receivable,2026-12-03,B-1,USD,1000.00,912.00",
+    "Boston,Berlin,payable,2026-12-04,B-1,USD,1000.00,",
+    "Paris,Boston,receivable,2026-12-07,P-1,USD,500.00,459.00",
+    "Boston,Paris,payable,2026-12-08,P-1,USD,500.00,",
+  ]
+  report = """
+    Sister company balances at 2026-12-31
+    Pairs that disagree: 1 of 3
+    Within the tolerance of 1,500 JPY: 2, with a net difference of -1,440 JPY
+
+    Receivable minus payable, in JPY at closing rates
+    Seller  Buyer  Receivable  Payable  Difference  Exchange  Timing  Wrong sister  Disputed  One-sided  Rounding
+    Berlin  Paris      64,000        -      64,000         -  64,000             -         -          -         -
+    Total              64,000        -      64,000         -  64,000             -         -          -         -
+
+    Disagreements in the original currency
+    Seller  Buyer  Cause   Difference  Why
+    Berlin  Paris  Timing  400.00 EUR  Entries dated after month end close the gap
+                                         Berlin: 400.00 EUR on 2026-12-30, B-2 (ledger.csv:2)
+                                         Paris: 400.00 EUR on 2027-01-04, B-2 (ledger.csv:3)
+
+    Draft adjusting entries, where the books of the buyer prevail
+    Entry  Date        Company  Account                  Sister   Debit  Credit       Memo
+        1  2026-12-31  Berlin   Intercompany receivable  Paris           400.00  EUR  Bridge month end
+                                In transit               Paris   400.00          EUR    400.00 EUR, B-2
+        2  2027-01-01  Berlin   Intercompany receivable  Paris   400.00          EUR  Reverse the month-end bridge
+                                In transit               Paris           400.00  EUR    400.00 EUR, B-2
+    """
+  expect_report(
+    rows,
+    "--prevails buyer --tolerance 1500",
+    1,
+    report,
+    ["2026-12-31,EUR,160", "2026-12-31,USD,147.2"],
+    currency: "JPY",
+  )
+}
+
+test "a tolerance of 0 doesn't pass over a cent" with scenarios {
+  rows = [
+    "Berlin,Boston,receivable,2026-12-03,B-1,USD,1000.00,920.01",
+    "Boston,Berlin,payable,2026-12-04,B-1,USD,1000.00,",
+  ]
+  report = """
+    Sister company balances at 2026-12-31
+    Pairs that disagree: 1 of 1
+
+    Receivable minus payable, in EUR at closing rates
+    Seller  Buyer   Receivable  Payable  Difference  Exchange  Timing  Wrong sister  Disputed  One-sided  Rounding
+    Berlin  Boston      920.01   920.00        0.01      0.01       -             -         -          -         -
+    Total               920.01   920.00        0.01      0.01       -             -         -          -         -
+
+    Draft adjusting entries, where the books of the seller prevail
+    Entry  Date        Company  Account                  Sister  Debit  Credit       Memo
+        1  2026-12-31  Berlin   Intercompany receivable  Boston           0.01  EUR  Revalue to the closing rate
+                                Exchange gain or loss    Boston   0.01          EUR    the balance in USD
+    """
+  expect_report(rows, "--prevails seller --tolerance 0", 1, report)
+}
+
+test "a tolerance that isn't an amount of 0 or more is refused, and nothing is saved"
+    with scenarios {
+  text = each("0.005", "-1", "-0.01", "five", "1e2", "1,000", "5EUR", "1000000000000000")
+  with_ledger(["DE>FR 12-14 B-2 400.00 EUR", "FR<DE 12-15 B-2 400.00 EUR"], () => {
+    expect reconcile("--tolerance {text} ledger --journal journal --matches matches")
+      == refused("--tolerance: \"{text}\" isn't an amount of EUR that's 0 or more, such as 5.00")
+    expect read_file("journal") is none and read_file("matches") is none
+  })
+}
+
+test "the journal holds just the drafts that are left, numbered from 1" with scenarios {
+  rows = ["DE>US 12-01 A 100 USD 93", "US<DE 12-01 A 100 USD", "DE>FR 12-01 B 9 EUR"]
+  with_ledger(rows, () => {
+    expect reconcile("ledger --tolerance 3.000 --journal out").exit_code == 1
+    expect saved_rows("out")[1..] == [
+      "1,2026-12-31,FR,Intercompany payable,DE,EUR,,9.00,EUR,-9.00,B,Follow the prevailing books",
+      "1,2026-12-31,FR,Intercompany suspense,DE,EUR,9.00,,EUR,9.00,B,Follow the prevailing books",
+    ]
+  })
+}
+
+// Rule 6 in NOTES.md: without its drafts, such a pair would never agree.
+test "a pair that disagrees in an original currency is never passed over" with scenarios {
+  (first, second) = each(
+    ("DE>FR 12-01 A 100 EUR", "FR<DE 12-01 A 98 EUR"),
+    ("DE>FR 12-30 A 2 EUR", "FR<DE 01-02 A 2 EUR"),
+    ("DE>FR 12-01 A 2 EUR", "FR<US 12-01 A 2 EUR"),
+    ("DE>FR 12-01 A 2 EUR", "FR<DE 12-01 B 1 EUR"),
+    ("DE>US 12-01 A 900 EUR", "US<DE 12-01 A 1000 USD"),
+    ("DE>US 12-01 A 1000 USD 810", "US<DE 12-01 A 900 USD"),
+  )
+  with_ledger([first, second], () => {
+    plain = reconcile("ledger")
+    expect plain.exit_code == 1 and reconcile("ledger --tolerance 5") == plain
+  })
 }

@@ -15,6 +15,10 @@ import ./warnings
 pub fn text(close: Close) -> Text {
   var report = "Sister company balances at {close.group.month.last_day()}\n"
   report += "Pairs that disagree: {close.disagreements.size} of {close.pair_count}\n"
+  if close.tolerance is some(limit) and not close.passed_over.is_empty() {
+    report += tolerance_line(close, limit)
+  }
+
   for warning in warnings.list(close.group, close.entries) {
     report += "Warning: {printf.replace_control_chars(warning)}\n"
   }
@@ -29,6 +33,13 @@ pub fn text(close: Close) -> Text {
   } else {
     "{report}\n{drafts_table(close)}"
   }
+}
+
+fn tolerance_line(close: Close, limit: Amount) -> Text {
+  currency = close.group.currency
+  net = Money { amount: close.passed_over.sum(each => each.row.difference), currency }
+  "Within the tolerance of {Money { amount: limit, currency }}: {close.passed_over.size}, "
+    + "with a net difference of {net}\n"
 }
 
 fn grid_table(close: Close) -> Text {
