@@ -1053,3 +1053,25 @@ test "a pair that disagrees in an original currency is never passed over" with s
     expect plain.exit_code == 1 and reconcile("ledger --tolerance 5") == plain
   })
 }
+
+test "mistakes that offset each other are passed over, but stay in the saved matches"
+    with scenarios {
+  rows = ["DE>FR 12-30 A 500 EUR", "FR<DE 01-02 A 500 EUR", "FR<DE 12-01 B 500 EUR"]
+  with_ledger(rows, () => {
+    expect reconcile("ledger --matches plain").exit_code == 1
+    expect reconcile("ledger --tolerance 0 --matches matches --journal journal") == CommandResult {
+      stdout: "Sister company balances at 2026-12-31\nPairs that disagree: 0 of 1\n"
+        + "Within the tolerance of 0.00 EUR: 1, with a net difference of 0.00 EUR\n\n"
+        + "Nothing to adjust.\n",
+    }
+
+    expect saved_rows("journal").size == 1
+    expect saved_rows("matches") == saved_rows("plain")
+  })
+}
+
+test "a pair that would have had no row isn't counted as within the tolerance" with scenarios {
+  with_ledger(["DE>US 12-01 A 100 USD 90", "US<DE 12-01 A 100 USD"], () => {
+    expect reconcile("ledger --tolerance {each(0, 5)}") == reconcile("ledger")
+  })
+}

@@ -1,6 +1,6 @@
 // The audit trail: every ledger entry, with what it was matched to and on what evidence.
 import csv
-import ./close { Close }
+import ./close { Close, Disagreement }
 import ./matching { Cause }
 
 const heading: List<Text> = [
@@ -51,11 +51,15 @@ pub fn csv_text(close: Close) -> Text {
 
 fn causes_by_match(close: Close) -> Map<Size, List<Cause>> {
   var causes = Map<Size, List<Cause>>()
-  for each in close.disagreements {
+  add_causes(edit causes, close.disagreements)
+  add_causes(edit causes, close.passed_over)
+  causes
+}
+
+fn add_causes(edit causes: Map<Size, List<Cause>>, pairs: [Disagreement]) {
+  for each in pairs {
     for finding in each.findings {
       causes.get_or_insert(finding.match_id, []).push_unique(finding.cause)
     }
   }
-
-  causes
 }
