@@ -1075,3 +1075,46 @@ test "a pair that would have had no row isn't counted as within the tolerance" w
     expect reconcile("ledger --tolerance {each(0, 5)}") == reconcile("ledger")
   })
 }
+
+// FR has booked each of two invoices under the other one's seller.
+const swapped: List<Text> = [
+  "DE>FR 12-01 A 9 EUR",
+  "FR<US 12-01 A 9 EUR",
+  "US>FR 12-20 B 9 EUR 10",
+  "FR<DE 12-20 B 9 EUR",
+]
+
+test "two pairs whose moves offset each other are passed over together" with scenarios {
+  with_ledger(swapped.map(short => short[..]), () => {
+    expect reconcile("ledger --matches plain").stdout.count("Move to the right sister") == 2
+    result = reconcile("ledger --tolerance 0 --matches matches")
+    expect result.exit_code == 0
+    expect result.stdout.contains("0.00 EUR: 2, with a net difference of 0.00 EUR\n")
+    expect saved_rows("matches") == saved_rows("plain")
+  })
+}
+
+test "a pair is kept if one of its moves is a kept pair's, at any remove" with scenarios {
+  rows = swapped + [
+    "US>FR 11-01 C 18 EUR 20",
+    "FR<JP 11-01 C 18 EUR",
+    "JP>FR 11-20 D 18 EUR 2936",
+    "FR<US 11-20 D 18 EUR",
+  ]
+  seller = each("DE", "US", "JP")
+  with_ledger(rows.map(short => short[..]), () => {
+    expect reconcile("ledger --tolerance 5").stdout.contains("5.00 EUR: 3, with")
+    write_file("more", fixtures.header + fixtures.row("FR<{seller} 10-01 E 1 EUR"))
+    plain = reconcile("ledger more")
+    expect plain.stdout.count("Move to the right sister") == 4
+    expect reconcile("ledger more --tolerance 5") == plain
+  })
+}
+
+test "a pair with no difference keeps the bridge for an entry that's moved to it" with scenarios {
+  with_ledger(["FR<US 12-29 X 9 EUR", "DE>FR 01-02 A 9 EUR"], () => {
+    plain = reconcile("ledger")
+    expect plain.stdout.contains("Bridge month end")
+    expect reconcile("ledger --tolerance {each(5, 9)}") == plain
+  })
+}
