@@ -17,18 +17,18 @@ import ./trail
 
 // Reconciles what the companies of a group say they owe each other at month end.
 data Options {
-  ledgers: Ledgers,  // entries, with those booked so far in the next month
-  month: Month,  // the month to close, such as 2026-12
-  companies: cli.File,  // each company and its currency, most senior first
-  rates: cli.File,  // what one unit of each currency costs in the group's
-  currency: CurrencyCode,  // the group's currency
-  prevails: drafts.Rule,  // whose books prevail
-  journal: cli.File?,  // also save the draft entries here, as CSV
-  matches: cli.File?,  // also save how each entry was matched here, as CSV
+  ledgers: Ledgers,            // entries, with those booked so far in the next month
+  month: Month,                // the month to close, such as 2026-12
+  companies: cli.File,         // each company and its currency, most senior first
+  rates: cli.File,             // what one unit of each currency costs in the group's
+  currency: CurrencyCode,      // the group's currency
+  prevails: drafts.Rule,       // whose books prevail
+  journal: cli.File?,          // also save the draft entries here, as CSV
+  matches: cli.File?,          // also save how each entry was matched here, as CSV
   window: matching.Days = 10,  // match by amount alone up to this many days apart
   transit: matching.Days = 0,  // take unmatched entries of this many last days as timing
-  batches: Bool,  // also match one entry with the total of a day's unmatched entries
-  tolerance: Text?,  // pass over pairs that differ by at most this, in the group's currency
+  batches: Bool,               // also match one entry with the total of a day's unmatched entries
+  tolerance: Text?,            // pass over pairs that differ by at most this much
 }
 
 Options is cli.Cli {
