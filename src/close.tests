@@ -882,3 +882,114 @@ test "a bridge that can't find its batch leaves gaps that offset, and none next 
   expect causes(again).size == 4 and gaps_by_cause(again).is_empty()
   expect causes(reconcile_january(bridged, batched)) == []
 }
+
+// Mistakes that offset each other would seldom come up by chance. So each pair that isn't left open
+// gets an old entry for each gap in an original currency, which takes that gap back.
+fn with_offsets(rows: [Text], left_open: [(Name, Name)]) -> List<Text> {
+  var all = copy rows
+  for (pair, currency), gap in month_end_gaps(reconcile(rows, :seller).entries) {
+    (seller, buyer) = (Name.all[pair.seller], Name.all[pair.buyer])
+    if left_open.has((seller, buyer)) { continue }
+    amount = "{currency.digits(gap)} {currency.code}"
+    all.push(row("{buyer.text}<{seller.text} 06-01 OLD{all.size} {amount}"))
+  }
+
+  all
+}
+
+// Zeros are left out.
+fn month_end_gaps(entries: [Entry]) -> Map<(Pair, Currency), Amount> {
+  var gaps = Map<(Pair, Currency), Amount>()
+  for entry in entries {
+    if entry.date.year > 2026 { continue }
+    gaps.get_or_insert((entry.pair, entry.original.currency), 0) += entry.gap()
+  }
+
+  gaps.retain((_, gap) => gap != 0)
+  gaps
+}
+
+fn pairs_changed_by(draft: Draft) -> List<Pair> {
+  draft.lines.filter_map(line => Pair.kept_by(draft.company, try line.account.side, line.sister))
+}
+
+// A plain model of the pairs to pass over, from the ledgers and the drafts without a tolerance.
+fn passed_over_by_hand(plain: Close, limit: Amount) -> List<Pair> {
+  gaps = month_end_gaps(plain.entries)
+  var passed = plain.disagreements
+    .filter(each => -limit <= each.row.difference <= limit)
+    .map(each => each.pair)
+    .filter(pair => not gaps.any((key, _) => key.0 == pair))
+  for _ in plain.disagreements {
+    for draft in plain.drafts {
+      changed = pairs_changed_by(draft)
+      if not changed.all(pair => passed.has(pair)) { passed.retain(pair => not changed.has(pair)) }
+    }
+  }
+
+  passed
+}
+
+data Trial {
+  scribbles: List<Scribble>,
+  sales: List<Sale>,
+  left_open: List<(Name, Name)>,
+  rule: Rule,
+  search: Search,
+  pick: u8,
+}
+
+// Returns the rows, their close without a tolerance, and their close with one. The tolerance is 0,
+// or else one row's Difference or a cent less.
+fn Trial.run(self) -> (List<Text>, Close, Close) {
+  rows = with_offsets(scribbled(@scribbles) + story_of(@sales).rows, @left_open)
+  plain = reconcile(rows, @rule, @search.options())
+  var limits: List<Amount> = [0]
+  for each in plain.disagreements {
+    size = each.row.difference.abs()
+    if size > 0 { limits.extend([size, size - 1]) }
+  }
+
+  limit = limits[@pick % limits.size]
+  (rows, plain, Close(plain.group, plain.entries, @rule, @search.options(), limit))
+}
+
+test "a tolerance passes over the model's pairs, and leaves the others as they were" (
+  trial: Trial,
+) {
+  (_, plain, close) = trial.run()
+  passed = passed_over_by_hand(plain, close.tolerance else panic("a trial has a tolerance"))
+  expect close.passed_over == plain.disagreements.filter(each => passed.has(each.pair))
+  expect close.disagreements == plain.disagreements.filter(each => not passed.has(each.pair))
+  expect close.pair_count == plain.pair_count
+
+  // Both hold only if no draft changes a pair of each kind.
+  kept = close.drafts
+  expect kept == plain.drafts.filter(one => pairs_changed_by(one).any(pair => not passed.has(pair)))
+  expect kept == plain.drafts.filter(one => pairs_changed_by(one).all(pair => not passed.has(pair)))
+}
+
+test "a tolerance hides no difference, and changes no warning or saved match" (trial: Trial) {
+  (_, plain, close) = trial.run()
+  (before, after) = (report.text(plain), report.text(close))
+  if close.passed_over.is_empty() { expect after == before }
+  net = if after.lines()[2].cut_text("a net difference of ").1 is some(amount) {
+    whole(amount.trim_suffix(" EUR").replace(",", "").replace(".", ""))
+  } else {
+    0
+  }
+
+  expect total_difference(after) + net == total_difference(before)
+  expect after.lines().filter(line => line.starts_with("Warning: "))
+    == before.lines().filter(line => line.starts_with("Warning: "))
+  expect trail.csv_text(close) == trail.csv_text(plain)
+}
+
+fn total_difference(printed: Str) -> Int {
+  if printed_figures(printed, ["Total"]) is some(figures) { figures[2] } else { 0 }
+}
+
+test "posting the journal settles every original currency, under any tolerance" (trial: Trial) {
+  (rows, _, close) = trial.run()
+  expect month_end_gaps(reconcile(posted(rows, close.drafts), trial.rule).entries).is_empty()
+}
