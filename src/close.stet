@@ -1,12 +1,14 @@
 // One month-end reconciliation, from the entries to all that's reported.
 import ./drafts { Draft, Rule }
-import ./findings { Finding, ledger_gap, listed_gap }
+import ./findings { Finding, are_mix_ups_whole, ledger_gap, listed_gap, moved_gap, right_pair }
 import ./grid
 import ./group { Group }
 import ./ledger { Entry, Pair }
 import ./matching { Verdict }
 import ./money { Amount, Currency }
-import ./tolerance { pairs_within }
+import ./tolerance { is_moved, pairs_within, splits_no_move }
+
+part proofs/passing_over
 
 // The report and the saved files show what a Close holds, so the rules are claimed here.
 pub type Close {
@@ -20,8 +22,18 @@ pub type Close {
   pub readonly passed_over: List<Disagreement>,    // Those that the tolerance takes off the grid.
   pub readonly drafts: List<Draft>,                // By company.
 }
-  // Every pair that disagrees has one row, with its own figures.
-  claim is_whole_grid(@disagreements, @entries, @group.currency)
+  // Every pair that disagrees either has one row or is passed over once, with its own figures.
+  claim is_whole_grid(@disagreements, @passed_over, @entries, @group.currency)
+
+  // A pair that's passed over is within the tolerance, owes nothing that its sister hasn't booked,
+  // and is changed by no draft. Only a move can keep another such pair on the grid.
+  claim every each in @passed_over { is_tolerable(each, @tolerance, @entries) }
+  claim every each in @passed_over {
+    every draft in @drafts { not drafts.changes(draft, each.pair) }
+  }
+  claim every each in @disagreements {
+    not is_tolerable(each, @tolerance, @entries) or is_moved(each.pair, @disagreements)
+  }
 
   // Each listed gap is corrected once, and the prevailing books never give way.
   claim every pair: Pair {
@@ -38,7 +50,10 @@ pub type Close {
   // Revaluations bring each company's own balances to the closing rate, and do nothing else.
   claim every draft in @drafts { drafts.is_fair_revaluation(draft, @group, @entries, @drafts) }
   claim drafts.revalues_at_most_once(@drafts)
-  claim drafts.revalues_all_that_differs(@drafts, @group, @entries)
+  claim every pair: Pair {
+    has_pair(@passed_over, pair)
+      or drafts.revalues_all_that_differs(@drafts, @group, @entries, pair)
+  }
 
   // An exchange gain or loss is never posted on a debt in the company's own currency.
   claim if every entry in @entries { ledger.is_sound(entry, @group) } {
@@ -69,13 +84,35 @@ spec fn agrees(entries: [Entry], pair: Pair, currency: Currency) -> Bool {
     and every original: Currency { ledger_gap(entries, pair, original) == 0 }
 }
 
-// Whether every pair that disagrees is shown, faithfully and only once.
-spec fn is_whole_grid(shown: [Disagreement], entries: [Entry], currency: Currency) -> Bool {
+spec fn has_pair(pairs: [Disagreement], pair: Pair) -> Bool {
+  any each in pairs { each.pair == pair }
+}
+
+spec fn are_in_order(pairs: [Disagreement]) -> Bool {
+  every at in 1..pairs.size { pairs[at - 1].pair < pairs[at].pair }
+}
+
+// Whether every pair that disagrees is shown or passed over, faithfully and only once.
+spec fn is_whole_grid(
+  shown: [Disagreement],
+  passed_over: [Disagreement],
+  entries: [Entry],
+  currency: Currency,
+) -> Bool {
   (every each in shown { is_faithful(each, entries, currency) })
-    and (every at in 1..shown.size { shown[at - 1].pair < shown[at].pair })
+    and (every each in passed_over { is_faithful(each, entries, currency) })
+    and are_in_order(shown)
+    and are_in_order(passed_over)
+    and (every each in shown { not has_pair(passed_over, each.pair) })
     and every pair: Pair {
-      agrees(entries, pair, currency) or any each in shown { each.pair == pair }
+      agrees(entries, pair, currency) or has_pair(shown, pair) or has_pair(passed_over, pair)
     }
+}
+
+spec fn is_tolerable(each: Disagreement, tolerance: Amount?, entries: [Entry]) -> Bool {
+  tolerance is some(limit)
+    and -limit <= each.row.difference <= limit
+    and every original: Currency { ledger_gap(entries, each.pair, original) == 0 }
 }
 
 spec fn findings_for(pair: Pair, shown: [Disagreement]) -> [Finding] {
@@ -90,13 +127,34 @@ pub fn Close.new(
   limit: Amount? = none,
 ) -> Close {
   claim identical(result.group, old group) and result.entries == old entries and result.rule == rule
+  claim result.tolerance == limit
 
   verdicts = matching.pair_up(entries, group.month.last_day(), options)
   var listed = findings.list(entries, verdicts)
   (compared, pair_count) = compare_pairs(entries, verdicts, listed, group.currency)
   passed = if limit is some(amount) { pairs_within(compared, amount) } else { Set<Pair>() }
+  proof pairs_are_distinct(compared)
+  prove every each in compared {
+    not passed.has(each.pair) or is_tolerable(each, limit, entries)
+  }
+
+  prove every each in compared {
+    passed.has(each.pair) or not is_tolerable(each, limit, entries) or is_moved(each.pair, compared)
+  }
+
+  spec all_pairs = compared
   (disagreements, passed_over) = set_aside(compared, passed)
+  proof moves_stay_on_the_grid(all_pairs, disagreements, passed)
+  prove every each in disagreements {
+    not is_tolerable(each, limit, entries) or is_moved(each.pair, disagreements)
+  } by {
+    prove all_pairs.has(each) and not passed.has(each.pair)
+  }
+
+  spec all_findings = listed
   listed.retain(finding => not passed.has(finding.pair))
+  proof moves_stay_whole(all_findings, listed, passed)
+  proof kept_findings_are_shown(all_pairs, disagreements, all_findings, listed, passed)
   all_drafts = drafts.list(group, entries, listed, rule, passed)
   prove every draft in all_drafts { drafts.is_fair_move(draft, entries, verdicts) }
   prove if every entry in entries { ledger.is_sound(entry, group) } {
@@ -123,8 +181,24 @@ fn set_aside(
   take compared: List<Disagreement>,
   passed: Set<Pair>,
 ) -> (List<Disagreement>, List<Disagreement>) {
+  proved require are_in_order(compared)
+
+  claim are_in_order(result.0) and are_in_order(result.1)
+  claim result.0 == (old compared).filter(each => not passed.has(each.pair))
+  claim result.1 == (old compared).filter(each => passed.has(each.pair))
+
+  // No difference is lost between the Total line and the net difference that's passed over.
+  claim result.0.sum(each => each.row.difference) + result.1.sum(each => each.row.difference)
+    == (old compared).sum(each => each.row.difference)
+
   var shown = List<Disagreement>(), passed_over = List<Disagreement>()
-  for each in take compared {
+  for done, each in take compared {
+    invariant are_in_order(shown) and are_in_order(passed_over)
+    invariant shown.size == 0
+      or (done > 0 and shown[shown.size - 1].pair <= (old compared)[done - 1].pair)
+    invariant passed_over.size == 0
+      or (done > 0 and passed_over[passed_over.size - 1].pair <= (old compared)[done - 1].pair)
+
     if passed.has(each.pair) { passed_over.push(each) } else { shown.push(each) }
   }
 
@@ -149,7 +223,7 @@ fn compare_pairs(
     }
   }
 
-  claim is_whole_grid(result.0, entries, currency)
+  claim is_whole_grid(result.0, [], entries, currency)
   claim every pair: Pair {
     findings_for(pair, result.0) == all_findings.filter(finding => finding.pair == pair)
   }

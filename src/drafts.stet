@@ -83,7 +83,9 @@ pub fn list(
   passed: Set<Pair>,
 ) -> List<Draft> {
   proved require are_mix_ups_whole(findings)
+  proved require every finding in findings { is_outside(finding, passed) }
 
+  claim every draft in result { leaves_alone(draft, passed) }
   claim every draft in result { is_dated_right(draft, group) }
   claim every draft in result { respects(draft, rule) and is_at_closing_rate(draft, group) }
   claim are_bridges_reversed(result)
@@ -92,7 +94,11 @@ pub fn list(
   }
 
   claim every draft in result { is_fair_revaluation(draft, group, entries, result) }
-  claim revalues_at_most_once(result) and revalues_all_that_differs(result, group, entries)
+  claim revalues_at_most_once(result)
+  claim every pair: Pair {
+    passed.has(pair) or revalues_all_that_differs(result, group, entries, pair)
+  }
+
   claim every pair: Pair { drafts_each_gap_once(result, findings, pair) }
   claim every pair: Pair {
     every currency: Currency {
@@ -133,6 +139,7 @@ fn corrections(group: Group, findings: [Finding], rule: Rule) -> List<Draft> {
   }
 
   claim every draft in result { draft.purpose != :exchange and is_dated_right(draft, group) }
+  claim every draft in result { is_called_for(draft, findings) }
   claim every draft in result { respects(draft, rule) and is_at_closing_rate(draft, group) }
   claim are_bridges_reversed(result)
   claim every draft in result {
@@ -164,6 +171,7 @@ fn corrections(group: Group, findings: [Finding], rule: Rule) -> List<Draft> {
     invariant every draft in drafts { draft.purpose != :exchange and is_dated_right(draft, group) }
     invariant every draft in drafts { respects(draft, rule) and is_at_closing_rate(draft, group) }
     invariant are_bridges_reversed(drafts)
+    invariant every draft in drafts { is_called_for(draft, findings) }
 
     if finding.cause == :wrong_sister {
       // A mix-up is found in both of its pairs, and one entry mends both.
@@ -348,8 +356,10 @@ fn revaluations(
 
   claim every draft in result { is_fair_revaluation(draft, group, entries, corrections) }
   claim revalues_at_most_once(result)
+  claim every draft in result { leaves_alone(draft, passed) }
   claim every holding: Holding {
-    times_revalued(result, holding) >= 1
+    passed.has(holding.pair)
+      or times_revalued(result, holding) >= 1
       or needs_no_revaluation(holding, group, entries, corrections)
   }
 
@@ -369,6 +379,7 @@ fn revaluations(
 
     invariant every holding: Holding {
       not pairs[..done].has(holding.pair)
+        or passed.has(holding.pair)
         or times_revalued(drafts, holding) >= 1
         or needs_no_revaluation(holding, group, entries, corrections)
     }
@@ -391,6 +402,7 @@ fn revaluations(
       invariant every holding: Holding {
         is_done = holding.pair == pair and not _rest.has((holding.side, holding.currency))
         not (pairs[..done].has(holding.pair) or is_done)
+          or passed.has(holding.pair)
           or times_revalued(drafts, holding) >= 1
           or needs_no_revaluation(holding, group, entries, corrections)
       }

@@ -19,6 +19,33 @@ spec fn pair_of(company: CompanyId, line: Line) -> Pair? {
   }
 }
 
+// Whether a draft changes a pair's receivable or payable.
+pub spec fn changes(draft: Draft, pair: Pair) -> Bool {
+  draft.lines is [first, second]
+    and (pair_of(draft.company, first) == pair or pair_of(draft.company, second) == pair)
+}
+
+// Whether a draft changes only a finding's pair, or the one to which its entry is moved.
+spec fn is_called_for(draft: Draft, findings: [Finding]) -> Bool {
+  any finding in findings {
+    every pair: Pair {
+      not changes(draft, pair)
+        or pair == finding.pair
+        or (finding.cause == :wrong_sister and pair == right_pair(finding))
+    }
+  }
+}
+
+spec fn leaves_alone(draft: Draft, passed: Set<Pair>) -> Bool {
+  every pair: Pair { not (passed.has(pair) and changes(draft, pair)) }
+}
+
+// Whether a finding is in none of these pairs, and moves no entry into one.
+pub spec fn is_outside(finding: Finding, passed: Set<Pair>) -> Bool {
+  not passed.has(finding.pair)
+    and (finding.cause != :wrong_sister or not passed.has(right_pair(finding)))
+}
+
 pub spec fn is_dated_right(draft: Draft, group: Group) -> Bool {
   month_end = group.month.last_day()
   if draft.purpose == :timing_reversal {
@@ -330,9 +357,16 @@ spec fn needs_no_revaluation(
     or is_nearest(corrected(entries, drafts, holding, :booked), worth, keeper.currency)
 }
 
-pub spec fn revalues_all_that_differs(drafts: [Draft], group: Group, entries: [Entry]) -> Bool {
+pub spec fn revalues_all_that_differs(
+  drafts: [Draft],
+  group: Group,
+  entries: [Entry],
+  pair: Pair,
+) -> Bool {
   every holding: Holding {
-    times_revalued(drafts, holding) >= 1 or needs_no_revaluation(holding, group, entries, drafts)
+    holding.pair != pair
+      or times_revalued(drafts, holding) >= 1
+      or needs_no_revaluation(holding, group, entries, drafts)
   }
 }
 
