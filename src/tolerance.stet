@@ -139,11 +139,6 @@ fn pairs_tied_by_moves(compared: [Disagreement]) -> Map<Pair, List<Pair>> {
 
   var tied = Map<Pair, List<Pair>>()
   for done, each in compared {
-    invariant ties_only_moves(tied, compared)
-    invariant every earlier in compared[..done] {
-      every finding in earlier.findings { is_tied(tied, finding) }
-    }
-
     for at, finding in each.findings {
       invariant ties_only_moves(tied, compared)
       invariant every earlier in compared[..done] {

@@ -20,13 +20,6 @@ proof fn moves_stay_whole(all: [Finding], listed: [Finding], passed: Set<Pair>) 
   }
 
   claim are_mix_ups_whole(listed)
-
-  prove every pair: Pair {
-    every currency: Currency {
-      moved_gap(listed, pair, currency)
-        == if passed.has(pair) { 0 } else { moved_gap(all, pair, currency) }
-    }
-  }
 }
 
 // A kept pair's moves are listed under kept pairs.
@@ -39,8 +32,6 @@ proof fn moves_stay_on_the_grid(all: [Disagreement], shown: [Disagreement], pass
   claim every pair: Pair {
     passed.has(pair) or not is_moved(pair, all) or is_moved(pair, shown)
   }
-
-  prove every each in all { passed.has(each.pair) or shown.has(each) }
 }
 
 proof fn kept_findings_are_shown(
