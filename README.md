@@ -29,6 +29,7 @@ That prints this grid, then the entries behind each disagreement, and then the d
 | `--window DAYS` | How far apart equal amounts may be dated if their references differ (10). |
 | `--transit DAYS` | Takes unmatched entries from this many last days of the month as timing (0). |
 | `--batches` | Also matches one entry with [a day's lines](#batches) that add up to it. |
+| `--tolerance AMOUNT` | Passes over pairs that [differ by very little](#small-differences), in the group's currency. |
 
 It exits with 0 if there's nothing to adjust, 1 if there are drafts, and 2 if the input is refused or
 a file can't be read or saved.
@@ -116,6 +117,28 @@ The next month's close is clean.
   total zero. With just one line of the total's sign, they do cancel.
 - The batch has no reference at all, so neither has the bridge.
 
+## Small differences
+Companies convert at different days' rates, so many pairs differ by a few euros. With
+`--tolerance 5`, a pair whose Difference is at most 5.00 either way is passed over. It has no row,
+it's left out of the Total line, and nothing is listed or drafted for it. It still counts among all
+pairs, and one line sums up those that would have had a row:
+
+    Pairs that disagree: 1 of 4
+    Within the tolerance of 5.00 EUR: 2, with a net difference of -1.25 EUR
+
+What A owes B is judged apart from what B owes A. Other pairs keep all their drafts, however small,
+and the warnings and the saved matches don't change. AMOUNT is written like a ledger's amounts, and
+is 0 or more.
+
+Two kinds of pair are kept, however small their Difference, so that posting the drafts still makes
+every pair agree in every original currency:
+
+- A pair whose month-end balances differ in an original currency, as with a dispute of 2.00 EUR.
+- A pair that shares a move to the right sister with a pair that's kept.
+
+A pair whose mistakes offset each other exactly in each currency is passed over, even by
+`--tolerance 0` and however large they are. The saved matches still show them.
+
 ## Warnings
 The report warns, above the grid, of a company that's named but has no entries up to month end, of
 book amounts over 10% from the closing rate, of entries dated after next month, and of a closing rate
@@ -124,11 +147,12 @@ whose year is mistyped as 2062 still counts as evidence of timing.
 
 ## What's proved and what's tested
 These are proved of every reconciliation that finishes, for any entries, rule, window and transit
-days, with or without `--batches`. The claims are gathered in src/close.stet.
+days, with or without `--batches` and `--tolerance`. The claims are gathered in src/close.stet.
 
 The grid:
 - A pair has a row if its receivable and payable round to different figures, or if it disagrees in
-  any original currency. No pair has two, and the Total line adds up the rows.
+  any original currency, unless it's passed over. No pair has two, and the Total line adds up the
+  rows.
 - A row's receivable and payable count each of the pair's entries up to month end once, and its
   causes add up to their difference. That includes Rounding, which is at most 3 of the currency's
   smallest unit for a pair.
@@ -149,8 +173,16 @@ The drafts:
   amount in its currency.
 - A revaluation changes no original amount. It takes a company's own corrected balance to the closing
   rate, to the nearest cent or yen, so it can't take up a disagreement. In a pair that still has a
-  difference after the corrections, each balance that's off that rate is revalued once.
+  difference after the corrections, and isn't passed over, each balance that's off that rate is
+  revalued once.
 - No exchange gain or loss is posted on a debt in the company's own currency.
+
+The tolerance:
+- A pair is only passed over if a tolerance is given, its Difference is within it, and it agrees in
+  every original currency. Every such pair loses its row, unless a move involves it.
+- A pair that's passed over has no row, and no draft changes its receivable or payable.
+- The Differences of the rows and of the pairs that are passed over add up to those of the rows that
+  there would have been.
 
 Of reading, it's proved that an entry is left out of the balances exactly when it's dated after
 month end, and that its book amount is in its company's currency.
@@ -167,6 +199,9 @@ handed over to be printed or saved. So these are only tested:
   entry whose reversal is left unmatched.
 - Batches: that each is matched whole, and with which entry. Tests compare that with a plain model,
   and plant transfers that are late or under the wrong sister.
+- The tolerance: that pairs with moves are passed over wherever they can be, and that other pairs'
+  rows, disagreements and drafts, and the saved matches, are the same as without it. Tests compare
+  that with a plain model and with a run that has no tolerance.
 - That each of those four columns shows its own cause's disagreements, and the references on drafts.
 - The options, the exit code, the warnings, and the text of the report and the saved files. Tests on
   generated ledgers compare the printed grid with sums by hand and the printed drafts with the
