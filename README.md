@@ -147,27 +147,32 @@ whose year is mistyped as 2062 still counts as evidence of timing.
 
 ## What's proved and what's tested
 These are proved of every reconciliation that finishes, for any entries, rule, window and transit
-days, with or without `--batches` and `--tolerance`. The claims are gathered in src/close.stet.
+days, with or without `--batches` and `--tolerance`. Most of the claims are in src/close.stet.
+
+Here a pair "agrees" in a currency if its two month-end balances in that currency are equal. Its
+entries may still hold mistakes that offset each other, and finding those is only tested.
 
 The grid:
 - A pair has a row if its receivable and payable round to different figures, or if it disagrees in
   any original currency, unless it's passed over. No pair has two, and the Total line adds up the
   rows.
 - A row's receivable and payable count each of the pair's entries up to month end once, and its
-  causes add up to their difference. That includes Rounding, which is at most 3 of the currency's
-  smallest unit for a pair.
+  causes add up to their difference. That includes Rounding, which for a pair is at most 3 cents
+  (or yen, and so on) of the group's currency.
 - Exchange is only what's left of the difference once the pair's whole disagreement in the original
   currencies is taken out, at the closing rates. The four other causes hold that disagreement, to
   within their rounding, and the listed disagreements add up to it exactly in each currency.
 
 The drafts:
 - Every draft's debits equal its credits, in its company's currency.
-- Once they're all posted, every pair agrees at month end in every original currency.
+- Once they're all posted, every pair agrees in every original currency. It isn't proved that a
+  later run then has nothing to adjust, and REVIEWS.md has cases in which it drafts more.
 - Each listed disagreement has one draft that closes it exactly, and there's no correction without
   one. A wrong sister is listed under two pairs, and one move closes both.
-- No draft for timing, a dispute or a one-sided entry is in the books that prevail. Its book amount
-  is its original amount at the closing rate, to the nearest cent or yen.
-- Each bridge is reversed exactly, once, on the day after month end. All else is dated at month end.
+- No draft for timing, a dispute or a one-sided entry is in the books that prevail. Such a draft's
+  book amount is its original amount at the closing rate, to the nearest cent or yen.
+- Each bridge is reversed once, in full, on the day after month end. Every other draft is dated at
+  month end.
 - A move takes one entry, at the amounts at which it was booked, to the sister that has the rest of
   its match. Those entries are on the other side, name that entry's company, and add up to its
   amount in its currency.
@@ -181,8 +186,9 @@ The tolerance:
 - A pair is only passed over if a tolerance is given, its Difference is within it, and it agrees in
   every original currency. Every such pair loses its row, unless a move involves it.
 - A pair that's passed over has no row, and no draft changes its receivable or payable.
-- The Differences of the rows and of the pairs that are passed over add up to those of the rows that
-  there would have been.
+- No difference is lost: the Total line's Difference, plus the Differences of the pairs that are
+  passed over, is the Total line's Difference without the tolerance. Adding up those pairs for the
+  line "Within the tolerance" is only tested.
 
 Of reading, it's proved that an entry is left out of the balances exactly when it's dated after
 month end, and that its book amount is in its company's currency.
@@ -191,18 +197,21 @@ The proofs start at the entries and closing rates that were read, and stop at th
 handed over to be printed or saved. So these are only tested:
 - Reading: that every row becomes one entry with the right amounts, which rate is the closing rate,
   and that bad input is refused with its file and line and nothing is drafted.
-- Matching: which entries belong together, and so which of the four other causes a gap is given.
-  Tests on generated ledgers plant known mistakes and look for their causes. They check that the
-  causes stay the same when both sides book more next month, when an entry under a third company was
-  taken back, when a third company booked and reversed one, when an invoice was reversed and
-  rebooked, and when last month's bridges have been posted. They also check that no move rests on an
-  entry whose reversal is left unmatched.
+- Matching: which entries belong together, and so whether a gap is called timing, a wrong sister,
+  disputed or one-sided, and which drafts it gets. Tests on generated ledgers plant known mistakes
+  and look for their causes. They check that no move rests on an entry whose reversal is left
+  unmatched, and that the causes stay the same when:
+  - both sides book more next month
+  - an entry under a third company was taken back, or a third company booked and reversed one
+  - an invoice was reversed and rebooked
+  - last month's bridges have been posted, and each invoice is unpaid or paid in full, by itself and
+    within the month.
 - Batches: that each is matched whole, and with which entry. Tests compare that with a plain model,
   and plant transfers that are late or under the wrong sister.
 - The tolerance: that pairs with moves are passed over wherever they can be, and that other pairs'
   rows, disagreements and drafts, and the saved matches, are the same as without it. Tests compare
   that with a plain model and with a run that has no tolerance.
-- That each of those four columns shows its own cause's disagreements, and the references on drafts.
+- That each disagreement is counted in its own cause's column, and the references on drafts.
 - The options, the exit code, the warnings, and the text of the report and the saved files. Tests on
   generated ledgers compare the printed grid with sums by hand and the printed drafts with the
   journal, and post the journal to see that every pair then agrees.
