@@ -111,3 +111,114 @@ could hurt.
   same new file.
 
 The three cases of a bridge that doesn't find its batch are as README.md gives them.
+
+## 2027-01-09, of 9a211ed
+Four more bugs, numbered on from those above, which are still open. In each, the pairs' differences
+are right, and no proved claim is broken. None needs a draft to have been posted.
+
+Tried, on the built program, where the first review didn't look:
+- 5,940 histories of one reference, against the causes that were planted. Each has an invoice, a
+  whole or part payment or none, and perhaps a second charge. They vary in what's late, missing,
+  doubled or under the wrong sister, and in who quotes the reference. Where the causes were right,
+  the drafts were posted and the same month was run again. That found bugs 4 and 5, and more ways
+  into bug 1. Fees of several lines and odd spaces, tried by hand, gave bugs 6 and 7.
+- 3,000 groups with books in six currencies, over three closes with changing rates, under all three
+  rules. Receivable, Payable, Difference and Exchange matched exact sums made separately, and each
+  month had nothing to adjust once its journal was posted.
+- Bare CRs, a byte-order mark, UTF-16, ragged rows, control characters, other forms of date, the
+  calendar's ends, the largest `--window` and `--transit`, and the saved files given back as ledgers.
+  Nothing was found but what's listed for the owner.
+- 100,000 to 300,000 entries, with 5,000 companies, moves that were taken back, rebookings, or few
+  amounts and references. Each took under 6 seconds, unless it had the entries of bug 3. An ordinary
+  invoice on a month's last day that's reversed and rebooked the next day is one of those.
+
+The columns, companies and options are as above.
+
+### Bug 4: next month's fee gives false drafts for a month in which everything agrees
+    Berlin,Paris,receivable,2026-12-01,RENT,EUR,100,
+    Paris,Berlin,payable,2026-12-03,RENT,EUR,100,
+    Paris,Berlin,payable,2026-12-15,PAY-7,EUR,-100,
+    Berlin,Paris,receivable,2026-12-16,RENT,EUR,-100,
+    Berlin,Paris,receivable,2027-01-02,RENT,EUR,100,
+
+Both have booked December's rent and its payment, which Paris books under the bank's reference.
+Berlin has also charged January's rent, and README.md asks for such entries.
+
+**Right:** nothing to adjust, and exit code 0, as without the last row. Nobody has made a mistake,
+and nothing is in transit at month end.
+
+**Got:** Timing -100.00, One-sided 100.00, three drafts, and exit code 1. It says that only Paris has
+booked the payment, and drafts taking it back, against suspense. If that's posted and Paris then
+books January's rent, January's close is 100 off. If it isn't posted, that close is clean.
+
+If Berlin's second charge is dated 2026-12-20, and Paris books it on 2027-01-03, the right answer is
+Timing 100.00 and a bridge. It gives One-sided 100.00, and a draft against suspense for the payment.
+
+### Bug 5: an invoice that's booked late isn't timing, if it has been paid
+    Berlin,Paris,receivable,2026-12-10,INV-1,EUR,100,
+    Paris,Berlin,payable,2026-12-15,PAY-7,EUR,-100,
+    Berlin,Paris,receivable,2026-12-16,INV-1,EUR,-100,
+    Paris,Berlin,payable,2027-01-04,INV-1,EUR,100,
+
+Paris pays in advance, and books the invoice in January.
+
+**Right:** Timing 100.00, and a bridge. An entry after month end closes the gap, under the invoice's
+own reference and in its amount. That's the answer if both payments have one reference, or if they're
+of 99.
+
+**Got:** One-sided 100.00. It says that only Paris has booked the payment, and drafts taking it back
+for good. If that's posted, January's close is 100 off, and otherwise it's clean. The same happens
+with the companies' parts swapped. With `--batches`, if PAY-7 is of -5,100 and also pays an agreed
+INV-2 of 5,000, the batch isn't matched, and there are one-sided drafts of 5,100 and 5,000.
+
+### Bug 6: a fee of two lines that's booked late isn't timing, once the next one is charged
+    Berlin,Paris,receivable,2026-12-01,FEE,EUR,60,
+    Berlin,Paris,receivable,2026-12-01,FEE,EUR,40,
+    Berlin,Paris,receivable,2027-01-02,FEE,EUR,60,
+    Berlin,Paris,receivable,2027-01-02,FEE,EUR,40,
+    Paris,Berlin,payable,2027-01-03,FEE,EUR,100,
+
+**Right:** Timing 100.00, and a bridge. NOTES.md says that next month's entries are evidence if "the
+month's own entries are still waiting for just that amount". That's the answer if each fee is one
+line of 100, or if January's lines are dated 2027-01-03 or 2027-01-04.
+
+**Got:** One-sided 100.00, with drafts of 60 and 40 against suspense, so Paris would have December's
+fee twice. It's the same if January's fee is one line of 100, dated 2027-01-08.
+
+### Bug 7: a no-break or full-width space makes a reference differ
+    Berlin,Paris,receivable,2026-12-01,INV 1,EUR,100,
+    Paris,Berlin,payable,2027-01-04,INV 1,EUR,100,
+
+Replace the space in the second row with U+00A0, U+202F or U+3000, as in text that's pasted from a
+web page or typed in Japanese.
+
+**Right:** Timing 100.00, and a bridge, as with a plain space or a tab. NOTES.md says that references
+are compared without spaces, and there it limits only punctuation to ASCII.
+
+**Got:** One-sided 100.00, and a draft against suspense, so Paris would have the invoice twice.
+
+### More ways into bug 1
+It needs no dispute. In each of these, Berlin books 1,000 under INV-1, Paris has put its own slip
+right under INV-1, and there should be nothing to adjust. Paris then pays as PAY-7, and Berlin books
+that a day later under INV-1.
+
+| Paris's entries | Paid | Got |
+|-|-|-|
+| 1,000, 1,000 and -1,000, as when the draft for a duplicate is posted | 400 | Disputed 600.00, One-sided -600.00, and three drafts |
+| The same | 1,000 | Two one-sided drafts of 1,000 |
+| 1,200, -1,200 and 1,000 | 1,000 | Disputed 200.00, One-sided -200.00, and three drafts |
+
+### For the owner to decide
+- **`--journal` overwrites a ledger without a word, if its own file name is left out.**
+  `--journal berlin.csv boston.csv london.csv osaka.csv`, which is what a shell makes of
+  `--journal` before a pattern, replaces Berlin's ledger with the journal. The only sign is the
+  warning that Berlin has no entries. Refuse to replace a file that has a ledger's header?
+- **A wrong sister is missed if the invoice's payment is in transit.** Paris books Berlin's INV-1
+  under Rome. Berlin books its payment on 12-30, and Paris on 01-02, under Berlin and as INV-1.
+  Berlin and Paris get no row, and Paris is told to take the invoice back against suspense, which
+  leaves it off by that much in January. With Paris's payment dated 12-31, the invoice is moved.
+  README.md only warns of this for a payment "that the sister hasn't booked".
+- **The journal's references aren't protected from a spreadsheet.** 000123, 1234567890123456, 1-11
+  and MAR12 are saved as they are, with no byte-order mark. By `stet doc csv.Writer.for_people`,
+  Excel changes such codes and garbles names that aren't ASCII, though I couldn't try that. A draft
+  that's posted under a changed reference no longer has its entry's.
