@@ -1118,3 +1118,14 @@ test "a pair with no difference keeps the bridge for an entry that's moved to it
     expect reconcile("ledger --tolerance {each(5, 9)}") == plain
   })
 }
+
+test "an output whose name was left out doesn't replace the first ledger" with scenarios {
+  option = each("--journal", "--matches")
+  with_ledger(["FR<DE 12-02 INV-1 100 EUR"], () => {
+    berlin = "{fixtures.header}{fixtures.row("DE>FR 12-01 INV-1 100 EUR")}\n"
+    write_file("berlin.csv", berlin)
+    result = reconcile("{option} berlin.csv ledger")
+    expect read_file("berlin.csv") == berlin
+    expect result == refused("berlin.csv isn't a file that {option} saved, so it won't be replaced")
+  })
+}
