@@ -1,6 +1,6 @@
 // These tests run the real main on a simulated machine.
 import csv
-import server/scenarios { CommandResult, read_file, run_command, write_file }
+import server/scenarios { CommandResult, read_file, read_file_bytes, run_command, write_file }
 import ./fixtures
 
 fn with_ledger(rows: [Str], scene: fn()) {
@@ -1127,5 +1127,59 @@ test "an output whose name was left out doesn't replace the first ledger" with s
     result = reconcile("{option} berlin.csv ledger")
     expect read_file("berlin.csv") == berlin
     expect result == refused("berlin.csv isn't a file that {option} saved, so it won't be replaced")
+  })
+}
+
+// What a file holds before it's named as an output.
+type Held = nothing | a_journal | saved_matches | a_ledger | other(List<u8>)
+
+// What else may have been done to its first line.
+type Wear = intact | crlf | marked | no_line_break | cut_short | extra_column | moved_down
+
+fn worn(text: Str, wear: Wear) -> Text {
+  (header, some(rest)) = text.cut('\n') else panic("a header ends with a line break")
+  match wear {
+    :intact => text
+    :crlf => "{header}\r\n{rest}"
+    :marked => "\u{feff}{header}\r\n{rest}"
+    :no_line_break => header
+    :cut_short => header[..header.size - 1]
+    :extra_column => "{header},side,currency,amount,book_amount\n{rest}"
+    :moved_down => "\n{text}"
+  }
+}
+
+test "a file is only replaced if it's empty or has its option's header, and else neither is saved" (
+  files: [(Held?, Wear); 2],
+) with scenarios {
+  with_ledger(["DE>FR 12-01 A 5 EUR"], () => {
+    plain = reconcile("ledger --journal new-journal --matches new-matches")
+    names = ["journal", "matches"]
+    saved = names.map(name => read_file("new-{name}") else "")
+    var in_the_way = List<Text>()
+    for at, (found, wear) in files {
+      held = found else continue
+      contents = match held {
+        :nothing => List<u8>()
+        :a_journal => concat([worn(saved[0], wear)])
+        :saved_matches => concat([worn(saved[1], wear)])
+        :a_ledger => concat([worn(read_file("ledger") else "", wear)])
+        :other(bytes) => bytes
+      }
+
+      write_file("{names[at]}", contents)
+      is_own = held == [Held.a_journal, Held.saved_matches][at]
+        and wear is :intact | :crlf | :marked | :no_line_break
+      if not (is_own or contents.is_empty()) { in_the_way.push(names[at]) }
+    }
+
+    before = names.map(name => read_file_bytes("{name}"))
+    result = reconcile("ledger --journal journal --matches matches")
+    if in_the_way.first() is some(name) {
+      expect names.map(each => read_file_bytes("{each}")) == before
+      expect result == refused("{name} isn't a file that --{name} saved, so it won't be replaced")
+    } else {
+      expect result == plain and names.map(name => read_file("{name}") else "") == saved
+    }
   })
 }
