@@ -30,6 +30,7 @@
     warning or saved match. Without it, no pair is passed over.
 15. The Total line's Difference and the net difference that's passed over add up to the Total line's
     Difference without `--tolerance`.
+16. No run replaces a ledger.
 
 ## Other rules
 Matching:
@@ -117,6 +118,8 @@ Input:
 - So that sums stay exact, an amount has to be under about 9.2 × 10^14, a rate under about
   9.2 × 10^6 with at most 12 places, and all entries together worth at most 10^20.
 - A file may be named only once, as an input or an output.
+- An output's old header may have a byte-order mark, and end in CR LF. /dev/stdout and /dev/stderr
+  count as devices, even if they're sent to a file. Mistakes in the input are reported first.
 
 Warnings, in the order in which they're printed:
 - A company that's named up to month end, and has no entries of its own by then.

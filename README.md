@@ -34,6 +34,9 @@ That prints this grid, then the entries behind each disagreement, and then the d
 It exits with 0 if there's nothing to adjust, 1 if there are drafts, and 2 if the input is refused or
 a file can't be read or saved.
 
+`--journal` and `--matches` only replace an ordinary file if it's empty, or its first line is the
+header that the option saves. Any other, such as a ledger, is refused, and then neither is saved.
+
 ## The files
 All are CSV in UTF-8, with a header. Other columns are ignored. Dates look like 2026-12-31, and
 amounts like -1234.50.

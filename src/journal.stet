@@ -20,7 +20,7 @@ pub fn cell(amount: Amount, currency: Currency) -> Text {
   if amount == 0 { "" } else { currency.digits(amount) }
 }
 
-const heading: List<Text> = [
+pub const heading: List<Text> = [
   "entry",
   "date",
   "company",

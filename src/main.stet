@@ -41,6 +41,13 @@ Options is cli.Cli {
   tolerance as "--tolerance AMOUNT"
 }
 
+// No file is saved before it has been looked at, and there's no other way to change one.
+claim before io.save(path, _) {
+  any refuse_to_replace(file, _, _) returned _ { file.path() == path }
+}
+
+claim never uses files except [files.read, io.save]
+
 type Ledgers = List<cli.File> where it.size > 0
 type Month = time.YearMonth where it.plus_months(1) is not none, "has no next month"
 type CurrencyCode = Text where messages.is_currency_code(it), "has to be a code such as EUR"
@@ -57,6 +64,24 @@ fn refuse_repeated_files(options: Options) {
     stat = io.stat(file.path()) else continue
     if not seen.add((stat.device, stat.inode)) {
       fail Refusal { message: "{file.text()} is given twice" }
+    }
+  }
+}
+
+// These are added to, and never replaced, even if the shell has sent them to a file.
+const standard_streams: List<Text> = ["/dev/stdout", "/dev/stderr", "/dev/fd/1", "/dev/fd/2"]
+
+// If an output's name is left out, the next argument is taken for it, and that may be a ledger.
+fn refuse_to_replace(file: cli.File, option: Str, heading: [Text]) {
+  stat = io.stat(file.path()) else return
+  if stat.kind != :file or stat.size == 0 or standard_streams.has(file.text()) { return }
+  header = heading.join(",")
+  var reader = io.reader(file.path())
+  longest = "\u{feff}{header}\r\n".size
+  first_line = reader.read_line(longest) catch io.Error { reason: :too_large, .. } { none }
+  if first_line != some(header.into_bytes()) {
+    fail Refusal {
+      message: "{file.text()} isn't a file that {option} saved, so it won't be replaced",
     }
   }
 }
@@ -85,6 +110,8 @@ fn run(options: Options) -> u8 {
   }
 
   close = Close(group, entries, options.prevails, search, tolerance)
+  if options.journal is some(file) { refuse_to_replace(file, "--journal", journal.heading) }
+  if options.matches is some(file) { refuse_to_replace(file, "--matches", trail.heading) }
   if options.journal is some(file) {
     io.save(file.path(), journal.csv_text(close.group, close.drafts))
   }

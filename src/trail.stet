@@ -3,7 +3,7 @@ import csv
 import ./close { Close, Disagreement }
 import ./matching { Cause }
 
-const heading: List<Text> = [
+pub const heading: List<Text> = [
   "match",
   "matched_by",
   "result",
