@@ -1183,3 +1183,41 @@ test "a file is only replaced if it's empty or has its option's header, and else
     }
   })
 }
+
+test "an invoice in transit doesn't hide another that only the buyer has" with scenarios {
+  rows = [
+    "Berlin,Paris,receivable,2026-12-30,A,EUR,50000,",
+    "Paris,Berlin,payable,2027-01-03,A,EUR,50000,",
+    "Paris,Berlin,payable,2026-12-02,B,EUR,50000,",
+    "Berlin,Boston,receivable,2026-12-03,B-1,USD,1000.00,917.00",
+    "Boston,Berlin,payable,2026-12-04,B-1,USD,1000.00,",
+  ]
+  report = """
+    Sister company balances at 2026-12-31
+    Pairs that disagree: 1 of 2
+    Within the tolerance of 5.00 EUR: 1, with a net difference of -3.00 EUR
+
+    Receivable minus payable, in EUR at closing rates
+    Seller  Buyer  Receivable    Payable  Difference  Exchange     Timing  Wrong sister  Disputed   One-sided  Rounding
+    Berlin  Paris   50,000.00  50,000.00           -         -  50,000.00             -         -  -50,000.00         -
+    Total           50,000.00  50,000.00           -         -  50,000.00             -         -  -50,000.00         -
+
+    Disagreements in the original currency
+    Seller  Buyer  Cause          Difference  Why
+    Berlin  Paris  Timing      50,000.00 EUR  Entries dated after month end close the gap
+                                                Berlin: 50,000.00 EUR on 2026-12-30, A (ledger.csv:2)
+                                                Paris: 50,000.00 EUR on 2027-01-03, A (ledger.csv:3)
+    Berlin  Paris  One-sided  -50,000.00 EUR  Only Paris has booked it
+                                                Paris: 50,000.00 EUR on 2026-12-02, B (ledger.csv:4)
+
+    Draft adjusting entries, where the books of the seller prevail
+    Entry  Date        Company  Account                Sister      Debit     Credit       Memo
+        1  2026-12-31  Paris    Intercompany payable   Berlin             50,000.00  EUR  Bridge month end
+                                In transit             Berlin  50,000.00             EUR    50,000.00 EUR, A
+        2  2027-01-01  Paris    Intercompany payable   Berlin  50,000.00             EUR  Reverse the month-end bridge
+                                In transit             Berlin             50,000.00  EUR    50,000.00 EUR, A
+        3  2026-12-31  Paris    Intercompany payable   Berlin  50,000.00             EUR  Follow the prevailing books
+                                Intercompany suspense  Berlin             50,000.00  EUR    50,000.00 EUR, B
+    """
+  expect_report(rows, "--prevails seller --tolerance 5", 1, report)
+}
