@@ -28,6 +28,7 @@ pub type Close {
   // A pair that's passed over is within the tolerance, owes nothing that its sister hasn't booked,
   // and is changed by no draft. Only a move can keep another such pair on the grid.
   claim every each in @passed_over { is_tolerable(each, @tolerance, @entries) }
+  claim every each in @passed_over { each.findings.is_empty() }
   claim every each in @passed_over {
     every draft in @drafts { not drafts.changes(draft, each.pair) }
   }

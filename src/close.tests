@@ -969,6 +969,14 @@ test "a tolerance passes over the model's pairs, and leaves the others as they w
   expect kept == plain.drafts.filter(one => pairs_changed_by(one).all(pair => not passed.has(pair)))
 }
 
+test "a tolerance hides nothing but exchange and rounding" (trial: Trial) {
+  (_, plain, close) = trial.run()
+  expect close.passed_over.all(each => each.row.causes.all(amount => amount == 0))
+  expect causes(close) == causes(plain)
+  expect close.drafts.filter(draft => draft.purpose != :exchange)
+    == plain.drafts.filter(draft => draft.purpose != :exchange)
+}
+
 test "a tolerance hides no difference, and changes no warning or saved match" (trial: Trial) {
   (_, plain, close) = trial.run()
   (before, after) = (report.text(plain), report.text(close))
