@@ -1,13 +1,7 @@
 # Notes
 
 ## Open questions about the spec
-- **Should `--tolerance` also pass over a pair that disagrees in an original currency?** The ticket
-  goes by the Difference alone, but it doesn't name rule 6, and such a pair would still disagree if
-  nothing were drafted for it. We let the rule win, so a dispute of 2.00 EUR keeps its row and its
-  draft under a tolerance of 5.00. Passing it over would need an exception to rule 6.
-- **Should it pass over a pair whose mistakes offset each other?** We follow the ticket and do, since
-  rule 6 holds. But the mistakes may be large: two one-sided entries of a million, one in each
-  company's books, then only show in the saved matches.
+None.
 
 ## Rules that must always hold
 1. Every proposed entry balances exactly in its company's currency.
@@ -31,6 +25,7 @@
 15. The Total line's Difference and the net difference that's passed over add up to the Total line's
     Difference without `--tolerance`.
 16. No run replaces a ledger.
+17. A pair that's passed over has no cause but exchange and rounding.
 
 ## Other rules
 Matching:
@@ -99,11 +94,8 @@ Figures and drafts:
   formula gets a `'` before it.
 
 Passing over, with `--tolerance`:
-- A pair whose printed Difference is at most the tolerance either way is passed over, so long as its
-  two companies' month-end balances agree in every original currency (rule 6).
-- A move is a draft of both of its pairs, so they're passed over together or not at all. A pair
-  that's kept for that reason keeps the pairs of its other moves too.
-- `--tolerance 0` isn't the same as no tolerance. It passes over a row whose Difference is nil.
+- `--tolerance 0` isn't the same as no tolerance. It passes over a row whose Difference is nil, if
+  its exchange and rounding offset each other.
 
 Input:
 - Every currency that's used needs a rate dated in the month, even if only next month's entries use

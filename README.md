@@ -122,9 +122,9 @@ The next month's close is clean.
 
 ## Small differences
 Companies convert at different days' rates, so many pairs differ by a few euros. With
-`--tolerance 5`, a pair whose Difference is at most 5.00 either way is passed over. It has no row,
-it's left out of the Total line, and nothing is listed or drafted for it. It still counts among all
-pairs, and one line sums up those that would have had a row:
+`--tolerance 5`, a pair whose Difference is at most 5.00 either way, and is all exchange and
+rounding, is passed over. It has no row, it's left out of the Total line, and nothing is drafted for
+it. It still counts among all pairs, and one line sums up those that would have had a row:
 
     Pairs that disagree: 1 of 4
     Within the tolerance of 5.00 EUR: 2, with a net difference of -1.25 EUR
@@ -133,14 +133,8 @@ What A owes B is judged apart from what B owes A. Other pairs keep all their dra
 and the warnings and the saved matches don't change. AMOUNT is written like a ledger's amounts, and
 is 0 or more.
 
-Two kinds of pair are kept, however small their Difference, so that posting the drafts still makes
-every pair agree in every original currency:
-
-- A pair whose month-end balances differ in an original currency, as with a dispute of 2.00 EUR.
-- A pair that shares a move to the right sister with a pair that's kept.
-
-A pair whose mistakes offset each other exactly in each currency is passed over, even by
-`--tolerance 0` and however large they are. The saved matches still show them.
+A pair that has any timing, wrong sister, disputed or one-sided disagreement is kept, however they
+add up. So a dispute of 2.00 EUR stays, and so do two large mistakes that offset each other.
 
 ## Warnings
 The report warns, above the grid, of a company that's named but has no entries up to month end, of
@@ -186,8 +180,9 @@ The drafts:
 - No exchange gain or loss is posted on a debt in the company's own currency.
 
 The tolerance:
-- A pair is only passed over if a tolerance is given, its Difference is within it, and it agrees in
-  every original currency. Every such pair loses its row, unless a move involves it.
+- A pair loses its row exactly if a tolerance is given, its Difference is within it, and it has no
+  timing, wrong sister, disputed or one-sided disagreement to list. It then agrees in every original
+  currency.
 - A pair that's passed over has no row, and no draft changes its receivable or payable.
 - No difference is lost: the Total line's Difference, plus the Differences of the pairs that are
   passed over, is the Total line's Difference without the tolerance. Adding up those pairs for the
@@ -211,9 +206,9 @@ handed over to be printed or saved. So these are only tested:
     within the month.
 - Batches: that each is matched whole, and with which entry. Tests compare that with a plain model,
   and plant transfers that are late or under the wrong sister.
-- The tolerance: that pairs with moves are passed over wherever they can be, and that other pairs'
-  rows, disagreements and drafts, and the saved matches, are the same as without it. Tests compare
-  that with a plain model and with a run that has no tolerance.
+- The tolerance: that a pair that's passed over has nothing in the columns of those four causes, and
+  that other pairs' rows, disagreements and drafts, and the saved matches, are the same as without
+  it. Tests compare that with a plain model and with a run that has no tolerance.
 - That each disagreement is counted in its own cause's column, and the references on drafts.
 - The options, the exit code, the warnings, and the text of the report and the saved files. Tests on
   generated ledgers compare the printed grid with sums by hand and the printed drafts with the

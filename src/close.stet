@@ -6,7 +6,6 @@ import ./group { Group }
 import ./ledger { Entry, Pair }
 import ./matching { Verdict }
 import ./money { Amount, Currency }
-import ./tolerance { is_moved, pairs_within, splits_no_move }
 
 part proofs/passing_over
 
@@ -25,15 +24,15 @@ pub type Close {
   // Every pair that disagrees either has one row or is passed over once, with its own figures.
   claim is_whole_grid(@disagreements, @passed_over, @entries, @group.currency)
 
-  // A pair that's passed over is within the tolerance, owes nothing that its sister hasn't booked,
-  // and is changed by no draft. Only a move can keep another such pair on the grid.
-  claim every each in @passed_over { is_tolerable(each, @tolerance, @entries) }
-  claim every each in @passed_over { each.findings.is_empty() }
+  // A pair is passed over just if it's within the tolerance and has no disagreement to list. Then
+  // it owes nothing that its sister hasn't booked, and is changed by no draft.
+  claim every each in @passed_over { is_tolerable(each, @tolerance) }
+  claim every each in @disagreements { not is_tolerable(each, @tolerance) }
+  claim every each in @passed_over {
+    every original: Currency { ledger_gap(@entries, each.pair, original) == 0 }
+  }
   claim every each in @passed_over {
     every draft in @drafts { not drafts.changes(draft, each.pair) }
-  }
-  claim every each in @disagreements {
-    not is_tolerable(each, @tolerance, @entries) or is_moved(each.pair, @disagreements)
   }
 
   // Each listed gap is corrected once, and the prevailing books never give way.
@@ -110,10 +109,8 @@ spec fn is_whole_grid(
     }
 }
 
-spec fn is_tolerable(each: Disagreement, tolerance: Amount?, entries: [Entry]) -> Bool {
-  tolerance is some(limit)
-    and -limit <= each.row.difference <= limit
-    and every original: Currency { ledger_gap(entries, each.pair, original) == 0 }
+spec fn is_tolerable(each: Disagreement, tolerance: Amount?) -> Bool {
+  tolerance is some(limit) and -limit <= each.row.difference <= limit and each.findings.size == 0
 }
 
 spec fn findings_for(pair: Pair, shown: [Disagreement]) -> [Finding] {
@@ -131,31 +128,16 @@ pub fn Close.new(
   claim result.tolerance == limit
 
   verdicts = matching.pair_up(entries, group.month.last_day(), options)
-  var listed = findings.list(entries, verdicts)
+  listed = findings.list(entries, verdicts)
   (compared, pair_count) = compare_pairs(entries, verdicts, listed, group.currency)
   passed = if limit is some(amount) { pairs_within(compared, amount) } else { Set<Pair>() }
   proof pairs_are_distinct(compared)
-  prove every each in compared {
-    not passed.has(each.pair) or is_tolerable(each, limit, entries)
-  }
-
-  prove every each in compared {
-    passed.has(each.pair) or not is_tolerable(each, limit, entries) or is_moved(each.pair, compared)
-  }
+  prove every each in compared { passed.has(each.pair) == is_tolerable(each, limit) }
+  prove every finding in listed { not passed.has(finding.pair) }
 
   spec all_pairs = compared
   (disagreements, passed_over) = set_aside(compared, passed)
-  proof moves_stay_on_the_grid(all_pairs, disagreements, passed)
-  prove every each in disagreements {
-    not is_tolerable(each, limit, entries) or is_moved(each.pair, disagreements)
-  } by {
-    prove all_pairs.has(each) and not passed.has(each.pair)
-  }
-
-  spec all_findings = listed
-  listed.retain(finding => not passed.has(finding.pair))
-  proof moves_stay_whole(all_findings, listed, passed)
-  proof kept_findings_are_shown(all_pairs, disagreements, all_findings, listed, passed)
+  proof all_findings_are_shown(all_pairs, disagreements, listed, passed)
   all_drafts = drafts.list(group, entries, listed, rule, passed)
   prove every draft in all_drafts { drafts.is_fair_move(draft, entries, verdicts) }
   prove if every entry in entries { ledger.is_sound(entry, group) } {
@@ -175,6 +157,23 @@ pub fn Close.new(
     passed_over,
     drafts: all_drafts,
   }
+}
+
+// Returns the pairs that differ by too little to chase. Mistakes may be large and still offset each
+// other, so a pair that has any is kept.
+fn pairs_within(compared: [Disagreement], limit: Amount) -> Set<Pair> {
+  claim every pair in result {
+    any each in compared { each.pair == pair and is_tolerable(each, limit) }
+  }
+
+  claim every each in compared { not is_tolerable(each, limit) or result.has(each.pair) }
+
+  var passed = Set<Pair>()
+  for each in compared {
+    if each.row.difference.abs() <= limit and each.findings.is_empty() { passed.add(each.pair) }
+  }
+
+  passed
 }
 
 // Returns the pairs that keep their rows, and then those that are passed over.

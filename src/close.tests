@@ -913,26 +913,20 @@ fn pairs_changed_by(draft: Draft) -> List<Pair> {
   draft.lines.filter_map(line => Pair.kept_by(draft.company, try line.account.side, line.sister))
 }
 
-// A plain model of the pairs to pass over, from the ledgers and the drafts without a tolerance.
+// A plain model of the pairs to pass over, from the drafts without a tolerance.
 fn passed_over_by_hand(plain: Close, limit: Amount) -> List<Pair> {
-  gaps = month_end_gaps(plain.entries)
-  var passed = plain.disagreements
-    .filter(each => -limit <= each.row.difference <= limit)
+  corrected = plain.drafts
+    .filter(draft => draft.purpose != :exchange)
+    .flat_map(draft => pairs_changed_by(draft))
+  plain.disagreements
+    .filter(each => -limit <= each.row.difference <= limit and not corrected.has(each.pair))
     .map(each => each.pair)
-    .filter(pair => not gaps.any((key, _) => key.0 == pair))
-  for _ in plain.disagreements {
-    for draft in plain.drafts {
-      changed = pairs_changed_by(draft)
-      if not changed.all(pair => passed.has(pair)) { passed.retain(pair => not changed.has(pair)) }
-    }
-  }
-
-  passed
 }
 
 data Trial {
   scribbles: List<Scribble>,
   sales: List<Sale>,
+  agreed: List<Scribble>,  // Both companies book these, each at its own rate.
   left_open: List<(Name, Name)>,
   rule: Rule,
   search: Search,
@@ -942,7 +936,12 @@ data Trial {
 // Returns the rows, their close without a tolerance, and their close with one. The tolerance is 0,
 // or else one row's Difference or a cent less.
 fn Trial.run(self) -> (List<Text>, Close, Close) {
-  rows = with_offsets(scribbled(@scribbles) + story_of(@sales).rows, @left_open)
+  both_sides = @agreed.flat_map(each => {
+    own = Scribble { ..each, lines: none }
+    [own, Scribble { ..own, company: each.sister, sister: each.company, is_sale: not each.is_sale }]
+  })
+
+  rows = with_offsets(scribbled(@scribbles + both_sides) + story_of(@sales).rows, @left_open)
   plain = reconcile(rows, @rule, @search.options())
   var limits: List<Amount> = [0]
   for each in plain.disagreements {

@@ -96,6 +96,13 @@ pub fn list(entries: [Entry], verdicts: [Verdict]) -> List<Finding> {
       and every finding in result { is_from_mix_up(finding, entries, verdicts) }
   }
 
+  // A mix-up is listed under the pair to which its entry is moved, too.
+  claim if matching.are_mix_ups_paired(entries, verdicts) {
+    every finding in result {
+      finding.cause != :wrong_sister or any other in result { other.pair == right_pair(finding) }
+    }
+  }
+
   claim every finding in result {
     any entry in entries { entry.pair == finding.pair }
   }
@@ -110,7 +117,8 @@ pub fn list(entries: [Entry], verdicts: [Verdict]) -> List<Finding> {
   spec is_paired = matching.are_mix_ups_paired(entries, verdicts)
   members = members_by_match(verdicts)
   var findings = List<Finding>()
-  gaps = add_up_shares(entries, verdicts).entry_list()
+  by_place = add_up_shares(entries, verdicts)
+  gaps = by_place.entry_list()
   for done, gap in gaps {
     invariant every pair: Pair {
       every currency: Currency {
@@ -128,6 +136,16 @@ pub fn list(entries: [Entry], verdicts: [Verdict]) -> List<Finding> {
           moved_gap(findings, pair, currency)
             == moved_shares(gaps[..done], entries, verdicts, pair, currency)
         }
+      }
+    }
+
+    invariant every earlier in gaps[..done] {
+      earlier.value == 0 or any finding in findings { finding.pair == earlier.key.pair }
+    }
+
+    invariant if is_paired {
+      every finding in findings {
+        finding.cause != :wrong_sister or has_gap(gaps, right_pair(finding))
       }
     }
 
@@ -153,6 +171,12 @@ pub fn list(entries: [Entry], verdicts: [Verdict]) -> List<Finding> {
       gap_of_half(gap.key, entries, verdicts)
       prove members[match_id].has(match_id) and members[match_id].has(right)
       prove is_half_of(finding, entries[match_id], entries[right])
+    }
+
+    prove if is_paired and cause == :wrong_sister { has_gap(gaps, entries[right].pair) } by {
+      spec there = Place { ..gap.key, pair: entries[right].pair }
+      gap_of_right_half(there, entries, verdicts, right)
+      prove by_place.get(there) is some(amount) and amount != 0
     }
   }
 

@@ -1054,18 +1054,13 @@ test "a pair that disagrees in an original currency is never passed over" with s
   })
 }
 
-test "mistakes that offset each other are passed over, but stay in the saved matches"
-    with scenarios {
+test "mistakes that offset each other are kept, and stay in the saved matches" with scenarios {
   rows = ["DE>FR 12-30 A 500 EUR", "FR<DE 01-02 A 500 EUR", "FR<DE 12-01 B 500 EUR"]
   with_ledger(rows, () => {
-    expect reconcile("ledger --matches plain").exit_code == 1
-    expect reconcile("ledger --tolerance 0 --matches matches --journal journal") == CommandResult {
-      stdout: "Sister company balances at 2026-12-31\nPairs that disagree: 0 of 1\n"
-        + "Within the tolerance of 0.00 EUR: 1, with a net difference of 0.00 EUR\n\n"
-        + "Nothing to adjust.\n",
-    }
-
-    expect saved_rows("journal").size == 1
+    plain = reconcile("ledger --matches plain --journal drafts")
+    expect plain.exit_code == 1
+    expect reconcile("ledger --tolerance 0 --matches matches --journal journal") == plain
+    expect saved_rows("journal") == saved_rows("drafts")
     expect saved_rows("matches") == saved_rows("plain")
   })
 }
@@ -1084,17 +1079,16 @@ const swapped: List<Text> = [
   "FR<DE 12-20 B 9 EUR",
 ]
 
-test "two pairs whose moves offset each other are passed over together" with scenarios {
+test "two pairs whose moves offset each other are both kept" with scenarios {
   with_ledger(swapped.map(short => short[..]), () => {
-    expect reconcile("ledger --matches plain").stdout.count("Move to the right sister") == 2
-    result = reconcile("ledger --tolerance 0 --matches matches")
-    expect result.exit_code == 0
-    expect result.stdout.contains("0.00 EUR: 2, with a net difference of 0.00 EUR\n")
+    plain = reconcile("ledger --matches plain")
+    expect plain.stdout.count("Move to the right sister") == 2
+    expect reconcile("ledger --tolerance 0 --matches matches") == plain
     expect saved_rows("matches") == saved_rows("plain")
   })
 }
 
-test "a pair is kept if one of its moves is a kept pair's, at any remove" with scenarios {
+test "a chain of moves is kept, whether or not one of its pairs has a difference" with scenarios {
   rows = swapped + [
     "US>FR 11-01 C 18 EUR 20",
     "FR<JP 11-01 C 18 EUR",
@@ -1103,7 +1097,7 @@ test "a pair is kept if one of its moves is a kept pair's, at any remove" with s
   ]
   seller = each("DE", "US", "JP")
   with_ledger(rows.map(short => short[..]), () => {
-    expect reconcile("ledger --tolerance 5").stdout.contains("5.00 EUR: 3, with")
+    expect reconcile("ledger --tolerance 5") == reconcile("ledger")
     write_file("more", fixtures.header + fixtures.row("FR<{seller} 10-01 E 1 EUR"))
     plain = reconcile("ledger more")
     expect plain.stdout.count("Move to the right sister") == 4

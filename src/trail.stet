@@ -1,6 +1,6 @@
 // The audit trail: every ledger entry, with what it was matched to and on what evidence.
 import csv
-import ./close { Close, Disagreement }
+import ./close { Close }
 import ./matching { Cause }
 
 pub const heading: List<Text> = [
@@ -51,15 +51,11 @@ pub fn csv_text(close: Close) -> Text {
 
 fn causes_by_match(close: Close) -> Map<Size, List<Cause>> {
   var causes = Map<Size, List<Cause>>()
-  add_causes(edit causes, close.disagreements)
-  add_causes(edit causes, close.passed_over)
-  causes
-}
-
-fn add_causes(edit causes: Map<Size, List<Cause>>, pairs: [Disagreement]) {
-  for each in pairs {
+  for each in close.disagreements {
     for finding in each.findings {
       causes.get_or_insert(finding.match_id, []).push_unique(finding.cause)
     }
   }
+
+  causes
 }

@@ -87,11 +87,11 @@ check "every batch has the total of a great many entries that it doesn't quote" 
   book(1, 0, "payable", "2026-12-10", "X" n, 500)' $((2 * sales)) --batches
 
 # The buyer swaps two sellers' invoices each time, so only the one stray entry leaves a gap.
-check "one buyer's chain of moves is kept, and the other's is passed over" '
+check "both buyers' chains of moves are kept, though only one has a difference" '
   buyer = n % 2; seller = 2 + int(n / 2) % 97
   book(seller, buyer, "receivable", "2026-12-10", "A" n, 1000 + n)
   book(buyer, seller + 1, "payable", "2026-12-10", "A" n, 1000 + n)
   book(seller + 1, buyer, "receivable", "2026-12-10", "B" n, 1000 + n)
   book(buyer, seller, "payable", "2026-12-10", "B" n, 1000 + n)
-  if (n == 0) book(2, 0, "receivable", "2026-12-10", "X", 1)' $((sales + 1)) "--tolerance 5"
-grep -qx "Within the tolerance of 5.00 EUR: 98, with a net difference of 0.00 EUR" report
+  if (n == 0) book(2, 0, "receivable", "2026-12-10", "X", 1)' $((2 * sales + 1)) "--tolerance 5"
+grep -qx "Pairs that disagree: 196 of 196" report

@@ -117,6 +117,25 @@ proof fn gap_of_half(place: Place, entries: [Entry], verdicts: [Verdict]) {
   }
 }
 
+proof fn gap_of_right_half(place: Place, entries: [Entry], verdicts: [Verdict], right: Int) {
+  require matching.is_mix_up_match(entries, verdicts, place.match_id, right)
+  require place.cause == :wrong_sister, place.pair == entries[right].pair
+  require place.currency == entries[right].original.currency
+
+  claim place_gap(place, entries, verdicts, entries.size) == -signed(entries[place.match_id])
+
+  sum_differs_at(
+    range_list(0, entries.size),
+    place.match_id,
+    at => place_share(place, entries, verdicts, at),
+    at => matching.match_share(entries, verdicts.get(at), at, place.match_id),
+  )
+}
+
+spec fn has_gap(gaps: [MapEntry<Place, Amount>], pair: Pair) -> Bool {
+  any gap in gaps { gap.key.pair == pair and gap.value != 0 }
+}
+
 // What an entry adds to a pair through one match, if that's a mix-up that belongs there.
 spec fn moved_by(
   entries: [Entry],
