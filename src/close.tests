@@ -766,6 +766,20 @@ test "a wrong sister whose partner is late is mended in one run" {
   expect reconcile(posted(rows, reconcile(rows, rule).drafts), rule).drafts == []
 }
 
+test "a move and its bridge are mended in one run, though both have one reference" {
+  rows = ["FR<US 12-30 A1 700 EUR", "DE>FR 01-02 A1 700 EUR"].map(short => row(short))
+  rule = each(Rule.all)
+  expect reconcile(posted(rows, reconcile(rows, rule).drafts), rule).drafts == []
+}
+
+test "one bridge for two lines is mended in one run" {
+  rows = ["FR<DE 12-30 R -100 EUR", "FR<DE 12-30 R -200 EUR", "DE>FR 01-02 R -300 EUR"].map(
+    short => row(short)
+  )
+  rule = each(Rule.all)
+  expect reconcile(posted(rows, reconcile(rows, rule).drafts), rule).drafts == []
+}
+
 test "--batches changes no pair's receivable, payable, difference or exchange" (
   scribbles: List<Scribble>,
   search: Search,

@@ -1215,3 +1215,27 @@ test "an invoice in transit doesn't hide another that only the buyer has" with s
     """
   expect_report(rows, "--prevails seller --tolerance 5", 1, report)
 }
+
+test "a month whose move and bridges are posted has nothing to adjust" with scenarios {
+  rows = [
+    "Paris,Boston,payable,2026-12-30,A1,EUR,700,",
+    "Berlin,Paris,receivable,2027-01-02,A1,EUR,700,",
+    "Paris,Boston,payable,2026-12-31,A1,EUR,-700,",
+    "Paris,Berlin,payable,2026-12-31,A1,EUR,700,",
+    "Berlin,Paris,receivable,2026-12-31,A1,EUR,700,",
+    "Berlin,Paris,receivable,2027-01-01,A1,EUR,-700,",
+    "Paris,Berlin,payable,2026-12-30,R,EUR,-100,",
+    "Paris,Berlin,payable,2026-12-30,R,EUR,-200,",
+    "Berlin,Paris,receivable,2027-01-02,R,EUR,-300,",
+    "Paris,Berlin,payable,2026-12-31,R,EUR,300,",
+    "Paris,Berlin,payable,2027-01-01,R,EUR,-300,",
+  ]
+  report = """
+    Sister company balances at 2026-12-31
+    Pairs that disagree: 0 of 2
+    Warning: Boston has no entries up to month end, though others name it. Is its ledger missing?
+
+    Nothing to adjust.
+    """
+  expect_report(rows, "--prevails buyer", 0, report)
+}
