@@ -897,6 +897,59 @@ test "a bridge that can't find its batch leaves gaps that offset, and none next 
   expect causes(reconcile_january(bridged, batched)) == []
 }
 
+// A sale or a payment that one company books before month end, and the other after it.
+data Crossing {
+  is_payment: Bool,
+  is_sellers_first: Bool,
+  naming: Naming,
+  first: Half,
+  second: Half,
+}
+
+data Half { lines: Layout, is_on_the_edge: Bool, names_wrong_sister: Bool }
+type Layout = one | two | netted
+
+fn Half.rows(self, is_sellers: Bool, days: (Str, Str), reference: Str, total: Int) -> List<Text> {
+  books = match (is_sellers, @names_wrong_sister) {
+    (true, false) => "DE>FR"
+    (true, true) => "DE>US"
+    (false, false) => "FR<DE"
+    (false, true) => "FR<JP"
+  }
+
+  amounts: List<Int> = match @lines {
+    :one => [total]
+    :two => [total / 4, total - total / 4]
+    :netted => [total / 4, total, -total / 4]
+  }
+
+  day = if @is_on_the_edge { days.0 } else { days.1 }
+  amounts.map(amount => row("{books} {day} {reference} {amount} EUR"))
+}
+
+test "whatever crosses month end has nothing to adjust once its drafts are posted" (
+  crossing: Crossing,
+  rule: Rule,
+  batches: Bool,
+) {
+  Crossing { is_payment, is_sellers_first, naming, first, second } = crossing
+  (own, other) = match naming {
+    :agreed => ("R", "R")
+    :own => ("R", "X")
+    :blank => ("-", "-")
+  }
+
+  total = if is_payment { -700 } else { 700 }
+  rows = first.rows(is_sellers_first, ("12-31", "12-30"), own, total)
+    + second.rows(not is_sellers_first, ("01-01", "01-02"), other, total)
+  options = matching.Options { ..usual, batches }
+  drafts = reconcile(rows, rule, options).drafts
+
+  // Halves that weren't matched are one-sided, and their drafts can match by chance (README.md).
+  if drafts.any(draft => draft.purpose is :one_sided | :disputed) { return }
+  expect reconcile(posted(rows, drafts), rule, options).drafts == []
+}
+
 // Mistakes that offset each other would seldom come up by chance. So each pair that isn't left open
 // gets an old entry for each gap in an original currency, which takes that gap back.
 fn with_offsets(rows: [Text], left_open: [(Name, Name)]) -> List<Text> {
