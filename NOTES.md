@@ -46,6 +46,8 @@ Matching:
 - A wrong sister has two halves: the entry that names it, and what shows the right one. If either
   would leave its own reversal, dated up to month end, unmatched, those two cancel each other. That
   holds even if the entry under the wrong sister is next month's, so that no move is due yet.
+- An entry and its reversal, both dated up to month end, also cancel if each would be half of a wrong
+  sister whose other half is next month's. So a posted move isn't made again.
 - In a rebooking (README.md), "the sister has no entry" looks at the same pair, at any date. Each
   opposite takes back the oldest entry of its amount that no earlier one has, and an entry that has
   been canceled that way, or as a bridge, is nobody's new entry.

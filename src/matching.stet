@@ -117,6 +117,7 @@ pub fn pair_up(entries: [Entry], month_end: time.Date, options: Options) -> List
     var overlooked = matcher.stale_bridges()
     if overlooked.is_empty() { overlooked = matcher.rebookings() }
     if overlooked.is_empty() { overlooked = matcher.reversed_moves() }
+    if overlooked.is_empty() { overlooked = matcher.posted_moves() }
     var canceled: List<List<Size>> = overlooked.map(((entry, reversal)) => [entry, reversal])
     if canceled.is_empty() and options.batches { canceled = matcher.moves_reversed_as_batches() }
     if canceled.is_empty() {
@@ -530,6 +531,12 @@ fn Booking.of(entry: Entry) -> Booking {
 
 fn Booking.reversed(self) -> Booking { Booking { ..self, original: @original.negated() } }
 
+// What an entry has in common with its reversal.
+fn booking_or_reversal(entry: Entry) -> Booking {
+  booking = Booking.of(entry)
+  if entry.original.amount > 0 { booking } else { booking.reversed() }
+}
+
 // Returns the entries of the matches that span two pairs, whether their move is due now or next
 // month.
 fn Matcher.mixed_up(self) -> List<Size> {
@@ -549,6 +556,19 @@ fn Matcher.reversed_moves(self) -> List<(Size, Size)> {
     if @verdicts[at] is not none or @entries[at].is_late { return none }
     (try moves.swap_remove(Booking.of(@entries[at])), at)
   })
+}
+
+// Returns each entry with its reversal, if both are dated up to month end and both would be moved
+// on the word of next month's entries. That's what becomes of a posted move and a bridge's
+// reversal.
+fn Matcher.posted_moves(self) -> List<(Size, Size)> {
+  mixed_up = @mixed_up()
+  late = Set.of(mixed_up.filter(at => @entries[at].is_late).map(at => @verdicts[at]))
+  early = mixed_up.filter(at => not @entries[at].is_late and late.has(@verdicts[at]))
+  early
+    .group_by(at => booking_or_reversal(@entries[at]))
+    .values()
+    .flat_map(members => @opposites(members, none))
 }
 
 // Returns the first two entries of each rebooking whose reversal is left over. A rebooking is a
