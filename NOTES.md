@@ -56,6 +56,9 @@ Matching:
 - An entry on the last day of an earlier month that's taken back the next day, under its reference,
   is taken for a bridge. The two cancel each other if matching them like any others would leave one
   of them over, or two other entries of their amounts in the same books.
+- In a pair that has a disagreement, an entry at this month's end that's taken back the next day is
+  tried as a posted bridge. It joins a timing match that has its reference and just the gap that it
+  closes, unless that would leave a partner of its own over. The saved matches then say `bridge`.
 - References are compared without case, spaces or ASCII punctuation, and company names and currency
   codes without ASCII case.
 - An invoice and a payment that share a reference are never in dispute with each other.

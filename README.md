@@ -110,16 +110,6 @@ and two transfers against one batch. A batch that names the wrong sister is neve
 can be equal by chance, so entries that have nothing to do with each other may be matched, which
 hides their mistakes. The saved matches show every batch.
 
-In three cases, a bridge that's posted in the batch's own books doesn't find its batch. If you run
-the same month again, the pair's difference is nil, but drafts that offset each other are listed.
-The next month's close is clean.
-
-- Next month's transfer quotes a line other than the one whose reference the bridge took. It's
-  matched with the batch first, and the bridge is then "Reversed after month end".
-- The batch has both signs and is dated at month end, so the bridge is part of it, and makes its
-  total zero. With just one line of the total's sign, they do cancel.
-- The batch has no reference at all, so neither has the bridge.
-
 ## Small differences
 Companies convert at different days' rates, so many pairs differ by a few euros. With
 `--tolerance 5`, a pair whose Difference is at most 5.00 either way, and is all exchange and

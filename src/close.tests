@@ -866,24 +866,11 @@ test "each transfer for a batch is given its cause, and is settled once the draf
   rows = posted(story.rows, close.drafts)
   again = reconcile(rows, rule, batched)
   expect gaps_by_cause(again).is_empty()
-
-  // Next month's transfer that quotes a batch is matched before a bridge in the batch's own books
-  // is, unless both quote the same line. That leaves two bridges that offset (README.md).
-  outranked = close.disagreements.flat_map(each => each.findings).count(finding => {
-    [line, .., transfer] = finding.entries else return false
-    transfer.is_late
-      and transfer.reference.ends_with("x1")
-      and close.drafts.any(draft => {
-        draft.company == line.company() and draft.lines[0].reference == line.reference
-      })
-      and not line.is_late
-  })
-
-  expect again.drafts.size == 4 * outranked
+  expect again.drafts == []
   expect causes(reconcile_january(rows, batched)) == []
 }
 
-test "a bridge that can't find its batch leaves gaps that offset, and none next month" {
+test "a bridge finds a batch of both signs on its own day, and one that has no reference" {
   (day, [a, b, c], last) = each(("12-31", ["A", "B", "C"], 5), ("12-30", ["-", "-", "-"], -1))
   rows = [
     "FR<DE {day} {a} -7 EUR",
@@ -893,7 +880,7 @@ test "a bridge that can't find its batch leaves gaps that offset, and none next 
   ].map(short => row(short))
   bridged = posted(rows, reconcile(rows, :seller, batched).drafts)
   again = reconcile(bridged, :seller, batched)
-  expect causes(again).size == 4 and gaps_by_cause(again).is_empty()
+  expect causes(again) == [] and again.drafts == []
   expect causes(reconcile_january(bridged, batched)) == []
 }
 

@@ -4,7 +4,7 @@ import ./group { CompanyId }
 import ./ledger { Entry, Pair, Side }
 import ./money { Amount, Currency, Money }
 
-part batches, proofs/matches
+part batches, bridges, proofs/matches
 
 // Why two companies disagree in the original currency. Exchange rates aren't among these, so no
 // mistake in pairing can blame them.
@@ -21,6 +21,7 @@ pub type Basis =
   | amount_and_date
   | amount_alone
   | batch
+  | bridge
   | reversal
   | revaluation
   | unmatched
@@ -107,28 +108,54 @@ pub fn pair_up(entries: [Entry], month_end: time.Date, options: Options) -> List
   claim result.size == entries.size
   claim are_mix_ups_paired(entries, result)
 
+  var matcher = search(entries, [], [], options)
+
+  // A posted bridge or its reversal can take the place of an entry in the very match that it
+  // bridges. Without them, that match is made as it was when the bridge was drafted.
+  bridges = matcher.bridges_in_doubt()
+  if not bridges.is_empty() {
+    without = search(entries, as_lists(bridges), [], options)
+    bridged = matcher.bridged(bridges, without)
+    if not bridged.is_empty() { matcher = search(entries, [], bridged, options) }
+  }
+
+  verdicts = List.filled_by(entries.size, at => {
+    matcher.verdicts[at] else alone(at, entries[at], month_end, options.transit)
+  })
+
+  proof leftovers_join_no_match(entries, matcher.verdicts, verdicts)
+  verdicts
+}
+
+// Entries that belong together, and agree once next month's are counted.
+data Match { members: List<Size>, basis: Basis }
+
+fn as_lists(opposites: [(Size, Size)]) -> List<List<Size>> {
+  opposites.map(((entry, reversal)) => [entry, reversal])
+}
+
+// Matches all the entries, beginning with the reversals and then the matches that are known.
+fn search(
+  entries: [Entry],
+  take reversals: List<List<Size>>,
+  take known: List<Match>,
+  options: Options,
+) -> Matcher {
+  claim result.entries == entries
+
   // A reversal looks like a payment, so it's only known for one when nothing else explains it. Its
   // entry may have been matched by then, so the two are set aside, and the matching starts again.
-  var reversals = List<List<Size>>()
   loop {
     var matcher = Matcher(entries)
     matcher.set_aside(reversals)
-    matcher.match_all(options)
+    matcher.match_all(known, options)
     var overlooked = matcher.stale_bridges()
     if overlooked.is_empty() { overlooked = matcher.rebookings() }
     if overlooked.is_empty() { overlooked = matcher.reversed_moves() }
     if overlooked.is_empty() { overlooked = matcher.posted_moves() }
-    var canceled: List<List<Size>> = overlooked.map(((entry, reversal)) => [entry, reversal])
+    var canceled = as_lists(overlooked)
     if canceled.is_empty() and options.batches { canceled = matcher.moves_reversed_as_batches() }
-    if canceled.is_empty() {
-      verdicts = List.filled_by(entries.size, at => {
-        matcher.verdicts[at] else alone(at, entries[at], month_end, options.transit)
-      })
-
-      proof leftovers_join_no_match(entries, matcher.verdicts, verdicts)
-      return verdicts
-    }
-
+    if canceled.is_empty() { return matcher }
     reversals.append(canceled)
   }
 }
@@ -223,8 +250,13 @@ fn Matcher.set_aside(edit self, reversals: [List<Size>]) {
 
 // Stronger evidence is tried first, so that a coincidence of amounts can't take an entry from the
 // partner that its reference names.
-fn Matcher.match_all(edit self, options: Options) {
+fn Matcher.match_all(edit self, known: [Match], options: Options) {
   Options { window, batches, .. } = options
+  for Match { members, basis } in known {
+    // One of its entries may have been canceled since the match was found.
+    if members.all(at => @verdicts[at] is none) { @settle(members, basis, :timing) }
+  }
+
   @match_next_month()
   @match_reference_totals()
   @match_reference_and_amount()
@@ -260,6 +292,30 @@ fn Matcher.leftovers_by<K: Key + Copy>(self, key: fn(Entry) -> K?) -> Map<K, Lis
   }
 
   groups
+}
+
+// Returns the matches that have been made, apart from disputes and moves.
+fn Matcher.matches(self) -> List<Match> {
+  @by_date.group_by(at => @verdicts[at]).filter_map((found, members) => {
+    verdict = try found
+    if verdict.cause == :timing { Match { members, basis: verdict.basis } } else { none }
+  })
+}
+
+// One reference in one pair.
+data Topic { pair: Pair, reference_key: Text }
+
+fn Topic.of(entry: Entry) -> Topic {
+  Topic { pair: entry.pair, reference_key: entry.reference_key }
+}
+
+// Returns the references that have an entry up to month end which isn't agreed by then.
+fn Matcher.unsettled(self) -> Set<Topic> {
+  late = Set.of(@by_date.filter(at => @entries[at].is_late).map(at => @verdicts[at]))
+  Set.of(@by_date.filter_map(at => {
+    is_agreed = @verdicts[at]?.cause == :timing and not late.has(@verdicts[at])
+    if is_agreed or @entries[at].is_late { none } else { Topic.of(@entries[at]) }
+  }))
 }
 
 fn Matcher.settle(edit self, members: [Size], basis: Basis, cause: Cause) {
@@ -648,31 +704,4 @@ fn Matcher.rebookings_among(
   }
 
   found
-}
-
-// Returns the bridges of earlier months that have taken other entries' partners, each with its
-// reversal. A bridge is an entry on a month's last day that's taken back on the next. It shows that
-// it's in the way if one of the two is left over, or its books have leftovers like both.
-fn Matcher.stale_bridges(self) -> List<(Size, Size)> {
-  var awaiting = Map<(Booking, time.Date), List<Size>>(), bridges = List<(Size, Size)>()
-  for at in @by_date {
-    entry = @entries[at]
-    if entry.is_late or @verdicts[at]?.basis == :reversal { continue }
-    if entry.date.plus_days(1) is some(next) and next.day == 1 {
-      awaiting.get_or_insert((Booking.of(entry).reversed(), next), []).push(at)
-    } else if entry.date.day == 1 {
-      edit waiting = awaiting.get((Booking.of(entry), entry.date)) else continue
-      if waiting.pop() is some(bridge) { bridges.push((bridge, at)) }
-    }
-  }
-
-  if bridges.is_empty() { return [] }
-  leftovers = @leftovers_by(entry => if entry.is_late { none } else { amount_in_books(entry) })
-
-  bridges.filter(((bridge, reversal)) => {
-    Entry { pair, side, original, .. } = @entries[bridge]
-    @verdicts[bridge] is none
-      or @verdicts[reversal] is none
-      or (leftovers.has((pair, side, original)) and leftovers.has((pair, side, original.negated())))
-  })
 }

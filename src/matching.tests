@@ -801,3 +801,44 @@ test "under other sisters, batches are matched as in a plain model" (jottings: J
     expect (batch + [single]).any(at => matcher.verdicts[at] is not none)
   }
 }
+
+test "a posted bridge joins the match that it bridges, if it has that match's reference and gap" {
+  rows: List<Str> = ["US<DE 12-30 R -1 USD", "US<DE 12-30 R -2 USD", "DE>US 01-02 R -3 USD"]
+  expect matches(rows + ["US<DE 12-31 R 3 USD", "US<DE 01-01 R -3 USD"])
+    == "[0, 1, 2, 3, 4] bridge timing"
+  expect matches(rows + ["US<DE 12-31 X 3 USD", "US<DE 01-01 X -3 USD"])
+    == "[0, 1, 2] reference timing; [3, 4] reversal timing"
+}
+
+test "a payment on month end and the next day's fee aren't taken for a bridge" {
+  expect matches([
+    "DE>US 12-01 FEE 5 USD",
+    "DE>US 12-31 FEE -5 USD",
+    "US<DE 12-30 FEE -5 USD",
+    "US<DE 01-04 FEE 5 USD",
+    "DE>US 01-01 FEE 5 USD",
+  ]) == "[0, 3] reference timing; [1, 2] reference timing; [4] unmatched timing"
+}
+
+test "a posted bridge hides no rebooking" {
+  found = matches(
+    [
+      "US<DE 12-24 A 2 EUR",
+      "US<DE 12-24 A -2 EUR",
+      "US<DE 01-20 A 2 EUR",
+      "US<DE 12-01 A 1 USD",
+      "US<DE 12-24 A -2 USD",
+      "US<DE 12-31 A 2 USD",
+      "US<DE 12-31 A 3 USD",
+      "US<DE 01-01 A -2 USD",
+      "DE>US 11-20 A 2 USD",
+      "DE>US 12-01 A 2 USD",
+      "DE>US 01-01 A -2 USD",
+      "DE>US 12-24 A 1 EUR",
+      "DE>US 12-31 A 2 EUR",
+    ],
+    transit: 1,
+    window: 1,
+  )
+  expect found.starts_with("[0, 1] reversal timing")
+}

@@ -145,7 +145,7 @@ fn explanation(finding: Finding, group: Group) -> Text {
   match finding.basis {
     :amount_and_date => "{why} (matched by amount and date only)"
     :batch => "{why} (matched as a batch)"
-    :reference | :amount_alone | :reversal | :revaluation | :unmatched => why
+    :reference | :amount_alone | :bridge | :reversal | :revaluation | :unmatched => why
   }
 }
 
