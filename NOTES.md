@@ -1,7 +1,10 @@
 # Notes
 
 ## Open questions about the spec
-None.
+- **Is a negative entry on month end a posted draft or a payment, if it makes its reference agree and
+  the sister alone has that amount early next month?** The ledgers are the same either way. We take
+  it for a draft, since otherwise a posted month would get the same draft again. If it was a payment,
+  the grid isn't as if neither company had quoted it, and the mistake only shows at the next close.
 
 ## Rules that must always hold
 1. Every proposed entry balances exactly in its company's currency.
@@ -34,8 +37,13 @@ Matching:
 - Evidence is tried in this order: a reference's totals, a reference and an amount, a reference alone
   (a dispute), a reference and an amount under another sister, an amount and a date, a reversal in
   the same books, and an amount and a date under another sister.
+- A payment that only one company quotes (README.md) goes before all that. An entry quotes an
+  invoice if its pair has a positive entry under its reference and in its currency, other than a
+  bridge. That includes a line of a batch whose transfer quotes another line.
+- If the sister has the same amount under that reference, both quote it. Outside `--window`, that
+  gives way to an unquoted entry of the month that's inside it.
 - What both companies have booked next month under one reference, in the same amount or total, is
-  matched before all that. It's no evidence of timing, unless the month's own entries are still
+  matched before the rest. It's no evidence of timing, unless the month's own entries are still
   waiting for just that amount.
 - Last of all, equal amounts up to month end match at any distance if neither has a reference.
 - Among equal amounts the oldest are matched first, and the month's own before next month's.

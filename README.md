@@ -49,7 +49,8 @@ amounts like -1234.50.
   `book_amount` in the company's own, or blank if that's the same. Invoices are positive on both
   sides, and payments and credit notes are negative. Give all the entries that make up the balances,
   and those booked so far in the next month, which are the evidence of timing. Post drafts with
-  their references, so that later runs can match them.
+  their references, so that later runs can match them. Plain spaces in a reference are ignored, but a
+  no-break or full-width space makes it differ.
 
 ## The causes
 | Cause | What it means | What's drafted |
@@ -64,7 +65,7 @@ Rounding is what's left when each figure is rounded by itself to the group's cur
 
 ## Reversals and payments
 The ledgers don't say whether a negative entry is a reversal or a payment. If its entry is left over
-too, the two cancel. Otherwise it's taken for a payment, apart from last month's bridges and these
+too, the two cancel. Otherwise it's taken for a payment, apart from posted bridges and these
 two cases, in which it's dated up to month end and would be left without a partner:
 
 - **A rebooking** is a positive entry, then its exact opposite, then a new positive entry in any
@@ -83,7 +84,42 @@ next month, under another reference or not at all. Each pair's difference is sti
 causes and drafts may not be.
 
 Equal amounts are matched oldest first, so a missed monthly fee under one reference can pass for
-timing: the buyer's January entry is matched with the seller's December one.
+timing: the buyer's January entry is matched with the seller's December one. And a fee of several
+lines that's booked late can be one-sided, and not timing, once the next one is charged.
+
+## Payments that only one company quotes
+Say Paris books a payment under INV-1, and Berlin books it as PAY-7. If the two are dated within
+`--window`, they're matched before anything else, singly or, with `--batches`, as a batch. So the
+grid is as if neither had quoted the invoice, and the payment isn't taken for a correction of it.
+
+Where a third entry could as well be the payment's partner, the rule is that **a correction is the
+last choice**. That's a negative entry that brings the two companies' charges under its reference,
+up to month end, nearer to each other, or that's half of a bridge. Other entries go in the usual
+order: the same reference first, then the month's own, and then the oldest.
+
+Its limit is that the ledgers don't say which entries are corrections:
+- If one has no rival, it's taken for the partner of any leftover payment of its amount within
+  `--window`. The mistake that it put right then comes back, in place of that one-sided payment.
+- A real one isn't seen if the sister has as much in charges, as when the next fee is in transit.
+  It's then taken for the payment's other half.
+- An entry that looks like a posted draft or bridge, because it's dated on a month's last day, isn't
+  given to next month's single entry if its reference agrees with it there. An earlier month's bridge
+  is given to none. So a real payment on that day, of just the amount of a mistake under its invoice,
+  hides that mistake until the next close.
+
+## Running a month again
+Once a month's drafts are posted, it should have nothing to adjust. Every pair then agrees in every
+currency, but in these cases a second run still lists drafts, which offset each other:
+- A draft has the amount of an unrelated entry within `--window` of month end, such as next month's
+  payment or a line of a batch, or has the reference of an entry that was matched under another one.
+  The two are then matched, or are in dispute.
+- A draft is in a batch's own books and on its day, month end, and spoils its total.
+- Next month has another charge under the reference of a mistake, as with a monthly fee that was
+  disputed and booked late, or rebooked, or moved.
+- A real entry at month end is followed by its opposite the next day, as a payment is by the next
+  fee, so that they can't be told from a bridge and its reversal.
+- A one-sided entry was taken back, and another company has an entry and its opposite under that
+  reference and in that amount. Both are then moved.
 
 ## Batches
 Say Paris pays thirty invoices in one transfer, and Berlin books a line for each. `--batches`
@@ -153,7 +189,7 @@ The grid:
 The drafts:
 - Every draft's debits equal its credits, in its company's currency.
 - Once they're all posted, every pair agrees in every original currency. It isn't proved that a
-  later run then has nothing to adjust, and REVIEWS.md has cases in which it drafts more.
+  later run then has nothing to adjust, and [sometimes it drafts more](#running-a-month-again).
 - Each listed disagreement has one draft that closes it exactly, and there's no correction without
   one. A wrong sister is listed under two pairs, and one move closes both.
 - No draft for timing, a dispute or a one-sided entry is in the books that prevail. Such a draft's
@@ -178,6 +214,9 @@ The tolerance:
   passed over, is the Total line's Difference without the tolerance. Adding up those pairs for the
   line "Within the tolerance" is only tested.
 
+Of saving, it's proved that no file is saved before the check of what it holds has passed. That the
+check refuses a ledger, or anything else without the output's header, is only tested.
+
 Of reading, it's proved that an entry is left out of the balances exactly when it's dated after
 month end, and that its book amount is in its company's currency.
 
@@ -193,7 +232,11 @@ handed over to be printed or saved. So these are only tested:
   - an entry under a third company was taken back, or a third company booked and reversed one
   - an invoice was reversed and rebooked
   - last month's bridges have been posted, and each invoice is unpaid or paid in full, by itself and
-    within the month.
+    within the month
+  - a payment that only one company quoted is quoted by neither. The invoice may be corrected,
+    rebooked, bridged, moved, late or wrong, and the payment whole, part, in transit or in a batch.
+- That a posted month has nothing to adjust. Tests post the drafts for planted mistakes, for such
+  payments, and for entries that are matched across month end.
 - Batches: that each is matched whole, and with which entry. Tests compare that with a plain model,
   and plant transfers that are late or under the wrong sister.
 - The tolerance: that a pair that's passed over has nothing in the columns of those four causes, and
@@ -211,5 +254,7 @@ an error.
 
 A million entries took 3 seconds and 0.5 GB, or 15 seconds and 2.6 GB when none of them matched.
 With `--batches`, 1.5 million with batches of 2,000 lines took 5 seconds, and a million that didn't
-match took 18. Old bridges, rebookings and moves that were taken back each make the matching run
-again, so a run can take several times as long.
+match took 18. Bridges, rebookings, moves that were taken back and payments that only one company
+quotes can each make the matching run again, so a run can take several times as long. A million
+entries with such payments took 5 seconds, and 14 with bridges posted in pairs that still disagreed.
+Many old bridges or accruals of one amount can take minutes: 10,000 took 77 seconds.

@@ -4,7 +4,7 @@ import ./group { CompanyId }
 import ./ledger { Entry, Pair, Side }
 import ./money { Amount, Currency, Money }
 
-part batches, bridges, proofs/matches
+part batches, bridges, payments, proofs/matches
 
 // Why two companies disagree in the original currency. Exchange rates aren't among these, so no
 // mistake in pairing can blame them.
@@ -149,6 +149,13 @@ fn search(
     var matcher = Matcher(entries)
     matcher.set_aside(reversals)
     matcher.match_all(known, options)
+    payments = matcher.half_quoted_payments(options)
+    if not payments.is_empty() {
+      matcher = Matcher(entries)
+      matcher.set_aside(reversals)
+      matcher.match_all(copy known + payments, options)
+    }
+
     var overlooked = matcher.stale_bridges()
     if overlooked.is_empty() { overlooked = matcher.rebookings() }
     if overlooked.is_empty() { overlooked = matcher.reversed_moves() }

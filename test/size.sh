@@ -64,6 +64,24 @@ check "one invoice is rebooked over and over" '
   book(1, 0, "payable", "2026-12-10", "R", 90)
   book(1, 0, "payable", "2026-12-11", "R", -90)' 1
 
+check "every corrected invoice is paid, and only one company quotes it" '
+  if (n >= sales / 4) break
+  if (n == 0) book(0, 1, "receivable", "2026-12-10", "X", 1)
+  book(0, 1, "receivable", "2026-11-03", "R" n, 900)
+  book(1, 0, "payable", "2026-11-04", "R" n, 1000)
+  book(1, 0, "payable", "2026-11-30", "R" n, -100)
+  book(n % 2, 1 - n % 2, n % 2 ? "payable" : "receivable", "2026-12-15", "R" n, -900)
+  book(1 - n % 2, n % 2, n % 2 ? "receivable" : "payable", "2026-12-16", "P" n, -900)' 1
+
+check "every bridge for two lines is posted" '
+  if (n >= sales / 4) break
+  if (n == 0) book(0, 1, "receivable", "2026-12-10", "X", 1)
+  book(1, 0, "payable", "2026-12-30", "R" n, -100)
+  book(1, 0, "payable", "2026-12-30", "R" n, -200)
+  book(0, 1, "receivable", "2027-01-02", "R" n, -300)
+  book(1, 0, "payable", "2026-12-31", "R" n, 300)
+  book(1, 0, "payable", "2027-01-01", "R" n, -300)' 1
+
 # In these, a batch has 2,000 lines.
 check "each transfer pays a batch, and one in ten is in transit" '
   run = int(n / 2000); seller = run % 100; buyer = (seller + 1 + int(run / 100)) % 100
