@@ -1,10 +1,11 @@
 # Notes
 
 ## Open questions about the spec
-- **Is a negative entry on month end a posted draft or a payment, if it makes its reference agree and
-  the sister alone has that amount early next month?** The ledgers are the same either way. We take
-  it for a draft, since otherwise a posted month would get the same draft again. If it was a payment,
-  the grid isn't as if neither company had quoted it, and the mistake only shows at the next close.
+- **Is a negative entry on month end a posted draft or a payment, if it makes its reference agree
+  and the sister alone has that amount early next month?** The ledgers are the same either way. We
+  take it for a draft, since otherwise a posted month would get the same draft again. If it was a
+  payment, the grid isn't as if neither company had quoted it, and the mistake only shows at the
+  next close.
 
 ## Rules that must always hold
 1. Every proposed entry balances exactly in its company's currency.
@@ -54,8 +55,8 @@ Matching:
 - A wrong sister has two halves: the entry that names it, and what shows the right one. If either
   would leave its own reversal, dated up to month end, unmatched, those two cancel each other. That
   holds even if the entry under the wrong sister is next month's, so that no move is due yet.
-- An entry and its reversal, both dated up to month end, also cancel if each would be half of a wrong
-  sister whose other half is next month's. So a posted move isn't made again.
+- An entry and its reversal, both dated up to month end, also cancel if each would be half of a
+  wrong sister whose other half is next month's. So a posted move isn't made again.
 - In a rebooking (README.md), "the sister has no entry" looks at the same pair, at any date. Each
   opposite takes back the oldest entry of its amount that no earlier one has, and an entry that has
   been canceled that way, or as a bridge, is nobody's new entry.

@@ -49,8 +49,8 @@ amounts like -1234.50.
   `book_amount` in the company's own, or blank if that's the same. Invoices are positive on both
   sides, and payments and credit notes are negative. Give all the entries that make up the balances,
   and those booked so far in the next month, which are the evidence of timing. Post drafts with
-  their references, so that later runs can match them. Plain spaces in a reference are ignored, but a
-  no-break or full-width space makes it differ.
+  their references, so that later runs can match them. Plain spaces in a reference are ignored, but
+  a no-break or full-width space makes it differ.
 
 ## The causes
 | Cause | What it means | What's drafted |
@@ -103,9 +103,9 @@ Its limit is that the ledgers don't say which entries are corrections:
 - A real one isn't seen if the sister has as much in charges, as when the next fee is in transit.
   It's then taken for the payment's other half.
 - An entry that looks like a posted draft or bridge, because it's dated on a month's last day, isn't
-  given to next month's single entry if its reference agrees with it there. An earlier month's bridge
-  is given to none. So a real payment on that day, of just the amount of a mistake under its invoice,
-  hides that mistake until the next close.
+  given to next month's single entry if its reference agrees with it there. An earlier month's
+  bridge is given to none. So a real payment on that day, of just the amount of a mistake under its
+  invoice, hides that mistake until the next close.
 
 ## Running a month again
 Once a month's drafts are posted, it should have nothing to adjust. Every pair then agrees in every

@@ -1,4 +1,7 @@
 # Reviews
+Each review describes the commit that it names. Since then, bugs 1, 2, 4 and 5 have been mended,
+`--tolerance` keeps every pair that has a disagreement, and an output can't replace a ledger. The
+other findings stand, and README.md gives bugs 3, 6 and 7 as limits.
 
 ## 2027-01-09, of bc211cb
 Three bugs. In each, the pairs' differences are right, and no proved claim is broken.
