@@ -1,12 +1,5 @@
 # Notes
 
-## Open questions about the spec
-- **Is a negative entry on month end a posted draft or a payment, if it makes its reference agree
-  and the sister alone has that amount early next month?** The ledgers are the same either way. We
-  take it for a draft, since otherwise a posted month would get the same draft again. If it was a
-  payment, the grid isn't as if neither company had quoted it, and the mistake only shows at the
-  next close.
-
 ## Rules that must always hold
 1. Every proposed entry balances exactly in its company's currency.
 2. The causes listed for a pair add up to that pair's full difference.
