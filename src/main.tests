@@ -3,19 +3,49 @@ import csv
 import server/scenarios { CommandResult, read_file, read_file_bytes, run_command, write_file }
 import ./fixtures
 
-fn with_ledger(rows: [Str], scene: fn()) {
+// What a run finds in the files "companies", "rates" and "ledger.csv".
+data Books { companies: Text, rates: Text, ledger: Text }
+
+// The fixtures' group, with short rows as in `fixtures.row`.
+fn sample_books(rows: [Str]) -> Books {
+  Books {
+    companies: fixtures.companies,
+    rates: fixtures.rates,
+    ledger: fixtures.header + rows.map(short => fixtures.row(short)).join("\n"),
+  }
+}
+
+// Berlin, Paris and Boston, with rows as they're written in the files.
+fn city_books(rows: [Str], rates: [Str] = ["2026-12-31,USD,0.92"]) -> Books {
+  Books {
+    companies: "company,currency\nBerlin,EUR\nParis,EUR\nBoston,USD\n",
+    rates: "date,currency,rate\n{rates.join("\n")}\n",
+    ledger: "{fixtures.header}{rows.join("\n")}\n",
+  }
+}
+
+fn with_books(books: Books, scene: fn()) {
   scenarios.run(main, autostart: false, () => {
-    write_file("companies", fixtures.companies)
-    write_file("rates", fixtures.rates)
-    write_file("ledger", fixtures.header + rows.map(short => fixtures.row(short)).join("\n"))
+    write_file("companies", books.companies)
+    write_file("rates", books.rates)
+    write_file("ledger.csv", books.ledger)
     scene()
   })
 }
 
-const tables = "--currency EUR --companies companies --rates rates"
+// Runs the command, inside `with_books`. `arguments` are the ledgers and any other options.
+fn run_close(
+  arguments: Str,
+  rule: Str = "seller",
+  month: Str = "2026-12",
+  currency: Str = "EUR",
+) -> CommandResult {
+  files = "--companies companies --rates rates"
+  run_command("--month {month} --currency {currency} {files} --prevails {rule} {arguments}")
+}
 
-fn reconcile(arguments: Str, rule: Str = "seller") -> CommandResult {
-  run_command("--month 2026-12 {tables} --prevails {rule} {arguments}")
+fn reported(exit_code: u8, report: Str) -> CommandResult {
+  CommandResult { exit_code, stdout: "{report}\n" }
 }
 
 fn refused(message: Str) -> CommandResult {
@@ -28,8 +58,8 @@ fn saved_rows(name: Str) -> List<Text> {
 }
 
 test "books that agree exit with 0" with scenarios {
-  with_ledger(["DE>US 12-01 A 100 USD 90", "US<DE 12-01 A 100 USD"], () => {
-    expect reconcile("ledger") == CommandResult {
+  with_books(sample_books(["DE>US 12-01 A 100 USD 90", "US<DE 12-01 A 100 USD"]), () => {
+    expect run_close("ledger.csv") == CommandResult {
       stdout: "Sister company balances at 2026-12-31\nPairs that disagree: 0 of 1\n\nNothing to adjust.\n",
     }
   })
@@ -44,8 +74,8 @@ test "the grid has a row for each pair that disagrees, and a total" with scenari
     "DE>FR 12-01 C 5 EUR",
     "FR<DE 12-01 C 5 EUR",
   ]
-  with_ledger(rows, () => {
-    result = reconcile("ledger")
+  with_books(sample_books(rows), () => {
+    result = run_close("ledger.csv")
     expect result.exit_code == 1
     expect result.stdout.lines()[1..8].join("\n") == """
       Pairs that disagree: 2 of 3
@@ -60,52 +90,51 @@ test "the grid has a row for each pair that disagrees, and a total" with scenari
 }
 
 test "bad input exits with 2, and prints no report" with scenarios {
-  with_ledger(["DE>US 12-01 A 100 USD 90", "US<XX 12-01 A 100 USD"], () => {
-    expect reconcile("ledger") == refused(`ledger:3: "XX" isn't in the list of companies`)
-    expect reconcile("absent") == refused("absent: no such file or folder")
-    expect reconcile("ledger ./ledger") == refused("./ledger is given twice")
-    expect reconcile("ledger --window -1").exit_code == 2
-    expect reconcile("ledger", rule: "nobody").exit_code == 2
-    expect run_command("--month 9999-12 {tables} --prevails seller ledger").stderr
-      .contains("has no next month")
-    expect reconcile("").exit_code == 2
+  with_books(sample_books(["DE>US 12-01 A 100 USD 90", "US<XX 12-01 A 100 USD"]), () => {
+    expect run_close("ledger.csv") == refused(`ledger.csv:3: "XX" isn't in the list of companies`)
+    expect run_close("absent") == refused("absent: no such file or folder")
+    expect run_close("ledger.csv ./ledger.csv") == refused("./ledger.csv is given twice")
+    expect run_close("ledger.csv --window -1").exit_code == 2
+    expect run_close("ledger.csv", rule: "nobody").exit_code == 2
+    expect run_close("ledger.csv", month: "9999-12").stderr.contains("has no next month")
+    expect run_close("").exit_code == 2
   })
 }
 
 test "a file in another encoding is refused with its line" with scenarios {
-  with_ledger(["DE>FR 12-01 A 5 EUR"], () => {
-    file = each("ledger", "rates", "companies")
+  with_books(sample_books(["DE>FR 12-01 A 5 EUR"]), () => {
+    file = each("ledger.csv", "rates", "companies")
     first_lines = (read_file(file) else "").lines()[..2].join("\r\n")
     latin1: List<u8> = ['M', 0xfc, 'l', 'l', 'e', 'r']
     write_file(file, concat([first_lines, "\r\n", latin1, "\r\n"]))
-    expect reconcile("ledger --journal out") == refused("{file}:3: the line isn't UTF-8 text")
+    expect run_close("ledger.csv --journal out") == refused("{file}:3: the line isn't UTF-8 text")
     expect read_file("out") is none
   })
 }
 
 test "a mistake in the last ledger leaves the saved files as they were" with scenarios {
-  with_ledger(["DE>FR 12-01 A 5 EUR"], () => {
+  with_books(sample_books(["DE>FR 12-01 A 5 EUR"]), () => {
     write_file("second", "{fixtures.header}\n{fixtures.row("FR<DE 12-01 A 5.001 EUR")}")
     for output in ["journal", "matches"] { write_file("{output}", "last month's") }
-    expect reconcile("ledger second --journal journal --matches matches")
+    expect run_close("ledger.csv second --journal journal --matches matches")
       == refused(`second:3: "5.001" isn't an amount of EUR such as -1234.56`)
     expect read_file("journal") == "last month's" and read_file("matches") == "last month's"
   })
 }
 
 test "a pair whose mistakes offset each other still disagrees" with scenarios {
-  with_ledger(["DE>FR 12-01 A 5 EUR", "FR<DE 12-30 - 5 EUR"], () => {
-    result = reconcile("ledger")
+  with_books(sample_books(["DE>FR 12-01 A 5 EUR", "FR<DE 12-30 - 5 EUR"]), () => {
+    result = run_close("ledger.csv")
     expect result.exit_code == 1
     expect result.stdout.contains("-5.00 EUR  Only FR has booked it\n")
-    expect result.stdout.contains("FR: 5.00 EUR on 2026-12-30, no reference (ledger:3)\n")
+    expect result.stdout.contains("FR: 5.00 EUR on 2026-12-30, no reference (ledger.csv:3)\n")
   })
 }
 
 test "--window and --transit change what's taken as a match" with scenarios {
-  with_ledger(["DE>FR 12-01 A 5 EUR", "FR<DE 12-30 - 5 EUR"], () => {
-    expect reconcile("ledger --window 29").exit_code == 0
-    expect reconcile("ledger --transit 2").stdout.contains("-5.00 EUR  Taken to be in transit")
+  with_books(sample_books(["DE>FR 12-01 A 5 EUR", "FR<DE 12-30 - 5 EUR"]), () => {
+    expect run_close("ledger.csv --window 29").exit_code == 0
+    expect run_close("ledger.csv --transit 2").stdout.contains("-5.00 EUR  Taken to be in transit")
   })
 }
 
@@ -116,28 +145,26 @@ test "unless it's told otherwise, the window is 10 days and nothing is in transi
     "DE>FR 12-20 C 7 EUR",
     "FR<DE 12-31 D 7 EUR",
   ]
-  with_ledger(rows, () => {
-    expect reconcile("ledger --matches out").exit_code == 1
+  with_books(sample_books(rows), () => {
+    expect run_close("ledger.csv --matches out").exit_code == 1
     expect saved_rows("out")[1..].map(row => row.split(',').list()[2].text())
       == ["agreed", "agreed", "one_sided", "one_sided"]
   })
 }
 
 test "a difference that's finer than the books can hold exits with 0" with scenarios {
-  with_ledger(
-    [
-      "DE>JP 12-01 A 0.01 USD 0.01",
-      "JP<DE 12-01 A 0.01 USD 1",
-      "DE>JP 12-01 B 1 JPY 0.01",
-      "JP<DE 12-01 B 1 JPY",
-    ],
-    () => {
-      result = reconcile("ledger")
-      expect result.exit_code == 0
-      expect result.stdout.contains("Pairs that disagree: 1 of 1")
-      expect result.stdout.ends_with("Nothing to adjust.\n")
-    },
-  )
+  rows = [
+    "DE>JP 12-01 A 0.01 USD 0.01",
+    "JP<DE 12-01 A 0.01 USD 1",
+    "DE>JP 12-01 B 1 JPY 0.01",
+    "JP<DE 12-01 B 1 JPY",
+  ]
+  with_books(sample_books(rows), () => {
+    result = run_close("ledger.csv")
+    expect result.exit_code == 0
+    expect result.stdout.contains("Pairs that disagree: 1 of 1")
+    expect result.stdout.ends_with("Nothing to adjust.\n")
+  })
 }
 
 test "the report says on what evidence a gap is timing" with scenarios {
@@ -149,24 +176,24 @@ test "the report says on what evidence a gap is timing" with scenarios {
     ),
     ("DE>FR 01-02 A -5 EUR", "Reversed after month end"),
   )
-  with_ledger(["DE>FR 12-30 A 5 EUR", second], () => {
-    expect reconcile("ledger").stdout.contains("5.00 EUR  {why}\n")
+  with_books(sample_books(["DE>FR 12-30 A 5 EUR", second]), () => {
+    expect run_close("ledger.csv").stdout.contains("5.00 EUR  {why}\n")
   })
 }
 
 test "no name or reference can send the terminal a control character" with scenarios {
-  with_ledger([], () => {
+  with_books(sample_books([]), () => {
     write_file("companies", "company,currency\nDE,EUR\n\u{1b}[2J,EUR\n")
-    write_file("ledger", "{fixtures.header}DE,\u{1b}[2J,payable,2026-12-01,\u{1b}[2J,EUR,5,")
-    result = reconcile("ledger")
+    write_file("ledger.csv", "{fixtures.header}DE,\u{1b}[2J,payable,2026-12-01,\u{1b}[2J,EUR,5,")
+    result = run_close("ledger.csv")
     expect result.exit_code == 1 and result.stdout.contains("Warning: ")
     expect not result.stdout.contains("\u{1b}")
   })
 }
 
 test "what --transit bridges is reversed on the next day" with scenarios {
-  with_ledger(["DE>US 12-31 A 100 EUR"], () => {
-    expect reconcile("ledger --transit 1 --journal out").exit_code == 1
+  with_books(sample_books(["DE>US 12-31 A 100 EUR"]), () => {
+    expect run_close("ledger.csv --transit 1 --journal out").exit_code == 1
     expect saved_rows("out")[1..] == [
       "1,2026-12-31,US,Intercompany payable,DE,USD,,111.11,EUR,-100.00,A,Bridge month end",
       "1,2026-12-31,US,In transit,DE,USD,111.11,,EUR,100.00,A,Bridge month end",
@@ -177,8 +204,8 @@ test "what --transit bridges is reversed on the next day" with scenarios {
 }
 
 test "the journal is saved as CSV, in which no reference can run as a formula" with scenarios {
-  with_ledger(["JP>DE 12-01 =A 100 USD 14682", "DE<JP 12-01 =A 90 USD 81"], () => {
-    expect reconcile("ledger --journal out", rule: "buyer").exit_code == 1
+  with_books(sample_books(["JP>DE 12-01 =A 100 USD 14682", "DE<JP 12-01 =A 90 USD 81"]), () => {
+    expect run_close("ledger.csv --journal out", rule: "buyer").exit_code == 1
     expect saved_rows("out")[1..] == [
       "1,2026-12-31,JP,Intercompany receivable,DE,JPY,,1468,USD,-10.00,'=A,Take the prevailing amount",
       "1,2026-12-31,JP,Intercompany suspense,DE,JPY,1468,,USD,10.00,'=A,Take the prevailing amount",
@@ -187,19 +214,19 @@ test "the journal is saved as CSV, in which no reference can run as a formula" w
 }
 
 test "the journal never replaces an input, and bad input leaves none" with scenarios {
-  with_ledger(["DE>FR 12-01 A 5.001 EUR"], () => {
-    for input in ["ledger", "rates", "companies"] {
-      expect reconcile("ledger --journal ./{input}") == refused("./{input} is given twice")
+  with_books(sample_books(["DE>FR 12-01 A 5.001 EUR"]), () => {
+    for input in ["ledger.csv", "rates", "companies"] {
+      expect run_close("ledger.csv --journal ./{input}") == refused("./{input} is given twice")
     }
 
-    expect reconcile("ledger --journal out").exit_code == 2
+    expect run_close("ledger.csv --journal out").exit_code == 2
     expect read_file("out") is none
   })
 }
 
 test "a warning comes before the figures that it casts doubt on" with scenarios {
-  with_ledger(["DE>FR 12-01 A 5 EUR"], () => {
-    expect reconcile("ledger").stdout.lines()[2].starts_with("Warning: FR has no entries")
+  with_books(sample_books(["DE>FR 12-01 A 5 EUR"]), () => {
+    expect run_close("ledger.csv").stdout.lines()[2].starts_with("Warning: FR has no entries")
   })
 }
 
@@ -211,58 +238,39 @@ test "the audit trail has every entry, and says how it was matched" with scenari
     "FR<DE 01-02 B 8 EUR",
     "FR<DE 01-03 C 1 EUR",
   ]
-  with_ledger(rows, () => {
-    expect reconcile("ledger --matches out").exit_code == 1
+  with_books(sample_books(rows), () => {
+    expect run_close("ledger.csv --matches out").exit_code == 1
     expect (read_file("out") else "").lines()[1..] == [
-      "1,amount_and_date,agreed,DE,FR,receivable,2026-12-01,A,EUR,5.00,ledger:2",
-      "2,reference,timing disputed,DE,FR,receivable,2026-12-31,B,EUR,9.00,ledger:3",
-      "1,amount_and_date,agreed,FR,DE,payable,2026-12-02,X,EUR,5.00,ledger:4",
-      "2,reference,timing disputed,FR,DE,payable,2027-01-02,B,EUR,8.00,ledger:5",
-      "5,unmatched,next_month,FR,DE,payable,2027-01-03,C,EUR,1.00,ledger:6",
+      "1,amount_and_date,agreed,DE,FR,receivable,2026-12-01,A,EUR,5.00,ledger.csv:2",
+      "2,reference,timing disputed,DE,FR,receivable,2026-12-31,B,EUR,9.00,ledger.csv:3",
+      "1,amount_and_date,agreed,FR,DE,payable,2026-12-02,X,EUR,5.00,ledger.csv:4",
+      "2,reference,timing disputed,FR,DE,payable,2027-01-02,B,EUR,8.00,ledger.csv:5",
+      "5,unmatched,next_month,FR,DE,payable,2027-01-03,C,EUR,1.00,ledger.csv:6",
     ]
   })
 }
 
 test "the audit trail replaces neither an input nor the journal" with scenarios {
-  with_ledger([], () => {
-    expect reconcile("ledger --matches ledger") == refused("ledger is given twice")
-    expect reconcile("ledger --journal new --matches ./new") == refused("./new is given twice")
+  with_books(sample_books([]), () => {
+    expect run_close("ledger.csv --matches ledger.csv") == refused("ledger.csv is given twice")
+    expect run_close("ledger.csv --journal new --matches ./new") == refused("./new is given twice")
     expect (read_file("new") else "").starts_with("entry,date,")
   })
 }
 
 test "two ditto marks don't hide the rows between them" with scenarios {
   rows = [`DE>FR 12-01 " 100 EUR`, "DE>FR 12-02 B 7 EUR", `DE>FR 12-03 " 50 EUR`]
-  with_ledger([rows[0], rows[1], rows[2], "FR<DE 12-01 - 50 EUR"], () => {
-    expect reconcile("ledger")
-      == refused("ledger:2: a quote that opens here takes in other rows, so it may be a stray one")
+  with_books(sample_books([rows[0], rows[1], rows[2], "FR<DE 12-01 - 50 EUR"]), () => {
+    expect run_close("ledger.csv") == refused(
+      "ledger.csv:2: a quote that opens here takes in other rows, so it may be a stray one"
+    )
   })
 }
 
 test "a late entry under the wrong sister isn't said to close the gap" with scenarios {
-  with_ledger(["DE>FR 12-30 A 5 EUR", "FR<JP 01-02 A 5 EUR"], () => {
-    expect reconcile("ledger").stdout
+  with_books(sample_books(["DE>FR 12-30 A 5 EUR", "FR<JP 01-02 A 5 EUR"]), () => {
+    expect run_close("ledger.csv").stdout
       .contains("Timing    5.00 EUR  Booked after month end, but FR named JP in place of DE\n")
-  })
-}
-
-// Closes a month for Berlin, Paris and Boston, and compares all that's printed.
-fn expect_report(
-  rows: [Str],
-  options: Str,
-  exit_code: u8,
-  report: Str,
-  rates: [Str] = ["2026-12-31,USD,0.92"],
-  month: Str = "2026-12",
-  currency: Str = "EUR",
-) {
-  scenarios.run(main, autostart: false, () => {
-    write_file("companies", "company,currency\nBerlin,EUR\nParis,EUR\nBoston,USD\n")
-    write_file("rates", "date,currency,rate\n{rates.join("\n")}\n")
-    write_file("ledger.csv", "{fixtures.header}{rows.join("\n")}\n")
-    files = "--companies companies --rates rates ledger.csv"
-    expect run_command("--month {month} --currency {currency} {options} {files}")
-      == CommandResult { exit_code, stdout: "{report}\n" }
   })
 }
 
@@ -294,7 +302,7 @@ test "an invoice that a bystander booked and reversed stays with the sister that
         1  2026-12-31  Paris    Intercompany payable   Berlin          92.00  EUR  Follow the prevailing books
                                 Intercompany suspense  Berlin  92.00          EUR    92.00 EUR, INV-5
     """
-  expect_report(rows, "--prevails seller", 1, report)
+  with_books(city_books(rows), () => { expect run_close("ledger.csv") == reported(1, report) })
 }
 
 test "an invoice that's reversed and rebooked is one dispute" with scenarios {
@@ -324,7 +332,7 @@ test "an invoice that's reversed and rebooked is one dispute" with scenarios {
         1  2026-12-31  Paris    Intercompany payable   Berlin           5.00  EUR  Take the prevailing amount
                                 Intercompany suspense  Berlin   5.00          EUR    5.00 EUR, INV-1
     """
-  expect_report(rows, "--prevails seller", 1, report)
+  with_books(city_books(rows), () => { expect run_close("ledger.csv") == reported(1, report) })
 }
 
 test "a rebooking is one dispute even if the sister has the first amount" with scenarios {
@@ -354,7 +362,9 @@ test "a rebooking is one dispute even if the sister has the first amount" with s
         1  2026-12-31  Berlin   Intercompany receivable  Paris   50.00          EUR  Take the prevailing amount
                                 Intercompany suspense    Paris           50.00  EUR    50.00 EUR, inv2
     """
-  expect_report(rows, "--prevails buyer", 1, report)
+  with_books(city_books(rows), () => {
+    expect run_close("ledger.csv", rule: "buyer") == reported(1, report)
+  })
 }
 
 test "an invoice may be rebooked in another currency" with scenarios {
@@ -384,7 +394,7 @@ test "an invoice may be rebooked in another currency" with scenarios {
         1  2026-12-31  Boston   Intercompany payable   Berlin           8.70  USD  Take the prevailing amount
                                 Intercompany suspense  Berlin   8.70          USD    8.00 EUR, INV-3
     """
-  expect_report(rows, "--prevails seller", 1, report)
+  with_books(city_books(rows), () => { expect run_close("ledger.csv") == reported(1, report) })
 }
 
 test "a payment with a partner, or before a fee that the sister has, is no reversal"
@@ -422,7 +432,9 @@ test "a payment with a partner, or before a fee that the sister has, is no rever
         2  2027-01-01  Paris    Intercompany payable  Berlin  300.00          EUR  Reverse the month-end bridge
                                 In transit            Berlin          300.00  EUR    300.00 EUR, FEE
     """
-  expect_report(rows, "--prevails seller --transit 3", 1, report)
+  with_books(city_books(rows), () => {
+    expect run_close("ledger.csv --transit 3") == reported(1, report)
+  })
 }
 
 test "a mistyped year still counts as timing, below each kind of doubt" with scenarios {
@@ -460,7 +472,9 @@ test "a mistyped year still counts as timing, below each kind of doubt" with sce
         2  2027-01-01  Paris    Intercompany payable  Berlin  100.00          EUR  Reverse the month-end bridge
                                 In transit            Berlin          100.00  EUR    100.00 EUR, INV-7
     """
-  expect_report(rows, "--prevails seller", 1, report, rates)
+  with_books(city_books(rows, rates), () => {
+    expect run_close("ledger.csv") == reported(1, report)
+  })
 }
 
 test "an early rate gets a warning if its currency is used, and the exit code stays 0"
@@ -483,17 +497,19 @@ test "an early rate gets a warning if its currency is used, and the exit code st
 
     Nothing to adjust.
     """
-  expect_report(rows, "--prevails seller", 0, report, rates)
+  with_books(city_books(rows, rates), () => {
+    expect run_close("ledger.csv") == reported(0, report)
+  })
 }
 
 test "a warning changes no figure, draft or exit code" with scenarios {
   booked = each("90", "95")
   rows = ["DE>US 12-01 A 100 USD {booked}", "US<DE 12-01 A 100 USD", "DE>US 01-15 B 5 EUR"]
-  with_ledger([rows[0], rows[1], rows[2]], () => {
-    plain = reconcile("ledger --journal plain")
+  with_books(sample_books([rows[0], rows[1], rows[2]]), () => {
+    plain = run_close("ledger.csv --journal plain")
     write_file("rates", fixtures.rates.replace("12-31", "12-01"))
-    write_file("ledger", (read_file("ledger") else "").replace("2027-01-15", "2062-01-15"))
-    warned = reconcile("ledger --journal warned")
+    write_file("ledger.csv", (read_file("ledger.csv") else "").replace("2027-01-15", "2062-01-15"))
+    warned = run_close("ledger.csv --journal warned")
 
     lines = warned.stdout.lines()
     expect lines[2..5].all(line => line.starts_with("Warning: "))
@@ -504,10 +520,11 @@ test "a warning changes no figure, draft or exit code" with scenarios {
 }
 
 test "a foreign entry with no book amount is refused by that column's name" with scenarios {
-  with_ledger([], () => {
-    write_file("ledger", "{fixtures.header}DE,US,receivable,2026-12-01,INV-12,USD,100.00,\n")
-    expect reconcile("ledger")
-      == refused("ledger:2: book_amount is blank, but the entry is in USD and the books are in EUR")
+  with_books(sample_books([]), () => {
+    write_file("ledger.csv", "{fixtures.header}DE,US,receivable,2026-12-01,INV-12,USD,100.00,\n")
+    expect run_close("ledger.csv") == refused(
+      "ledger.csv:2: book_amount is blank, but the entry is in USD and the books are in EUR"
+    )
   })
 }
 
@@ -526,7 +543,7 @@ test "a bystander's reversed invoice cancels, though the seller only books it ne
 
     Nothing to adjust.
     """
-  expect_report(rows, "--prevails seller", 0, report)
+  with_books(city_books(rows), () => { expect run_close("ledger.csv") == reported(0, report) })
 }
 
 test "a batch is bridged once, under its first reference, and is saved as one match"
@@ -537,8 +554,8 @@ test "a batch is bridged once, under its first reference, and is saved as one ma
     "DE>FR 01-20 A -7 EUR",
     "FR<DE 12-30 A -4 EUR",
   ]
-  with_ledger(rows, () => {
-    expect reconcile("ledger --batches --journal journal --matches matches").stdout
+  with_books(sample_books(rows), () => {
+    expect run_close("ledger.csv --batches --journal journal --matches matches").stdout
       .contains("7.00 EUR  Entries dated after month end close the gap (matched as a batch)\n")
     expect saved_rows("journal")[1..].filter(row => row.contains("payable")) == [
       "1,2026-12-31,FR,Intercompany payable,DE,EUR,,7.00,EUR,-7.00,B,Bridge month end",
@@ -576,7 +593,9 @@ test "a transfer is matched with the invoices that it pays, net of credit notes"
 
     Nothing to adjust.
     """
-  expect_report(rows, "--prevails seller --batches", 0, report)
+  with_books(city_books(rows), () => {
+    expect run_close("ledger.csv --batches") == reported(0, report)
+  })
 }
 
 test "a transfer in transit is one timing disagreement" with scenarios {
@@ -613,7 +632,9 @@ test "a transfer in transit is one timing disagreement" with scenarios {
         2  2027-01-01  Boston   Intercompany payable  Berlin  3,500.00            USD  Reverse the month-end bridge
                                 In transit            Berlin            3,500.00  USD    3,500.00 USD, WIRE-7
     """
-  expect_report(rows, "--prevails seller --batches", 1, report)
+  with_books(city_books(rows), () => {
+    expect run_close("ledger.csv --batches") == reported(1, report)
+  })
 }
 
 test "a batch in transit is bridged under its first reference" with scenarios {
@@ -651,7 +672,9 @@ test "a batch in transit is bridged under its first reference" with scenarios {
         2  2027-01-01  Paris    Intercompany payable  Berlin  300.00          EUR  Reverse the month-end bridge
                                 In transit            Berlin          300.00  EUR    300.00 EUR, A2
     """
-  expect_report(rows, "--prevails seller --batches", 1, report)
+  with_books(city_books(rows), () => {
+    expect run_close("ledger.csv --batches") == reported(1, report)
+  })
 }
 
 test "last month's bridge doesn't keep a transfer from its batch" with scenarios {
@@ -674,14 +697,9 @@ test "last month's bridge doesn't keep a transfer from its batch" with scenarios
 
     Nothing to adjust.
     """
-  expect_report(
-    rows,
-    "--prevails buyer --batches",
-    0,
-    report,
-    ["2027-01-31,USD,0.92"],
-    month: "2027-01",
-  )
+  with_books(city_books(rows, ["2027-01-31,USD,0.92"]), () => {
+    expect run_close("ledger.csv --batches", rule: "buyer", month: "2027-01") == reported(0, report)
+  })
 }
 
 test "a transfer that's a cent short, or outside the window, stays one-sided" with scenarios {
@@ -739,12 +757,15 @@ test "a transfer that's a cent short, or outside the window, stays one-sided" wi
         6  2026-12-31  Paris    Intercompany payable   Berlin  200.00          EUR  Follow the prevailing books
                                 Intercompany suspense  Berlin          200.00  EUR    200.00 EUR, A2
     """
-  expect_report(rows, "--prevails seller --batches --window 3", 1, report)
+  with_books(city_books(rows), () => {
+    expect run_close("ledger.csv --batches --window 3") == reported(1, report)
+  })
 }
 
 test "a batch that's taken back next month reads like any reversal" with scenarios {
-  with_ledger(["FR<DE 12-30 A 1 EUR", "FR<DE 12-30 B 2 EUR", "FR<DE 01-20 B -3 EUR"], () => {
-    expect reconcile("ledger --batches --matches out").stdout
+  rows = ["FR<DE 12-30 A 1 EUR", "FR<DE 12-30 B 2 EUR", "FR<DE 01-20 B -3 EUR"]
+  with_books(sample_books(rows), () => {
+    expect run_close("ledger.csv --batches --matches out").stdout
       .contains("-3.00 EUR  Reversed after month end\n")
     expect saved_rows("out")[1..].count(row => row.starts_with("3,reversal,timing,")) == 3
   })
@@ -770,7 +791,9 @@ test "a posted bridge finds its batch" with scenarios {
 
     Nothing to adjust.
     """
-  expect_report(rows, "--prevails seller --batches", 0, report)
+  with_books(city_books(rows), () => {
+    expect run_close("ledger.csv --batches") == reported(0, report)
+  })
 }
 
 test "a move's new line and its bridge take the reference of next month's batch" with scenarios {
@@ -780,8 +803,8 @@ test "a move's new line and its bridge take the reference of next month's batch"
     "FR<JP 12-30 X -7 EUR",
     "DE>FR 01-02 A -4 EUR",
   ]
-  with_ledger(rows, () => {
-    printed = reconcile("ledger --batches --journal journal --matches matches").stdout
+  with_books(sample_books(rows), () => {
+    printed = run_close("ledger.csv --batches --journal journal --matches matches").stdout
     expect printed.count("FR named JP in place of DE (matched as a batch)\n") == 2
     expect printed.count("Entries dated after month end close the gap (matched as a batch)\n") == 1
     expect saved_rows("journal")[1..].filter(row => row.contains("payable")) == [
@@ -795,8 +818,9 @@ test "a move's new line and its bridge take the reference of next month's batch"
 }
 
 test "next month's transfer under the wrong sister is timing for now" with scenarios {
-  with_ledger(["DE>FR 12-30 A -1 EUR", "DE>FR 12-30 B -2 EUR", "FR<JP 01-02 X -3 EUR"], () => {
-    printed = reconcile("ledger --batches").stdout
+  rows = ["DE>FR 12-30 A -1 EUR", "DE>FR 12-30 B -2 EUR", "FR<JP 01-02 X -3 EUR"]
+  with_books(sample_books(rows), () => {
+    printed = run_close("ledger.csv --batches").stdout
     expect printed.contains(
       "-3.00 EUR  Booked after month end, but FR named JP in place of DE (matched as a batch)\n"
     )
@@ -844,7 +868,9 @@ test "a transfer under the wrong sister is moved to its batch" with scenarios {
         1  2026-12-31  Paris    Intercompany payable  Boston          300.00  EUR  Move to the right sister
                                 Intercompany payable  Berlin  300.00          EUR    300.00 EUR, PAY-1
     """
-  expect_report(rows, "--prevails seller --batches", 1, report)
+  with_books(city_books(rows), () => {
+    expect run_close("ledger.csv --batches") == reported(1, report)
+  })
 }
 
 test "a pair within the tolerance has no row and no draft" with scenarios {
@@ -859,7 +885,9 @@ test "a pair within the tolerance has no row and no draft" with scenarios {
 
     Nothing to adjust.
     """
-  expect_report(rows, "--prevails seller --tolerance 5", 0, report)
+  with_books(city_books(rows), () => {
+    expect run_close("ledger.csv --tolerance 5") == reported(0, report)
+  })
 }
 
 test "the tolerance holds either way, and not a cent beyond" with scenarios {
@@ -886,7 +914,9 @@ test "the tolerance holds either way, and not a cent beyond" with scenarios {
         1  2026-12-31  Paris    Intercompany receivable  Boston           5.01  EUR  Revalue to the closing rate
                                 Exchange gain or loss    Boston   5.01          EUR    the balance in USD
     """
-  expect_report(rows, "--prevails seller --tolerance 5.00", 1, report)
+  with_books(city_books(rows), () => {
+    expect run_close("ledger.csv --tolerance 5.00") == reported(1, report)
+  })
 }
 
 test "other pairs keep their small drafts, and the tolerance comes before a warning"
@@ -921,7 +951,9 @@ test "other pairs keep their small drafts, and the tolerance comes before a warn
         2  2026-12-31  Boston   Intercompany payable     Paris           100.00  USD  Take the prevailing amount
                                 Intercompany suspense    Paris   100.00          USD    100.00 USD, P-1
     """
-  expect_report(rows, "--prevails seller --tolerance 2.5", 1, report, ["2026-12-18,USD,0.92"])
+  with_books(city_books(rows, ["2026-12-18,USD,0.92"]), () => {
+    expect run_close("ledger.csv --tolerance 2.5") == reported(1, report)
+  })
 }
 
 test "what two companies owe each other isn't netted to fit the tolerance" with scenarios {
@@ -950,7 +982,9 @@ test "what two companies owe each other isn't netted to fit the tolerance" with 
         2  2026-12-31  Berlin   Intercompany payable     Boston   8.00          EUR  Revalue to the closing rate
                                 Exchange gain or loss    Boston           8.00  EUR    the balance in USD
     """
-  expect_report(rows, "--prevails seller --tolerance 5", 1, report)
+  with_books(city_books(rows), () => {
+    expect run_close("ledger.csv --tolerance 5") == reported(1, report)
+  })
 }
 
 test "the tolerance is in the group's currency, with its decimal places" with scenarios {
@@ -985,14 +1019,10 @@ test "the tolerance is in the group's currency, with its decimal places" with sc
         2  2027-01-01  Berlin   Intercompany receivable  Paris   400.00          EUR  Reverse the month-end bridge
                                 In transit               Paris           400.00  EUR    400.00 EUR, B-2
     """
-  expect_report(
-    rows,
-    "--prevails buyer --tolerance 1500",
-    1,
-    report,
-    ["2026-12-31,EUR,160", "2026-12-31,USD,147.2"],
-    currency: "JPY",
-  )
+  with_books(city_books(rows, ["2026-12-31,EUR,160", "2026-12-31,USD,147.2"]), () => {
+    expect run_close("ledger.csv --tolerance 1500", rule: "buyer", currency: "JPY")
+      == reported(1, report)
+  })
 }
 
 test "a tolerance of 0 doesn't pass over a cent" with scenarios {
@@ -1014,14 +1044,16 @@ test "a tolerance of 0 doesn't pass over a cent" with scenarios {
         1  2026-12-31  Berlin   Intercompany receivable  Boston           0.01  EUR  Revalue to the closing rate
                                 Exchange gain or loss    Boston   0.01          EUR    the balance in USD
     """
-  expect_report(rows, "--prevails seller --tolerance 0", 1, report)
+  with_books(city_books(rows), () => {
+    expect run_close("ledger.csv --tolerance 0") == reported(1, report)
+  })
 }
 
 test "a tolerance that isn't an amount of 0 or more is refused, and nothing is saved"
     with scenarios {
   text = each("0.005", "-1", "-0.01", "five", "1e2", "1,000", "5EUR", "1000000000000000")
-  with_ledger(["DE>FR 12-14 B-2 400.00 EUR", "FR<DE 12-15 B-2 400.00 EUR"], () => {
-    expect reconcile("--tolerance {text} ledger --journal journal --matches matches")
+  with_books(sample_books(["DE>FR 12-14 B-2 400.00 EUR", "FR<DE 12-15 B-2 400.00 EUR"]), () => {
+    expect run_close("--tolerance {text} ledger.csv --journal journal --matches matches")
       == refused("--tolerance: \"{text}\" isn't an amount of EUR that's 0 or more, such as 5.00")
     expect read_file("journal") is none and read_file("matches") is none
   })
@@ -1029,8 +1061,8 @@ test "a tolerance that isn't an amount of 0 or more is refused, and nothing is s
 
 test "the journal holds just the drafts that are left, numbered from 1" with scenarios {
   rows = ["DE>US 12-01 A 100 USD 93", "US<DE 12-01 A 100 USD", "DE>FR 12-01 B 9 EUR"]
-  with_ledger(rows, () => {
-    expect reconcile("ledger --tolerance 3.000 --journal out").exit_code == 1
+  with_books(sample_books(rows), () => {
+    expect run_close("ledger.csv --tolerance 3.000 --journal out").exit_code == 1
     expect saved_rows("out")[1..] == [
       "1,2026-12-31,FR,Intercompany payable,DE,EUR,,9.00,EUR,-9.00,B,Follow the prevailing books",
       "1,2026-12-31,FR,Intercompany suspense,DE,EUR,9.00,,EUR,9.00,B,Follow the prevailing books",
@@ -1048,26 +1080,26 @@ test "a pair that disagrees in an original currency is never passed over" with s
     ("DE>US 12-01 A 900 EUR", "US<DE 12-01 A 1000 USD"),
     ("DE>US 12-01 A 1000 USD 810", "US<DE 12-01 A 900 USD"),
   )
-  with_ledger([first, second], () => {
-    plain = reconcile("ledger")
-    expect plain.exit_code == 1 and reconcile("ledger --tolerance 5") == plain
+  with_books(sample_books([first, second]), () => {
+    plain = run_close("ledger.csv")
+    expect plain.exit_code == 1 and run_close("ledger.csv --tolerance 5") == plain
   })
 }
 
 test "mistakes that offset each other are kept, and stay in the saved matches" with scenarios {
   rows = ["DE>FR 12-30 A 500 EUR", "FR<DE 01-02 A 500 EUR", "FR<DE 12-01 B 500 EUR"]
-  with_ledger(rows, () => {
-    plain = reconcile("ledger --matches plain --journal drafts")
+  with_books(sample_books(rows), () => {
+    plain = run_close("ledger.csv --matches plain --journal drafts")
     expect plain.exit_code == 1
-    expect reconcile("ledger --tolerance 0 --matches matches --journal journal") == plain
+    expect run_close("ledger.csv --tolerance 0 --matches matches --journal journal") == plain
     expect saved_rows("journal") == saved_rows("drafts")
     expect saved_rows("matches") == saved_rows("plain")
   })
 }
 
 test "a pair that would have had no row isn't counted as within the tolerance" with scenarios {
-  with_ledger(["DE>US 12-01 A 100 USD 90", "US<DE 12-01 A 100 USD"], () => {
-    expect reconcile("ledger --tolerance {each(0, 5)}") == reconcile("ledger")
+  with_books(sample_books(["DE>US 12-01 A 100 USD 90", "US<DE 12-01 A 100 USD"]), () => {
+    expect run_close("ledger.csv --tolerance {each(0, 5)}") == run_close("ledger.csv")
   })
 }
 
@@ -1080,10 +1112,10 @@ const swapped: List<Text> = [
 ]
 
 test "two pairs whose moves offset each other are both kept" with scenarios {
-  with_ledger(swapped.map(short => short[..]), () => {
-    plain = reconcile("ledger --matches plain")
+  with_books(sample_books(swapped.map(short => short[..])), () => {
+    plain = run_close("ledger.csv --matches plain")
     expect plain.stdout.count("Move to the right sister") == 2
-    expect reconcile("ledger --tolerance 0 --matches matches") == plain
+    expect run_close("ledger.csv --tolerance 0 --matches matches") == plain
     expect saved_rows("matches") == saved_rows("plain")
   })
 }
@@ -1096,29 +1128,29 @@ test "a chain of moves is kept, whether or not one of its pairs has a difference
     "FR<US 11-20 D 18 EUR",
   ]
   seller = each("DE", "US", "JP")
-  with_ledger(rows.map(short => short[..]), () => {
-    expect reconcile("ledger --tolerance 5") == reconcile("ledger")
+  with_books(sample_books(rows.map(short => short[..])), () => {
+    expect run_close("ledger.csv --tolerance 5") == run_close("ledger.csv")
     write_file("more", fixtures.header + fixtures.row("FR<{seller} 10-01 E 1 EUR"))
-    plain = reconcile("ledger more")
+    plain = run_close("ledger.csv more")
     expect plain.stdout.count("Move to the right sister") == 4
-    expect reconcile("ledger more --tolerance 5") == plain
+    expect run_close("ledger.csv more --tolerance 5") == plain
   })
 }
 
 test "a pair with no difference keeps the bridge for an entry that's moved to it" with scenarios {
-  with_ledger(["FR<US 12-29 X 9 EUR", "DE>FR 01-02 A 9 EUR"], () => {
-    plain = reconcile("ledger")
+  with_books(sample_books(["FR<US 12-29 X 9 EUR", "DE>FR 01-02 A 9 EUR"]), () => {
+    plain = run_close("ledger.csv")
     expect plain.stdout.contains("Bridge month end")
-    expect reconcile("ledger --tolerance {each(5, 9)}") == plain
+    expect run_close("ledger.csv --tolerance {each(5, 9)}") == plain
   })
 }
 
 test "an output whose name was left out doesn't replace the first ledger" with scenarios {
   option = each("--journal", "--matches")
-  with_ledger(["FR<DE 12-02 INV-1 100 EUR"], () => {
+  with_books(sample_books(["FR<DE 12-02 INV-1 100 EUR"]), () => {
     berlin = "{fixtures.header}{fixtures.row("DE>FR 12-01 INV-1 100 EUR")}\n"
     write_file("berlin.csv", berlin)
-    result = reconcile("{option} berlin.csv ledger")
+    result = run_close("{option} berlin.csv ledger.csv")
     expect read_file("berlin.csv") == berlin
     expect result == refused("berlin.csv isn't a file that {option} saved, so it won't be replaced")
   })
@@ -1146,8 +1178,8 @@ fn worn(text: Str, wear: Wear) -> Text {
 test "a file is only replaced if it's empty or has its option's header, and else neither is saved" (
   files: [(Held?, Wear); 2],
 ) with scenarios {
-  with_ledger(["DE>FR 12-01 A 5 EUR"], () => {
-    plain = reconcile("ledger --journal new-journal --matches new-matches")
+  with_books(sample_books(["DE>FR 12-01 A 5 EUR"]), () => {
+    plain = run_close("ledger.csv --journal new-journal --matches new-matches")
     names = ["journal", "matches"]
     saved = names.map(name => read_file("new-{name}") else "")
     var in_the_way = List<Text>()
@@ -1157,7 +1189,7 @@ test "a file is only replaced if it's empty or has its option's header, and else
         :nothing => List<u8>()
         :a_journal => concat([worn(saved[0], wear)])
         :saved_matches => concat([worn(saved[1], wear)])
-        :a_ledger => concat([worn(read_file("ledger") else "", wear)])
+        :a_ledger => concat([worn(read_file("ledger.csv") else "", wear)])
         :other(bytes) => bytes
       }
 
@@ -1168,7 +1200,7 @@ test "a file is only replaced if it's empty or has its option's header, and else
     }
 
     before = names.map(name => read_file_bytes("{name}"))
-    result = reconcile("ledger --journal journal --matches matches")
+    result = run_close("ledger.csv --journal journal --matches matches")
     if in_the_way.first() is some(name) {
       expect names.map(each => read_file_bytes("{each}")) == before
       expect result == refused("{name} isn't a file that --{name} saved, so it won't be replaced")
@@ -1213,7 +1245,9 @@ test "an invoice in transit doesn't hide another that only the buyer has" with s
         3  2026-12-31  Paris    Intercompany payable   Berlin  50,000.00             EUR  Follow the prevailing books
                                 Intercompany suspense  Berlin             50,000.00  EUR    50,000.00 EUR, B
     """
-  expect_report(rows, "--prevails seller --tolerance 5", 1, report)
+  with_books(city_books(rows), () => {
+    expect run_close("ledger.csv --tolerance 5") == reported(1, report)
+  })
 }
 
 test "a month whose move and bridges are posted has nothing to adjust" with scenarios {
@@ -1237,7 +1271,9 @@ test "a month whose move and bridges are posted has nothing to adjust" with scen
 
     Nothing to adjust.
     """
-  expect_report(rows, "--prevails buyer", 0, report)
+  with_books(city_books(rows), () => {
+    expect run_close("ledger.csv", rule: "buyer") == reported(0, report)
+  })
 }
 
 test "a dispute that was corrected doesn't come back once it's paid" with scenarios {
@@ -1254,7 +1290,7 @@ test "a dispute that was corrected doesn't come back once it's paid" with scenar
 
     Nothing to adjust.
     """
-  expect_report(rows, "--prevails seller", 0, report)
+  with_books(city_books(rows), () => { expect run_close("ledger.csv") == reported(0, report) })
 }
 
 test "a bridged invoice whose payment is in transit is timing" with scenarios {
@@ -1288,7 +1324,7 @@ test "a bridged invoice whose payment is in transit is timing" with scenarios {
         2  2027-01-01  Paris    Intercompany payable  Berlin          100.00  EUR  Reverse the month-end bridge
                                 In transit            Berlin  100.00          EUR    100.00 EUR, INV-1
     """
-  expect_report(rows, "--prevails seller", 1, report)
+  with_books(city_books(rows), () => { expect run_close("ledger.csv") == reported(1, report) })
 }
 
 test "a bridged invoice doesn't keep its payment out of a batch" with scenarios {
@@ -1309,7 +1345,9 @@ test "a bridged invoice doesn't keep its payment out of a batch" with scenarios 
 
     Nothing to adjust.
     """
-  expect_report(rows, "--prevails seller --batches", 0, report)
+  with_books(city_books(rows), () => {
+    expect run_close("ledger.csv --batches") == reported(0, report)
+  })
 }
 
 test "next month's rent doesn't take back this month's payment" with scenarios {
@@ -1326,7 +1364,7 @@ test "next month's rent doesn't take back this month's payment" with scenarios {
 
     Nothing to adjust.
     """
-  expect_report(rows, "--prevails seller", 0, report)
+  with_books(city_books(rows), () => { expect run_close("ledger.csv") == reported(0, report) })
 }
 
 test "an invoice that's paid before it's booked is timing" with scenarios {
@@ -1358,5 +1396,5 @@ test "an invoice that's paid before it's booked is timing" with scenarios {
         2  2027-01-01  Paris    Intercompany payable  Berlin  100.00          EUR  Reverse the month-end bridge
                                 In transit            Berlin          100.00  EUR    100.00 EUR, INV-1
     """
-  expect_report(rows, "--prevails seller", 1, report)
+  with_books(city_books(rows), () => { expect run_close("ledger.csv") == reported(1, report) })
 }
