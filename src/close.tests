@@ -1,13 +1,12 @@
 // Whole reconciliations of generated ledgers, judged by the rules in NOTES.md.
 import csv
 import time
-import ./fixtures { entries_of, row, sample_group }
+import ./fixtures { december, entries_of, january, row, sample_group }
 import ./journal
 import ./ledger { Side }
 import ./matching { Cause }
 import ./money { Amount }
 import ./report
-import ./sheet { Sheet }
 import ./trail
 
 table Name | text: Str {
@@ -25,8 +24,13 @@ table Code | text: Str {
 
 const usual = matching.Options { window: 10, transit: 0 }
 
-fn reconcile(rows: [Text], rule: Rule, options: matching.Options = usual) -> Close {
-  Close(sample_group(), entries_of(rows.map(each => each[..])), rule, options)
+fn reconcile(
+  rows: [Text],
+  rule: Rule,
+  options: matching.Options = usual,
+  month: time.YearMonth = december,
+) -> Close {
+  Close(sample_group(month), entries_of(rows.map(each => each[..]), month), rule, options)
 }
 
 // Returns the ledger's rows, and then a row for each intercompany line of the saved journal.
@@ -158,14 +162,7 @@ test "posting the journal settles any ledgers" (
   expect report.text(close).contains("Nothing to adjust") == close.drafts.is_empty()
 
   after = reconcile(posted(rows, close.drafts), rule, search.options())
-  var gaps = Map<(Pair, Text), Amount>()
-  for entry in after.entries {
-    if entry.date.year == 2026 {
-      gaps.get_or_insert((entry.pair, entry.original.currency.code), 0) += entry.gap()
-    }
-  }
-
-  expect gaps.all((_, gap) => gap == 0)
+  expect month_end_gaps(after.entries).is_empty()
 
   // Each side may round two foreign balances, by up to half a cent each.
   expect after.disagreements.all(each => each.row.difference.abs() <= 2)
@@ -416,6 +413,25 @@ fn Sale.bystander(self) -> Name {
   Name.all.first_where(name => name != @seller and name != @buyer) else panic("four names")
 }
 
+// These return the start of a short row, such as "DE>US".
+fn Sale.sellers_books(self) -> Text { "{@seller.text}>{@buyer.text}" }
+fn Sale.buyers_books(self) -> Text { "{@buyer.text}<{@seller.text}" }
+
+fn Sale.proper_books(self) -> Text {
+  if @is_sellers_slip { @buyers_books() } else { @sellers_books() }
+}
+
+fn Sale.slipping_books(self) -> Text {
+  if @is_sellers_slip { @sellers_books() } else { @buyers_books() }
+}
+
+fn Sale.misnamed_books(self) -> Text { "{@slipping_books()[..3]}{@bystander().text}" }
+
+// What a unit in the proper books adds to the pair's receivable minus payable.
+fn Sale.sign(self) -> Int {
+  if @is_sellers_slip { -1 } else { 1 }
+}
+
 // Returns the reference in the books that are right, and the one in those that slip. A split or a
 // dispute can only be recognized by its reference.
 fn Sale.references(self, number: Int) -> (Text, Text) {
@@ -434,19 +450,25 @@ fn Story.note(edit self, seller: Name, buyer: Name, cause: Cause, code: Code, wh
   @expected.get_or_insert((seller.text, buyer.text, cause, code.text), 0) += cents
 }
 
-fn Story.book(edit self, sale: Sale, number: Int) {
-  Sale { seller, buyer, code, slip, is_sellers_slip, is_early, .. } = sale
-  amount = 1000 * (number + 1)
+// An amount under the wrong sister is missing from its own pair, and is too much in the one named.
+fn Story.note_wrong_sister(edit self, sale: Sale, amount: Int) {
+  Sale { seller, buyer, code, is_sellers_slip, .. } = sale
   third = sale.bystander()
-  sold = "{seller.text}>{buyer.text}"
-  bought = "{buyer.text}<{seller.text}"
-  (proper, slipping, sign) = if is_sellers_slip { (bought, sold, -1) } else { (sold, bought, 1) }
+  (named_seller, named_buyer) = if is_sellers_slip { (seller, third) } else { (third, buyer) }
+  @note(seller, buyer, :wrong_sister, code, sale.sign() * amount)
+  @note(named_seller, named_buyer, :wrong_sister, code, -sale.sign() * amount)
+}
+
+fn Story.book(edit self, sale: Sale, number: Int) {
+  Sale { seller, buyer, code, slip, is_early, .. } = sale
+  amount = 1000 * (number + 1)
+  sign = sale.sign()
   days = if is_early and slip != :late { "12-0" } else { "12-2" }
 
   (proper_reference, reference) = sale.references(number)
-  @rows.push(row("{proper} {days}7 {proper_reference} {amount} {code.text}"))
+  @rows.push(row("{sale.proper_books()} {days}7 {proper_reference} {amount} {code.text}"))
 
-  books = if slip == :wrong_sister { "{slipping[..3]}{third.text}" } else { slipping }
+  books = if slip == :wrong_sister { sale.misnamed_books() } else { sale.slipping_books() }
   booked: List<(Text, Int)> = match slip {
     :nothing | :wrong_sister => [("{days}8", amount)]
     :split => [("{days}8", 400), ("{days}9", amount - 400)]
@@ -467,11 +489,7 @@ fn Story.book(edit self, sale: Sale, number: Int) {
     :short => @note(seller, buyer, :disputed, code, sign * 7)
     :missing | :reversed_in_error => @note(seller, buyer, :one_sided, code, sign * amount)
     :twice => @note(seller, buyer, :one_sided, code, -sign * amount)
-    :wrong_sister => {
-      @note(seller, buyer, :wrong_sister, code, sign * amount)
-      (named_seller, named_buyer) = if is_sellers_slip { (seller, third) } else { (third, buyer) }
-      @note(named_seller, named_buyer, :wrong_sister, code, -sign * amount)
-    }
+    :wrong_sister => @note_wrong_sister(sale, amount)
   }
 }
 
@@ -543,8 +561,7 @@ test "what both sides book next month doesn't change this month's causes" (
 
     // An extra charge in parts can't be told from a correction of the invoice.
     part = if sequel == :extra_charge { 0 } else { -3 }
-    sold = "{sale.seller.text}>{sale.buyer.text}"
-    bought = "{sale.buyer.text}<{sale.seller.text}"
+    (sold, bought) = (sale.sellers_books(), sale.buyers_books())
     booked: List<(Text, Int, Int)> = match halves {
       :together => [(sold, 5, amount), (bought, 5, amount)]
       :seller_first => [(sold, 5, amount), (bought, 6, amount)]
@@ -567,12 +584,10 @@ test "an entry that named a bystander, and was taken back, changes nothing" (sal
   for number, sale in sales {
     // A second entry under the wrong sister would be a second candidate, and stop the move.
     if sale.seller == sale.buyer or sale.slip == :wrong_sister { continue }
-    third = sale.bystander()
-    books = if sale.is_sellers_slip { "{sale.seller.text}>" } else { "{sale.buyer.text}<" }
     reference = if sale.naming == :agreed { "R{number}" } else { "Y{number}" }
     for (day, sign) in [("12-25", 1), ("12-26", -1)] {
       amount = sign * 1000 * (number + 1)
-      undone.push(row("{books}{third.text} {day} {reference} {amount} {sale.code.text}"))
+      undone.push(row("{sale.misnamed_books()} {day} {reference} {amount} {sale.code.text}"))
     }
   }
 
@@ -661,8 +676,7 @@ test "what was reversed and then rebooked changes nothing" (sales: List<Rebooked
     reference = sale.references(number).1
     has_new_entry = sale.slip is :nothing | :split | :short | :twice
     if sale.seller == sale.buyer or reference == "-" or not has_new_entry { continue }
-    (seller, buyer) = (sale.seller.text, sale.buyer.text)
-    books = if sale.is_sellers_slip { "{seller}>{buyer}" } else { "{buyer}<{seller}" }
+    books = sale.slipping_books()
     days = if sale.is_early { "12-0" } else { "12-2" }
     for count, first in tries {
       amount = 1000 * (number + 1) + if first == :other_amount { 11 } else { 0 }
@@ -721,17 +735,6 @@ test "no rebooking's reversal is left without a partner" (
   }
 }
 
-fn reconcile_january(rows: [Text], options: matching.Options = usual) -> Close {
-  group = Group.read(
-    time.YearMonth { year: 2027, month: 1 },
-    "EUR",
-    Sheet { name: "companies", text: fixtures.companies },
-    Sheet { name: "rates", text: fixtures.rates.replace("2026-12", "2027-01") },
-  )
-  entries = ledger.read(group, [Sheet { name: "ledger", text: fixtures.header + rows.join("\n") }])
-  Close(group, entries, :seller, options)
-}
-
 // Whether a sale is paid in January, and then under what references.
 type Payment = unpaid | unrelated | seller_cites_sale | buyer_cites_sale
 
@@ -748,11 +751,12 @@ test "posting the bridges doesn't change next month's causes" (
     received = if payment == :seller_cites_sale { "R{number}" } else { "BANK{number}" }
     paid = if payment == :buyer_cites_sale { "R{number}" } else { "PAY{number}" }
     money = "{-1000 * (number + 1)} {sale.code.text}"
-    rows.push(row("{sale.seller.text}>{sale.buyer.text} 01-09 {received} {money}"))
-    rows.push(row("{sale.buyer.text}<{sale.seller.text} 01-08 {paid} {money}"))
+    rows.push(row("{sale.sellers_books()} 01-09 {received} {money}"))
+    rows.push(row("{sale.buyers_books()} 01-08 {paid} {money}"))
   }
 
-  expect causes(reconcile_january(posted(rows, bridges))) == causes(reconcile_january(rows))
+  expect causes(reconcile(posted(rows, bridges), :seller, month: january))
+    == causes(reconcile(rows, :seller, month: january))
 }
 
 test "once planted slips are mended, a second run drafts nothing" (sales: List<Sale>, rule: Rule) {
@@ -817,23 +821,22 @@ data PaymentRun {
 fn story_of_payments(runs: [PaymentRun]) -> Story {
   var story = Story {}, taken = Set<(Name, Name, Code)>()
   for number, run in runs {
-    Sale { seller, buyer, code, is_sellers_slip, .. } = run.sale
+    Sale { seller, buyer, code, .. } = run.sale
     if seller == buyer or not taken.add((seller, buyer, code)) { continue }
-    (sold, bought) = ("{seller.text}>{buyer.text}", "{buyer.text}<{seller.text}")
-    (itemized, lumped, sign) = if is_sellers_slip { (bought, sold, -1) } else { (sold, bought, 1) }
+    (itemized, lumped, sign) = (run.sale.proper_books(), run.sale.slipping_books(), run.sale.sign())
     var amounts: List<Int> = [1000 * (number + 1), 100 + number]
     if run.nets_a_credit_note { amounts.push(-10 - number) }
     lines_day = if run.mishap == :lines_are_late { "01-03" } else { "12-29" }
     for at, amount in amounts {
-      for books in [sold, bought] {
+      for books in [run.sale.sellers_books(), run.sale.buyers_books()] {
         story.rows.push(row("{books} 11-02 R{number}x{at} {amount} {code.text}"))
       }
 
       story.rows.push(row("{itemized} {lines_day} R{number}x{at} {-amount} {code.text}"))
     }
 
-    (total, third) = (amounts.sum(), run.sale.bystander())
-    books = if run.mishap == :wrong_sister { "{lumped[..3]}{third.text}" } else { lumped }
+    total = amounts.sum()
+    books = if run.mishap == :wrong_sister { run.sale.misnamed_books() } else { lumped }
     day = if run.mishap == :transfer_is_late { "01-03" } else { "12-30" }
     reference = if run.quotes_an_invoice { "R{number}x1" } else { "PAY{number}" }
     story.rows.push(row("{books} {day} {reference} {-total} {code.text}"))
@@ -841,11 +844,7 @@ fn story_of_payments(runs: [PaymentRun]) -> Story {
       :nothing => {}
       :lines_are_late => story.note(seller, buyer, :timing, code, sign * total)
       :transfer_is_late => story.note(seller, buyer, :timing, code, -sign * total)
-      :wrong_sister => {
-        story.note(seller, buyer, :wrong_sister, code, -sign * total)
-        (named_seller, named_buyer) = if is_sellers_slip { (seller, third) } else { (third, buyer) }
-        story.note(named_seller, named_buyer, :wrong_sister, code, sign * total)
-      }
+      :wrong_sister => story.note_wrong_sister(run.sale, -total)
     }
   }
 
@@ -867,7 +866,7 @@ test "each transfer for a batch is given its cause, and is settled once the draf
   again = reconcile(rows, rule, batched)
   expect gaps_by_cause(again).is_empty()
   expect again.drafts == []
-  expect causes(reconcile_january(rows, batched)) == []
+  expect causes(reconcile(rows, :seller, batched, january)) == []
 }
 
 test "a bridge finds a batch of both signs on its own day, and one that has no reference" {
@@ -881,7 +880,7 @@ test "a bridge finds a batch of both signs on its own day, and one that has no r
   bridged = posted(rows, reconcile(rows, :seller, batched).drafts)
   again = reconcile(bridged, :seller, batched)
   expect causes(again) == [] and again.drafts == []
-  expect causes(reconcile_january(bridged, batched)) == []
+  expect causes(reconcile(bridged, :seller, batched, january)) == []
 }
 
 // A sale or a payment that one company books before month end, and the other after it.

@@ -1,4 +1,4 @@
-// A small group that the tests share. It closes December 2026 in euros.
+// A small group that the tests share. It closes in euros, and in December 2026 by default.
 import time
 import ./group { Group }
 import ./ledger { Entry }
@@ -9,18 +9,21 @@ pub const companies = "company,currency\nDE,EUR\nUS,USD\nJP,JPY\nFR,EUR\n"
 pub const rates = "date,currency,rate\n2026-12-31,USD,0.9\n2026-12-31,JPY,0.00613\n"
 pub const header = "company,sister,side,date,reference,currency,amount,book_amount\n"
 
-pub fn sample_group() -> Group {
+pub const december = time.YearMonth { year: 2026, month: 12 }
+pub const january = time.YearMonth { year: 2027, month: 1 }
+
+pub fn sample_group(month: time.YearMonth = december) -> Group {
   Group.read(
-    time.YearMonth { year: 2026, month: 12 },
+    month,
     "EUR",
     Sheet { name: "companies", text: companies },
-    Sheet { name: "rates", text: rates },
+    Sheet { name: "rates", text: rates.replace("2026-12", "{month}") },
   )
 }
 
 // Reads rows that have the header's columns.
-pub fn entries_of(rows: [Str]) -> List<Entry> {
-  ledger.read(sample_group(), [Sheet { name: "ledger", text: "{header}{rows.join("\n")}" }])
+pub fn entries_of(rows: [Str], month: time.YearMonth = december) -> List<Entry> {
+  ledger.read(sample_group(month), [Sheet { name: "ledger", text: "{header}{rows.join("\n")}" }])
 }
 
 // Expands a short row such as "DE>US 12-30 INV1 100 USD", where > is a receivable and < a payable,

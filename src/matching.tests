@@ -673,7 +673,8 @@ fn jotted(jottings: [Jotting]) -> List<Entry> {
   short_entries(rows.map(row => row[..]))
 }
 
-// A slow model of the ticket's words follows. It shares no code with src/batches.stet.
+// A slow model of the rules for batches in README.md and NOTES.md follows. It shares no code with
+// batches.stet.
 fn plain_batches(entries: [Entry], left: [Size]) -> List<List<Size>> {
   var found = List<List<Size>>()
   for at in left {
@@ -758,7 +759,7 @@ test "within a pair, batches are matched as in a plain model" (jottings: Jotting
   loop {
     choices = plain_choices(entries, left, tie)
 
-    // The ticket doesn't say when it's the turn of a batch that another match brings to light.
+    // The rules say that a batch which another match brings to light is tried again, but not when.
     if choices.any(choice => not at_first.has(choice)) { return }
     (single, batch) = choices.first() else break
     expected.add((single, batch))
