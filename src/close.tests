@@ -8,19 +8,8 @@ import ./matching { Cause }
 import ./money { Amount }
 import ./report
 import ./trail
-
-table Name | text: Str {
-  de       | "DE"
-  us       | "US"
-  jp       | "JP"
-  fr       | "FR"
-}
-
-table Code | text: Str {
-  eur      | "EUR"
-  usd      | "USD"
-  jpy      | "JPY"
-}
+import ./tests/scribbles { Code, Day, Name, Scribble, Search, Small, Span, scribbled }
+import ./tests/stories { Naming, Sale, Story, story_of }
 
 const usual = matching.Options { window: 10, transit: 0 }
 
@@ -53,91 +42,6 @@ fn posted(rows: [Text], drafts: [Draft]) -> List<Text> {
 
 fn negated(amount: Str) -> Text {
   if amount.strip_prefix("-") is some(positive) { positive } else { "-{amount}" }
-}
-
-// Few values, so that entries often share a reference, an amount or a date by chance.
-table Day | text: Str {
-  earlier | "11-20"
-  early   | "12-01"
-  near    | "12-24"
-  last    | "12-31"
-  first   | "01-01"
-  later   | "01-20"
-}
-
-// These fall on, between and beyond the distances of those days.
-table Span | days: matching.Days {
-  zero     | 0
-  day      | 1
-  week     | 7
-  ten_days | 10
-  months   | 62
-}
-
-data Search { window: Span, transit: Span, batches: Bool }
-
-fn Search.options(self) -> matching.Options {
-  matching.Options { window: @window.days, transit: @transit.days, batches: @batches }
-}
-
-type Small = Int where -2 <= it <= 3
-type Reference = a | b | blank
-
-data Scribble {
-  company: Name,
-  sister: Name,
-  is_sale: Bool,
-  day: Day,
-  reference: Reference,
-  amount: Small,
-  code: Code,
-  rate: u8,
-  lines: Lines?,
-}
-
-// Two more entries that add up to a scribble, which would seldom come up by chance.
-data Lines { kept_by: Keeper, day: Day, first: Small, references: (Reference, Reference) }
-type Keeper = sister | same_company | bystander
-
-fn Scribble.with_lines(self) -> List<Scribble> {
-  lines = @lines else return [self]
-  third =
-    Name.all.first_where(name => name != @company and name != @sister) else panic("four names")
-  line = match lines.kept_by {
-    :sister => Scribble { ..self, company: @sister, sister: @company, is_sale: not @is_sale }
-    :bystander => Scribble { ..self, company: third, sister: @company, is_sale: not @is_sale }
-    :same_company => self
-  }
-
-  total = if lines.kept_by == :same_company { -@amount } else { @amount }
-  rest = Small.of(total - lines.first) else return [self]
-  [
-    self,
-    Scribble { ..line, day: lines.day, reference: lines.references.0, amount: lines.first },
-    Scribble { ..line, day: lines.day, reference: lines.references.1, amount: rest },
-  ]
-}
-
-fn scribbled(scribbles: [Scribble]) -> List<Text> {
-  scribbles
-    .filter(each => each.company != each.sister)
-    .flat_map(each => each.with_lines())
-    .map(each => {
-      is_own = fixtures.companies.contains("{each.company.text},{each.code.text}")
-      booked = if is_own {
-        each.amount
-      } else if each.amount == 0 {
-        Int(each.rate)
-      } else {
-        each.amount * each.rate
-      }
-
-      side = if each.is_sale { ">" } else { "<" }
-      reference = if each.reference == :blank { "-" } else { each.reference.name }
-      row(
-        "{each.company.text}{side}{each.sister.text} {each.day.text} {reference} {each.amount} {each.code.text} {booked}"
-      )
-    })
 }
 
 // Each side's balance in each original currency, and its book amount. Zeros are left out.
@@ -391,116 +295,6 @@ test "the audit trail has each row of the ledger once, as it was given" (
     expect cells[3..10].join(",").trim_suffix(".00") == rows[at].cut_last(',').0
     expect cells[10] == "ledger:{at + 2}"
   }
-}
-
-// What one company gets wrong about a sale that the other books properly.
-type Slip = nothing | split | late | short | missing | twice | wrong_sister | reversed_in_error
-
-// Whether the two companies use one reference, each its own, or none.
-type Naming = agreed | own | blank
-
-data Sale {
-  seller: Name,
-  buyer: Name,
-  code: Code,
-  slip: Slip,
-  is_sellers_slip: Bool,
-  naming: Naming,
-  is_early: Bool,
-}
-
-fn Sale.bystander(self) -> Name {
-  Name.all.first_where(name => name != @seller and name != @buyer) else panic("four names")
-}
-
-// These return the start of a short row, such as "DE>US".
-fn Sale.sellers_books(self) -> Text { "{@seller.text}>{@buyer.text}" }
-fn Sale.buyers_books(self) -> Text { "{@buyer.text}<{@seller.text}" }
-
-fn Sale.proper_books(self) -> Text {
-  if @is_sellers_slip { @buyers_books() } else { @sellers_books() }
-}
-
-fn Sale.slipping_books(self) -> Text {
-  if @is_sellers_slip { @sellers_books() } else { @buyers_books() }
-}
-
-fn Sale.misnamed_books(self) -> Text { "{@slipping_books()[..3]}{@bystander().text}" }
-
-// What a unit in the proper books adds to the pair's receivable minus payable.
-fn Sale.sign(self) -> Int {
-  if @is_sellers_slip { -1 } else { 1 }
-}
-
-// Returns the reference in the books that are right, and the one in those that slip. A split or a
-// dispute can only be recognized by its reference.
-fn Sale.references(self, number: Int) -> (Text, Text) {
-  match @naming {
-    :own if @slip is not :split | :short => ("R{number}", "X{number}")
-    :blank if @slip is not :split | :short => ("-", "-")
-    else => ("R{number}", "R{number}")
-  }
-}
-
-// Books sales whose slips are known, and works out what each pair should show for each cause.
-type Story { rows: List<Text> = [], expected: Map<(Text, Text, Cause, Text), Int> = Map() }
-
-fn Story.note(edit self, seller: Name, buyer: Name, cause: Cause, code: Code, whole_units: Int) {
-  cents = if code == :jpy { whole_units } else { whole_units * 100 }
-  @expected.get_or_insert((seller.text, buyer.text, cause, code.text), 0) += cents
-}
-
-// An amount under the wrong sister is missing from its own pair, and is too much in the one named.
-fn Story.note_wrong_sister(edit self, sale: Sale, amount: Int) {
-  Sale { seller, buyer, code, is_sellers_slip, .. } = sale
-  third = sale.bystander()
-  (named_seller, named_buyer) = if is_sellers_slip { (seller, third) } else { (third, buyer) }
-  @note(seller, buyer, :wrong_sister, code, sale.sign() * amount)
-  @note(named_seller, named_buyer, :wrong_sister, code, -sale.sign() * amount)
-}
-
-fn Story.book(edit self, sale: Sale, number: Int) {
-  Sale { seller, buyer, code, slip, is_early, .. } = sale
-  amount = 1000 * (number + 1)
-  sign = sale.sign()
-  days = if is_early and slip != :late { "12-0" } else { "12-2" }
-
-  (proper_reference, reference) = sale.references(number)
-  @rows.push(row("{sale.proper_books()} {days}7 {proper_reference} {amount} {code.text}"))
-
-  books = if slip == :wrong_sister { sale.misnamed_books() } else { sale.slipping_books() }
-  booked: List<(Text, Int)> = match slip {
-    :nothing | :wrong_sister => [("{days}8", amount)]
-    :split => [("{days}8", 400), ("{days}9", amount - 400)]
-    :late => [("01-02", amount)]
-    :short => [("{days}8", amount - 7)]
-    :missing => []
-    :twice => [("{days}8", amount), ("{days}9", amount)]
-    :reversed_in_error => [("{days}8", amount), ("{days}9", -amount)]
-  }
-
-  for (day, part) in booked {
-    @rows.push(row("{books} {day} {reference} {part} {code.text}"))
-  }
-
-  match slip {
-    :nothing | :split => {}
-    :late => @note(seller, buyer, :timing, code, sign * amount)
-    :short => @note(seller, buyer, :disputed, code, sign * 7)
-    :missing | :reversed_in_error => @note(seller, buyer, :one_sided, code, sign * amount)
-    :twice => @note(seller, buyer, :one_sided, code, -sign * amount)
-    :wrong_sister => @note_wrong_sister(sale, amount)
-  }
-}
-
-fn story_of(sales: [Sale]) -> Story {
-  var story = Story {}
-  for number, sale in sales {
-    if sale.seller != sale.buyer { story.book(sale, number) }
-  }
-
-  story.expected.retain((_, amount) => amount != 0)
-  story
 }
 
 fn gaps_by_cause(close: Close) -> Map<(Text, Text, Cause, Text), Int> {
