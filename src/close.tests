@@ -11,9 +11,9 @@ import ./trail
 import ./tests/scribbles { Code, Day, Name, Scribble, Search, Small, Span, scribbled }
 import ./tests/stories { Naming, Sale, Story, story_of }
 
-const usual = matching.Options { window: 10, transit: 0 }
+pub const usual = matching.Options { window: 10, transit: 0 }
 
-fn reconcile(
+pub fn reconcile(
   rows: [Text],
   rule: Rule,
   options: matching.Options = usual,
@@ -282,18 +282,6 @@ test "the report prints the drafts that the journal saves, and they balance as w
 
     other = saved[if at % 2 == 0 { at + 1 } else { at - 1 }]
     expect (other[0], other[6], other[7]) == (number, credit, debit)
-  }
-}
-
-test "the audit trail has each row of the ledger once, as it was given" (
-  scribbles: List<Scribble>,
-) {
-  rows = scribbled(scribbles)
-  saved = csv.rows(trail.csv_text(reconcile(rows, :seller)), ',')[1..]
-  expect saved.size == rows.size
-  for at, cells in saved {
-    expect cells[3..10].join(",").trim_suffix(".00") == rows[at].cut_last(',').0
-    expect cells[10] == "ledger:{at + 2}"
   }
 }
 

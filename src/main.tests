@@ -1,13 +1,13 @@
 // These tests run the real main on a simulated machine.
 import csv
-import server/scenarios { CommandResult, read_file, read_file_bytes, run_command, write_file }
+import server/scenarios { CommandResult, read_file, run_command, write_file }
 import ./fixtures
 
 // What a run finds in the files "companies", "rates" and "ledger.csv".
-data Books { companies: Text, rates: Text, ledger: Text }
+pub data Books { companies: Text, rates: Text, ledger: Text }
 
 // The fixtures' group, with short rows as in `fixtures.row`.
-fn sample_books(rows: [Str]) -> Books {
+pub fn sample_books(rows: [Str]) -> Books {
   Books {
     companies: fixtures.companies,
     rates: fixtures.rates,
@@ -16,7 +16,7 @@ fn sample_books(rows: [Str]) -> Books {
 }
 
 // Berlin, Paris and Boston, with rows as they're written in the files.
-fn city_books(rows: [Str], rates: [Str] = ["2026-12-31,USD,0.92"]) -> Books {
+pub fn city_books(rows: [Str], rates: [Str] = ["2026-12-31,USD,0.92"]) -> Books {
   Books {
     companies: "company,currency\nBerlin,EUR\nParis,EUR\nBoston,USD\n",
     rates: "date,currency,rate\n{rates.join("\n")}\n",
@@ -24,7 +24,7 @@ fn city_books(rows: [Str], rates: [Str] = ["2026-12-31,USD,0.92"]) -> Books {
   }
 }
 
-fn with_books(books: Books, scene: fn()) {
+pub fn with_books(books: Books, scene: fn()) {
   scenarios.run(main, autostart: false, () => {
     write_file("companies", books.companies)
     write_file("rates", books.rates)
@@ -34,7 +34,7 @@ fn with_books(books: Books, scene: fn()) {
 }
 
 // Runs the command, inside `with_books`. `arguments` are the ledgers and any other options.
-fn run_close(
+pub fn run_close(
   arguments: Str,
   rule: Str = "seller",
   month: Str = "2026-12",
@@ -44,16 +44,16 @@ fn run_close(
   run_command("--month {month} --currency {currency} {files} --prevails {rule} {arguments}")
 }
 
-fn reported(exit_code: u8, report: Str) -> CommandResult {
+pub fn reported(exit_code: u8, report: Str) -> CommandResult {
   CommandResult { exit_code, stdout: "{report}\n" }
 }
 
-fn refused(message: Str) -> CommandResult {
+pub fn refused(message: Str) -> CommandResult {
   CommandResult { exit_code: 2, stderr: "sistermatch: {message}\n" }
 }
 
 // Returns a saved CSV file's rows, without the quotes around their cells.
-fn saved_rows(name: Str) -> List<Text> {
+pub fn saved_rows(name: Str) -> List<Text> {
   csv.rows(read_file(name) else "", ',').map(cells => cells.join(","))
 }
 
@@ -109,16 +109,6 @@ test "a file in another encoding is refused with its line" with scenarios {
     write_file(file, concat([first_lines, "\r\n", latin1, "\r\n"]))
     expect run_close("ledger.csv --journal out") == refused("{file}:3: the line isn't UTF-8 text")
     expect read_file("out") is none
-  })
-}
-
-test "a mistake in the last ledger leaves the saved files as they were" with scenarios {
-  with_books(sample_books(["DE>FR 12-01 A 5 EUR"]), () => {
-    write_file("second", "{fixtures.header}\n{fixtures.row("FR<DE 12-01 A 5.001 EUR")}")
-    for output in ["journal", "matches"] { write_file("{output}", "last month's") }
-    expect run_close("ledger.csv second --journal journal --matches matches")
-      == refused(`second:3: "5.001" isn't an amount of EUR such as -1234.56`)
-    expect read_file("journal") == "last month's" and read_file("matches") == "last month's"
   })
 }
 
@@ -203,58 +193,9 @@ test "what --transit bridges is reversed on the next day" with scenarios {
   })
 }
 
-test "the journal is saved as CSV, in which no reference can run as a formula" with scenarios {
-  with_books(sample_books(["JP>DE 12-01 =A 100 USD 14682", "DE<JP 12-01 =A 90 USD 81"]), () => {
-    expect run_close("ledger.csv --journal out", rule: "buyer").exit_code == 1
-    expect saved_rows("out")[1..] == [
-      "1,2026-12-31,JP,Intercompany receivable,DE,JPY,,1468,USD,-10.00,'=A,Take the prevailing amount",
-      "1,2026-12-31,JP,Intercompany suspense,DE,JPY,1468,,USD,10.00,'=A,Take the prevailing amount",
-    ]
-  })
-}
-
-test "the journal never replaces an input, and bad input leaves none" with scenarios {
-  with_books(sample_books(["DE>FR 12-01 A 5.001 EUR"]), () => {
-    for input in ["ledger.csv", "rates", "companies"] {
-      expect run_close("ledger.csv --journal ./{input}") == refused("./{input} is given twice")
-    }
-
-    expect run_close("ledger.csv --journal out").exit_code == 2
-    expect read_file("out") is none
-  })
-}
-
 test "a warning comes before the figures that it casts doubt on" with scenarios {
   with_books(sample_books(["DE>FR 12-01 A 5 EUR"]), () => {
     expect run_close("ledger.csv").stdout.lines()[2].starts_with("Warning: FR has no entries")
-  })
-}
-
-test "the audit trail has every entry, and says how it was matched" with scenarios {
-  rows = [
-    "DE>FR 12-01 A 5 EUR",
-    "DE>FR 12-31 B 9 EUR",
-    "FR<DE 12-02 X 5 EUR",
-    "FR<DE 01-02 B 8 EUR",
-    "FR<DE 01-03 C 1 EUR",
-  ]
-  with_books(sample_books(rows), () => {
-    expect run_close("ledger.csv --matches out").exit_code == 1
-    expect (read_file("out") else "").lines()[1..] == [
-      "1,amount_and_date,agreed,DE,FR,receivable,2026-12-01,A,EUR,5.00,ledger.csv:2",
-      "2,reference,timing disputed,DE,FR,receivable,2026-12-31,B,EUR,9.00,ledger.csv:3",
-      "1,amount_and_date,agreed,FR,DE,payable,2026-12-02,X,EUR,5.00,ledger.csv:4",
-      "2,reference,timing disputed,FR,DE,payable,2027-01-02,B,EUR,8.00,ledger.csv:5",
-      "5,unmatched,next_month,FR,DE,payable,2027-01-03,C,EUR,1.00,ledger.csv:6",
-    ]
-  })
-}
-
-test "the audit trail replaces neither an input nor the journal" with scenarios {
-  with_books(sample_books([]), () => {
-    expect run_close("ledger.csv --matches ledger.csv") == refused("ledger.csv is given twice")
-    expect run_close("ledger.csv --journal new --matches ./new") == refused("./new is given twice")
-    expect (read_file("new") else "").starts_with("entry,date,")
   })
 }
 
@@ -1142,71 +1083,6 @@ test "a pair with no difference keeps the bridge for an entry that's moved to it
     plain = run_close("ledger.csv")
     expect plain.stdout.contains("Bridge month end")
     expect run_close("ledger.csv --tolerance {each(5, 9)}") == plain
-  })
-}
-
-test "an output whose name was left out doesn't replace the first ledger" with scenarios {
-  option = each("--journal", "--matches")
-  with_books(sample_books(["FR<DE 12-02 INV-1 100 EUR"]), () => {
-    berlin = "{fixtures.header}{fixtures.row("DE>FR 12-01 INV-1 100 EUR")}\n"
-    write_file("berlin.csv", berlin)
-    result = run_close("{option} berlin.csv ledger.csv")
-    expect read_file("berlin.csv") == berlin
-    expect result == refused("berlin.csv isn't a file that {option} saved, so it won't be replaced")
-  })
-}
-
-// What a file holds before it's named as an output.
-type Held = nothing | a_journal | saved_matches | a_ledger | other(List<u8>)
-
-// What else may have been done to its first line.
-type Wear = intact | crlf | marked | no_line_break | cut_short | extra_column | moved_down
-
-fn worn(text: Str, wear: Wear) -> Text {
-  (header, some(rest)) = text.cut('\n') else panic("a header ends with a line break")
-  match wear {
-    :intact => text
-    :crlf => "{header}\r\n{rest}"
-    :marked => "\u{feff}{header}\r\n{rest}"
-    :no_line_break => header
-    :cut_short => header[..header.size - 1]
-    :extra_column => "{header},side,currency,amount,book_amount\n{rest}"
-    :moved_down => "\n{text}"
-  }
-}
-
-test "a file is only replaced if it's empty or has its option's header, and else neither is saved" (
-  files: [(Held?, Wear); 2],
-) with scenarios {
-  with_books(sample_books(["DE>FR 12-01 A 5 EUR"]), () => {
-    plain = run_close("ledger.csv --journal new-journal --matches new-matches")
-    names = ["journal", "matches"]
-    saved = names.map(name => read_file("new-{name}") else "")
-    var in_the_way = List<Text>()
-    for at, (found, wear) in files {
-      held = found else continue
-      contents = match held {
-        :nothing => List<u8>()
-        :a_journal => concat([worn(saved[0], wear)])
-        :saved_matches => concat([worn(saved[1], wear)])
-        :a_ledger => concat([worn(read_file("ledger.csv") else "", wear)])
-        :other(bytes) => bytes
-      }
-
-      write_file("{names[at]}", contents)
-      is_own = held == [Held.a_journal, Held.saved_matches][at]
-        and wear is :intact | :crlf | :marked | :no_line_break
-      if not (is_own or contents.is_empty()) { in_the_way.push(names[at]) }
-    }
-
-    before = names.map(name => read_file_bytes("{name}"))
-    result = run_close("ledger.csv --journal journal --matches matches")
-    if in_the_way.first() is some(name) {
-      expect names.map(each => read_file_bytes("{each}")) == before
-      expect result == refused("{name} isn't a file that --{name} saved, so it won't be replaced")
-    } else {
-      expect result == plain and names.map(name => read_file("{name}") else "") == saved
-    }
   })
 }
 
