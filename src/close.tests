@@ -7,6 +7,7 @@ import ./ledger { Side }
 import ./matching { Cause }
 import ./money { Amount }
 import ./report
+import ./tests/printing { printed_figures, whole }
 import ./trail
 import ./tests/scribbles { Code, Day, Name, Scribble, Search, Small, Span, scribbled }
 import ./tests/stories { Naming, Sale, Story, story_of }
@@ -127,162 +128,6 @@ test "the order of the rows doesn't change the grid" (scribbles: List<Scribble>,
   backward = reconcile(rows.reversed(), :seller, search.options())
   expect forward.disagreements.map(each => (each.pair, each.row))
     == backward.disagreements.map(each => (each.pair, each.row))
-}
-
-// What a whole unit of each currency is worth in the fixtures, in thousandths of a cent.
-table thousandths(code: Str) -> Int {
-  "EUR" => 100_000
-  "USD" => 90_000
-  else  => 613
-}
-
-fn to_cents(worth: Int) -> Int { worth.sign() * ((worth.abs() + 500) / 1000) }
-
-// Works out a pair's receivable, payable, difference and exchange from the text of its rows.
-fn figures_by_hand(rows: [Text], seller: Str, buyer: Str) -> List<Int> {
-  var receivable = 0, payable = 0, exchange = 0
-  for text in rows {
-    [company, sister, side, date, _, code, amount, book_amount] =
-      text.split(',').list() else panic("a row has eight cells")
-    if date.starts_with("2027") { continue }
-    own_code = if company == "US" { "USD" } else if company == "JP" { "JPY" } else { "EUR" }
-    booked = whole(book_amount) * thousandths(own_code)
-    drift = booked - whole(amount) * thousandths(code)
-    if side == "receivable" and company == seller and sister == buyer {
-      receivable += booked
-      exchange += drift
-    } else if side == "payable" and company == buyer and sister == seller {
-      payable += booked
-      exchange -= drift
-    }
-  }
-
-  difference = to_cents(receivable) - to_cents(payable)
-  [to_cents(receivable), to_cents(payable), difference, to_cents(exchange)]
-}
-
-fn whole(text: Str) -> Int { text.to_int() else panic("{text} isn't a whole number") }
-
-// Reads the figures, in cents, of the report's grid line that begins with these words.
-fn printed_figures(printed: Str, label: [Str]) -> List<Int>? {
-  grid_text = try printed.cut_text("Rounding\n").1
-  line = try grid_text.cut_text("\n\n").0
-    .lines()
-    .first_where(each => { each.words().list().first_items(label.size) == label })
-
-  line.words().list()[label.size..].map(cell => {
-    if cell == "-" { 0 } else { whole(cell.replace(",", "").replace(".", "")) }
-  })
-}
-
-test "the printed grid agrees with sums by hand, and with the listed disagreements" (
-  scribbles: List<Scribble>,
-  search: Search,
-) {
-  rows = scribbled(scribbles)
-  close = reconcile(rows, :seller, search.options())
-  printed = report.text(close)
-  listed = close.disagreements.flat_map(each => each.findings)
-  var total = List.filled(9, 0)
-  for seller in Name.all {
-    for buyer in Name.all {
-      var expected = figures_by_hand(rows, seller.text, buyer.text)
-      found = listed.filter(one => one.pair == Pair { seller: Int(seller), buyer: Int(buyer) })
-      for cause in Cause.all {
-        expected.push(to_cents(found.filter(one => one.cause == cause).sum(one => {
-          code = one.gap.currency.code
-          Int(one.gap.amount) * thousandths(code) / if code == "JPY" { 1 } else { 100 }
-        })))
-      }
-
-      expected.push(expected[2] - expected[3..].sum())
-      shown = printed_figures(printed, [seller.text, buyer.text])
-      if found.is_empty() and expected[2..].all(figure => figure == 0) {
-        expect shown is none
-      } else {
-        expect shown == expected
-        for at, figure in expected { total[at] += figure }
-      }
-    }
-  }
-
-  expect (printed_figures(printed, ["Total"]) else List.filled(9, 0)) == total
-}
-
-// Returns the lines of one of the report's tables, below its heading, with single spaces.
-fn printed_table(printed: Str, title: Str) -> List<Text> {
-  section = printed.split_text("\n\n").first_where(each => each.starts_with(title)) else return []
-  section.lines()[2..].map(line => squeezed(line))
-}
-
-fn squeezed(text: Str) -> Text { text.words().list().join(" ") }
-
-test "the report prints every disagreement, with every entry behind it" (
-  scribbles: List<Scribble>,
-  search: Search,
-) {
-  close = reconcile(scribbled(scribbles), :seller, search.options())
-  lines = printed_table(report.text(close), "Disagreements in the original currency")
-  var at = 0
-  for finding in close.disagreements.flat_map(each => each.findings) {
-    names = "{Name.all[finding.pair.seller].text} {Name.all[finding.pair.buyer].text}"
-    expect lines[at].starts_with("{names} {finding.cause.title} {finding.gap} ")
-    at += 1
-    for position, entry in close.entries {
-      if close.verdicts[position].match_id != finding.match_id { continue }
-      expect lines[at].starts_with(
-        "{Name.all[entry.company()].text}: {entry.original} on {entry.date}"
-      )
-      expect lines[at].ends_with("(ledger:{position + 2})")
-      at += 1
-    }
-  }
-
-  expect at == lines.size
-}
-
-test "where the report says that later entries close a gap, the pair's own do" (
-  scribbles: List<Scribble>,
-  search: Search,
-) {
-  close = reconcile(scribbled(scribbles), :seller, search.options())
-  lines = printed_table(report.text(close), "Disagreements in the original currency")
-  var at = 0
-  for finding in close.disagreements.flat_map(each => each.findings) {
-    if lines[at].contains("close the gap") or lines[at].contains("Reversed after") {
-      later = finding.entries.filter(entry => {
-        entry.is_late
-          and (entry.pair, entry.original.currency) == (finding.pair, finding.gap.currency)
-      })
-
-      expect finding.gap.amount + later.sum(entry => entry.gap()) == 0
-    }
-
-    at += 1 + finding.entries.size
-  }
-}
-
-test "the report prints the drafts that the journal saves, and they balance as written" (
-  scribbles: List<Scribble>,
-  rule: Rule,
-  search: Search,
-) {
-  close = reconcile(scribbled(scribbles), rule, search.options())
-  lines =
-    printed_table(report.text(close), "Draft adjusting entries, where the books of {rule.winner}")
-  saved = csv.rows(journal.csv_text(close.group, close.drafts), ',')[1..]
-  expect lines.size == 2 * close.drafts.size and saved.size == lines.size
-  for at, cells in saved {
-    [number, date, company, account, sister, code, debit, credit, ..] =
-      cells else panic("short row")
-    start = if at % 2 == 0 { "{number} {date} {company}" } else { "" }
-    amount = "{debit}{credit}".with_commas()
-    expect lines[at].starts_with(squeezed("{start} {account} {sister} {amount} {code}"))
-    expect fixtures.companies.contains("{company},{code}")
-
-    other = saved[if at % 2 == 0 { at + 1 } else { at - 1 }]
-    expect (other[0], other[6], other[7]) == (number, credit, debit)
-  }
 }
 
 fn gaps_by_cause(close: Close) -> Map<(Text, Text, Cause, Text), Int> {

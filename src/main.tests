@@ -65,30 +65,6 @@ test "books that agree exit with 0" with scenarios {
   })
 }
 
-test "the grid has a row for each pair that disagrees, and a total" with scenarios {
-  rows = [
-    "US>DE 12-31 B 2000 USD",
-    "DE<US 01-04 B 2000 USD 1790",
-    "DE>US 12-01 A 100 USD 95",
-    "US<DE 12-01 A 90 USD",
-    "DE>FR 12-01 C 5 EUR",
-    "FR<DE 12-01 C 5 EUR",
-  ]
-  with_books(sample_books(rows), () => {
-    result = run_close("ledger.csv")
-    expect result.exit_code == 1
-    expect result.stdout.lines()[1..8].join("\n") == """
-      Pairs that disagree: 2 of 3
-
-      Receivable minus payable, in EUR at closing rates
-      Seller  Buyer  Receivable  Payable  Difference  Exchange    Timing  Wrong sister  Disputed  One-sided  Rounding
-      DE      US          95.00    81.00       14.00      5.00         -             -      9.00          -         -
-      US      DE       1,800.00        -    1,800.00         -  1,800.00             -         -          -         -
-      Total            1,895.00    81.00    1,814.00      5.00  1,800.00             -      9.00          -         -
-      """
-  })
-}
-
 test "bad input exits with 2, and prints no report" with scenarios {
   with_books(sample_books(["DE>US 12-01 A 100 USD 90", "US<XX 12-01 A 100 USD"]), () => {
     expect run_close("ledger.csv") == refused(`ledger.csv:3: "XX" isn't in the list of companies`)
@@ -109,15 +85,6 @@ test "a file in another encoding is refused with its line" with scenarios {
     write_file(file, concat([first_lines, "\r\n", latin1, "\r\n"]))
     expect run_close("ledger.csv --journal out") == refused("{file}:3: the line isn't UTF-8 text")
     expect read_file("out") is none
-  })
-}
-
-test "a pair whose mistakes offset each other still disagrees" with scenarios {
-  with_books(sample_books(["DE>FR 12-01 A 5 EUR", "FR<DE 12-30 - 5 EUR"]), () => {
-    result = run_close("ledger.csv")
-    expect result.exit_code == 1
-    expect result.stdout.contains("-5.00 EUR  Only FR has booked it\n")
-    expect result.stdout.contains("FR: 5.00 EUR on 2026-12-30, no reference (ledger.csv:3)\n")
   })
 }
 
@@ -142,45 +109,6 @@ test "unless it's told otherwise, the window is 10 days and nothing is in transi
   })
 }
 
-test "a difference that's finer than the books can hold exits with 0" with scenarios {
-  rows = [
-    "DE>JP 12-01 A 0.01 USD 0.01",
-    "JP<DE 12-01 A 0.01 USD 1",
-    "DE>JP 12-01 B 1 JPY 0.01",
-    "JP<DE 12-01 B 1 JPY",
-  ]
-  with_books(sample_books(rows), () => {
-    result = run_close("ledger.csv")
-    expect result.exit_code == 0
-    expect result.stdout.contains("Pairs that disagree: 1 of 1")
-    expect result.stdout.ends_with("Nothing to adjust.\n")
-  })
-}
-
-test "the report says on what evidence a gap is timing" with scenarios {
-  (second, why) = each(
-    ("FR<DE 01-02 A 5 EUR", "Entries dated after month end close the gap"),
-    (
-      "FR<DE 01-02 X 5 EUR",
-      "Entries dated after month end close the gap (matched by amount and date only)",
-    ),
-    ("DE>FR 01-02 A -5 EUR", "Reversed after month end"),
-  )
-  with_books(sample_books(["DE>FR 12-30 A 5 EUR", second]), () => {
-    expect run_close("ledger.csv").stdout.contains("5.00 EUR  {why}\n")
-  })
-}
-
-test "no name or reference can send the terminal a control character" with scenarios {
-  with_books(sample_books([]), () => {
-    write_file("companies", "company,currency\nDE,EUR\n\u{1b}[2J,EUR\n")
-    write_file("ledger.csv", "{fixtures.header}DE,\u{1b}[2J,payable,2026-12-01,\u{1b}[2J,EUR,5,")
-    result = run_close("ledger.csv")
-    expect result.exit_code == 1 and result.stdout.contains("Warning: ")
-    expect not result.stdout.contains("\u{1b}")
-  })
-}
-
 test "what --transit bridges is reversed on the next day" with scenarios {
   with_books(sample_books(["DE>US 12-31 A 100 EUR"]), () => {
     expect run_close("ledger.csv --transit 1 --journal out").exit_code == 1
@@ -193,25 +121,12 @@ test "what --transit bridges is reversed on the next day" with scenarios {
   })
 }
 
-test "a warning comes before the figures that it casts doubt on" with scenarios {
-  with_books(sample_books(["DE>FR 12-01 A 5 EUR"]), () => {
-    expect run_close("ledger.csv").stdout.lines()[2].starts_with("Warning: FR has no entries")
-  })
-}
-
 test "two ditto marks don't hide the rows between them" with scenarios {
   rows = [`DE>FR 12-01 " 100 EUR`, "DE>FR 12-02 B 7 EUR", `DE>FR 12-03 " 50 EUR`]
   with_books(sample_books([rows[0], rows[1], rows[2], "FR<DE 12-01 - 50 EUR"]), () => {
     expect run_close("ledger.csv") == refused(
       "ledger.csv:2: a quote that opens here takes in other rows, so it may be a stray one"
     )
-  })
-}
-
-test "a late entry under the wrong sister isn't said to close the gap" with scenarios {
-  with_books(sample_books(["DE>FR 12-30 A 5 EUR", "FR<JP 01-02 A 5 EUR"]), () => {
-    expect run_close("ledger.csv").stdout
-      .contains("Timing    5.00 EUR  Booked after month end, but FR named JP in place of DE\n")
   })
 }
 
@@ -375,88 +290,6 @@ test "a payment with a partner, or before a fee that the sister has, is no rever
     """
   with_books(city_books(rows), () => {
     expect run_close("ledger.csv --transit 3") == reported(1, report)
-  })
-}
-
-test "a mistyped year still counts as timing, below each kind of doubt" with scenarios {
-  rows = [
-    "Berlin,Paris,receivable,2026-12-03,INV-7,EUR,100.00,",
-    "Paris,Berlin,payable,2027-01-31,INV-8,EUR,20.00,",
-    "Paris,Berlin,payable,2062-12-04,INV-7,EUR,100.00,",
-    "Paris,Berlin,payable,2027-02-01,INV-9,EUR,30.00,",
-    "Berlin,Paris,receivable,2027-02-01,INV-9,EUR,30.00,",
-  ]
-  rates = ["2026-12-23,USD,0.92", "2027-01-01,USD,0.95"]
-  report = """
-    Sister company balances at 2026-12-31
-    Pairs that disagree: 1 of 1
-    Warning: Paris has no entries up to month end, though others name it. Is its ledger missing?
-    Warning: Berlin has 1 entry dated after next month, first at ledger.csv:6. Check the dates.
-    Warning: Paris has 2 entries dated after next month, first at ledger.csv:4. Check the dates.
-    Warning: The closing rate of USD is dated 2026-12-23, over 7 days before month end.
-
-    Receivable minus payable, in EUR at closing rates
-    Seller  Buyer  Receivable  Payable  Difference  Exchange  Timing  Wrong sister  Disputed  One-sided  Rounding
-    Berlin  Paris      100.00        -      100.00         -  100.00             -         -          -         -
-    Total              100.00        -      100.00         -  100.00             -         -          -         -
-
-    Disagreements in the original currency
-    Seller  Buyer  Cause   Difference  Why
-    Berlin  Paris  Timing  100.00 EUR  Entries dated after month end close the gap
-                                         Berlin: 100.00 EUR on 2026-12-03, INV-7 (ledger.csv:2)
-                                         Paris: 100.00 EUR on 2062-12-04, INV-7 (ledger.csv:4)
-
-    Draft adjusting entries, where the books of the seller prevail
-    Entry  Date        Company  Account               Sister   Debit  Credit       Memo
-        1  2026-12-31  Paris    Intercompany payable  Berlin          100.00  EUR  Bridge month end
-                                In transit            Berlin  100.00          EUR    100.00 EUR, INV-7
-        2  2027-01-01  Paris    Intercompany payable  Berlin  100.00          EUR  Reverse the month-end bridge
-                                In transit            Berlin          100.00  EUR    100.00 EUR, INV-7
-    """
-  with_books(city_books(rows, rates), () => {
-    expect run_close("ledger.csv") == reported(1, report)
-  })
-}
-
-test "an early rate gets a warning if its currency is used, and the exit code stays 0"
-    with scenarios {
-  rows = [
-    "Berlin,Paris,receivable,2026-12-03,INV-10,GBP,100.00,117.00",
-    "Paris,Berlin,payable,2026-12-04,INV-10,GBP,100.00,117.00",
-    "Berlin,Paris,receivable,2026-12-05,INV-11,CHF,100.00,107.00",
-    "Paris,Berlin,payable,2026-12-06,INV-11,CHF,100.00,107.00",
-  ]
-  rates = [
-    "2026-12-01,EUR,1", "2026-12-01,USD,0.91", "2026-12-24,USD,0.92", "2026-12-01,GBP,1.17",
-    "2026-12-15,CHF,1.07", "2026-12-01,JPY,0.00613",
-  ]
-  report = """
-    Sister company balances at 2026-12-31
-    Pairs that disagree: 0 of 1
-    Warning: The closing rate of CHF is dated 2026-12-15, over 7 days before month end.
-    Warning: The closing rate of GBP is dated 2026-12-01, over 7 days before month end.
-
-    Nothing to adjust.
-    """
-  with_books(city_books(rows, rates), () => {
-    expect run_close("ledger.csv") == reported(0, report)
-  })
-}
-
-test "a warning changes no figure, draft or exit code" with scenarios {
-  booked = each("90", "95")
-  rows = ["DE>US 12-01 A 100 USD {booked}", "US<DE 12-01 A 100 USD", "DE>US 01-15 B 5 EUR"]
-  with_books(sample_books([rows[0], rows[1], rows[2]]), () => {
-    plain = run_close("ledger.csv --journal plain")
-    write_file("rates", fixtures.rates.replace("12-31", "12-01"))
-    write_file("ledger.csv", (read_file("ledger.csv") else "").replace("2027-01-15", "2062-01-15"))
-    warned = run_close("ledger.csv --journal warned")
-
-    lines = warned.stdout.lines()
-    expect lines[2..5].all(line => line.starts_with("Warning: "))
-    expect lines[..2] + lines[5..] == plain.stdout.lines()
-    expect warned.exit_code == plain.exit_code
-    expect saved_rows("warned") == saved_rows("plain")
   })
 }
 

@@ -1,6 +1,8 @@
 import time
+import server/scenarios { read_file, write_file }
 import ./fixtures { entries_of, sample_group, short_entries }
 import ./ledger
+import ./main { city_books, reported, run_close, sample_books, saved_rows, with_books }
 import ./sheet { Sheet }
 
 fn warnings_for(rows: [Str]) -> List<Text> { list(sample_group(), short_entries(rows)) }
@@ -81,4 +83,92 @@ test "an early rate is counted from its own month's end, even if only later entr
   entries = ledger.read(group, [Sheet { name: "ledger", text: "{fixtures.header}{row}" }])
   expect list(group, entries)
     == ["The closing rate of GBP is dated 2027-02-20, over 7 days before month end."]
+}
+
+test "a warning comes before the figures that it casts doubt on" with scenarios {
+  with_books(sample_books(["DE>FR 12-01 A 5 EUR"]), () => {
+    expect run_close("ledger.csv").stdout.lines()[2].starts_with("Warning: FR has no entries")
+  })
+}
+
+test "a mistyped year still counts as timing, below each kind of doubt" with scenarios {
+  rows = [
+    "Berlin,Paris,receivable,2026-12-03,INV-7,EUR,100.00,",
+    "Paris,Berlin,payable,2027-01-31,INV-8,EUR,20.00,",
+    "Paris,Berlin,payable,2062-12-04,INV-7,EUR,100.00,",
+    "Paris,Berlin,payable,2027-02-01,INV-9,EUR,30.00,",
+    "Berlin,Paris,receivable,2027-02-01,INV-9,EUR,30.00,",
+  ]
+  rates = ["2026-12-23,USD,0.92", "2027-01-01,USD,0.95"]
+  report = """
+    Sister company balances at 2026-12-31
+    Pairs that disagree: 1 of 1
+    Warning: Paris has no entries up to month end, though others name it. Is its ledger missing?
+    Warning: Berlin has 1 entry dated after next month, first at ledger.csv:6. Check the dates.
+    Warning: Paris has 2 entries dated after next month, first at ledger.csv:4. Check the dates.
+    Warning: The closing rate of USD is dated 2026-12-23, over 7 days before month end.
+
+    Receivable minus payable, in EUR at closing rates
+    Seller  Buyer  Receivable  Payable  Difference  Exchange  Timing  Wrong sister  Disputed  One-sided  Rounding
+    Berlin  Paris      100.00        -      100.00         -  100.00             -         -          -         -
+    Total              100.00        -      100.00         -  100.00             -         -          -         -
+
+    Disagreements in the original currency
+    Seller  Buyer  Cause   Difference  Why
+    Berlin  Paris  Timing  100.00 EUR  Entries dated after month end close the gap
+                                         Berlin: 100.00 EUR on 2026-12-03, INV-7 (ledger.csv:2)
+                                         Paris: 100.00 EUR on 2062-12-04, INV-7 (ledger.csv:4)
+
+    Draft adjusting entries, where the books of the seller prevail
+    Entry  Date        Company  Account               Sister   Debit  Credit       Memo
+        1  2026-12-31  Paris    Intercompany payable  Berlin          100.00  EUR  Bridge month end
+                                In transit            Berlin  100.00          EUR    100.00 EUR, INV-7
+        2  2027-01-01  Paris    Intercompany payable  Berlin  100.00          EUR  Reverse the month-end bridge
+                                In transit            Berlin          100.00  EUR    100.00 EUR, INV-7
+    """
+  with_books(city_books(rows, rates), () => {
+    expect run_close("ledger.csv") == reported(1, report)
+  })
+}
+
+test "an early rate gets a warning if its currency is used, and the exit code stays 0"
+    with scenarios {
+  rows = [
+    "Berlin,Paris,receivable,2026-12-03,INV-10,GBP,100.00,117.00",
+    "Paris,Berlin,payable,2026-12-04,INV-10,GBP,100.00,117.00",
+    "Berlin,Paris,receivable,2026-12-05,INV-11,CHF,100.00,107.00",
+    "Paris,Berlin,payable,2026-12-06,INV-11,CHF,100.00,107.00",
+  ]
+  rates = [
+    "2026-12-01,EUR,1", "2026-12-01,USD,0.91", "2026-12-24,USD,0.92", "2026-12-01,GBP,1.17",
+    "2026-12-15,CHF,1.07", "2026-12-01,JPY,0.00613",
+  ]
+  report = """
+    Sister company balances at 2026-12-31
+    Pairs that disagree: 0 of 1
+    Warning: The closing rate of CHF is dated 2026-12-15, over 7 days before month end.
+    Warning: The closing rate of GBP is dated 2026-12-01, over 7 days before month end.
+
+    Nothing to adjust.
+    """
+  with_books(city_books(rows, rates), () => {
+    expect run_close("ledger.csv") == reported(0, report)
+  })
+}
+
+test "a warning changes no figure, draft or exit code" with scenarios {
+  booked = each("90", "95")
+  rows = ["DE>US 12-01 A 100 USD {booked}", "US<DE 12-01 A 100 USD", "DE>US 01-15 B 5 EUR"]
+  with_books(sample_books([rows[0], rows[1], rows[2]]), () => {
+    plain = run_close("ledger.csv --journal plain")
+    write_file("rates", fixtures.rates.replace("12-31", "12-01"))
+    write_file("ledger.csv", (read_file("ledger.csv") else "").replace("2027-01-15", "2062-01-15"))
+    warned = run_close("ledger.csv --journal warned")
+
+    lines = warned.stdout.lines()
+    expect lines[2..5].all(line => line.starts_with("Warning: "))
+    expect lines[..2] + lines[5..] == plain.stdout.lines()
+    expect warned.exit_code == plain.exit_code
+    expect saved_rows("warned") == saved_rows("plain")
+  })
 }
