@@ -7,8 +7,6 @@ import ./ledger { Side }
 import ./matching { Cause }
 import ./money { Amount }
 import ./report
-import ./tests/printing { printed_figures, whole }
-import ./trail
 import ./tests/scribbles { Code, Day, Name, Scribble, Search, Small, Span, scribbled }
 import ./tests/stories { Naming, Sale, Story, story_of }
 
@@ -24,7 +22,7 @@ pub fn reconcile(
 }
 
 // Returns the ledger's rows, and then a row for each intercompany line of the saved journal.
-fn posted(rows: [Text], drafts: [Draft]) -> List<Text> {
+pub fn posted(rows: [Text], drafts: [Draft]) -> List<Text> {
   var all = copy rows
   for cells in csv.rows(journal.csv_text(sample_group(), drafts), ',')[1..] {
     [_, date, company, account, sister, _, debit, credit, code, original, reference, _] =
@@ -130,7 +128,7 @@ test "the order of the rows doesn't change the grid" (scribbles: List<Scribble>,
     == backward.disagreements.map(each => (each.pair, each.row))
 }
 
-fn gaps_by_cause(close: Close) -> Map<(Text, Text, Cause, Text), Int> {
+pub fn gaps_by_cause(close: Close) -> Map<(Text, Text, Cause, Text), Int> {
   var found = Map<(Text, Text, Cause, Text), Int>()
   for each in close.disagreements {
     (seller, buyer) = (close.group.name(each.pair.seller), close.group.name(each.pair.buyer))
@@ -159,7 +157,7 @@ test "each planted slip is given its cause" (sales: List<Sale>) {
   expect gaps_by_cause(close) == story.expected
 }
 
-fn causes(close: Close) -> List<(Pair, Cause, Text)> {
+pub fn causes(close: Close) -> List<(Pair, Cause, Text)> {
   listed = close.disagreements.flat_map(each => each.findings)
   listed
     .map(finding => (finding.pair, finding.cause, "{finding.gap}"))
@@ -690,22 +688,8 @@ test "a month with such a payment has nothing to adjust once its drafts are post
   expect reconcile(posted(rows, reconcile(rows, rule, options).drafts), rule, options).drafts == []
 }
 
-// Mistakes that offset each other would seldom come up by chance. So each pair that isn't left open
-// gets an old entry for each gap in an original currency, which takes that gap back.
-fn with_offsets(rows: [Text], left_open: [(Name, Name)]) -> List<Text> {
-  var all = copy rows
-  for (pair, currency), gap in month_end_gaps(reconcile(rows, :seller).entries) {
-    (seller, buyer) = (Name.all[pair.seller], Name.all[pair.buyer])
-    if left_open.has((seller, buyer)) { continue }
-    amount = "{currency.digits(gap)} {currency.code}"
-    all.push(row("{buyer.text}<{seller.text} 06-01 OLD{all.size} {amount}"))
-  }
-
-  all
-}
-
 // Zeros are left out.
-fn month_end_gaps(entries: [Entry]) -> Map<(Pair, Currency), Amount> {
+pub fn month_end_gaps(entries: [Entry]) -> Map<(Pair, Currency), Amount> {
   var gaps = Map<(Pair, Currency), Amount>()
   for entry in entries {
     if entry.date.year > 2026 { continue }
@@ -714,96 +698,4 @@ fn month_end_gaps(entries: [Entry]) -> Map<(Pair, Currency), Amount> {
 
   gaps.retain((_, gap) => gap != 0)
   gaps
-}
-
-fn pairs_changed_by(draft: Draft) -> List<Pair> {
-  draft.lines.filter_map(line => Pair.kept_by(draft.company, try line.account.side, line.sister))
-}
-
-// A plain model of the pairs to pass over, from the drafts without a tolerance.
-fn passed_over_by_hand(plain: Close, limit: Amount) -> List<Pair> {
-  corrected = plain.drafts
-    .filter(draft => draft.purpose != :exchange)
-    .flat_map(draft => pairs_changed_by(draft))
-  plain.disagreements
-    .filter(each => -limit <= each.row.difference <= limit and not corrected.has(each.pair))
-    .map(each => each.pair)
-}
-
-data Trial {
-  scribbles: List<Scribble>,
-  sales: List<Sale>,
-  agreed: List<Scribble>,  // Both companies book these, each at its own rate.
-  left_open: List<(Name, Name)>,
-  rule: Rule,
-  search: Search,
-  pick: u8,
-}
-
-// Returns the rows, their close without a tolerance, and their close with one. The tolerance is 0,
-// or else one row's Difference or a cent less.
-fn Trial.run(self) -> (List<Text>, Close, Close) {
-  both_sides = @agreed.flat_map(each => {
-    own = Scribble { ..each, lines: none }
-    [own, Scribble { ..own, company: each.sister, sister: each.company, is_sale: not each.is_sale }]
-  })
-
-  rows = with_offsets(scribbled(@scribbles + both_sides) + story_of(@sales).rows, @left_open)
-  plain = reconcile(rows, @rule, @search.options())
-  var limits: List<Amount> = [0]
-  for each in plain.disagreements {
-    size = each.row.difference.abs()
-    if size > 0 { limits.extend([size, size - 1]) }
-  }
-
-  limit = limits[@pick % limits.size]
-  (rows, plain, Close(plain.group, plain.entries, @rule, @search.options(), limit))
-}
-
-test "a tolerance passes over the model's pairs, and leaves the others as they were" (
-  trial: Trial,
-) {
-  (_, plain, close) = trial.run()
-  passed = passed_over_by_hand(plain, close.tolerance else panic("a trial has a tolerance"))
-  expect close.passed_over == plain.disagreements.filter(each => passed.has(each.pair))
-  expect close.disagreements == plain.disagreements.filter(each => not passed.has(each.pair))
-  expect close.pair_count == plain.pair_count
-
-  // Both hold only if no draft changes a pair of each kind.
-  kept = close.drafts
-  expect kept == plain.drafts.filter(one => pairs_changed_by(one).any(pair => not passed.has(pair)))
-  expect kept == plain.drafts.filter(one => pairs_changed_by(one).all(pair => not passed.has(pair)))
-}
-
-test "a tolerance hides nothing but exchange and rounding" (trial: Trial) {
-  (_, plain, close) = trial.run()
-  expect close.passed_over.all(each => each.row.causes.all(amount => amount == 0))
-  expect causes(close) == causes(plain)
-  expect close.drafts.filter(draft => draft.purpose != :exchange)
-    == plain.drafts.filter(draft => draft.purpose != :exchange)
-}
-
-test "a tolerance hides no difference, and changes no warning or saved match" (trial: Trial) {
-  (_, plain, close) = trial.run()
-  (before, after) = (report.text(plain), report.text(close))
-  if close.passed_over.is_empty() { expect after == before }
-  net = if after.lines()[2].cut_text("a net difference of ").1 is some(amount) {
-    whole(amount.trim_suffix(" EUR").replace(",", "").replace(".", ""))
-  } else {
-    0
-  }
-
-  expect total_difference(after) + net == total_difference(before)
-  expect after.lines().filter(line => line.starts_with("Warning: "))
-    == before.lines().filter(line => line.starts_with("Warning: "))
-  expect trail.csv_text(close) == trail.csv_text(plain)
-}
-
-fn total_difference(printed: Str) -> Int {
-  if printed_figures(printed, ["Total"]) is some(figures) { figures[2] } else { 0 }
-}
-
-test "posting the journal settles every original currency, under any tolerance" (trial: Trial) {
-  (rows, _, close) = trial.run()
-  expect month_end_gaps(reconcile(posted(rows, close.drafts), trial.rule).entries).is_empty()
 }
