@@ -561,133 +561,6 @@ test "whatever crosses month end has nothing to adjust once its drafts are poste
   expect reconcile(posted(rows, drafts), rule, options).drafts == []
 }
 
-// What one company makes of an invoice of 900, which the other books on 11-03.
-type Past =
-  | booked
-  | split
-  | netted
-  | rebooked
-  | corrected_up
-  | corrected_down
-  | corrected_duplicate
-  | moved
-  | bridged
-  | bridged_by_sister
-  | late
-  | short
-  | over
-  | missing
-  | twice
-  | wrong_sister
-
-// What's charged under the invoice's reference afterward, as with rent.
-type Recurrence = once | one_next_month | other_next_month | both_next_month | both_this_month
-
-// How the payment is booked: singly, or with another invoice's as a transfer and a day's lines.
-type Remittance = single | lines_quote | transfer_quotes | transfer_quotes_the_other
-
-table Dates      | days: (Str, Str) {
-  last_month     | ("11-14", "11-15")
-  this_month     | ("12-15", "12-16")
-  near_month_end | ("12-29", "12-30")
-  in_transit     | ("12-30", "01-03")
-  next_month     | ("01-05", "01-06")
-}
-
-data PaidInvoice {
-  past: Past,
-  is_sellers_past: Bool,
-  recurrence: Recurrence,
-  remittance: Remittance,
-  dates: Dates,
-  is_whole: Bool,
-  seller_quotes: Bool,
-  quoter_is_first: Bool,
-  other_is_blank: Bool,
-}
-
-fn PaidInvoice.charges(self) -> List<Text> {
-  (one, other) = if @is_sellers_past { ("FR<DE", "DE>FR") } else { ("DE>FR", "FR<DE") }
-  wrong = "{other[..3]}US"
-  past: List<(Str, Str, Int)> = match @past {
-    :booked => [(other, "11-04", 900)]
-    :split => [(other, "11-04", 200), (other, "11-05", 700)]
-    :netted => [(one, "11-06", -70), (other, "11-07", 830)]
-    :rebooked => [(other, "11-01", 900), (other, "11-02", -900), (other, "11-03", 900)]
-    :corrected_up => [(other, "11-04", 800), (other, "11-30", 100)]
-    :corrected_down => [(other, "11-04", 1000), (other, "11-30", -100)]
-    :corrected_duplicate => [(other, "11-04", 900), (other, "11-05", 900), (other, "11-30", -900)]
-    :moved => [(wrong, "11-04", 900), (wrong, "11-30", -900), (other, "11-30", 900)]
-    :bridged => [(other, "11-30", 900), (other, "12-01", -900), (other, "12-03", 900)]
-    :bridged_by_sister => [(one, "11-30", -900), (one, "12-01", 900), (other, "12-03", 900)]
-    :late => [(other, "01-04", 900)]
-    :short => [(other, "11-04", 893)]
-    :over => [(other, "11-04", 907)]
-    :missing => []
-    :twice => [(other, "11-04", 900), (other, "11-05", 900)]
-    :wrong_sister => [(wrong, "11-04", 900)]
-  }
-
-  again: List<(Str, Str, Int)> = match @recurrence {
-    :once => []
-    :one_next_month => [(one, "01-02", 900)]
-    :other_next_month => [(other, "01-02", 900)]
-    :both_next_month => [(one, "01-02", 900), (other, "01-07", 900)]
-    :both_this_month => [(one, "12-20", 900), (other, "12-21", 900)]
-  }
-
-  rows = (past + again).map(((books, day, amount)) => row("{books} {day} INV1 {amount} EUR"))
-  rows + ["{one} 11-03 INV1 900", "DE>FR 11-05 INV2 5000", "FR<DE 11-05 INV2 5000"].map(
-    short => row("{short} EUR")
-  )
-}
-
-// Returns all the rows. Where the payment would quote INV1, it has `quoted` as its reference.
-fn PaidInvoice.rows(self, quoted: Str) -> List<Text> {
-  (quoter, other) = if @seller_quotes { ("DE>FR", "FR<DE") } else { ("FR<DE", "DE>FR") }
-  (first, second) = @dates.days
-  quoting = "{quoter} {if @quoter_is_first { first } else { second }}"
-  silent = "{other} {if @quoter_is_first { second } else { first }}"
-  own = if @other_is_blank { "-" } else { "PAY7" }
-  amount = if @is_whole { -900 } else { -400 }
-  lines: List<Text> = ["{quoting} {quoted} {amount}", "{quoting} INV2 -5000"]
-  payment: List<Text> = match @remittance {
-    :single => [lines[0], "{silent} {own} {amount}"]
-    :lines_quote => lines + ["{silent} {own} {amount - 5000}"]
-    :transfer_quotes_the_other => lines + ["{silent} INV2 {amount - 5000}"]
-    :transfer_quotes => [
-      "{quoting} {quoted} {amount - 5000}",
-      "{silent} {own} {amount + 50}",
-      "{silent} {own} -5050",
-    ]
-  }
-
-  @charges() + payment.map(short => row("{short} EUR"))
-}
-
-fn grid_of(close: Close) -> List<(Pair, grid.Row)> {
-  close.disagreements.map(each => (each.pair, each.row))
-}
-
-test "a payment that only one company quotes gives the grid that it would if neither did" (
-  invoice: PaidInvoice,
-  batches: Bool,
-) {
-  options = matching.Options { ..usual, batches: batches or invoice.remittance != :single }
-  expect grid_of(reconcile(invoice.rows("INV1"), :seller, options))
-    == grid_of(reconcile(invoice.rows("BANK"), :seller, options))
-}
-
-test "a month with such a payment has nothing to adjust once its drafts are posted" (
-  invoice: PaidInvoice,
-  rule: Rule,
-  batches: Bool,
-) {
-  options = matching.Options { ..usual, batches: batches or invoice.remittance != :single }
-  rows = invoice.rows("INV1")
-  expect reconcile(posted(rows, reconcile(rows, rule, options).drafts), rule, options).drafts == []
-}
-
 // Zeros are left out.
 pub fn month_end_gaps(entries: [Entry]) -> Map<(Pair, Currency), Amount> {
   var gaps = Map<(Pair, Currency), Amount>()

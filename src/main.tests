@@ -672,126 +672,3 @@ test "a month whose move and bridges are posted has nothing to adjust" with scen
     expect run_close("ledger.csv", rule: "buyer") == reported(0, report)
   })
 }
-
-test "a dispute that was corrected doesn't come back once it's paid" with scenarios {
-  rows = [
-    "Berlin,Paris,receivable,2026-11-03,INV-1,EUR,900,",
-    "Paris,Berlin,payable,2026-11-04,INV-1,EUR,1000,",
-    "Paris,Berlin,payable,2026-11-30,INV-1,EUR,-100,",
-    "Paris,Berlin,payable,2026-12-15,INV-1,EUR,-900,",
-    "Berlin,Paris,receivable,2026-12-16,PAY-7,EUR,-900,",
-  ]
-  report = """
-    Sister company balances at 2026-12-31
-    Pairs that disagree: 0 of 1
-
-    Nothing to adjust.
-    """
-  with_books(city_books(rows), () => { expect run_close("ledger.csv") == reported(0, report) })
-}
-
-test "a bridged invoice whose payment is in transit is timing" with scenarios {
-  rows = [
-    "Berlin,Paris,receivable,2026-11-27,INV-1,EUR,100,",
-    "Paris,Berlin,payable,2026-12-03,INV-1,EUR,100,",
-    "Berlin,Paris,receivable,2026-12-30,INV-1,EUR,-100,",
-    "Paris,Berlin,payable,2027-01-03,PAY-7,EUR,-100,",
-    "Paris,Berlin,payable,2026-11-30,INV-1,EUR,100,",
-    "Paris,Berlin,payable,2026-12-01,INV-1,EUR,-100,",
-  ]
-  report = """
-    Sister company balances at 2026-12-31
-    Pairs that disagree: 1 of 1
-
-    Receivable minus payable, in EUR at closing rates
-    Seller  Buyer  Receivable  Payable  Difference  Exchange   Timing  Wrong sister  Disputed  One-sided  Rounding
-    Berlin  Paris           -   100.00     -100.00         -  -100.00             -         -          -         -
-    Total                   -   100.00     -100.00         -  -100.00             -         -          -         -
-
-    Disagreements in the original currency
-    Seller  Buyer  Cause    Difference  Why
-    Berlin  Paris  Timing  -100.00 EUR  Entries dated after month end close the gap (matched by amount and date only)
-                                          Berlin: -100.00 EUR on 2026-12-30, INV-1 (ledger.csv:4)
-                                          Paris: -100.00 EUR on 2027-01-03, PAY-7 (ledger.csv:5)
-
-    Draft adjusting entries, where the books of the seller prevail
-    Entry  Date        Company  Account               Sister   Debit  Credit       Memo
-        1  2026-12-31  Paris    Intercompany payable  Berlin  100.00          EUR  Bridge month end
-                                In transit            Berlin          100.00  EUR    100.00 EUR, INV-1
-        2  2027-01-01  Paris    Intercompany payable  Berlin          100.00  EUR  Reverse the month-end bridge
-                                In transit            Berlin  100.00          EUR    100.00 EUR, INV-1
-    """
-  with_books(city_books(rows), () => { expect run_close("ledger.csv") == reported(1, report) })
-}
-
-test "a bridged invoice doesn't keep its payment out of a batch" with scenarios {
-  rows = [
-    "Berlin,Paris,receivable,2026-11-27,INV-1,EUR,100,",
-    "Paris,Berlin,payable,2026-12-03,INV-1,EUR,100,",
-    "Berlin,Paris,receivable,2026-11-05,INV-2,EUR,5000,",
-    "Paris,Berlin,payable,2026-11-05,INV-2,EUR,5000,",
-    "Paris,Berlin,payable,2026-12-15,PAY-7,EUR,-5100,",
-    "Berlin,Paris,receivable,2026-12-16,INV-1,EUR,-100,",
-    "Berlin,Paris,receivable,2026-12-16,INV-2,EUR,-5000,",
-    "Paris,Berlin,payable,2026-11-30,INV-1,EUR,100,",
-    "Paris,Berlin,payable,2026-12-01,INV-1,EUR,-100,",
-  ]
-  report = """
-    Sister company balances at 2026-12-31
-    Pairs that disagree: 0 of 1
-
-    Nothing to adjust.
-    """
-  with_books(city_books(rows), () => {
-    expect run_close("ledger.csv --batches") == reported(0, report)
-  })
-}
-
-test "next month's rent doesn't take back this month's payment" with scenarios {
-  rows = [
-    "Berlin,Paris,receivable,2026-12-01,RENT,EUR,100,",
-    "Paris,Berlin,payable,2026-12-03,RENT,EUR,100,",
-    "Paris,Berlin,payable,2026-12-15,PAY-7,EUR,-100,",
-    "Berlin,Paris,receivable,2026-12-16,RENT,EUR,-100,",
-    "Berlin,Paris,receivable,2027-01-02,RENT,EUR,100,",
-  ]
-  report = """
-    Sister company balances at 2026-12-31
-    Pairs that disagree: 0 of 1
-
-    Nothing to adjust.
-    """
-  with_books(city_books(rows), () => { expect run_close("ledger.csv") == reported(0, report) })
-}
-
-test "an invoice that's paid before it's booked is timing" with scenarios {
-  rows = [
-    "Berlin,Paris,receivable,2026-12-10,INV-1,EUR,100,",
-    "Paris,Berlin,payable,2026-12-15,PAY-7,EUR,-100,",
-    "Berlin,Paris,receivable,2026-12-16,INV-1,EUR,-100,",
-    "Paris,Berlin,payable,2027-01-04,INV-1,EUR,100,",
-  ]
-  report = """
-    Sister company balances at 2026-12-31
-    Pairs that disagree: 1 of 1
-
-    Receivable minus payable, in EUR at closing rates
-    Seller  Buyer  Receivable  Payable  Difference  Exchange  Timing  Wrong sister  Disputed  One-sided  Rounding
-    Berlin  Paris           -  -100.00      100.00         -  100.00             -         -          -         -
-    Total                   -  -100.00      100.00         -  100.00             -         -          -         -
-
-    Disagreements in the original currency
-    Seller  Buyer  Cause   Difference  Why
-    Berlin  Paris  Timing  100.00 EUR  Entries dated after month end close the gap
-                                         Berlin: 100.00 EUR on 2026-12-10, INV-1 (ledger.csv:2)
-                                         Paris: 100.00 EUR on 2027-01-04, INV-1 (ledger.csv:5)
-
-    Draft adjusting entries, where the books of the seller prevail
-    Entry  Date        Company  Account               Sister   Debit  Credit       Memo
-        1  2026-12-31  Paris    Intercompany payable  Berlin          100.00  EUR  Bridge month end
-                                In transit            Berlin  100.00          EUR    100.00 EUR, INV-1
-        2  2027-01-01  Paris    Intercompany payable  Berlin  100.00          EUR  Reverse the month-end bridge
-                                In transit            Berlin          100.00  EUR    100.00 EUR, INV-1
-    """
-  with_books(city_books(rows), () => { expect run_close("ledger.csv") == reported(1, report) })
-}

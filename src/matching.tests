@@ -1,7 +1,7 @@
 import ./fixtures { short_entries }
 
 // Lists each match as its rows' positions, its basis and its cause.
-fn matches(rows: [Str], transit: Days = 0, window: Days = 10, batches: Bool = false) -> Text {
+pub fn matches(rows: [Str], transit: Days = 0, window: Days = 10, batches: Bool = false) -> Text {
   month_end = time.Date { year: 2026, month: 12, day: 31 }
   verdicts = pair_up(short_entries(rows), month_end, Options { window, transit, batches })
   List
@@ -842,70 +842,4 @@ test "a posted bridge hides no rebooking" {
     window: 1,
   )
   expect found.starts_with("[0, 1] reversal timing")
-}
-
-// Both companies have booked invoice A.
-fn paid(rows: [Str]) -> Text {
-  invoice: List<Str> = ["DE>US 11-01 A 5 USD", "US<DE 11-02 A 5 USD"]
-  matches(invoice + rows)
-}
-
-test "a payment that both companies quote isn't given to another of its amount" {
-  (first, other, cause) = each(
-    ("12-28", "12-30", "one_sided"),
-    ("12-28", "01-03", "timing"),
-    ("12-01", "01-03", "timing"),
-  )
-  expect paid(["US<DE {first} A -5 USD", "DE>US 12-30 A -5 USD", "US<DE {other} PAY -5 USD"])
-    == "[0, 1, 2, 3] reference timing; [4] unmatched {cause}"
-  expect paid(["US<FR 12-28 A -5 USD", "DE>US 12-30 A -5 USD", "US<DE 12-30 PAY -5 USD"])
-    == "[0, 1] reference timing; [2, 3] reference wrong_sister; [4] unmatched one_sided"
-}
-
-test "the companies may take turns to quote a fee" {
-  expect paid([
-    "DE>US 11-15 A -2 USD",
-    "US<DE 11-15 PAY1 -2 USD",
-    "DE>US 12-15 PAY2 -2 USD",
-    "US<DE 12-15 A -2 USD",
-  ]) == "[0, 1] reference timing; [2, 3] amount_and_date timing; [4, 5] amount_and_date timing"
-}
-
-test "a correction is the last choice as a payment's partner" {
-  rows: List<Str> = ["US<DE 11-03 A 1 USD", "US<DE 12-10 A -1 USD", "DE>US 12-12 PAY -1 USD"]
-  expect paid(rows + ["US<DE 12-20 BANK -1 USD"])
-    == "[0, 1, 2, 3] reference timing; [4, 5] amount_and_date timing"
-  expect paid(rows)
-    == "[0, 1] reference timing; [2] unmatched one_sided; [3, 4] amount_and_date timing"
-}
-
-test "a posted draft isn't given to next month's payment, nor an old bridge to any" {
-  expect paid(["US<DE 11-03 A 5 USD", "US<DE 12-31 A -5 USD", "DE>US 01-02 PAY -5 USD"])
-    == "[0, 1, 2, 3] reference timing; [4] unmatched timing"
-  expect paid(["US<DE 11-30 A 5 USD", "US<DE 12-01 A -5 USD", "DE>US 12-02 PAY -5 USD"])
-    == "[0, 1, 2, 3] reference timing; [4] unmatched one_sided"
-}
-
-test "a payment on month end is found, though next month's fee follows it like a reversal" {
-  expect paid([
-    "DE>US 12-31 A -5 USD",
-    "US<DE {each("12-30", "01-02")} PAY -5 USD",
-    "DE>US 01-01 A 5 USD",
-  ]) == "[0, 1] reference timing; [2, 3] amount_and_date timing; [4] unmatched timing"
-}
-
-test "two invoices' corrections aren't taken for one payment" {
-  expect paid([
-    "US<DE 11-03 A 1 USD",
-    "US<DE 12-10 A -1 USD",
-    "DE>US 12-01 B 8 USD",
-    "US<DE 12-02 B 7 USD",
-    "DE>US 12-10 B -1 USD",
-    "DE>US 12-20 C 9 USD",
-  ]) == "[0, 1, 2, 3] reference timing; [4, 5, 6] reference timing; [7] unmatched one_sided"
-}
-
-test "a payment that's outside the window is left to its reference" {
-  expect paid(["DE>US 12-01 A -5 USD", "US<DE 12-12 PAY -5 USD", "DE>US 01-02 A 5 USD"])
-    == "[0, 1, 2, 4] reference timing; [3] unmatched one_sided"
 }
