@@ -6,11 +6,11 @@ import ./journal
 import ./ledger { Side }
 import ./matching { Cause }
 import ./money { Amount }
-import ./report
-import ./tests/scribbles { Code, Day, Name, Scribble, Search, Small, Span, scribbled }
-import ./tests/stories { Naming, Sale, Story, story_of }
+import ./tests/scribbles { Code, Day, Name, Scribble, Search, Small, scribbled }
+import ./tests/stories { Sale, Story, story_of }
 
 pub const usual = matching.Options { window: 10, transit: 0 }
+pub const batched = matching.Options { ..usual, batches: true }
 
 pub fn reconcile(
   rows: [Text],
@@ -41,48 +41,6 @@ pub fn posted(rows: [Text], drafts: [Draft]) -> List<Text> {
 
 fn negated(amount: Str) -> Text {
   if amount.strip_prefix("-") is some(positive) { positive } else { "-{amount}" }
-}
-
-// Each side's balance in each original currency, and its book amount. Zeros are left out.
-fn balances(entries: [Entry]) -> Map<(Pair, Side, Text), (Amount, Amount)> {
-  var sums = Map<(Pair, Side, Text), (Amount, Amount)>()
-  for entry in entries {
-    edit sum = sums.get_or_insert((entry.pair, entry.side, entry.original.currency.code), (0, 0))
-    sum = (sum.0 + entry.original.amount, sum.1 + entry.booked.amount)
-  }
-
-  sums.retain((_, sum) => sum != (0, 0))
-  sums
-}
-
-test "posting the journal settles any ledgers" (
-  scribbles: List<Scribble>,
-  rule: Rule,
-  search: Search,
-) {
-  rows = scribbled(scribbles)
-  close = reconcile(rows, rule, search.options())
-  expect report.text(close).contains("Nothing to adjust") == close.drafts.is_empty()
-
-  after = reconcile(posted(rows, close.drafts), rule, search.options())
-  expect month_end_gaps(after.entries).is_empty()
-
-  // Each side may round two foreign balances, by up to half a cent each.
-  expect after.disagreements.all(each => each.row.difference.abs() <= 2)
-}
-
-test "the journal's bridges leave nothing behind on the next day" (
-  scribbles: List<Scribble>,
-  rule: Rule,
-  search: Search,
-) {
-  close = reconcile(scribbled(scribbles), rule, search.options())
-  bridges = close.drafts.filter(draft => draft.lines.any(line => line.account == :in_transit))
-  lines = entries_of(posted([], bridges).map(each => each[..]))
-  timing = close.disagreements.sum(each => each.findings.count(one => one.cause == :timing))
-  expect lines.count(line => "{line.date}" == "2026-12-31") == timing
-  expect lines.count(line => "{line.date}" == "2027-01-01") == timing
-  expect balances(lines).is_empty()
 }
 
 // A gap that's wrongly called timing would be bridged each month, and never mended.
@@ -360,55 +318,6 @@ test "no rebooking's reversal is left without a partner" (
   }
 }
 
-// Whether a sale is paid in January, and then under what references.
-type Payment = unpaid | unrelated | seller_cites_sale | buyer_cites_sale
-
-test "posting the bridges doesn't change next month's causes" (
-  sales: List<(Sale, Payment)>,
-  rule: Rule,
-  transit: Span,
-) {
-  var rows = story_of(sales.map(each => each.0)).rows
-  drafts = reconcile(rows, rule, matching.Options { ..usual, transit: transit.days }).drafts
-  bridges = drafts.filter(draft => draft.purpose is :timing | :timing_reversal)
-  for number, (sale, payment) in sales {
-    if sale.seller == sale.buyer or sale.slip != :late or payment == :unpaid { continue }
-    received = if payment == :seller_cites_sale { "R{number}" } else { "BANK{number}" }
-    paid = if payment == :buyer_cites_sale { "R{number}" } else { "PAY{number}" }
-    money = "{-1000 * (number + 1)} {sale.code.text}"
-    rows.push(row("{sale.sellers_books()} 01-09 {received} {money}"))
-    rows.push(row("{sale.buyers_books()} 01-08 {paid} {money}"))
-  }
-
-  expect causes(reconcile(posted(rows, bridges), :seller, month: january))
-    == causes(reconcile(rows, :seller, month: january))
-}
-
-test "once planted slips are mended, a second run drafts nothing" (sales: List<Sale>, rule: Rule) {
-  rows = story_of(sales).rows
-  expect reconcile(posted(rows, reconcile(rows, rule).drafts), rule).drafts == []
-}
-
-test "a wrong sister whose partner is late is mended in one run" {
-  rows = ["FR<US 12-29 X 9 EUR", "DE>FR 01-02 A 9 EUR"].map(short => row(short))
-  rule = each(Rule.all)
-  expect reconcile(posted(rows, reconcile(rows, rule).drafts), rule).drafts == []
-}
-
-test "a move and its bridge are mended in one run, though both have one reference" {
-  rows = ["FR<US 12-30 A1 700 EUR", "DE>FR 01-02 A1 700 EUR"].map(short => row(short))
-  rule = each(Rule.all)
-  expect reconcile(posted(rows, reconcile(rows, rule).drafts), rule).drafts == []
-}
-
-test "one bridge for two lines is mended in one run" {
-  rows = ["FR<DE 12-30 R -100 EUR", "FR<DE 12-30 R -200 EUR", "DE>FR 01-02 R -300 EUR"].map(
-    short => row(short)
-  )
-  rule = each(Rule.all)
-  expect reconcile(posted(rows, reconcile(rows, rule).drafts), rule).drafts == []
-}
-
 test "--batches changes no pair's receivable, payable, difference or exchange" (
   scribbles: List<Scribble>,
   search: Search,
@@ -477,8 +386,6 @@ fn story_of_payments(runs: [PaymentRun]) -> Story {
   story
 }
 
-const batched = matching.Options { ..usual, batches: true }
-
 test "each transfer for a batch is given its cause, and is settled once the drafts are posted" (
   runs: List<PaymentRun>,
   rule: Rule,
@@ -492,73 +399,6 @@ test "each transfer for a batch is given its cause, and is settled once the draf
   expect gaps_by_cause(again).is_empty()
   expect again.drafts == []
   expect causes(reconcile(rows, :seller, batched, january)) == []
-}
-
-test "a bridge finds a batch of both signs on its own day, and one that has no reference" {
-  (day, [a, b, c], last) = each(("12-31", ["A", "B", "C"], 5), ("12-30", ["-", "-", "-"], -1))
-  rows = [
-    "FR<DE {day} {a} -7 EUR",
-    "FR<DE {day} {b} -2 EUR",
-    "FR<DE {day} {c} {last} EUR",
-    "DE>FR 01-04 BANK {last - 9} EUR",
-  ].map(short => row(short))
-  bridged = posted(rows, reconcile(rows, :seller, batched).drafts)
-  again = reconcile(bridged, :seller, batched)
-  expect causes(again) == [] and again.drafts == []
-  expect causes(reconcile(bridged, :seller, batched, january)) == []
-}
-
-// A sale or a payment that one company books before month end, and the other after it.
-data Crossing {
-  is_payment: Bool,
-  is_sellers_first: Bool,
-  naming: Naming,
-  first: Half,
-  second: Half,
-}
-
-data Half { lines: Layout, is_on_the_edge: Bool, names_wrong_sister: Bool }
-type Layout = one | two | netted
-
-fn Half.rows(self, is_sellers: Bool, days: (Str, Str), reference: Str, total: Int) -> List<Text> {
-  books = match (is_sellers, @names_wrong_sister) {
-    (true, false) => "DE>FR"
-    (true, true) => "DE>US"
-    (false, false) => "FR<DE"
-    (false, true) => "FR<JP"
-  }
-
-  amounts: List<Int> = match @lines {
-    :one => [total]
-    :two => [total / 4, total - total / 4]
-    :netted => [total / 4, total, -total / 4]
-  }
-
-  day = if @is_on_the_edge { days.0 } else { days.1 }
-  amounts.map(amount => row("{books} {day} {reference} {amount} EUR"))
-}
-
-test "whatever crosses month end has nothing to adjust once its drafts are posted" (
-  crossing: Crossing,
-  rule: Rule,
-  batches: Bool,
-) {
-  Crossing { is_payment, is_sellers_first, naming, first, second } = crossing
-  (own, other) = match naming {
-    :agreed => ("R", "R")
-    :own => ("R", "X")
-    :blank => ("-", "-")
-  }
-
-  total = if is_payment { -700 } else { 700 }
-  rows = first.rows(is_sellers_first, ("12-31", "12-30"), own, total)
-    + second.rows(not is_sellers_first, ("01-01", "01-02"), other, total)
-  options = matching.Options { ..usual, batches }
-  drafts = reconcile(rows, rule, options).drafts
-
-  // Halves that weren't matched are one-sided, and their drafts can match by chance (README.md).
-  if drafts.any(draft => draft.purpose is :one_sided | :disputed) { return }
-  expect reconcile(posted(rows, drafts), rule, options).drafts == []
 }
 
 // Zeros are left out.

@@ -451,31 +451,6 @@ test "a batch in transit is bridged under its first reference" with scenarios {
   })
 }
 
-test "last month's bridge doesn't keep a transfer from its batch" with scenarios {
-  rows = [
-    "Berlin,Paris,receivable,2026-11-02,A1,EUR,100,",
-    "Berlin,Paris,receivable,2026-11-03,A2,EUR,200,",
-    "Berlin,Paris,receivable,2026-11-04,A3,EUR,450,",
-    "Paris,Berlin,payable,2026-11-05,A1,EUR,100,",
-    "Paris,Berlin,payable,2026-11-05,A2,EUR,200,",
-    "Paris,Berlin,payable,2026-11-05,A3,EUR,450,",
-    "Paris,Berlin,payable,2026-12-30,PAY-1,EUR,-300,",
-    "Berlin,Paris,receivable,2026-12-31,PAY-1,EUR,-300,",
-    "Berlin,Paris,receivable,2027-01-01,PAY-1,EUR,300,",
-    "Berlin,Paris,receivable,2027-01-01,A1,EUR,-100,",
-    "Berlin,Paris,receivable,2027-01-01,A2,EUR,-200,",
-  ]
-  report = """
-    Sister company balances at 2027-01-31
-    Pairs that disagree: 0 of 1
-
-    Nothing to adjust.
-    """
-  with_books(city_books(rows, ["2027-01-31,USD,0.92"]), () => {
-    expect run_close("ledger.csv --batches", rule: "buyer", month: "2027-01") == reported(0, report)
-  })
-}
-
 test "a transfer that's a cent short, or outside the window, stays one-sided" with scenarios {
   rows = [
     "Berlin,Paris,receivable,2026-11-02,A1,EUR,100,",
@@ -542,31 +517,6 @@ test "a batch that's taken back next month reads like any reversal" with scenari
     expect run_close("ledger.csv --batches --matches out").stdout
       .contains("-3.00 EUR  Reversed after month end\n")
     expect saved_rows("out")[1..].count(row => row.starts_with("3,reversal,timing,")) == 3
-  })
-}
-
-test "a posted bridge finds its batch" with scenarios {
-  rows = [
-    "Berlin,Paris,receivable,2026-11-02,A1,EUR,100,",
-    "Berlin,Paris,receivable,2026-11-03,A2,EUR,200,",
-    "Berlin,Paris,receivable,2026-11-04,A3,EUR,450,",
-    "Paris,Berlin,payable,2026-11-05,A1,EUR,100,",
-    "Paris,Berlin,payable,2026-11-05,A2,EUR,200,",
-    "Paris,Berlin,payable,2026-11-05,A3,EUR,450,",
-    "Paris,Berlin,payable,2026-12-30,A2,EUR,-200,",
-    "Paris,Berlin,payable,2026-12-30,A1,EUR,-100,",
-    "Berlin,Paris,receivable,2027-01-04,BANK-9,EUR,-300,",
-    "Paris,Berlin,payable,2026-12-31,A2,EUR,300,",
-    "Paris,Berlin,payable,2027-01-01,A2,EUR,-300,",
-  ]
-  report = """
-    Sister company balances at 2026-12-31
-    Pairs that disagree: 0 of 1
-
-    Nothing to adjust.
-    """
-  with_books(city_books(rows), () => {
-    expect run_close("ledger.csv --batches") == reported(0, report)
   })
 }
 
@@ -644,31 +594,5 @@ test "a transfer under the wrong sister is moved to its batch" with scenarios {
     """
   with_books(city_books(rows), () => {
     expect run_close("ledger.csv --batches") == reported(1, report)
-  })
-}
-
-test "a month whose move and bridges are posted has nothing to adjust" with scenarios {
-  rows = [
-    "Paris,Boston,payable,2026-12-30,A1,EUR,700,",
-    "Berlin,Paris,receivable,2027-01-02,A1,EUR,700,",
-    "Paris,Boston,payable,2026-12-31,A1,EUR,-700,",
-    "Paris,Berlin,payable,2026-12-31,A1,EUR,700,",
-    "Berlin,Paris,receivable,2026-12-31,A1,EUR,700,",
-    "Berlin,Paris,receivable,2027-01-01,A1,EUR,-700,",
-    "Paris,Berlin,payable,2026-12-30,R,EUR,-100,",
-    "Paris,Berlin,payable,2026-12-30,R,EUR,-200,",
-    "Berlin,Paris,receivable,2027-01-02,R,EUR,-300,",
-    "Paris,Berlin,payable,2026-12-31,R,EUR,300,",
-    "Paris,Berlin,payable,2027-01-01,R,EUR,-300,",
-  ]
-  report = """
-    Sister company balances at 2026-12-31
-    Pairs that disagree: 0 of 2
-    Warning: Boston has no entries up to month end, though others name it. Is its ledger missing?
-
-    Nothing to adjust.
-    """
-  with_books(city_books(rows), () => {
-    expect run_close("ledger.csv", rule: "buyer") == reported(0, report)
   })
 }

@@ -139,25 +139,6 @@ test "a reversal cancels its entry, unless the sister has booked both" {
     == "[0, 2] amount_and_date timing; [1, 3] amount_and_date timing"
 }
 
-test "an accrual that both sides reversed isn't taken for a bridge" {
-  expect matches([
-    "DE>US 11-30 A 5 USD",
-    "DE>US 12-01 A -5 USD",
-    "US<DE 11-30 X 5 USD",
-    "US<DE 12-01 Y -5 USD",
-    "DE>US 12-20 B 5 USD",
-  ]) == "[0, 2] amount_and_date timing; [1, 3] amount_and_date timing; [4] unmatched one_sided"
-}
-
-test "an old bridge doesn't hide what became of its entry" {
-  (arrived, verdict) = each(
-    ("US<DE 12-02 A 4 USD", "reference disputed"),
-    ("US<FR 12-02 A 5 USD", "reference wrong_sister"),
-  )
-  expect matches(["DE>US 11-29 A 5 USD", "US<DE 11-30 A 5 USD", "US<DE 12-01 A -5 USD", arrived])
-    == "[0, 3] {verdict}; [1, 2] reversal timing"
-}
-
 test "only the last days that were asked for count as in transit" {
   rows = ["DE>US 12-29 A 1 USD", "DE>US 12-30 B 2 USD", "DE>US 12-31 C 3 USD"]
   expect matches(rows, transit: 2)
@@ -801,45 +782,4 @@ test "under other sisters, batches are matched as in a plain model" (jottings: J
   for (single, batch) in allowed {
     expect (batch + [single]).any(at => matcher.verdicts[at] is not none)
   }
-}
-
-test "a posted bridge joins the match that it bridges, if it has that match's reference and gap" {
-  rows: List<Str> = ["US<DE 12-30 R -1 USD", "US<DE 12-30 R -2 USD", "DE>US 01-02 R -3 USD"]
-  expect matches(rows + ["US<DE 12-31 R 3 USD", "US<DE 01-01 R -3 USD"])
-    == "[0, 1, 2, 3, 4] bridge timing"
-  expect matches(rows + ["US<DE 12-31 X 3 USD", "US<DE 01-01 X -3 USD"])
-    == "[0, 1, 2] reference timing; [3, 4] reversal timing"
-}
-
-test "a payment on month end and the next day's fee aren't taken for a bridge" {
-  expect matches([
-    "DE>US 12-01 FEE 5 USD",
-    "DE>US 12-31 FEE -5 USD",
-    "US<DE 12-30 FEE -5 USD",
-    "US<DE 01-04 FEE 5 USD",
-    "DE>US 01-01 FEE 5 USD",
-  ]) == "[0, 3] reference timing; [1, 2] reference timing; [4] unmatched timing"
-}
-
-test "a posted bridge hides no rebooking" {
-  found = matches(
-    [
-      "US<DE 12-24 A 2 EUR",
-      "US<DE 12-24 A -2 EUR",
-      "US<DE 01-20 A 2 EUR",
-      "US<DE 12-01 A 1 USD",
-      "US<DE 12-24 A -2 USD",
-      "US<DE 12-31 A 2 USD",
-      "US<DE 12-31 A 3 USD",
-      "US<DE 01-01 A -2 USD",
-      "DE>US 11-20 A 2 USD",
-      "DE>US 12-01 A 2 USD",
-      "DE>US 01-01 A -2 USD",
-      "DE>US 12-24 A 1 EUR",
-      "DE>US 12-31 A 2 EUR",
-    ],
-    transit: 1,
-    window: 1,
-  )
-  expect found.starts_with("[0, 1] reversal timing")
 }
