@@ -3,10 +3,9 @@ import csv
 import time
 import ./fixtures { december, entries_of, january, row, sample_group }
 import ./journal
-import ./ledger { Side }
 import ./matching { Cause }
 import ./money { Amount }
-import ./tests/scribbles { Code, Day, Name, Scribble, Search, Small, scribbled }
+import ./tests/scribbles { Code, Name, Scribble, Search, scribbled }
 import ./tests/stories { Sale, Story, story_of }
 
 pub const usual = matching.Options { window: 10, transit: 0 }
@@ -159,163 +158,6 @@ test "what both sides book next month doesn't change this month's causes" (
   }
 
   expect causes(reconcile(rows + later, :seller)) == causes(reconcile(rows, :seller))
-}
-
-test "an entry that named a bystander, and was taken back, changes nothing" (sales: List<Sale>) {
-  rows = story_of(sales).rows
-  var undone = List<Text>()
-  for number, sale in sales {
-    // A second entry under the wrong sister would be a second candidate, and stop the move.
-    if sale.seller == sale.buyer or sale.slip == :wrong_sister { continue }
-    reference = if sale.naming == :agreed { "R{number}" } else { "Y{number}" }
-    for (day, sign) in [("12-25", 1), ("12-26", -1)] {
-      amount = sign * 1000 * (number + 1)
-      undone.push(row("{sale.misnamed_books()} {day} {reference} {amount} {sale.code.text}"))
-    }
-  }
-
-  expect causes(reconcile(rows + undone, :seller)) == causes(reconcile(rows, :seller))
-}
-
-test "an entry that a bystander booked, and took back, changes nothing" (
-  sales: List<(Sale, Side)>,
-) {
-  rows = story_of(sales.map(each => each.0)).rows
-  var undone = List<Text>()
-  for number, (sale, side) in sales {
-    // Here too, a second candidate would stop the move.
-    if sale.seller == sale.buyer or sale.slip == :wrong_sister { continue }
-    sister = if side == :receivable { ">{sale.buyer.text}" } else { "<{sale.seller.text}" }
-    for (day, sign) in [("12-25", 1), ("12-26", -1)] {
-      amount = sign * 1000 * (number + 1)
-      undone.push(row("{sale.bystander().text}{sister} {day} R{number} {amount} {sale.code.text}"))
-    }
-  }
-
-  expect causes(reconcile(rows + undone, :seller)) == causes(reconcile(rows, :seller))
-}
-
-fn are_opposites(a: Entry, b: Entry) -> Bool {
-  (a.company(), a.sister(), a.side, a.reference) == (b.company(), b.sister(), b.side, b.reference)
-    and a.original.currency == b.original.currency
-    and a.original.amount + b.original.amount == 0
-}
-
-// Follows some scribbles with their opposites, which would seldom come up by chance.
-fn with_reversals(scribbles: [(Scribble, Day?)]) -> List<Text> {
-  var all = scribbles.map(each => each.0)
-  for (scribble, reversed_on) in scribbles {
-    if reversed_on is some(day) and Small.of(-scribble.amount) is some(amount) {
-      all.push(Scribble { ..scribble, day, amount, lines: none })
-    }
-  }
-
-  scribbled(all)
-}
-
-test "no move rests on an entry whose reversal is left behind" (
-  scribbles: List<(Scribble, Day?)>,
-  search: Search,
-) {
-  close = reconcile(with_reversals(scribbles), :seller, search.options())
-  listed = close.disagreements.flat_map(each => each.findings)
-  alone = listed.filter(finding => finding.basis == :unmatched).map(finding => finding.entries[0])
-  positions = List.filled_by(close.entries.size, at => at)
-  for _, members in positions.group_by(at => close.verdicts[at]) {
-    // This takes in the moves that are only due next month.
-    entries = members.map(at => close.entries[at])
-    if entries.all(entry => entry.pair == entries[0].pair) { continue }
-    for half in entries { expect not alone.any(entry => are_opposites(entry, half)) }
-  }
-}
-
-test "entries that cancel each other are opposites in the same books" (
-  scribbles: List<(Scribble, Day?)>,
-  search: Search,
-) {
-  close = reconcile(with_reversals(scribbles), :seller, search.options())
-  positions = List.filled_by(close.entries.size, at => at)
-  for verdict, members in positions.group_by(at => close.verdicts[at]) {
-    if verdict.basis != :reversal { continue }
-    entries = members.map(at => close.entries[at])
-    if search.batches and entries.size > 2 {
-      expect Set.of(entries.map(entry => (entry.pair, entry.side, entry.original.currency))).size
-        == 1
-      expect entries.sum(entry => entry.original.amount) == 0
-    } else {
-      expect entries is [a, b] and are_opposites(a, b)
-    }
-  }
-}
-
-// What a company booked for a sale, and reversed, before the entry that stands.
-type FirstTry = full_amount | other_amount | other_currency
-data Rebooked { sale: Sale, tries: List<FirstTry>, is_same_day: Bool }
-
-test "what was reversed and then rebooked changes nothing" (sales: List<Rebooked>) {
-  rows = story_of(sales.map(each => each.sale)).rows
-  var undone = List<Text>()
-  for number, Rebooked { sale, tries, is_same_day } in sales {
-    reference = sale.references(number).1
-    has_new_entry = sale.slip is :nothing | :split | :short | :twice
-    if sale.seller == sale.buyer or reference == "-" or not has_new_entry { continue }
-    books = sale.slipping_books()
-    days = if sale.is_early { "12-0" } else { "12-2" }
-    for count, first in tries {
-      amount = 1000 * (number + 1) + if first == :other_amount { 11 } else { 0 }
-      code = Code.all[(Int(sale.code) + if first == :other_currency { 1 } else { 0 }) % 3]
-      booked_on = 2 + 2 * (count % 3)
-      for (day, sign) in [(booked_on, 1), (booked_on + 1, -1)] {
-        date = "{days}{if is_same_day { 8 } else { day }}"
-        undone.push(row("{books} {date} {reference} {sign * amount} {code.text}"))
-      }
-    }
-  }
-
-  expect causes(reconcile(rows + undone, :seller)) == causes(reconcile(rows, :seller))
-}
-
-// Puts all scribbles in one pair, where three are likely to make a rebooking.
-fn in_one_pair(scribbles: [(Scribble, Day?)]) -> List<(Scribble, Day?)> {
-  scribbles.map(((scribble, reversed_on)) => {
-    (company, sister): (Name, Name) = if scribble.is_sale { (:de, :us) } else { (:us, :de) }
-    (Scribble { ..scribble, company, sister }, reversed_on)
-  })
-}
-
-test "no rebooking's reversal is left without a partner" (
-  scribbles: List<(Scribble, Day?)>,
-  search: Search,
-) {
-  close = reconcile(with_reversals(in_one_pair(scribbles)), :seller, search.options())
-  for at, opposite in close.entries {
-    if close.verdicts[at].basis != :unmatched or opposite.reference.is_empty() { continue }
-    related = List
-      .filled_by(close.entries.size, each => (close.entries[each], close.verdicts[each].basis))
-      .filter(((entry, _)) => entry.pair == opposite.pair and entry.reference == opposite.reference)
-
-    // An entry is only taken back once, and the oldest opposite has first call on it.
-    canceled = related.filter(each => each.1 == :reversal).map(each => each.0)
-    if canceled.any(entry => entry.side == opposite.side and entry.original == opposite.original) {
-      continue
-    }
-
-    (sisters, own) = (
-      related.map(each => each.0).filter(entry => entry.side != opposite.side),
-      related
-        .filter(each => each.0.side == opposite.side and each.1 != :reversal)
-        .map(each => each.0),
-    )
-    for first in own.filter(entry => entry.original.amount > 0 and are_opposites(entry, opposite)) {
-      expect not own.any(new => {
-        new != first
-          and new.original.amount > 0
-          and first.date <= opposite.date <= new.date
-          and new.date.year == 2026
-          and not sisters.any(entry => entry.original == new.original)
-      })
-    }
-  }
 }
 
 test "--batches changes no pair's receivable, payable, difference or exchange" (

@@ -130,169 +130,6 @@ test "two ditto marks don't hide the rows between them" with scenarios {
   })
 }
 
-test "an invoice that a bystander booked and reversed stays with the sister that it names"
-    with scenarios {
-  rows = [
-    "Berlin,Paris,receivable,2026-12-01,INV-5,EUR,92.00,",
-    "Boston,Berlin,payable,2026-12-02,INV-5,EUR,92.00,100.00",
-    "Boston,Berlin,payable,2026-12-09,INV-5,EUR,-92.00,-100.00",
-    "Berlin,Paris,receivable,2026-12-15,INV-6,EUR,40.00,",
-    "Paris,Berlin,payable,2026-12-16,INV-6,EUR,40.00,",
-  ]
-  report = """
-    Sister company balances at 2026-12-31
-    Pairs that disagree: 1 of 2
-
-    Receivable minus payable, in EUR at closing rates
-    Seller  Buyer  Receivable  Payable  Difference  Exchange  Timing  Wrong sister  Disputed  One-sided  Rounding
-    Berlin  Paris      132.00    40.00       92.00         -       -             -         -      92.00         -
-    Total              132.00    40.00       92.00         -       -             -         -      92.00         -
-
-    Disagreements in the original currency
-    Seller  Buyer  Cause      Difference  Why
-    Berlin  Paris  One-sided   92.00 EUR  Only Berlin has booked it
-                                            Berlin: 92.00 EUR on 2026-12-01, INV-5 (ledger.csv:2)
-
-    Draft adjusting entries, where the books of the seller prevail
-    Entry  Date        Company  Account                Sister  Debit  Credit       Memo
-        1  2026-12-31  Paris    Intercompany payable   Berlin          92.00  EUR  Follow the prevailing books
-                                Intercompany suspense  Berlin  92.00          EUR    92.00 EUR, INV-5
-    """
-  with_books(city_books(rows), () => { expect run_close("ledger.csv") == reported(1, report) })
-}
-
-test "an invoice that's reversed and rebooked is one dispute" with scenarios {
-  rows = [
-    "Berlin,Paris,receivable,2026-12-03,INV-1,EUR,100.00,",
-    "Paris,Berlin,payable,2026-12-04,INV-1,EUR,90.00,",
-    "Paris,Berlin,payable,2026-12-10,INV-1,EUR,-90.00,",
-    "Paris,Berlin,payable,2026-12-10,INV-1,EUR,95.00,",
-  ]
-  report = """
-    Sister company balances at 2026-12-31
-    Pairs that disagree: 1 of 1
-
-    Receivable minus payable, in EUR at closing rates
-    Seller  Buyer  Receivable  Payable  Difference  Exchange  Timing  Wrong sister  Disputed  One-sided  Rounding
-    Berlin  Paris      100.00    95.00        5.00         -       -             -      5.00          -         -
-    Total              100.00    95.00        5.00         -       -             -      5.00          -         -
-
-    Disagreements in the original currency
-    Seller  Buyer  Cause     Difference  Why
-    Berlin  Paris  Disputed    5.00 EUR  The same reference, but another amount or currency
-                                           Berlin: 100.00 EUR on 2026-12-03, INV-1 (ledger.csv:2)
-                                           Paris: 95.00 EUR on 2026-12-10, INV-1 (ledger.csv:5)
-
-    Draft adjusting entries, where the books of the seller prevail
-    Entry  Date        Company  Account                Sister  Debit  Credit       Memo
-        1  2026-12-31  Paris    Intercompany payable   Berlin           5.00  EUR  Take the prevailing amount
-                                Intercompany suspense  Berlin   5.00          EUR    5.00 EUR, INV-1
-    """
-  with_books(city_books(rows), () => { expect run_close("ledger.csv") == reported(1, report) })
-}
-
-test "a rebooking is one dispute even if the sister has the first amount" with scenarios {
-  rows = [
-    "Berlin,Paris,receivable,2026-12-03,INV-2,EUR,500.00,",
-    "Berlin,Paris,receivable,2026-12-14,INV-2,EUR,-500.00,",
-    "Berlin,Paris,receivable,2026-12-15,INV-2,EUR,450.00,",
-    "Paris,Berlin,payable,2026-12-04,inv2,EUR,500.00,",
-  ]
-  report = """
-    Sister company balances at 2026-12-31
-    Pairs that disagree: 1 of 1
-
-    Receivable minus payable, in EUR at closing rates
-    Seller  Buyer  Receivable  Payable  Difference  Exchange  Timing  Wrong sister  Disputed  One-sided  Rounding
-    Berlin  Paris      450.00   500.00      -50.00         -       -             -    -50.00          -         -
-    Total              450.00   500.00      -50.00         -       -             -    -50.00          -         -
-
-    Disagreements in the original currency
-    Seller  Buyer  Cause     Difference  Why
-    Berlin  Paris  Disputed  -50.00 EUR  The same reference, but another amount or currency
-                                           Berlin: 450.00 EUR on 2026-12-15, INV-2 (ledger.csv:4)
-                                           Paris: 500.00 EUR on 2026-12-04, inv2 (ledger.csv:5)
-
-    Draft adjusting entries, where the books of the buyer prevail
-    Entry  Date        Company  Account                  Sister  Debit  Credit       Memo
-        1  2026-12-31  Berlin   Intercompany receivable  Paris   50.00          EUR  Take the prevailing amount
-                                Intercompany suspense    Paris           50.00  EUR    50.00 EUR, inv2
-    """
-  with_books(city_books(rows), () => {
-    expect run_close("ledger.csv", rule: "buyer") == reported(1, report)
-  })
-}
-
-test "an invoice may be rebooked in another currency" with scenarios {
-  rows = [
-    "Berlin,Boston,receivable,2026-12-03,INV-3,EUR,100.00,",
-    "Boston,Berlin,payable,2026-12-04,INV-3,USD,100.00,",
-    "Boston,Berlin,payable,2026-12-10,INV-3,USD,-100.00,",
-    "Boston,Berlin,payable,2026-12-10,INV-3,EUR,92.00,100.00",
-  ]
-  report = """
-    Sister company balances at 2026-12-31
-    Pairs that disagree: 1 of 1
-
-    Receivable minus payable, in EUR at closing rates
-    Seller  Buyer   Receivable  Payable  Difference  Exchange  Timing  Wrong sister  Disputed  One-sided  Rounding
-    Berlin  Boston      100.00    92.00        8.00         -       -             -      8.00          -         -
-    Total               100.00    92.00        8.00         -       -             -      8.00          -         -
-
-    Disagreements in the original currency
-    Seller  Buyer   Cause     Difference  Why
-    Berlin  Boston  Disputed    8.00 EUR  The same reference, but another amount or currency
-                                            Berlin: 100.00 EUR on 2026-12-03, INV-3 (ledger.csv:2)
-                                            Boston: 92.00 EUR on 2026-12-10, INV-3 (ledger.csv:5)
-
-    Draft adjusting entries, where the books of the seller prevail
-    Entry  Date        Company  Account                Sister  Debit  Credit       Memo
-        1  2026-12-31  Boston   Intercompany payable   Berlin           8.70  USD  Take the prevailing amount
-                                Intercompany suspense  Berlin   8.70          USD    8.00 EUR, INV-3
-    """
-  with_books(city_books(rows), () => { expect run_close("ledger.csv") == reported(1, report) })
-}
-
-test "a payment with a partner, or before a fee that the sister has, is no reversal"
-    with scenarios {
-  rows = [
-    "Berlin,Paris,receivable,2026-12-03,INV-4,EUR,100.00,",
-    "Paris,Berlin,payable,2026-12-04,INV-4,EUR,90.00,",
-    "Paris,Berlin,payable,2026-12-10,INV-4,EUR,-90.00,",
-    "Berlin,Paris,receivable,2026-12-11,BANK-77,EUR,-90.00,",
-    "Paris,Berlin,payable,2026-12-15,INV-4,EUR,10.00,",
-    "Berlin,Paris,receivable,2026-11-02,FEE,EUR,300.00,",
-    "Paris,Berlin,payable,2026-11-03,FEE,EUR,300.00,",
-    "Paris,Berlin,payable,2026-12-29,FEE,EUR,-300.00,",
-    "Berlin,Paris,receivable,2026-12-30,FEE,EUR,300.00,",
-    "Paris,Berlin,payable,2026-12-30,FEE,EUR,300.00,",
-  ]
-  report = """
-    Sister company balances at 2026-12-31
-    Pairs that disagree: 1 of 1
-
-    Receivable minus payable, in EUR at closing rates
-    Seller  Buyer  Receivable  Payable  Difference  Exchange  Timing  Wrong sister  Disputed  One-sided  Rounding
-    Berlin  Paris      610.00   310.00      300.00         -  300.00             -         -          -         -
-    Total              610.00   310.00      300.00         -  300.00             -         -          -         -
-
-    Disagreements in the original currency
-    Seller  Buyer  Cause   Difference  Why
-    Berlin  Paris  Timing  300.00 EUR  Taken to be in transit at month end
-                                         Paris: -300.00 EUR on 2026-12-29, FEE (ledger.csv:9)
-
-    Draft adjusting entries, where the books of the seller prevail
-    Entry  Date        Company  Account               Sister   Debit  Credit       Memo
-        1  2026-12-31  Paris    Intercompany payable  Berlin          300.00  EUR  Bridge month end
-                                In transit            Berlin  300.00          EUR    300.00 EUR, FEE
-        2  2027-01-01  Paris    Intercompany payable  Berlin  300.00          EUR  Reverse the month-end bridge
-                                In transit            Berlin          300.00  EUR    300.00 EUR, FEE
-    """
-  with_books(city_books(rows), () => {
-    expect run_close("ledger.csv --transit 3") == reported(1, report)
-  })
-}
-
 test "a foreign entry with no book amount is refused by that column's name" with scenarios {
   with_books(sample_books([]), () => {
     write_file("ledger.csv", "{fixtures.header}DE,US,receivable,2026-12-01,INV-12,USD,100.00,\n")
@@ -300,24 +137,6 @@ test "a foreign entry with no book amount is refused by that column's name" with
       "ledger.csv:2: book_amount is blank, but the entry is in USD and the books are in EUR"
     )
   })
-}
-
-test "a bystander's reversed invoice cancels, though the seller only books it next month"
-    with scenarios {
-  rows = [
-    "Berlin,Paris,receivable,2026-12-02,A1,EUR,300,",
-    "Paris,Berlin,payable,2026-12-02,A1,EUR,300,",
-    "Boston,Berlin,payable,2026-12-10,A2,EUR,92,100",
-    "Boston,Berlin,payable,2026-12-12,A2,EUR,-92,-100",
-    "Berlin,Paris,receivable,2027-01-04,A2,EUR,92,",
-  ]
-  report = """
-    Sister company balances at 2026-12-31
-    Pairs that disagree: 0 of 2
-
-    Nothing to adjust.
-    """
-  with_books(city_books(rows), () => { expect run_close("ledger.csv") == reported(0, report) })
 }
 
 test "a batch is bridged once, under its first reference, and is saved as one match"

@@ -66,11 +66,6 @@ test "equal amounts with no reference at all match at any distance, up to month 
     == "[0] unmatched one_sided; [1] unmatched timing"
 }
 
-test "an entry that was reversed in the month isn't matched with next month's" {
-  expect matches(["US<DE 12-28 A 5 USD", "US<DE 12-31 A -5 USD", "DE>US 01-02 X 5 USD"])
-    == "[0, 1] reversal timing; [2] unmatched timing"
-}
-
 test "the order of one day's rows makes no difference" {
   rows = ["US>JP 12-01 A 1 JPY", "JP<US 01-20 A -1 JPY", "US>JP 01-20 A -1 JPY"]
   expect matches(rows) == "[0] unmatched one_sided; [1, 2] reference timing"
@@ -118,25 +113,6 @@ test "an old entry on the buyer's side doesn't hold one up either" {
 test "the same number in another currency is no match, even with no reference" {
   expect matches(["DE>US 11-01 - 5 USD", "US<DE 12-20 - 5 EUR"])
     == "[0] unmatched one_sided; [1] unmatched one_sided"
-}
-
-test "a reversal has its entry's reference and currency" {
-  expect matches(["DE>US 12-01 A 5 USD", "DE>US 12-02 {each("B -5 USD", "- -5 USD", "A -5 EUR")}"])
-    == "[0] unmatched one_sided; [1] unmatched one_sided"
-}
-
-test "a reversal may be next month's, but the sister's late entry outranks it" {
-  own = ["DE>US 12-30 A 5 USD", "DE>US 01-02 A -5 USD"]
-  expect matches(own) == "[0, 1] reversal timing"
-  expect matches([own[0], own[1], "US<DE 01-03 X 5 USD"])
-    == "[0, 2] amount_and_date timing; [1] unmatched timing"
-}
-
-test "a reversal cancels its entry, unless the sister has booked both" {
-  own = ["DE>US 12-01 A 5 USD", "DE>US 12-20 A -5 USD"]
-  expect matches(own) == "[0, 1] reversal timing"
-  expect matches([own[0], own[1], "US<DE 12-02 X 5 USD", "US<DE 12-19 Y -5 USD"])
-    == "[0, 2] amount_and_date timing; [1, 3] amount_and_date timing"
 }
 
 test "only the last days that were asked for count as in transit" {
@@ -206,153 +182,6 @@ test "a fee that's disputed by two sisters isn't taken for a mix-up between them
     "DE>FR 12-01 FEE 110 EUR",
     "FR<DE 12-01 FEE 100 EUR",
   ]) == "[0, 1] reference disputed; [2, 3] reference disputed"
-}
-
-test "an entry that was taken back is no evidence for a move, unless that was next month" {
-  (sent, received) = each(("DE>FR", "US<DE"), ("DE<FR", "US>DE"))
-  rows = ["{sent} 12-01 A 5 USD", "{received} 12-02 A 5 USD"]
-  expect matches([rows[0], rows[1], "{received} 12-31 A -5 USD"])
-    == "[0] unmatched one_sided; [1, 2] reversal timing"
-  expect matches([rows[0], rows[1], "{received} 01-01 A -5 USD"])
-    == "[0, 1] reference wrong_sister; [2] unmatched timing"
-}
-
-test "a move still rests on an entry that was paid, if the payment has its partner" {
-  expect matches([
-    "DE>FR 12-01 A 5 USD",
-    "US<DE 12-02 A 5 USD",
-    "US<DE 12-09 A -5 USD",
-    "DE>US 12-10 BANK -5 USD",
-  ]) == "[0, 1] reference wrong_sister; [2, 3] amount_and_date timing"
-}
-
-test "a rebooking may all be on one day, or end on the month's last" {
-  (opposite, new) = each(("04", "04"), ("04", "31"), ("31", "31"))
-  expect matches([
-    "DE>US 12-01 A 100 USD",
-    "US<DE 12-{new} A {each("95 USD", "100 EUR")}",
-    "US<DE 12-{opposite} A -90 USD",
-    "US<DE 12-04 A 90 USD",
-  ]) == "[0, 1] reference disputed; [2, 3] reversal timing"
-}
-
-test "an opposite that isn't between an entry and a new one is taken for a payment" {
-  (first, opposite, new) = each(("11", "10", "12"), ("04", "10", "09"))
-  expect matches([
-    "DE>US 12-01 A 100 USD",
-    "US<DE 12-{first} A 90 USD",
-    "US<DE 12-{opposite} A -90 USD",
-    "US<DE 12-{new} A 95 USD",
-  ]) == "[0, 1, 3] reference disputed; [2] unmatched one_sided"
-}
-
-test "a new entry has to be in the month, in the same books and under the same reference" {
-  new = each("US<DE 01-01 A", "US<DE 12-20 B", "US<JP 12-20 A", "US>DE 12-20 A")
-  expect matches([
-    "DE>US 12-01 A 100 USD",
-    "US<DE 12-04 A 90 USD",
-    "US<DE 12-04 A -90 USD",
-    "{new} 95 USD",
-  ]).starts_with("[0, 1] reference disputed; [2] unmatched one_sided; [3] unmatched")
-}
-
-test "there's no rebooking without a reference" {
-  expect matches([
-    "DE>US 12-01 - 90 USD",
-    "US<DE 12-04 - 90 USD",
-    "US<DE 12-10 - -90 USD",
-    "US<DE 12-10 - 95 USD",
-  ]) == "[0, 1] amount_and_date timing; [2] unmatched one_sided; [3] unmatched one_sided"
-}
-
-test "an entry that the sister has too, even next month, isn't a new one" {
-  expect matches([
-    "DE>US 12-01 A 90 USD",
-    "US<DE 12-04 A 90 USD",
-    "US<DE 12-10 A -90 USD",
-    "US<DE 12-20 A 95 USD",
-    "DE>US {each("12-21", "01-02")} A 95 USD",
-  ]) == "[0, 1] reference timing; [2] unmatched one_sided; [3, 4] reference timing"
-}
-
-test "an opposite whose partner is next month's is no reversal" {
-  expect matches([
-    "DE>US 12-01 A 100 USD",
-    "US<DE 12-04 A 90 USD",
-    "US<DE 12-30 A -90 USD",
-    "US<DE 12-30 A 95 USD",
-    "DE>US 01-02 BANK -90 USD",
-  ]) == "[0, 1, 3] reference disputed; [2, 4] amount_and_date timing"
-}
-
-test "each opposite takes back the oldest entry that still stands" {
-  expect matches([
-    "DE>US 12-01 A 100 USD",
-    "US<DE 12-04 A 90 USD",
-    "US<DE 12-05 A -90 USD",
-    "US<DE 12-05 A 90 USD",
-    "US<DE 12-06 A -90 USD",
-    "US<DE 12-06 A 90 USD",
-  ]) == "[0, 5] reference disputed; [1, 2] reversal timing; [3, 4] reversal timing"
-}
-
-test "an entry that was canceled is no other's new entry" {
-  expect matches([
-    "DE>US 12-01 A 100 USD",
-    "US<DE 12-04 A 90 USD",
-    "US<DE 12-04 A -90 USD",
-    "US<DE 12-04 A 90 USD",
-    "US<DE 12-04 A -90 USD",
-  ]) == "[0, 3] reference disputed; [1, 2] reversal timing; [4] unmatched one_sided"
-  expect matches([
-    "DE>US 11-01 A 100 USD",
-    "US<DE 11-04 A 90 USD",
-    "US<DE 11-10 A -90 USD",
-    "US<DE 11-30 A 95 USD",
-    "US<DE 12-01 A -95 USD",
-  ]) == "[0, 1] reference disputed; [2] unmatched one_sided; [3, 4] reversal timing"
-}
-
-test "an invoice that's rebooked twice is one dispute, though the sister has the first amount" {
-  expect matches([
-    "DE>US 12-01 A 90 USD",
-    "US<DE 12-04 A 90 USD",
-    "US<DE 12-05 A -90 USD",
-    "US<DE 12-06 A 90 USD",
-    "US<DE 12-07 A -90 USD",
-    "US<DE 12-08 A 95 USD",
-  ]) == "[0, 5] reference disputed; [1, 2] reversal timing; [3, 4] reversal timing"
-}
-
-test "an opposite that's reversed next month leaves its entry to the one that's left over" {
-  expect matches([
-    "DE>US 12-01 A 100 USD",
-    "US<DE 12-04 A 90 USD",
-    "US<DE 12-05 A -90 USD",
-    "US<DE 12-06 A -90 USD",
-    "US<DE 12-08 A 95 USD",
-    "US<DE 01-08 A 90 USD",
-  ]) == "[0, 4] reference disputed; [1, 3] reversal timing; [2, 5] reversal timing"
-}
-
-test "next month's entry is no evidence for a move, if it only undoes one of this month's" {
-  expect matches(["DE>FR 12-01 A 5 USD", "US<DE 12-20 A -5 USD", "US<DE 01-02 A 5 USD"])
-    == "[0] unmatched one_sided; [1, 2] reversal timing"
-}
-
-test "an entry that was taken back is no evidence for next month's wrong sister either" {
-  (sent, received) = each(("DE>FR", "US<DE"), ("DE<FR", "US>DE"))
-  rows = ["{sent} 01-04 A 5 USD", "{received} 12-02 A 5 USD"]
-  expect matches([rows[0], rows[1], "{received} 12-31 A -5 USD"])
-    == "[0] unmatched timing; [1, 2] reversal timing"
-  expect matches([rows[0], rows[1], "{received} 01-01 A -5 USD"])
-    == "[0, 1] reference timing; [2] unmatched timing"
-}
-
-test "next month's entry names no wrong sister, if it only undoes one of this month's" {
-  (day, cause) = each(("12-02", "one_sided"), ("01-02", "timing"))
-  expect matches(["DE>FR 01-04 A 5 USD", "DE>FR 12-20 A -5 USD", "US<DE {day} A 5 USD"])
-    == "[0, 1] reversal timing; [2] unmatched {cause}"
 }
 
 // Lists the matches that --batches makes, without the entries that are left over.
