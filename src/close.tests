@@ -1,12 +1,13 @@
-// Whole reconciliations of generated ledgers, judged by the rules in NOTES.md.
+// Whole reconciliations of generated ledgers, judged by the rules in NOTES.md. The files in tests/
+// use the helpers here, and each has the tests of one subject.
 import csv
 import time
-import ./fixtures { december, entries_of, january, row, sample_group }
+import ./fixtures { december, entries_of, row, sample_group }
 import ./journal
 import ./matching { Cause }
 import ./money { Amount }
-import ./tests/scribbles { Code, Name, Scribble, Search, scribbled }
-import ./tests/stories { Sale, Story, story_of }
+import ./tests/scribbles { Scribble, Search, scribbled }
+import ./tests/stories { Sale, story_of }
 
 pub const usual = matching.Options { window: 10, transit: 0 }
 pub const batched = matching.Options { ..usual, batches: true }
@@ -40,6 +41,39 @@ pub fn posted(rows: [Text], drafts: [Draft]) -> List<Text> {
 
 fn negated(amount: Str) -> Text {
   if amount.strip_prefix("-") is some(positive) { positive } else { "-{amount}" }
+}
+
+// Zeros are left out.
+pub fn month_end_gaps(entries: [Entry]) -> Map<(Pair, Currency), Amount> {
+  var gaps = Map<(Pair, Currency), Amount>()
+  for entry in entries {
+    if entry.date.year > 2026 { continue }
+    gaps.get_or_insert((entry.pair, entry.original.currency), 0) += entry.gap()
+  }
+
+  gaps.retain((_, gap) => gap != 0)
+  gaps
+}
+
+pub fn gaps_by_cause(close: Close) -> Map<(Text, Text, Cause, Text), Int> {
+  var found = Map<(Text, Text, Cause, Text), Int>()
+  for each in close.disagreements {
+    (seller, buyer) = (close.group.name(each.pair.seller), close.group.name(each.pair.buyer))
+    for finding in each.findings {
+      gap = finding.gap
+      found.get_or_insert((seller, buyer, finding.cause, gap.currency.code), 0) += Int(gap.amount)
+    }
+  }
+
+  found.retain((_, amount) => amount != 0)
+  found
+}
+
+pub fn causes(close: Close) -> List<(Pair, Cause, Text)> {
+  listed = close.disagreements.flat_map(each => each.findings)
+  listed
+    .map(finding => (finding.pair, finding.cause, "{finding.gap}"))
+    .sorted_by(each => (each.0, Int(each.1), each.2[..]))
 }
 
 // A gap that's wrongly called timing would be bridged each month, and never mended.
@@ -85,20 +119,6 @@ test "the order of the rows doesn't change the grid" (scribbles: List<Scribble>,
     == backward.disagreements.map(each => (each.pair, each.row))
 }
 
-pub fn gaps_by_cause(close: Close) -> Map<(Text, Text, Cause, Text), Int> {
-  var found = Map<(Text, Text, Cause, Text), Int>()
-  for each in close.disagreements {
-    (seller, buyer) = (close.group.name(each.pair.seller), close.group.name(each.pair.buyer))
-    for finding in each.findings {
-      gap = finding.gap
-      found.get_or_insert((seller, buyer, finding.cause, gap.currency.code), 0) += Int(gap.amount)
-    }
-  }
-
-  found.retain((_, amount) => amount != 0)
-  found
-}
-
 test "each planted slip is given its cause" (sales: List<Sale>) {
   story = story_of(sales)
   close = reconcile(story.rows, :seller)
@@ -112,13 +132,6 @@ test "each planted slip is given its cause" (sales: List<Sale>) {
   }
 
   expect gaps_by_cause(close) == story.expected
-}
-
-pub fn causes(close: Close) -> List<(Pair, Cause, Text)> {
-  listed = close.disagreements.flat_map(each => each.findings)
-  listed
-    .map(finding => (finding.pair, finding.cause, "{finding.gap}"))
-    .sorted_by(each => (each.0, Int(each.1), each.2[..]))
 }
 
 // What both companies book next month under a sale's reference, whether or not the sale was right.
@@ -158,99 +171,4 @@ test "what both sides book next month doesn't change this month's causes" (
   }
 
   expect causes(reconcile(rows + later, :seller)) == causes(reconcile(rows, :seller))
-}
-
-test "--batches changes no pair's receivable, payable, difference or exchange" (
-  scribbles: List<Scribble>,
-  search: Search,
-) {
-  rows = scribbled(scribbles)
-  with_batches = reconcile(rows, :seller, matching.Options { ..search.options(), batches: true })
-  without = reconcile(rows, :seller, matching.Options { ..search.options(), batches: false })
-  expect with_batches.pair_count == without.pair_count
-  expect without.verdicts.all(verdict => verdict.basis != :batch)
-  for (one, other) in [(with_batches, without), (without, with_batches)] {
-    for Disagreement { pair, row: shown, .. } in one.disagreements {
-      // A pair that's only listed for mistakes that offset each other may come to agree.
-      theirs = other.disagreements.first_where(each => each.pair == pair)?.row else {
-        expect shown.difference == 0 and shown.exchange == 0
-        continue
-      }
-
-      expect (shown.receivable, shown.payable, shown.difference, shown.exchange)
-        == (theirs.receivable, theirs.payable, theirs.difference, theirs.exchange)
-    }
-  }
-}
-
-// One transfer that pays several invoices, which both companies have booked.
-type Mishap = nothing | lines_are_late | transfer_is_late | wrong_sister
-
-data PaymentRun {
-  sale: Sale,  // Only its companies, its currency and whose books have the transfer count.
-  mishap: Mishap,
-  quotes_an_invoice: Bool,
-  nets_a_credit_note: Bool,
-}
-
-// Each run has a pair or a currency of its own, or else two would make one batch.
-fn story_of_payments(runs: [PaymentRun]) -> Story {
-  var story = Story {}, taken = Set<(Name, Name, Code)>()
-  for number, run in runs {
-    Sale { seller, buyer, code, .. } = run.sale
-    if seller == buyer or not taken.add((seller, buyer, code)) { continue }
-    (itemized, lumped, sign) = (run.sale.proper_books(), run.sale.slipping_books(), run.sale.sign())
-    var amounts: List<Int> = [1000 * (number + 1), 100 + number]
-    if run.nets_a_credit_note { amounts.push(-10 - number) }
-    lines_day = if run.mishap == :lines_are_late { "01-03" } else { "12-29" }
-    for at, amount in amounts {
-      for books in [run.sale.sellers_books(), run.sale.buyers_books()] {
-        story.rows.push(row("{books} 11-02 R{number}x{at} {amount} {code.text}"))
-      }
-
-      story.rows.push(row("{itemized} {lines_day} R{number}x{at} {-amount} {code.text}"))
-    }
-
-    total = amounts.sum()
-    books = if run.mishap == :wrong_sister { run.sale.misnamed_books() } else { lumped }
-    day = if run.mishap == :transfer_is_late { "01-03" } else { "12-30" }
-    reference = if run.quotes_an_invoice { "R{number}x1" } else { "PAY{number}" }
-    story.rows.push(row("{books} {day} {reference} {-total} {code.text}"))
-    match run.mishap {
-      :nothing => {}
-      :lines_are_late => story.note(seller, buyer, :timing, code, sign * total)
-      :transfer_is_late => story.note(seller, buyer, :timing, code, -sign * total)
-      :wrong_sister => story.note_wrong_sister(run.sale, -total)
-    }
-  }
-
-  story.expected.retain((_, amount) => amount != 0)
-  story
-}
-
-test "each transfer for a batch is given its cause, and is settled once the drafts are posted" (
-  runs: List<PaymentRun>,
-  rule: Rule,
-) {
-  story = story_of_payments(runs)
-  close = reconcile(story.rows, rule, batched)
-  expect gaps_by_cause(close) == story.expected
-
-  rows = posted(story.rows, close.drafts)
-  again = reconcile(rows, rule, batched)
-  expect gaps_by_cause(again).is_empty()
-  expect again.drafts == []
-  expect causes(reconcile(rows, :seller, batched, january)) == []
-}
-
-// Zeros are left out.
-pub fn month_end_gaps(entries: [Entry]) -> Map<(Pair, Currency), Amount> {
-  var gaps = Map<(Pair, Currency), Amount>()
-  for entry in entries {
-    if entry.date.year > 2026 { continue }
-    gaps.get_or_insert((entry.pair, entry.original.currency), 0) += entry.gap()
-  }
-
-  gaps.retain((_, gap) => gap != 0)
-  gaps
 }
