@@ -66,6 +66,51 @@ test "books that agree exit with 0" with scenarios {
   })
 }
 
+test "the senior company prevails as seller and as buyer, with a ledger for each company"
+    with scenarios {
+  berlin = [
+    "Berlin,Boston,receivable,2026-12-03,B-1,USD,1000.00,925.00",
+    "Berlin,Boston,payable,2026-12-11,U-1,USD,450.00,414.00",
+  ]
+  boston = [
+    "Boston,Berlin,payable,2026-12-04,B-1,USD,900.00,",
+    "Boston,Berlin,receivable,2026-12-10,U-1,USD,500.00,",
+  ]
+  report = """
+    Sister company balances at 2026-12-31
+    Pairs that disagree: 2 of 2
+
+    Receivable minus payable, in EUR at closing rates
+    Seller  Buyer   Receivable   Payable  Difference  Exchange  Timing  Wrong sister  Disputed  One-sided  Rounding
+    Berlin  Boston      925.00    828.00       97.00      5.00       -             -     92.00          -         -
+    Boston  Berlin      460.00    414.00       46.00         -       -             -     46.00          -         -
+    Total             1,385.00  1,242.00      143.00      5.00       -             -    138.00          -         -
+
+    Disagreements in the original currency
+    Seller  Buyer   Cause     Difference  Why
+    Berlin  Boston  Disputed  100.00 USD  The same reference, but another amount or currency
+                                            Berlin: 1,000.00 USD on 2026-12-03, B-1 (berlin.csv:2)
+                                            Boston: 900.00 USD on 2026-12-04, B-1 (boston.csv:2)
+    Boston  Berlin  Disputed   50.00 USD  The same reference, but another amount or currency
+                                            Berlin: 450.00 USD on 2026-12-11, U-1 (berlin.csv:3)
+                                            Boston: 500.00 USD on 2026-12-10, U-1 (boston.csv:3)
+
+    Draft adjusting entries, where the books of the senior company prevail
+    Entry  Date        Company  Account                  Sister   Debit  Credit       Memo
+        1  2026-12-31  Berlin   Intercompany receivable  Boston            5.00  EUR  Revalue to the closing rate
+                                Exchange gain or loss    Boston    5.00          EUR    the balance in USD
+        2  2026-12-31  Boston   Intercompany payable     Berlin          100.00  USD  Take the prevailing amount
+                                Intercompany suspense    Berlin  100.00          USD    100.00 USD, B-1
+        3  2026-12-31  Boston   Intercompany receivable  Berlin           50.00  USD  Take the prevailing amount
+                                Intercompany suspense    Berlin   50.00          USD    50.00 USD, U-1
+    """
+  with_books(city_books([]), () => {
+    write_file("berlin.csv", city_books(berlin).ledger)
+    write_file("boston.csv", city_books(boston).ledger)
+    expect run_close("berlin.csv boston.csv", rule: "senior") == reported(1, report)
+  })
+}
+
 test "bad input exits with 2, and prints no report" with scenarios {
   with_books(sample_books(["DE>US 12-01 A 100 USD 90", "US<XX 12-01 A 100 USD"]), () => {
     expect run_close("ledger.csv") == refused(`ledger.csv:3: "XX" isn't in the list of companies`)
@@ -75,6 +120,16 @@ test "bad input exits with 2, and prints no report" with scenarios {
     expect run_close("ledger.csv", rule: "nobody").exit_code == 2
     expect run_close("ledger.csv", month: "9999-12").stderr.contains("has no next month")
     expect run_close("").exit_code == 2
+  })
+}
+
+test "a ledger that's given twice is refused, though its books agree" with scenarios {
+  rows = [
+    "Berlin,Paris,receivable,2026-12-01,A,EUR,100,",
+    "Paris,Berlin,payable,2026-12-02,A,EUR,100,",
+  ]
+  with_books(city_books(rows), () => {
+    expect run_close("./ledger.csv ledger.csv") == refused("ledger.csv is given twice")
   })
 }
 

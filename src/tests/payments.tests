@@ -197,6 +197,30 @@ test "an invoice that's paid before it's booked is timing" with scenarios {
   with_books(city_books(rows), () => { expect run_close("ledger.csv") == reported(1, report) })
 }
 
+test "a correction gives way to a real payment, and a draft isn't next month's payment"
+    with scenarios {
+  rows = [
+    "Berlin,Paris,receivable,2026-12-01,INV-1,EUR,900,",
+    "Paris,Berlin,payable,2026-12-02,INV-1,EUR,1000,",
+    "Paris,Berlin,payable,2026-12-10,INV-1,EUR,-100,",
+    "Berlin,Paris,receivable,2026-11-02,INV-2,EUR,100,",
+    "Paris,Berlin,payable,2026-11-03,INV-2,EUR,100,",
+    "Paris,Berlin,payable,2026-12-14,INV-2,EUR,-100,",
+    "Berlin,Paris,receivable,2026-12-15,PAY-7,EUR,-100,",
+    "Berlin,Paris,receivable,2026-12-03,INV-3,EUR,500,",
+    "Paris,Berlin,payable,2026-12-04,INV-3,EUR,570,",
+    "Paris,Berlin,payable,2026-12-31,INV-3,EUR,-70,",
+    "Berlin,Paris,receivable,2027-01-04,PAY-8,EUR,-70,",
+  ]
+  report = """
+    Sister company balances at 2026-12-31
+    Pairs that disagree: 0 of 1
+
+    Nothing to adjust.
+    """
+  with_books(city_books(rows), () => { expect run_close("ledger.csv") == reported(0, report) })
+}
+
 // What one company makes of an invoice of 900, which the other books on 11-03.
 type Past =
   | booked

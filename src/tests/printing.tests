@@ -6,7 +6,7 @@ import ../drafts { Draft, Rule }
 import ../fixtures
 import ../journal
 import ../ledger { Pair }
-import ../main { run_close, sample_books, with_books }
+import ../main { city_books, reported, run_close, sample_books, with_books }
 import ../matching { Cause }
 import ../report
 import ./scribbles { Name, Scribble, Search, scribbled }
@@ -78,6 +78,100 @@ test "a late entry under the wrong sister isn't said to close the gap" with scen
     expect run_close("ledger.csv").stdout
       .contains("Timing    5.00 EUR  Booked after month end, but FR named JP in place of DE\n")
   })
+}
+
+test "a late invoice in another amount is listed both as timing and as a dispute" with scenarios {
+  rows = [
+    "Berlin,Paris,receivable,2026-12-29,A,EUR,100,",
+    "Paris,Berlin,payable,2027-01-04,A,EUR,90,",
+    "Berlin,Paris,receivable,2026-12-30,B,EUR,250,",
+    "Paris,Boston,payable,2027-01-05,B,EUR,250,",
+    "Paris,Berlin,payable,2026-12-20,C,EUR,40,",
+    "Paris,Berlin,payable,2027-01-08,C,EUR,-40,",
+  ]
+  report = """
+    Sister company balances at 2026-12-31
+    Pairs that disagree: 1 of 2
+
+    Receivable minus payable, in EUR at closing rates
+    Seller  Buyer  Receivable  Payable  Difference  Exchange  Timing  Wrong sister  Disputed  One-sided  Rounding
+    Berlin  Paris      350.00    40.00      310.00         -  300.00             -     10.00          -         -
+    Total              350.00    40.00      310.00         -  300.00             -     10.00          -         -
+
+    Disagreements in the original currency
+    Seller  Buyer  Cause     Difference  Why
+    Berlin  Paris  Timing     90.00 EUR  Entries dated after month end close the gap
+                                           Berlin: 100.00 EUR on 2026-12-29, A (ledger.csv:2)
+                                           Paris: 90.00 EUR on 2027-01-04, A (ledger.csv:3)
+    Berlin  Paris  Timing    250.00 EUR  Booked after month end, but Paris named Boston in place of Berlin
+                                           Berlin: 250.00 EUR on 2026-12-30, B (ledger.csv:4)
+                                           Paris: 250.00 EUR on 2027-01-05, B (ledger.csv:5)
+    Berlin  Paris  Timing    -40.00 EUR  Reversed after month end
+                                           Paris: 40.00 EUR on 2026-12-20, C (ledger.csv:6)
+                                           Paris: -40.00 EUR on 2027-01-08, C (ledger.csv:7)
+    Berlin  Paris  Disputed   10.00 EUR  The same reference, but another amount or currency
+                                           Berlin: 100.00 EUR on 2026-12-29, A (ledger.csv:2)
+                                           Paris: 90.00 EUR on 2027-01-04, A (ledger.csv:3)
+
+    Draft adjusting entries, where the books of the seller prevail
+    Entry  Date        Company  Account                Sister   Debit  Credit       Memo
+        1  2026-12-31  Paris    Intercompany payable   Berlin           90.00  EUR  Bridge month end
+                                In transit             Berlin   90.00          EUR    90.00 EUR, A
+        2  2027-01-01  Paris    Intercompany payable   Berlin   90.00          EUR  Reverse the month-end bridge
+                                In transit             Berlin           90.00  EUR    90.00 EUR, A
+        3  2026-12-31  Paris    Intercompany payable   Berlin          250.00  EUR  Bridge month end
+                                In transit             Berlin  250.00          EUR    250.00 EUR, B
+        4  2027-01-01  Paris    Intercompany payable   Berlin  250.00          EUR  Reverse the month-end bridge
+                                In transit             Berlin          250.00  EUR    250.00 EUR, B
+        5  2026-12-31  Paris    Intercompany payable   Berlin   40.00          EUR  Bridge month end
+                                In transit             Berlin           40.00  EUR    40.00 EUR, C
+        6  2027-01-01  Paris    Intercompany payable   Berlin           40.00  EUR  Reverse the month-end bridge
+                                In transit             Berlin   40.00          EUR    40.00 EUR, C
+        7  2026-12-31  Paris    Intercompany payable   Berlin           10.00  EUR  Take the prevailing amount
+                                Intercompany suspense  Berlin   10.00          EUR    10.00 EUR, A
+    """
+  with_books(city_books(rows), () => { expect run_close("ledger.csv") == reported(1, report) })
+}
+
+test "a posted revaluation counts as exchange, and rounding has its own column" with scenarios {
+  rows = [
+    "Berlin,Boston,receivable,2026-12-03,B-1,USD,100.05,110.00",
+    "Berlin,Boston,receivable,2026-12-31,,USD,0,-8.00",
+    "Boston,Berlin,payable,2026-12-04,B-1,USD,100.00,",
+    "Berlin,Boston,receivable,2026-12-30,B-2,USD,10.05,9.25",
+    "Boston,Berlin,payable,2027-01-04,B-2,USD,10.05,",
+  ]
+  report = """
+    Sister company balances at 2026-12-31
+    Pairs that disagree: 1 of 1
+    Warning: Berlin booked 1 entry in USD over 10% from the closing rate, first at ledger.csv:2. Check the book amounts and the rate.
+
+    Receivable minus payable, in EUR at closing rates
+    Seller  Buyer   Receivable  Payable  Difference  Exchange  Timing  Wrong sister  Disputed  One-sided  Rounding
+    Berlin  Boston      111.25    92.00       19.25      9.96    9.25             -      0.05          -     -0.01
+    Total               111.25    92.00       19.25      9.96    9.25             -      0.05          -     -0.01
+
+    Disagreements in the original currency
+    Seller  Buyer   Cause     Difference  Why
+    Berlin  Boston  Timing     10.05 USD  Entries dated after month end close the gap
+                                            Berlin: 10.05 USD on 2026-12-30, B-2 (ledger.csv:5)
+                                            Boston: 10.05 USD on 2027-01-04, B-2 (ledger.csv:6)
+    Berlin  Boston  Disputed    0.05 USD  The same reference, but another amount or currency
+                                            Berlin: 100.05 USD on 2026-12-03, B-1 (ledger.csv:2)
+                                            Boston: 100.00 USD on 2026-12-04, B-1 (ledger.csv:4)
+
+    Draft adjusting entries, where the books of the seller prevail
+    Entry  Date        Company  Account                  Sister  Debit  Credit       Memo
+        1  2026-12-31  Berlin   Intercompany receivable  Boston           9.96  EUR  Revalue to the closing rate
+                                Exchange gain or loss    Boston   9.96          EUR    the balance in USD
+        2  2026-12-31  Boston   Intercompany payable     Berlin          10.05  USD  Bridge month end
+                                In transit               Berlin  10.05          USD    10.05 USD, B-2
+        3  2027-01-01  Boston   Intercompany payable     Berlin  10.05          USD  Reverse the month-end bridge
+                                In transit               Berlin          10.05  USD    10.05 USD, B-2
+        4  2026-12-31  Boston   Intercompany payable     Berlin           0.05  USD  Take the prevailing amount
+                                Intercompany suspense    Berlin   0.05          USD    0.05 USD, B-1
+    """
+  with_books(city_books(rows), () => { expect run_close("ledger.csv") == reported(1, report) })
 }
 
 test "no name or reference can send the terminal a control character" with scenarios {

@@ -3,7 +3,7 @@ import csv
 import server/scenarios { read_file, read_file_bytes, write_file }
 import ../close { reconcile }
 import ../fixtures
-import ../main { refused, run_close, sample_books, saved_rows, with_books }
+import ../main { city_books, refused, reported, run_close, sample_books, saved_rows, with_books }
 import ../trail
 import ./scribbles { Scribble, scribbled }
 
@@ -140,5 +140,62 @@ test "a file is only replaced if it's empty or has its option's header, and else
     } else {
       expect result == plain and names.map(name => read_file("{name}") else "") == saved
     }
+  })
+}
+
+const old_journal = """
+  entry,date,company,account,sister,book_currency,debit,credit,original_currency,original_amount,reference,memo
+  1,2026-11-30,Paris,Intercompany payable,Berlin,EUR,,7.00,EUR,-7.00,Z,Follow the prevailing books
+  1,2026-11-30,Paris,Intercompany suspense,Berlin,EUR,7.00,,EUR,7.00,Z,Follow the prevailing books
+
+  """
+
+test "last month's journal is replaced, and keeps none of its drafts" with scenarios {
+  rows = [
+    "Berlin,Paris,receivable,2026-12-01,A,EUR,100,",
+    "Paris,Berlin,payable,2026-12-02,A,EUR,98,",
+  ]
+  report = """
+    Sister company balances at 2026-12-31
+    Pairs that disagree: 1 of 1
+
+    Receivable minus payable, in EUR at closing rates
+    Seller  Buyer  Receivable  Payable  Difference  Exchange  Timing  Wrong sister  Disputed  One-sided  Rounding
+    Berlin  Paris      100.00    98.00        2.00         -       -             -      2.00          -         -
+    Total              100.00    98.00        2.00         -       -             -      2.00          -         -
+
+    Disagreements in the original currency
+    Seller  Buyer  Cause     Difference  Why
+    Berlin  Paris  Disputed    2.00 EUR  The same reference, but another amount or currency
+                                           Berlin: 100.00 EUR on 2026-12-01, A (ledger.csv:2)
+                                           Paris: 98.00 EUR on 2026-12-02, A (ledger.csv:3)
+
+    Draft adjusting entries, where the books of the seller prevail
+    Entry  Date        Company  Account                Sister  Debit  Credit       Memo
+        1  2026-12-31  Paris    Intercompany payable   Berlin           2.00  EUR  Take the prevailing amount
+                                Intercompany suspense  Berlin   2.00          EUR    2.00 EUR, A
+    """
+  with_books(city_books(rows), () => {
+    write_file("journal.csv", old_journal)
+    expect run_close("--tolerance 5 --journal journal.csv ledger.csv") == reported(1, report)
+    expect saved_rows("journal.csv") == [
+      old_journal.lines()[0],
+      "1,2026-12-31,Paris,Intercompany payable,Berlin,EUR,,2.00,EUR,-2.00,A,Take the prevailing amount",
+      "1,2026-12-31,Paris,Intercompany suspense,Berlin,EUR,2.00,,EUR,2.00,A,Take the prevailing amount",
+    ]
+  })
+}
+
+test "--matches doesn't replace a journal, and then the new journal isn't saved either"
+    with scenarios {
+  rows = [
+    "Berlin,Paris,receivable,2026-12-01,A,EUR,100,",
+    "Paris,Berlin,payable,2026-12-02,A,EUR,98,",
+  ]
+  with_books(city_books(rows), () => {
+    write_file("journal.csv", old_journal)
+    expect run_close("--journal new.csv --matches journal.csv ledger.csv")
+      == refused("journal.csv isn't a file that --matches saved, so it won't be replaced")
+    expect read_file("journal.csv") == old_journal and read_file("new.csv") is none
   })
 }
