@@ -1,5 +1,6 @@
-// Which entries make a batch, and what it's matched with. Whole closes are in tests/batches.tests.
-import ./fixtures { short_entries }
+// Which entries make a batch, and what it's matched with. Whole closes with --batches are in
+// src/tests/batches.tests.
+import ../fixtures { short_entries }
 
 // Lists the matches that --batches makes, without the entries that are left over.
 fn batched(rows: [Str], window: Days = 10) -> Text {
