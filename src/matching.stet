@@ -4,7 +4,14 @@ import ./group { CompanyId }
 import ./ledger { Entry, Pair, Side }
 import ./money { Amount, Currency, Money }
 
-part matching/batches, matching/bridges, matching/payments, matching/rules, proofs/matches
+part matching/batches
+part matching/bridges
+part matching/other_sisters
+part matching/payments
+part matching/rebookings
+part matching/reversals
+part matching/rules
+part proofs/matches
 
 // Why two companies disagree in the original currency. Exchange rates aren't among these, so no
 // mistake in pairing can blame them.
@@ -403,204 +410,9 @@ fn Matcher.opposites(self, members: [Size], window: Days?) -> List<(Size, Size)>
   pairs
 }
 
-// Whether `entry` names the wrong sister, if `partner` belongs with it: that's on the other side,
-// and names its keeper, but is kept by a company that `entry` doesn't name.
-pub fn names_wrong_sister(entry: Entry, partner: Entry) -> Bool {
-  entry.side != partner.side
-    and entry.pair != partner.pair
-    and entry.pair.keeper(entry.side) == partner.pair.keeper(entry.side)
-}
-
-// What two entries of different pairs have in common if one of them names the wrong sister.
-// `company` is the seller of both or the buyer of both, as `role` says.
-data Clue { role: Side, company: CompanyId, side: Side, original: Money, reference_key: Text }
-
-fn clue(entry: Entry, role: Side, basis: Basis) -> Clue? {
-  reference_key: Text = if basis == :reference { try reference_of(entry) } else { "" }
-  company = entry.pair.keeper(role)
-  Clue { role, company, side: entry.side, original: entry.original, reference_key }
-}
-
-// Matches leftovers of different pairs. A match here moves a debt between companies, so it's only
-// made if each entry is the other's only candidate.
-fn Matcher.search_other_pairs(edit self, basis: Basis, window: Days?) {
-  var index = Map<Clue, List<Size>>()
-  for role in Side.all {
-    for found, members in @leftovers_by(entry => clue(entry, role, basis)) {
-      index[found] = members
-    }
-  }
-
-  for at in copy @by_date {
-    if @verdicts[at] is not none { continue }
-    partner = @only_candidate(at, index, basis, window) else continue
-    if @only_candidate(partner, index, basis, window) != at { continue }
-    @settle_if_mixed_up([at, partner], basis)
-  }
-}
-
-// Matches the first entry with the others, if it names the wrong sister and they're its other half.
-fn Matcher.settle_if_mixed_up(edit self, members: [Size], basis: Basis) {
-  entry = @entries[members[0]]
-  partner = @entries[members[1]]
-  is_one_half =
-    members[1..].all(at => @entries[at].pair == partner.pair and @entries[at].side == partner.side)
-  if not (names_wrong_sister(entry, partner) and is_one_half and @cancel_out(members)) { return }
-
-  // A mistake that's dated next month hasn't reached this month's balances.
-  @settle(members, basis, if entry.is_late { :timing } else { :wrong_sister })
-}
-
-fn Matcher.only_candidate(
-  self,
-  at: Size,
-  index: Map<Clue, List<Size>>,
-  basis: Basis,
-  window: Days?,
-) -> Size? {
-  entry = @entries[at]
-  var candidates = List<Size>()
-  for role in Side.all {
-    wanted = Clue { ..try clue(entry, role, basis), side: entry.side.other() }
-    members = index.get(wanted) else continue
-    candidates.extend(@dated_near(entry.date, window, members).first_items(2))
-  }
-
-  if candidates is [only] { only } else { none }
-}
-
 fn Matcher.dated_near(self, date: time.Date, window: Days?, members: [Size]) -> [Size] {
   limit = window else return members
   from = members.partition_point(at => time.days_between(@entries[at].date, date) > limit)
   to = members.partition_point(at => time.days_between(date, @entries[at].date) <= limit)
   members[from..to]
-}
-
-// What one company has booked with one sister under one reference.
-data Booking { pair: Pair, side: Side, reference_key: Text, original: Money }
-
-fn Booking.of(entry: Entry) -> Booking {
-  Entry { pair, side, reference_key, original, .. } = entry
-  Booking { pair, side, reference_key, original }
-}
-
-fn Booking.reversed(self) -> Booking { Booking { ..self, original: @original.negated() } }
-
-// What an entry has in common with its reversal.
-fn booking_or_reversal(entry: Entry) -> Booking {
-  booking = Booking.of(entry)
-  if entry.original.amount > 0 { booking } else { booking.reversed() }
-}
-
-// Returns the entries of the matches that span two pairs, whether their move is due now or next
-// month.
-fn Matcher.mixed_up(self) -> List<Size> {
-  wrong = Set.of(@by_date.filter_map(at => {
-    first = try @verdicts[at]?.match_id
-    if @entries[first].pair == @entries[at].pair { none } else { first }
-  }))
-
-  @by_date.filter(at => @verdicts[at] is some(verdict) and wrong.has(verdict.match_id))
-}
-
-// Returns each entry that a move to another sister rests on, with the leftover that takes it back.
-// Whichever of the move's two it is, a bystander would be left with a debt that was never there.
-fn Matcher.reversed_moves(self) -> List<(Size, Size)> {
-  var moves = Map.of(@mixed_up(), at => (Booking.of(@entries[at]).reversed(), at))
-  @by_date.filter_map(at => {
-    if @verdicts[at] is not none or @entries[at].is_late { return none }
-    (try moves.swap_remove(Booking.of(@entries[at])), at)
-  })
-}
-
-// Returns each entry with its reversal, if both are dated up to month end and both would be moved
-// on the word of next month's entries. That's what becomes of a posted move and a bridge's
-// reversal.
-fn Matcher.posted_moves(self) -> List<(Size, Size)> {
-  mixed_up = @mixed_up()
-  late = Set.of(mixed_up.filter(at => @entries[at].is_late).map(at => @verdicts[at]))
-  early = mixed_up.filter(at => not @entries[at].is_late and late.has(@verdicts[at]))
-  early
-    .group_by(at => booking_or_reversal(@entries[at]))
-    .values()
-    .flat_map(members => @opposites(members, none))
-}
-
-// Returns the first two entries of each rebooking whose reversal is left over. A rebooking is a
-// positive entry, then its opposite, then a new positive entry that the sister doesn't have, all
-// under one reference and up to month end.
-fn Matcher.rebookings(self) -> List<(Size, Size)> {
-  opposites = @possible_reversals()
-  if opposites.all(at => @verdicts[at] is not none) { return [] }
-  by_reference = @by_date.group_by(at => (@entries[at].pair, @entries[at].reference_key[..]))
-  by_books = opposites.group_by(at => {
-    (@entries[at].pair, @entries[at].reference_key[..], @entries[at].side)
-  })
-
-  var found = List<(Size, Size)>()
-  for (pair, reference_key, side), own in by_books {
-    found.append(@rebookings_among(by_reference[(pair, reference_key)], side, own))
-  }
-
-  // The partner that one rebooking gives up would be matched with the next of that amount, and so
-  // on, a round for each. So those that have canceled by themselves are set aside along with it.
-  left_over = Set.of(found.filter_map(((_, at)) => {
-    if @verdicts[at] is none { amount_in_books(@entries[at]) } else { none }
-  }))
-
-  found.filter(((_, at)) => left_over.has(amount_in_books(@entries[at])))
-}
-
-fn amount_in_books(entry: Entry) -> (Pair, Side, Money) { (entry.pair, entry.side, entry.original) }
-
-// Returns the negative entries up to month end that have a reference, and are either left over or
-// canceled by then with their own opposite. One that's canceled as part of a batch has a partner.
-fn Matcher.possible_reversals(self) -> List<Size> {
-  var canceled = Set<(Size, Booking)>(), negative = List<Size>()
-  for at in @by_date {
-    entry = @entries[at]
-    if entry.is_late or entry.reference_key.is_empty() { continue }
-    if entry.original.amount < 0 {
-      negative.push(at)
-    } else if @verdicts[at] is some(verdict) and verdict.basis == :reversal {
-      canceled.add((verdict.match_id, Booking.of(entry).reversed()))
-    }
-  }
-
-  negative.filter(at => {
-    verdict = @verdicts[at] else return true
-    verdict.basis == :reversal and canceled.has((verdict.match_id, Booking.of(@entries[at])))
-  })
-}
-
-// Finds the entry that each of `opposites` takes back, if it's rebooked afterward. They're all on
-// one side, and `members` is all that either side has under their reference.
-fn Matcher.rebookings_among(
-  self,
-  members: [Size],
-  side: Side,
-  opposites: [Size],
-) -> List<(Size, Size)> {
-  sisters = Set.of(members.filter(at => @entries[at].side != side).map(at => @entries[at].original))
-  charges = members.filter(at => {
-    @entries[at].side == side and @entries[at].original.amount > 0 and not @entries[at].is_late
-  })
-
-  // If any entry can be the new one, one of the latest can. So one of those always has to stand.
-  new = charges.filter(at => not sisters.has(@entries[at].original))
-  last = new.last() else return []
-  var latest = Set.of(new.filter(at => @entries[at].date == @entries[last].date))
-  var oldest_last = charges.reversed().group_by(at => @entries[at].original)
-  var found = List<(Size, Size)>()
-  for at in opposites {
-    edit standing = oldest_last.get(@entries[at].original.negated()) else continue
-    first = standing.last() else continue
-    is_in_order = @entries[first].date <= @entries[at].date <= @entries[last].date
-    if not is_in_order or (latest.size == 1 and latest.has(first)) { continue }
-    _ = standing.pop()
-    _ = latest.swap_remove(first)
-    found.push((first, at))
-  }
-
-  found
 }

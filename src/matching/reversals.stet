@@ -1,0 +1,43 @@
+// Finds the entries that were taken back in their own books, and so mustn't be moved.
+part of matching
+
+// What one company has booked with one sister under one reference.
+data Booking { pair: Pair, side: Side, reference_key: Text, original: Money }
+
+fn Booking.of(entry: Entry) -> Booking {
+  Entry { pair, side, reference_key, original, .. } = entry
+  Booking { pair, side, reference_key, original }
+}
+
+fn Booking.reversed(self) -> Booking { Booking { ..self, original: @original.negated() } }
+
+// What an entry has in common with its reversal.
+fn booking_or_reversal(entry: Entry) -> Booking {
+  booking = Booking.of(entry)
+  if entry.original.amount > 0 { booking } else { booking.reversed() }
+}
+
+fn amount_in_books(entry: Entry) -> (Pair, Side, Money) { (entry.pair, entry.side, entry.original) }
+
+// Returns each entry that a move to another sister rests on, with the leftover that takes it back.
+// Whichever of the move's two it is, a bystander would be left with a debt that was never there.
+fn Matcher.reversed_moves(self) -> List<(Size, Size)> {
+  var moves = Map.of(@mixed_up(), at => (Booking.of(@entries[at]).reversed(), at))
+  @by_date.filter_map(at => {
+    if @verdicts[at] is not none or @entries[at].is_late { return none }
+    (try moves.swap_remove(Booking.of(@entries[at])), at)
+  })
+}
+
+// Returns each entry with its reversal, if both are dated up to month end and both would be moved
+// on the word of next month's entries. That's what becomes of a posted move and a bridge's
+// reversal.
+fn Matcher.posted_moves(self) -> List<(Size, Size)> {
+  mixed_up = @mixed_up()
+  late = Set.of(mixed_up.filter(at => @entries[at].is_late).map(at => @verdicts[at]))
+  early = mixed_up.filter(at => not @entries[at].is_late and late.has(@verdicts[at]))
+  early
+    .group_by(at => booking_or_reversal(@entries[at]))
+    .values()
+    .flat_map(members => @opposites(members, none))
+}
