@@ -59,7 +59,7 @@ pub fn pair_up(entries: [Entry], month_end: time.Date, options: Options) -> List
   // bridges. Without them, that match is made as it was when the bridge was drafted.
   bridges = matcher.bridges_in_doubt()
   if not bridges.is_empty() {
-    without = search(entries, as_lists(bridges), [], options)
+    without = search(entries, bridges, [], options)
     bridged = matcher.bridged(bridges, without)
     if not bridged.is_empty() { matcher = search(entries, [], bridged, options) }
   }
@@ -72,14 +72,10 @@ pub fn pair_up(entries: [Entry], month_end: time.Date, options: Options) -> List
   verdicts
 }
 
-fn as_lists(opposites: [(Size, Size)]) -> List<List<Size>> {
-  opposites.map(((entry, reversal)) => [entry, reversal])
-}
-
 // Matches all the entries, beginning with the reversals and then the matches that are known.
 fn search(
   entries: [Entry],
-  take reversals: List<List<Size>>,
+  take reversals: List<Reversal>,
   take known: List<Match>,
   options: Options,
 ) -> Matcher {
@@ -102,10 +98,12 @@ fn search(
     if overlooked.is_empty() { overlooked = matcher.rebookings() }
     if overlooked.is_empty() { overlooked = matcher.reversed_moves() }
     if overlooked.is_empty() { overlooked = matcher.posted_moves() }
-    var canceled = as_lists(overlooked)
-    if canceled.is_empty() and options.batches { canceled = matcher.moves_reversed_as_batches() }
-    if canceled.is_empty() { return matcher }
-    reversals.append(canceled)
+    if overlooked.is_empty() and options.batches {
+      overlooked = matcher.moves_reversed_as_batches()
+    }
+
+    if overlooked.is_empty() { return matcher }
+    reversals.append(overlooked)
   }
 }
 

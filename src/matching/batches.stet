@@ -138,9 +138,8 @@ fn Matcher.search_other_pairs_for_batches(edit self, window: Days) {
   }
 }
 
-// Like `reversed_moves`, but where either the move's half or what takes it back is a batch. Each
-// list has the single entry first.
-fn Matcher.moves_reversed_as_batches(self) -> List<List<Size>> {
+// Like `reversed_moves`, but where either the move's half or what takes it back is a batch.
+fn Matcher.moves_reversed_as_batches(self) -> List<Reversal> {
   halves = @mixed_up().group_by(at => (@verdicts[at]?.match_id, @entries[at].side)).values()
   if halves.is_empty() { return [] }
   moved = halves.filter_map(half => if half is [only] { only } else { none })
@@ -154,10 +153,10 @@ fn Matcher.moves_reversed_as_batches(self) -> List<List<Size>> {
 }
 
 // Cancels batches with single entries, and uses no entry twice.
-fn Matcher.reversals_between(self, singles: [Size], batches: [List<Size>]) -> List<List<Size>> {
+fn Matcher.reversals_between(self, singles: [Size], batches: [List<Size>]) -> List<Reversal> {
   if batches.is_empty() { return [] }
   var by_booking = Map.of(singles.reversed(), at => (Booking.of(@entries[at]), at))
-  var used = Set<Size>(), found = List<List<Size>>()
+  var used = Set<Size>(), found = List<Reversal>()
   for batch in batches {
     if batch.any(at => used.has(at)) { continue }
     original = @total(batch).negated()
@@ -166,7 +165,7 @@ fn Matcher.reversals_between(self, singles: [Size], batches: [List<Size>]) -> Li
       single =
         by_booking.swap_remove(Booking { ..Booking.of(@entries[at]), original }) else continue
       used.extend(batch)
-      found.push([single] + batch)
+      found.push(Reversal { entry: single, canceled_by: batch })
       break
     }
   }

@@ -31,10 +31,10 @@ fn Matcher.new(entries: [Entry]) -> Matcher {
 }
 
 // Cancels each entry with its reversal, and hides the two from all that follows.
-fn Matcher.set_aside(edit self, reversals: [List<Size>]) {
+fn Matcher.set_aside(edit self, reversals: [Reversal]) {
   claim @entries == old @entries
 
-  for members in reversals { @settle(members, :reversal, :timing) }
+  for reversal in reversals { @settle(reversal.members(), :reversal, :timing) }
   @by_date = @by_date.filter(at => @verdicts[at] is none)
 }
 

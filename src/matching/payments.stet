@@ -47,9 +47,9 @@ fn Matcher.half_quoted_payments(self, options: Options) -> List<Match> {
 fn Matcher.looks(self) -> Map<Size, Look> {
   members = @by_date.filter(at => @verdicts[at]?.basis != :bridge)
   var bridged = Map<Size, Look>()
-  for (bridge, reversal) in @bridges_among(members) {
-    look: Look = if @entries[reversal].is_late { :bridge } else { :old_bridge }
-    for at in [bridge, reversal] { bridged[at] = look }
+  for bridge in @bridges_among(members) {
+    look: Look = if @entries[bridge.opposite()].is_late { :bridge } else { :old_bridge }
+    for at in bridge.members() { bridged[at] = look }
   }
 
   var gaps = Map<(Topic, Currency), Amount>(), charged_late = Set<Topic>()

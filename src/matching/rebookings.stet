@@ -4,7 +4,7 @@ part of matching
 // Returns the first two entries of each rebooking whose reversal is left over. A rebooking is a
 // positive entry, then its opposite, then a new positive entry that the sister doesn't have, all
 // under one reference and up to month end.
-fn Matcher.rebookings(self) -> List<(Size, Size)> {
+fn Matcher.rebookings(self) -> List<Reversal> {
   opposites = @possible_reversals()
   if opposites.all(at => @verdicts[at] is not none) { return [] }
   by_reference = @by_date.group_by(at => (@entries[at].pair, @entries[at].reference_key[..]))
@@ -12,18 +12,19 @@ fn Matcher.rebookings(self) -> List<(Size, Size)> {
     (@entries[at].pair, @entries[at].reference_key[..], @entries[at].side)
   })
 
-  var found = List<(Size, Size)>()
+  var found = List<Reversal>()
   for (pair, reference_key, side), own in by_books {
     found.append(@rebookings_among(by_reference[(pair, reference_key)], side, own))
   }
 
   // The partner that one rebooking gives up would be matched with the next of that amount, and so
-  // on, a round for each. So those that have canceled by themselves are set aside along with it.
-  left_over = Set.of(found.filter_map(((_, at)) => {
+  // on, a round for each. So those that have canceled by themselves are returned along with it.
+  left_over = Set.of(found.filter_map(each => {
+    at = each.opposite()
     if @verdicts[at] is none { amount_in_books(@entries[at]) } else { none }
   }))
 
-  found.filter(((_, at)) => left_over.has(amount_in_books(@entries[at])))
+  found.filter(each => left_over.has(amount_in_books(@entries[each.opposite()])))
 }
 
 // Returns the negative entries up to month end that have a reference, and are either left over or
@@ -53,7 +54,7 @@ fn Matcher.rebookings_among(
   members: [Size],
   side: Side,
   opposites: [Size],
-) -> List<(Size, Size)> {
+) -> List<Reversal> {
   sisters = Set.of(members.filter(at => @entries[at].side != side).map(at => @entries[at].original))
   charges = members.filter(at => {
     @entries[at].side == side and @entries[at].original.amount > 0 and not @entries[at].is_late
@@ -64,7 +65,7 @@ fn Matcher.rebookings_among(
   last = new.last() else return []
   var latest = Set.of(new.filter(at => @entries[at].date == @entries[last].date))
   var oldest_last = charges.reversed().group_by(at => @entries[at].original)
-  var found = List<(Size, Size)>()
+  var found = List<Reversal>()
   for at in opposites {
     edit standing = oldest_last.get(@entries[at].original.negated()) else continue
     first = standing.last() else continue
@@ -72,7 +73,7 @@ fn Matcher.rebookings_among(
     if not is_in_order or (latest.size == 1 and latest.has(first)) { continue }
     _ = standing.pop()
     _ = latest.swap_remove(first)
-    found.push((first, at))
+    found.push(Reversal(first, at))
   }
 
   found
