@@ -1,4 +1,17 @@
 // Pairs entries in their original currency. Book amounts and rates play no part here.
+//
+// This file has the order of matching, and matching/ has the steps. `one_pass` tries each kind of
+// evidence once, from the strongest to the weakest, and never undoes a match. That's all that most
+// ledgers need.
+//
+// But the ledgers don't say whether a negative entry is a payment, a reversal or half of a bridge,
+// and that may only show in what a pass leaves over. Then a new pass is made, which begins with
+// what was learned. Three things can be learned, in this order:
+//
+// 1. Payments that only one company quotes. They're looked for once in each round.
+// 2. Reversals that were overlooked. Rounds are repeated until there are none.
+// 3. This month's posted bridges. They're looked for once, after the last round, and if there are
+//    any, the rounds begin again.
 import time
 import ./group { CompanyId }
 import ./ledger { Entry, Pair, Side }
@@ -53,15 +66,15 @@ pub fn pair_up(entries: [Entry], month_end: time.Date, options: Options) -> List
   claim result.size == entries.size
   claim are_mix_ups_paired(entries, result)
 
-  var matcher = search(entries, [], [], options)
+  var matcher = match_in_rounds(entries, [], [], options)
 
   // A posted bridge or its reversal can take the place of an entry in the very match that it
   // bridges. Without them, that match is made as it was when the bridge was drafted.
   bridges = matcher.bridges_in_doubt()
   if not bridges.is_empty() {
-    without = search(entries, bridges, [], options)
+    without = match_in_rounds(entries, bridges, [], options)
     bridged = matcher.bridged(bridges, without)
-    if not bridged.is_empty() { matcher = search(entries, [], bridged, options) }
+    if not bridged.is_empty() { matcher = match_in_rounds(entries, [], bridged, options) }
   }
 
   verdicts = List.filled_by(entries.size, at => {
@@ -72,41 +85,90 @@ pub fn pair_up(entries: [Entry], month_end: time.Date, options: Options) -> List
   verdicts
 }
 
-// Matches all the entries, beginning with the reversals and then the matches that are known.
-fn search(
+// Makes passes until one overlooks no reversal. Each round adds to `reversals`, but finds its own
+// payments, since they depend on what has been canceled.
+fn match_in_rounds(
   entries: [Entry],
   take reversals: List<Reversal>,
-  take known: List<Match>,
+  known: [Match],
   options: Options,
 ) -> Matcher {
+  from entries
   claim result.entries == entries
 
-  // A reversal looks like a payment, so it's only known for one when nothing else explains it. Its
-  // entry may have been matched by then, so the two are set aside, and the matching starts again.
   loop {
-    var matcher = Matcher(entries)
-    matcher.set_aside(reversals)
-    matcher.match_all(known, options)
+    var matcher = one_pass(entries, reversals, known, options)
     payments = matcher.half_quoted_payments(options)
     if not payments.is_empty() {
-      matcher = Matcher(entries)
-      matcher.set_aside(reversals)
-      matcher.match_all(copy known + payments, options)
+      matcher = one_pass(entries, reversals, copy known + payments, options)
     }
 
-    var overlooked = matcher.stale_bridges()
-    if overlooked.is_empty() { overlooked = matcher.rebookings() }
-    if overlooked.is_empty() { overlooked = matcher.reversed_moves() }
-    if overlooked.is_empty() { overlooked = matcher.posted_moves() }
-    if overlooked.is_empty() and options.batches {
-      overlooked = matcher.moves_reversed_as_batches()
-    }
-
+    overlooked = matcher.overlooked_reversals(options)
     if overlooked.is_empty() { return matcher }
     reversals.append(overlooked)
   }
 }
 
+// Begins with the reversals and matches that are known. After those, stronger evidence is tried
+// first, so that a coincidence of amounts can't take an entry from the partner that its reference
+// names.
+fn one_pass(entries: [Entry], reversals: [Reversal], known: [Match], options: Options) -> Matcher {
+  from entries
+  claim result.entries == entries
+
+  Options { window, batches, .. } = options
+  var matcher = Matcher(entries)
+  matcher.cancel(reversals)
+  matcher.match_known(known)
+
+  // By reference, at any date.
+  matcher.match_next_month()
+  matcher.match_reference_totals()
+  matcher.match_reference_and_amount()
+  if batches { matcher.match_batches(:quoted, :any_date) }
+  matcher.match_disputes()
+  matcher.search_other_pairs(:reference, none)
+
+  // By amount, within a pair. What the month explains by itself isn't offered to next month.
+  for reach in Reach.all {
+    matcher.match_amount_and_date(reach, window)
+    if batches { matcher.match_batches(:near(window), reach) }
+    matcher.match_reversals(reach)
+    if batches {
+      matcher.match_batches(:reversal, reach)
+
+      // A batch may only add up now that the reversed entries are out of it.
+      matcher.match_batches(:near(window), reach)
+    }
+  }
+
+  // By amount, under another sister or at any distance.
+  matcher.search_other_pairs(:amount_and_date, window)
+  if batches { matcher.search_other_pairs_for_batches(window) }
+  matcher.match_without_references()
+  matcher
+}
+
+// Returns reversals whose entries this pass gave to other partners. It stops at the first kind that
+// it finds, since two kinds can claim one entry, and canceling one changes what the next would see.
+fn Matcher.overlooked_reversals(self, options: Options) -> List<Reversal> {
+  // An old bridge can look like part of a rebooking, so it goes first.
+  var found = @stale_bridges()
+
+  // Moves are made from what's left within the pairs, so that's put right before they're judged.
+  if found.is_empty() { found = @rebookings() }
+
+  // Of the moves, one whose reversal is left over is the plainer mistake. In a posted one, the
+  // reversal has a partner too, and only the dates give it away.
+  if found.is_empty() { found = @reversed_moves() }
+  if found.is_empty() { found = @posted_moves() }
+
+  // As in a pass, a single entry is better evidence than a total.
+  if found.is_empty() and options.batches { found = @moves_reversed_as_batches() }
+  found
+}
+
+// The verdict on an entry that has no partner.
 fn alone(at: Size, entry: Entry, month_end: time.Date, transit: Days) -> Verdict {
   // This is true of late entries too, which are next month's business.
   is_in_transit = time.days_between(entry.date, month_end) < transit
@@ -115,38 +177,4 @@ fn alone(at: Size, entry: Entry, month_end: time.Date, transit: Days) -> Verdict
     basis: if entry.original.amount == 0 { :revaluation } else { :unmatched },
     cause: if is_in_transit { :timing } else { :one_sided },
   }
-}
-
-// Stronger evidence is tried first, so that a coincidence of amounts can't take an entry from the
-// partner that its reference names.
-fn Matcher.match_all(edit self, known: [Match], options: Options) {
-  Options { window, batches, .. } = options
-  for Match { members, basis } in known {
-    // One of its entries may have been canceled since the match was found.
-    if members.all(at => @verdicts[at] is none) { @settle(members, basis, :timing) }
-  }
-
-  @match_next_month()
-  @match_reference_totals()
-  @match_reference_and_amount()
-  if batches { @match_batches(:quoted, :any_date) }
-  @match_disputes()
-  @search_other_pairs(:reference, none)
-
-  // What the month explains by itself isn't offered to next month's entries.
-  for reach in Reach.all {
-    @match_amount_and_date(reach, window)
-    if batches { @match_batches(:near(window), reach) }
-    @match_reversals(reach)
-    if batches {
-      @match_batches(:reversal, reach)
-
-      // A batch may only add up now that the reversed entries are out of it.
-      @match_batches(:near(window), reach)
-    }
-  }
-
-  @search_other_pairs(:amount_and_date, window)
-  if batches { @search_other_pairs_for_batches(window) }
-  @match_without_references()
 }

@@ -31,16 +31,25 @@ fn Matcher.new(entries: [Entry]) -> Matcher {
 }
 
 // Cancels each entry with its reversal, and hides the two from all that follows.
-fn Matcher.set_aside(edit self, reversals: [Reversal]) {
+fn Matcher.cancel(edit self, reversals: [Reversal]) {
   claim @entries == old @entries
 
   for reversal in reversals { @settle(reversal.members(), :reversal, :timing) }
   @by_date = @by_date.filter(at => @verdicts[at] is none)
 }
 
+// Makes the matches that an earlier pass brought to light.
+fn Matcher.match_known(edit self, known: [Match]) {
+  for Match { members, basis } in known {
+    // One of its entries may have been canceled since the match was found.
+    if members.all(at => @verdicts[at] is none) { @settle(members, basis, :timing) }
+  }
+}
+
+// Makes one match. No other function of a pass gives a verdict.
 fn Matcher.settle(edit self, members: [Size], basis: Basis, cause: Cause) {
   require members.size > 0, members.all(at => @verdicts[at] is none)
-  require if basis is :batch | :reversal { @cancel_out(members) }
+  require if basis is :batch | :reversal { @leave_no_gap(members) }
   require if basis == :reversal { @is_taken_back(members[0], members[1..]) }
   proved require if cause == :wrong_sister { is_mix_up_among(@entries, members) }
 
@@ -74,7 +83,7 @@ fn Matcher.settle(edit self, members: [Size], basis: Basis, cause: Cause) {
 }
 
 // Whether entries are all in one currency, and leave no gap between them.
-fn Matcher.cancel_out(self, members: [Size]) -> Bool {
+fn Matcher.leave_no_gap(self, members: [Size]) -> Bool {
   members.all(at => @entries[at].original.currency == @entries[members[0]].original.currency)
     and members.sum(at => @entries[at].gap()) == 0
 }

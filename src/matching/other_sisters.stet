@@ -44,7 +44,7 @@ fn Matcher.settle_if_mixed_up(edit self, members: [Size], basis: Basis) {
   partner = @entries[members[1]]
   is_one_half =
     members[1..].all(at => @entries[at].pair == partner.pair and @entries[at].side == partner.side)
-  if not (names_wrong_sister(entry, partner) and is_one_half and @cancel_out(members)) { return }
+  if not (names_wrong_sister(entry, partner) and is_one_half and @leave_no_gap(members)) { return }
 
   // A mistake that's dated next month hasn't reached this month's balances.
   @settle(members, basis, if entry.is_late { :timing } else { :wrong_sister })

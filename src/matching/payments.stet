@@ -98,7 +98,7 @@ fn Matcher.match_as_if_unquoted(
   var trial = Matcher { ..self, verdicts: List.filled(@entries.size, none) }
   for Match { members, basis } in @matches() {
     is_next_month = @entries[members[0]].is_late
-    is_kept = @cancel_out(members) and members.all(at => {
+    is_kept = @leave_no_gap(members) and members.all(at => {
       @is_loose(at)
         and @entries[at].pair == @entries[members[0]].pair
         and (is_next_month or looks.get(at)?.is_last_choice != true)

@@ -1,4 +1,4 @@
-// The ordinary steps, which match entries within one pair.
+// The ordinary steps, which match entries within one pair. `one_pass` gives their order.
 part of matching
 
 // Matches what both sides have booked next month under one reference, in the same amount or total.
