@@ -125,20 +125,21 @@ fn one_pass(entries: [Entry], reversals: [Reversal], known: [Match], options: Op
   matcher.match_next_month()
   matcher.match_reference_totals()
   matcher.match_reference_and_amount()
-  if batches { matcher.match_batches(:quoted, :any_date) }
+  if batches { matcher.match_batches(matcher.leftovers(:any_date), :quoted) }
   matcher.match_disputes()
   matcher.search_other_pairs(:reference, none)
 
   // By amount, within a pair. What the month explains by itself isn't offered to next month.
   for reach in Reach.all {
-    matcher.match_amount_and_date(reach, window)
-    if batches { matcher.match_batches(:near(window), reach) }
-    matcher.match_reversals(reach)
+    offered = matcher.leftovers(reach)
+    matcher.match_amount_and_date(offered, window)
+    if batches { matcher.match_batches(offered, :near(window)) }
+    matcher.match_reversals(offered)
     if batches {
-      matcher.match_batches(:reversal, reach)
+      matcher.match_batches(offered, :reversal)
 
       // A batch may only add up now that the reversed entries are out of it.
-      matcher.match_batches(:near(window), reach)
+      matcher.match_batches(offered, :near(window))
     }
   }
 

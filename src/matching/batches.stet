@@ -53,11 +53,10 @@ fn Tie.key_of(self, entry: Entry) -> Text? {
   if self is :near(_) { "" } else { reference_of(entry) }
 }
 
-// Matches each batch with an entry of its own pair.
-fn Matcher.match_batches(edit self, tie: Tie, reach: Reach) {
-  pages = @leftovers_by(entry => if reach.covers(entry) { Page.of(entry) } else { none })
-  singles = @leftovers_by(entry => {
-    if not reach.covers(entry) { return none }
+// Matches each batch with an entry of its own pair. Both come from the entries that are offered.
+fn Matcher.match_batches(edit self, offered: [Size], tie: Tie) {
+  pages = @leftovers_among(offered, entry => Page.of(entry))
+  singles = @leftovers_among(offered, entry => {
     (Booking { ..Booking.of(entry), reference_key: try tie.key_of(entry) }, entry.is_late)
   })
 
@@ -123,7 +122,7 @@ fn Matcher.batches(self) -> List<List<Size>> {
 fn Matcher.search_other_pairs_for_batches(edit self, window: Days) {
   batches = @batches()
   totals = Set.of(batches.map(batch => @total(batch)))
-  singles = @by_date.filter(at => @verdicts[at] is none and totals.has(@entries[at].original))
+  singles = @in_play.filter(at => @verdicts[at] is none and totals.has(@entries[at].original))
   stand_ins = singles.map(at => @entries[at])
     + batches.map(batch => Entry { ..@entries[batch[0]], original: @total(batch) })
 
@@ -143,7 +142,7 @@ fn Matcher.moves_reversed_as_batches(self) -> List<Reversal> {
   halves = @mixed_up().group_by(at => (@verdicts[at]?.match_id, @entries[at].side)).values()
   if halves.is_empty() { return [] }
   moved = halves.filter_map(half => if half is [only] { only } else { none })
-  left_over = @by_date.filter(at => @verdicts[at] is none and not @entries[at].is_late)
+  left_over = @in_play.filter(at => @verdicts[at] is none and not @entries[at].is_late)
   found = @reversals_between(moved, @batches().filter(batch => not @entries[batch[0]].is_late))
   if found.is_empty() {
     @reversals_between(left_over, halves.filter(half => half.size > 1))

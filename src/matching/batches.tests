@@ -367,7 +367,7 @@ test "within a pair, batches are matched as in a plain model" (jottings: Jotting
   tie = each(Tie.quoted, Tie.near(11), Tie.reversal)
   entries = jotted(jottings.map(each => Jotting { ..each, books: Books.all[Int(each.books) % 2] }))
   var matcher = Matcher(entries)
-  matcher.match_batches(tie, reach)
+  matcher.match_batches(matcher.leftovers(reach), tie)
   made = matcher.made()
 
   all = List

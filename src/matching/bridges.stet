@@ -22,7 +22,7 @@ fn Matcher.bridges_among(self, members: [Size]) -> List<Reversal> {
 // reversal. A bridge shows that it's in the way if one of the two is left over, or its books have
 // leftovers like both.
 fn Matcher.stale_bridges(self) -> List<Reversal> {
-  bridges = @bridges_among(@by_date.filter(at => {
+  bridges = @bridges_among(@in_play.filter(at => {
     not @entries[at].is_late and @verdicts[at]?.basis != :reversal
   }))
 
@@ -39,7 +39,7 @@ fn Matcher.stale_bridges(self) -> List<Reversal> {
 
 // Returns this month's bridges, in the pairs that still have a disagreement.
 fn Matcher.bridges_in_doubt(self) -> List<Reversal> {
-  bridges = @bridges_among(@by_date)
+  bridges = @bridges_among(@in_play)
     .filter(bridge => @entries[bridge.opposite()].is_late and not @entries[bridge.entry].is_late)
 
   if bridges.is_empty() { return [] }
@@ -51,7 +51,7 @@ fn Matcher.bridges_in_doubt(self) -> List<Reversal> {
 // that it closes. `without` is the matching from which the bridges were left out.
 fn Matcher.bridged(self, bridges: [Reversal], without: Matcher) -> List<Match> {
   // What only looks like a bridge may have a partner, which is left over without it.
-  needed = Set.of(without.by_date.filter_map(at => {
+  needed = Set.of(without.in_play.filter_map(at => {
     if without.verdicts[at] is none and not @entries[at].is_late { @verdicts[at] } else { none }
   }))
 

@@ -4,19 +4,21 @@ part of matching
 // Entries that belong together, and agree once next month's are counted.
 data Match { members: List<Size>, basis: Basis }
 
-// Entries are named by their position in `entries`. Every list of them here is in date order.
-type Matcher { entries: [Entry], by_date: List<Size>, verdicts: List<Verdict?> }
+// Entries are named by their position in `entries`, and every list of them here is in date order.
+// `in_play` lists those that take part, whether or not they're matched yet. It leaves out
+// revaluations, and the reversals that were known before the pass.
+type Matcher { entries: [Entry], in_play: List<Size>, verdicts: List<Verdict?> }
   claim @verdicts.size == @entries.size
   claim are_matches_whole(@entries, @verdicts)
 
 fn Matcher.new(entries: [Entry]) -> Matcher {
-  var by_date = List<Size>()
+  var in_play = List<Size>()
   for at, entry in entries {
-    if entry.original.amount != 0 { by_date.push(at) }
+    if entry.original.amount != 0 { in_play.push(at) }
   }
 
   // Ties are broken by content, so that the order of the rows makes no difference.
-  by_date.sort_by(at => {
+  in_play.sort_by(at => {
     entry = entries[at]
     (
       entry.date,
@@ -27,7 +29,7 @@ fn Matcher.new(entries: [Entry]) -> Matcher {
     )
   })
 
-  Matcher { entries, by_date, verdicts: List.filled(entries.size, none) }
+  Matcher { entries, in_play, verdicts: List.filled(entries.size, none) }
 }
 
 // Cancels each entry with its reversal, and hides the two from all that follows.
@@ -35,7 +37,7 @@ fn Matcher.cancel(edit self, reversals: [Reversal]) {
   claim @entries == old @entries
 
   for reversal in reversals { @settle(reversal.members(), :reversal, :timing) }
-  @by_date = @by_date.filter(at => @verdicts[at] is none)
+  @in_play = @in_play.filter(at => @verdicts[at] is none)
 }
 
 // Makes the matches that an earlier pass brought to light.
@@ -95,14 +97,28 @@ fn Matcher.is_taken_back(self, entry: Size, others: [Size]) -> Bool {
     and others.any(at => @entries[at].reference_key == reference_key)
 }
 
+// How far a search looks: up to month end, or at the entries after it too.
 type Reach = this_month | any_date
 
 fn Reach.covers(self, entry: Entry) -> Bool { self == :any_date or not entry.is_late }
 
+// Returns the entries within reach that are still unmatched.
+fn Matcher.leftovers(self, reach: Reach) -> List<Size> {
+  @in_play.filter(at => @verdicts[at] is none and reach.covers(@entries[at]))
+}
+
 // Groups the entries that are still unmatched, and leaves out those that have no key.
 fn Matcher.leftovers_by<K: Key + Copy>(self, key: fn(Entry) -> K?) -> Map<K, List<Size>> {
+  @leftovers_among(@in_play, key)
+}
+
+fn Matcher.leftovers_among<K: Key + Copy>(
+  self,
+  offered: [Size],
+  key: fn(Entry) -> K?,
+) -> Map<K, List<Size>> {
   var groups = Map<K, List<Size>>()
-  for at in @by_date {
+  for at in offered {
     if @verdicts[at] is none and key(@entries[at]) is some(found) {
       groups.get_or_insert(found, []).push(at)
     }
@@ -145,7 +161,7 @@ fn Matcher.dated_near(self, date: time.Date, window: Days?, members: [Size]) -> 
 // Returns the matches whose entries agree once next month's are counted. That leaves out disputes
 // and the moves that are due now, but not a mix-up whose wrong entry is next month's.
 fn Matcher.matches(self) -> List<Match> {
-  @by_date.group_by(at => @verdicts[at]).filter_map((found, members) => {
+  @in_play.group_by(at => @verdicts[at]).filter_map((found, members) => {
     verdict = try found
     if verdict.cause == :timing { Match { members, basis: verdict.basis } } else { none }
   })
@@ -160,8 +176,8 @@ fn Topic.of(entry: Entry) -> Topic {
 
 // Returns the references that have an entry up to month end which isn't agreed by then.
 fn Matcher.unsettled(self) -> Set<Topic> {
-  late = Set.of(@by_date.filter(at => @entries[at].is_late).map(at => @verdicts[at]))
-  Set.of(@by_date.filter_map(at => {
+  late = Set.of(@in_play.filter(at => @entries[at].is_late).map(at => @verdicts[at]))
+  Set.of(@in_play.filter_map(at => {
     is_agreed = @verdicts[at]?.cause == :timing and not late.has(@verdicts[at])
     if is_agreed or @entries[at].is_late { none } else { Topic.of(@entries[at]) }
   }))

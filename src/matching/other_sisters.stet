@@ -30,7 +30,7 @@ fn Matcher.search_other_pairs(edit self, basis: Basis, window: Days?) {
     }
   }
 
-  for at in copy @by_date {
+  for at in copy @in_play {
     if @verdicts[at] is not none { continue }
     partner = @only_candidate(at, index, basis, window) else continue
     if @only_candidate(partner, index, basis, window) != at { continue }
@@ -71,10 +71,10 @@ fn Matcher.only_candidate(
 // Returns the entries of the matches that span two pairs, whether their move is due now or next
 // month.
 fn Matcher.mixed_up(self) -> List<Size> {
-  wrong = Set.of(@by_date.filter_map(at => {
+  wrong = Set.of(@in_play.filter_map(at => {
     first = try @verdicts[at]?.match_id
     if @entries[first].pair == @entries[at].pair { none } else { first }
   }))
 
-  @by_date.filter(at => @verdicts[at] is some(verdict) and wrong.has(verdict.match_id))
+  @in_play.filter(at => @verdicts[at] is some(verdict) and wrong.has(verdict.match_id))
 }

@@ -27,12 +27,12 @@ fn When.covers(self, reach: Reach) -> Bool {
 // Returns the payments to match before anything else, if this matching was misled by any of them.
 fn Matcher.half_quoted_payments(self, options: Options) -> List<Match> {
   unsettled = @unsettled()
-  suspects = Set.of(@by_date.filter(at => {
+  suspects = Set.of(@in_play.filter(at => {
     @verdicts[at] is none or unsettled.has(Topic.of(@entries[at]))
   }))
 
   pairs = Set.of(suspects.map(at => @entries[at].pair))
-  in_doubt = Matcher { ..self, by_date: @by_date.filter(at => pairs.has(@entries[at].pair)) }
+  in_doubt = Matcher { ..self, in_play: @in_play.filter(at => pairs.has(@entries[at].pair)) }
   looks = in_doubt.looks()
   if looks.is_empty() { return [] }
   found = in_doubt.match_as_if_unquoted(looks, suspects, options).filter(each => {
@@ -45,7 +45,7 @@ fn Matcher.half_quoted_payments(self, options: Options) -> List<Match> {
 
 // Returns the look of each negative entry whose reference is also that of a charge in its pair.
 fn Matcher.looks(self) -> Map<Size, Look> {
-  members = @by_date.filter(at => @verdicts[at]?.basis != :bridge)
+  members = @in_play.filter(at => @verdicts[at]?.basis != :bridge)
   var bridged = Map<Size, Look>()
   for bridge in @bridges_among(members) {
     look: Look = if @entries[bridge.opposite()].is_late { :bridge } else { :old_bridge }
@@ -53,7 +53,7 @@ fn Matcher.looks(self) -> Map<Size, Look> {
   }
 
   var gaps = Map<(Topic, Currency), Amount>(), charged_late = Set<Topic>()
-  for at in @by_date {
+  for at in @in_play {
     entry = @entries[at]
     if entry.original.amount < 0 or entry.reference_key.is_empty() or bridged.has(at) { continue }
     edit gap = gaps.get_or_insert((Topic.of(entry), entry.original.currency), 0)
@@ -108,7 +108,7 @@ fn Matcher.match_as_if_unquoted(
   }
 
   for reach in Reach.all {
-    open = @by_date.filter(at => trial.verdicts[at] is none and (@is_loose(at) or looks.has(at)))
+    open = @in_play.filter(at => trial.verdicts[at] is none and (@is_loose(at) or looks.has(at)))
     twins = @quoted_by_both(open, looks, reach, options.window)
     staying = Set.of(open.filter(at => {
       looks.get(at) is some(look)
@@ -117,27 +117,32 @@ fn Matcher.match_as_if_unquoted(
         and not suspects.has(at)
     }))
 
-    for with_last_choices in [false, true] {
-      offered = open.filter(at => {
-        not twins.has(at) and (with_last_choices or looks.get(at)?.is_last_choice != true)
-      })
-
-      trial.by_date = offered
-      if options.batches { trial.match_batches(:quoted, reach) }
-
-      // Only one company's half may quote an invoice, or two unrelated corrections could match.
-      for side in Side.all {
-        half_quoted = offered.filter(at => @entries[at].side == side or not looks.has(at))
-        trial.by_date = half_quoted.filter(at => not staying.has(at))
-        trial.match_amount_and_date(reach, options.window)
-        trial.by_date = half_quoted
-        if options.batches { trial.match_batches(:near(options.window), reach) }
-      }
-    }
+    offered = open.filter(at => reach.covers(@entries[at]) and not twins.has(at))
+    first_choices = offered.filter(at => looks.get(at)?.is_last_choice != true)
+    trial.match_half_quoted(first_choices, staying, looks, options)
+    trial.match_half_quoted(offered, staying, looks, options)
   }
 
-  trial.by_date = @by_date
   trial.matches()
+}
+
+// Matches the offered entries by amount and date, or as batches. Those that are `staying` with
+// their references are only given up to a batch.
+fn Matcher.match_half_quoted(
+  edit self,
+  offered: [Size],
+  staying: Set<Size>,
+  looks: Map<Size, Look>,
+  options: Options,
+) {
+  if options.batches { @match_batches(offered, :quoted) }
+
+  // Only one company's half may quote an invoice, or two unrelated corrections could match.
+  for quoting_side in Side.all {
+    half_quoted = offered.filter(at => @entries[at].side == quoting_side or not looks.has(at))
+    @match_amount_and_date(half_quoted.filter(at => not staying.has(at)), options.window)
+    if options.batches { @match_batches(half_quoted, :near(options.window)) }
+  }
 }
 
 // Returns the entries whose other half has their invoice's reference too. While the month's own

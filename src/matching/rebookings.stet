@@ -7,7 +7,7 @@ part of matching
 fn Matcher.rebookings(self) -> List<Reversal> {
   opposites = @possible_reversals()
   if opposites.all(at => @verdicts[at] is not none) { return [] }
-  by_reference = @by_date.group_by(at => (@entries[at].pair, @entries[at].reference_key[..]))
+  by_reference = @in_play.group_by(at => (@entries[at].pair, @entries[at].reference_key[..]))
   by_books = opposites.group_by(at => {
     (@entries[at].pair, @entries[at].reference_key[..], @entries[at].side)
   })
@@ -31,7 +31,7 @@ fn Matcher.rebookings(self) -> List<Reversal> {
 // canceled by then with their own opposite. One that's canceled as part of a batch has a partner.
 fn Matcher.possible_reversals(self) -> List<Size> {
   var canceled = Set<(Size, Booking)>(), negative = List<Size>()
-  for at in @by_date {
+  for at in @in_play {
     entry = @entries[at]
     if entry.is_late or entry.reference_key.is_empty() { continue }
     if entry.original.amount < 0 {

@@ -37,7 +37,7 @@ fn amount_in_books(entry: Entry) -> (Pair, Side, Money) { (entry.pair, entry.sid
 // Whichever of the move's two it is, a bystander would be left with a debt that was never there.
 fn Matcher.reversed_moves(self) -> List<Reversal> {
   var moves = Map.of(@mixed_up(), at => (Booking.of(@entries[at]).reversed(), at))
-  @by_date.filter_map(at => {
+  @in_play.filter_map(at => {
     if @verdicts[at] is not none or @entries[at].is_late { return none }
     Reversal(try moves.swap_remove(Booking.of(@entries[at])), at)
   })

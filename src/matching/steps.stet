@@ -76,19 +76,14 @@ fn Matcher.month_or_else_late(self, members: [Size]) -> List<Size> {
   if in_month.is_empty() { members } else { in_month }
 }
 
-fn Matcher.match_amount_and_date(edit self, reach: Reach, window: Days) {
-  groups = @leftovers_by(entry => {
-    if not reach.covers(entry) { return none }
-    (entry.pair, entry.original)
-  })
-
+fn Matcher.match_amount_and_date(edit self, offered: [Size], window: Days) {
+  groups = @leftovers_among(offered, entry => (entry.pair, entry.original))
   for _, members in groups { @pair_off(members, window, :amount_and_date) }
 }
 
 // Matches an entry with its opposite in the same books.
-fn Matcher.match_reversals(edit self, reach: Reach) {
-  groups = @leftovers_by(entry => {
-    if not reach.covers(entry) { return none }
+fn Matcher.match_reversals(edit self, offered: [Size]) {
+  groups = @leftovers_among(offered, entry => {
     size = entry.original.amount.abs()
     (entry.pair, entry.side, entry.reference_key, entry.original.currency, size)
   })
