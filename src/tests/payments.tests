@@ -43,6 +43,19 @@ test "a correction is the last choice as a payment's partner" {
     == "[0, 1] reference timing; [2] unmatched one_sided; [3, 4] amount_and_date timing"
 }
 
+test "a correction gives way to a younger payment that quotes another invoice" {
+  expect paid([
+    "US<DE 11-03 A 1 USD",
+    "US<DE 12-10 A -1 USD",
+    "DE>US 12-01 FEE 1 USD",
+    "US<DE 12-02 FEE 1 USD",
+    "US<DE 12-14 FEE -1 USD",
+    "DE>US 12-15 PAY -1 USD",
+    "US<DE 01-02 FEE 1 USD",
+  ])
+    == "[0, 1, 2, 3] reference timing; [4, 5] reference timing; [6, 7] amount_and_date timing; [8] unmatched timing"
+}
+
 test "a posted draft isn't given to next month's payment, nor an old bridge to any" {
   expect paid(["US<DE 11-03 A 5 USD", "US<DE 12-31 A -5 USD", "DE>US 01-02 PAY -5 USD"])
     == "[0, 1, 2, 3] reference timing; [4] unmatched timing"
@@ -72,6 +85,36 @@ test "two invoices' corrections aren't taken for one payment" {
 test "a payment that's outside the window is left to its reference" {
   expect paid(["DE>US 12-01 A -5 USD", "US<DE 12-12 PAY -5 USD", "DE>US 01-02 A 5 USD"])
     == "[0, 1, 2, 4] reference timing; [3] unmatched one_sided"
+}
+
+test "a correction isn't the other half of a payment that only the sister quotes" {
+  rows: List<Str> = ["US<DE 11-03 A 1 USD", "US<DE 12-10 A -1 USD", "DE>US 12-12 A -1 USD"]
+  expect paid(rows + ["US<DE 12-13 PAY -1 USD"])
+    == "[0, 1, 2, 3] reference timing; [4, 5] amount_and_date timing"
+}
+
+test "what looks like a bridge doesn't keep the sister's payment from a partner in the month" {
+  rows: List<Str> = ["DE>US 12-30 A -2 USD", "US<DE 12-31 A -2 USD", "US<DE 01-01 A 2 USD"]
+  expect paid(rows + ["US<DE 12-30 PAY -2 USD"])
+    == "[0, 1, 3, 4] reference timing; [2, 5] amount_and_date timing"
+}
+
+test "an invoice on month end may be paid the next day, with both companies quoting it" {
+  expect matches([
+    "US<DE 12-15 A 5 USD",
+    "DE>US 12-31 A 5 USD",
+    "DE>US 01-01 A -5 USD",
+    "US<DE 01-20 A -5 USD",
+    "DE>US 01-20 PAY -5 USD",
+  ]) == "[0, 1] reference timing; [2, 3] reference timing; [4] unmatched timing"
+}
+
+test "what looks like a draft or a bridge goes to a payment of the month, but not to next month's" {
+  rows: List<Str> = ["DE>US 11-03 A 2 USD", "DE>US 12-31 A -2 USD"]
+  fee: List<Str> = each([], ["DE>US 01-01 A 2 USD"])
+  expect paid(rows + ["US<DE 12-30 PAY -2 USD"] + fee).contains("[3, 4] amount_and_date timing")
+  expect paid(rows + ["US<DE 01-03 PAY -2 USD", "US<DE 11-01 B 9 USD"] + fee)
+    .starts_with("[0, 1, 2, 3] reference timing; [4] unmatched timing")
 }
 
 test "a dispute that was corrected doesn't come back once it's paid" with scenarios {
