@@ -17,17 +17,17 @@ pub type Close {
   pub readonly rule: Rule,
   pub readonly tolerance: Amount?,  // In the group's currency.
   pub readonly pair_count: Size,
-  pub readonly disagreements: List<Disagreement>,  // In the order of the list of companies.
-  pub readonly passed_over: List<Disagreement>,    // Those that the tolerance takes off the grid.
-  pub readonly drafts: List<Draft>,                // By company.
+  pub readonly on_grid: List<Comparison>,      // In the order of the list of companies.
+  pub readonly passed_over: List<Comparison>,  // What the tolerance takes off the grid.
+  pub readonly drafts: List<Draft>,            // By company.
 }
   // Every pair that disagrees either has one row or is passed over once, with its own figures.
-  claim is_whole_grid(@disagreements, @passed_over, @entries, @group.currency)
+  claim is_whole_grid(@on_grid, @passed_over, @entries, @group.currency)
 
   // A pair is passed over just if it's within the tolerance and has no disagreement to list. Then
   // it owes nothing that its sister hasn't booked, and is changed by no draft.
   claim every each in @passed_over { is_tolerable(each, @tolerance) }
-  claim every each in @disagreements { not is_tolerable(each, @tolerance) }
+  claim every each in @on_grid { not is_tolerable(each, @tolerance) }
   claim every each in @passed_over {
     every original: Currency { ledger_gap(@entries, each.pair, original) == 0 }
   }
@@ -37,7 +37,7 @@ pub type Close {
 
   // Each listed gap is corrected once, and the prevailing books never give way.
   claim every pair: Pair {
-    drafts.drafts_each_gap_once(@drafts, findings_for(pair, @disagreements), pair)
+    drafts.drafts_each_gap_once(@drafts, findings_for(pair, @on_grid), pair)
   }
   claim every draft in @drafts {
     drafts.is_dated_right(draft, @group)
@@ -67,11 +67,12 @@ pub type Close {
     }
   }
 
-// A pair can disagree with a row of zeros, if its findings offset each other or are tiny.
-pub data Disagreement { pair: Pair, row: grid.Row, findings: List<Finding> }
+// One pair's two balances, compared. It has no findings if it only differs by exchange and
+// rounding, and it can have a row of zeros if its findings offset each other or are tiny.
+pub data Comparison { pair: Pair, row: grid.Row, findings: List<Finding> }
 
 // Whether a pair is shown with its own figures, and with its whole gap in each original currency.
-spec fn is_faithful(shown: Disagreement, entries: [Entry], currency: Currency) -> Bool {
+spec fn is_faithful(shown: Comparison, entries: [Entry], currency: Currency) -> Bool {
   grid.is_row_of(shown.row, entries, shown.pair, currency)
     and (every finding in shown.findings { finding.pair == shown.pair })
     and every original: Currency {
@@ -84,18 +85,18 @@ spec fn agrees(entries: [Entry], pair: Pair, currency: Currency) -> Bool {
     and every original: Currency { ledger_gap(entries, pair, original) == 0 }
 }
 
-spec fn has_pair(pairs: [Disagreement], pair: Pair) -> Bool {
+spec fn has_pair(pairs: [Comparison], pair: Pair) -> Bool {
   any each in pairs { each.pair == pair }
 }
 
-spec fn are_in_order(pairs: [Disagreement]) -> Bool {
+spec fn are_in_order(pairs: [Comparison]) -> Bool {
   every at in 1..pairs.size { pairs[at - 1].pair < pairs[at].pair }
 }
 
 // Whether every pair that disagrees is shown or passed over, faithfully and only once.
 spec fn is_whole_grid(
-  shown: [Disagreement],
-  passed_over: [Disagreement],
+  shown: [Comparison],
+  passed_over: [Comparison],
   entries: [Entry],
   currency: Currency,
 ) -> Bool {
@@ -109,11 +110,11 @@ spec fn is_whole_grid(
     }
 }
 
-spec fn is_tolerable(each: Disagreement, tolerance: Amount?) -> Bool {
+spec fn is_tolerable(each: Comparison, tolerance: Amount?) -> Bool {
   tolerance is some(limit) and -limit <= each.row.difference <= limit and each.findings.size == 0
 }
 
-spec fn findings_for(pair: Pair, shown: [Disagreement]) -> [Finding] {
+spec fn findings_for(pair: Pair, shown: [Comparison]) -> [Finding] {
   if shown.first_where(each => each.pair == pair) is some(each) { each.findings } else { [] }
 }
 
@@ -136,8 +137,8 @@ pub fn Close.new(
   prove every finding in listed { not passed.has(finding.pair) }
 
   spec all_pairs = compared
-  (disagreements, passed_over) = set_aside(compared, passed)
-  proof all_findings_are_shown(all_pairs, disagreements, listed, passed)
+  (on_grid, passed_over) = split_off_passed_over(compared, passed)
+  proof all_findings_are_shown(all_pairs, on_grid, listed, passed)
   all_drafts = drafts.list(group, entries, listed, rule, passed)
   prove every draft in all_drafts { drafts.is_fair_move(draft, entries, verdicts) }
   prove if every entry in entries { ledger.is_sound(entry, group) } {
@@ -153,7 +154,7 @@ pub fn Close.new(
     rule,
     tolerance: limit,
     pair_count,
-    disagreements,
+    on_grid,
     passed_over,
     drafts: all_drafts,
   }
@@ -161,7 +162,7 @@ pub fn Close.new(
 
 // Returns the pairs that differ by too little to chase. Mistakes may be large and still offset each
 // other, so a pair that has any is kept.
-fn pairs_within(compared: [Disagreement], limit: Amount) -> Set<Pair> {
+fn pairs_within(compared: [Comparison], limit: Amount) -> Set<Pair> {
   claim every pair in result {
     any each in compared { each.pair == pair and is_tolerable(each, limit) }
   }
@@ -177,10 +178,10 @@ fn pairs_within(compared: [Disagreement], limit: Amount) -> Set<Pair> {
 }
 
 // Returns the pairs that keep their rows, and then those that are passed over.
-fn set_aside(
-  take compared: List<Disagreement>,
+fn split_off_passed_over(
+  take compared: List<Comparison>,
   passed: Set<Pair>,
-) -> (List<Disagreement>, List<Disagreement>) {
+) -> (List<Comparison>, List<Comparison>) {
   proved require are_in_order(compared)
 
   claim are_in_order(result.0) and are_in_order(result.1)
@@ -191,7 +192,7 @@ fn set_aside(
   claim result.0.sum(each => each.row.difference) + result.1.sum(each => each.row.difference)
     == (old compared).sum(each => each.row.difference)
 
-  var shown = List<Disagreement>(), passed_over = List<Disagreement>()
+  var shown = List<Comparison>(), passed_over = List<Comparison>()
   for done, each in take compared {
     invariant are_in_order(shown) and are_in_order(passed_over)
     invariant shown.size == 0
@@ -211,7 +212,7 @@ fn compare_pairs(
   verdicts: [Verdict],
   all_findings: [Finding],
   currency: Currency,
-) -> (List<Disagreement>, Size) {
+) -> (List<Comparison>, Size) {
   require verdicts.size == entries.size
   proved require every finding in all_findings {
     any entry in entries { entry.pair == finding.pair }
@@ -231,22 +232,22 @@ fn compare_pairs(
   totals = grid.add_up(entries, verdicts)
   by_pair = all_findings.group_by(finding => finding.pair)
   pairs = totals.keys().sorted()
-  var shown = List<Disagreement>()
+  var shown = List<Comparison>()
   prove every at in 1..pairs.size { pairs[at - 1] < pairs[at] }
   for done, pair in pairs {
     invariant every each in shown { is_faithful(each, entries, currency) }
     invariant every at in 1..shown.size { shown[at - 1].pair < shown[at].pair }
     invariant shown.size == 0 or (done > 0 and shown[shown.size - 1].pair <= pairs[done - 1])
-    invariant every passed in pairs[..done] {
-      agrees(entries, passed, currency) or any each in shown { each.pair == passed }
+    invariant every earlier in pairs[..done] {
+      agrees(entries, earlier, currency) or any each in shown { each.pair == earlier }
     }
 
     invariant every each in shown {
       each.findings == all_findings.filter(finding => finding.pair == each.pair)
     }
 
-    invariant every passed in pairs[..done] {
-      not by_pair.has(passed) or any each in shown { each.pair == passed }
+    invariant every earlier in pairs[..done] {
+      not by_pair.has(earlier) or any each in shown { each.pair == earlier }
     }
 
     row = totals[pair].rounded(currency)
@@ -258,7 +259,7 @@ fn compare_pairs(
 
     prove grid.is_row_of(row, entries, pair, currency)
     if row.is_clear() and found.is_empty() { continue }
-    shown.push(Disagreement { pair, row, findings: found })
+    shown.push(Comparison { pair, row, findings: found })
   }
 
   prove every pair: Pair { totals.has(pair) or agrees(entries, pair, currency) }

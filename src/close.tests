@@ -57,7 +57,7 @@ pub fn month_end_gaps(entries: [Entry]) -> Map<(Pair, Currency), Amount> {
 
 pub fn gaps_by_cause(close: Close) -> Map<(Text, Text, Cause, Text), Int> {
   var found = Map<(Text, Text, Cause, Text), Int>()
-  for each in close.disagreements {
+  for each in close.on_grid {
     (seller, buyer) = (close.group.name(each.pair.seller), close.group.name(each.pair.buyer))
     for finding in each.findings {
       gap = finding.gap
@@ -70,7 +70,7 @@ pub fn gaps_by_cause(close: Close) -> Map<(Text, Text, Cause, Text), Int> {
 }
 
 pub fn causes(close: Close) -> List<(Pair, Cause, Text)> {
-  listed = close.disagreements.flat_map(each => each.findings)
+  listed = close.on_grid.flat_map(each => each.findings)
   listed
     .map(finding => (finding.pair, finding.cause, "{finding.gap}"))
     .sorted_by(each => (each.0, Int(each.1), each.2[..]))
@@ -115,8 +115,8 @@ test "the order of the rows doesn't change the grid" (scribbles: List<Scribble>,
   rows = scribbled(scribbles)
   forward = reconcile(rows, :seller, search.options())
   backward = reconcile(rows.reversed(), :seller, search.options())
-  expect forward.disagreements.map(each => (each.pair, each.row))
-    == backward.disagreements.map(each => (each.pair, each.row))
+  expect forward.on_grid.map(each => (each.pair, each.row))
+    == backward.on_grid.map(each => (each.pair, each.row))
 }
 
 test "each planted slip is given its cause" (sales: List<Sale>) {
@@ -124,7 +124,7 @@ test "each planted slip is given its cause" (sales: List<Sale>) {
   close = reconcile(story.rows, :seller)
 
   // The grid shows the same findings, at the closing rate.
-  for each in close.disagreements {
+  for each in close.on_grid {
     for at, cause in Cause.all {
       worth = each.findings.filter(one => one.cause == cause).sum(one => one.gap.worth())
       expect each.row.causes[at] == close.group.currency.nearest(worth)

@@ -6,7 +6,8 @@ import ./money { Amount, Currency, Money }
 
 part proofs/mix_ups
 
-// What one match adds to one cause, for one pair and in one currency.
+// What one match adds to one cause, for one pair and in one currency. The report and README.md call
+// it a disagreement.
 pub data Finding {
   pair: Pair,
   cause: Cause,

@@ -1,7 +1,7 @@
 // The report that's printed on the terminal.
 import printf
 import unicode
-import ./close { Close, Disagreement }
+import ./close { Close, Comparison }
 import ./drafts { Draft, Line }
 import ./findings { Finding }
 import ./grid
@@ -14,7 +14,7 @@ import ./warnings
 
 pub fn text(close: Close) -> Text {
   var report = "Sister company balances at {close.group.month.last_day()}\n"
-  report += "Pairs that disagree: {close.disagreements.size} of {close.pair_count}\n"
+  report += "Pairs that disagree: {close.on_grid.size} of {close.pair_count}\n"
   if close.tolerance is some(limit) and not close.passed_over.is_empty() {
     report += tolerance_line(close, limit)
   }
@@ -23,8 +23,8 @@ pub fn text(close: Close) -> Text {
     report += "Warning: {printf.replace_control_chars(warning)}\n"
   }
 
-  if not close.disagreements.is_empty() { report += "\n{grid_table(close)}" }
-  if close.disagreements.any(each => not each.findings.is_empty()) {
+  if not close.on_grid.is_empty() { report += "\n{grid_table(close)}" }
+  if close.on_grid.any(each => not each.findings.is_empty()) {
     report += "\n{findings_table(close)}"
   }
 
@@ -61,18 +61,18 @@ data GridLine { seller: Text, buyer: Text, row: grid.Row }
 
 // Returns a line for each pair that disagrees, and then their total.
 fn grid_lines(close: Close) -> List<GridLine> {
-  claim result.size == close.disagreements.size + 1
-  claim every at, each in close.disagreements {
+  claim result.size == close.on_grid.size + 1
+  claim every at, each in close.on_grid {
     result[at].seller == close.group.name(each.pair.seller)
       and result[at].buyer == close.group.name(each.pair.buyer)
       and result[at].row == each.row
   }
 
-  claim is_total(result[result.size - 1].row, close.disagreements)
+  claim is_total(result[result.size - 1].row, close.on_grid)
 
   var lines = List<GridLine>(), total = grid.Row.empty()
-  for done, each in close.disagreements {
-    invariant is_total(total, close.disagreements[..done])
+  for done, each in close.on_grid {
+    invariant is_total(total, close.on_grid[..done])
 
     seller = close.group.name(each.pair.seller)
     buyer = close.group.name(each.pair.buyer)
@@ -85,7 +85,7 @@ fn grid_lines(close: Close) -> List<GridLine> {
 }
 
 // The difference and the rounding follow from these, as they do in any row.
-spec fn is_total(total: grid.Row, shown: [Disagreement]) -> Bool {
+spec fn is_total(total: grid.Row, shown: [Comparison]) -> Bool {
   total.receivable == shown.sum(each => each.row.receivable)
     and total.payable == shown.sum(each => each.row.payable)
     and total.exchange == shown.sum(each => each.row.exchange)
@@ -107,7 +107,7 @@ fn figures(row: grid.Row, currency: Currency) -> List<Text> {
 fn findings_table(close: Close) -> Text {
   group = close.group
   var lines: List<List<Text>> = [["Seller", "Buyer", "Cause", "Difference", "Why"]]
-  for each in close.disagreements {
+  for each in close.on_grid {
     for finding in each.findings {
       lines.push([
         group.name(each.pair.seller),

@@ -51,7 +51,7 @@ pub fn csv_text(close: Close) -> Text {
 
 fn causes_by_match(close: Close) -> Map<Size, List<Cause>> {
   var causes = Map<Size, List<Cause>>()
-  for each in close.disagreements {
+  for each in close.on_grid {
     for finding in each.findings {
       causes.get_or_insert(finding.match_id, []).push_unique(finding.cause)
     }

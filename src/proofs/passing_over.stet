@@ -1,7 +1,7 @@
 // Why the pairs that are left, once some are passed over, still make a whole reconciliation.
 part of close
 
-proof fn pairs_are_distinct(pairs: [Disagreement]) {
+proof fn pairs_are_distinct(pairs: [Comparison]) {
   require are_in_order(pairs)
 
   claim every at in 0..pairs.size {
@@ -12,8 +12,8 @@ proof fn pairs_are_distinct(pairs: [Disagreement]) {
 }
 
 proof fn all_findings_are_shown(
-  all_pairs: [Disagreement],
-  shown: [Disagreement],
+  all_pairs: [Comparison],
+  shown: [Comparison],
   listed: [Finding],
   passed: Set<Pair>,
 ) {

@@ -1,6 +1,6 @@
 // What's reported, drafted and saved with --batches.
 import server/scenarios
-import ../close { batched, Disagreement, causes, gaps_by_cause, posted, reconcile }
+import ../close { batched, Comparison, causes, gaps_by_cause, posted, reconcile }
 import ../drafts { Rule }
 import ../fixtures { january, row }
 import ../main { city_books, reported, run_close, sample_books, saved_rows, with_books }
@@ -295,9 +295,9 @@ test "--batches changes no pair's receivable, payable, difference or exchange" (
   expect with_batches.pair_count == without.pair_count
   expect without.verdicts.all(verdict => verdict.basis != :batch)
   for (one, other) in [(with_batches, without), (without, with_batches)] {
-    for Disagreement { pair, row: shown, .. } in one.disagreements {
+    for Comparison { pair, row: shown, .. } in one.on_grid {
       // A pair that's only listed for mistakes that offset each other may come to agree.
-      theirs = other.disagreements.first_where(each => each.pair == pair)?.row else {
+      theirs = other.on_grid.first_where(each => each.pair == pair)?.row else {
         expect shown.difference == 0 and shown.exchange == 0
         continue
       }

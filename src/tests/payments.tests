@@ -369,7 +369,7 @@ fn PaidInvoice.rows(self, quoted: Str) -> List<Text> {
 }
 
 fn grid_of(close: Close) -> List<(Pair, grid.Row)> {
-  close.disagreements.map(each => (each.pair, each.row))
+  close.on_grid.map(each => (each.pair, each.row))
 }
 
 test "a payment that only one company quotes gives the grid that it would if neither did" (

@@ -24,7 +24,7 @@ test "posting the journal settles any ledgers" (
   expect month_end_gaps(after.entries).is_empty()
 
   // Each side may round two foreign balances, by up to half a cent each.
-  expect after.disagreements.all(each => each.row.difference.abs() <= 2)
+  expect after.on_grid.all(each => each.row.difference.abs() <= 2)
 }
 
 test "once planted slips are mended, a second run drafts nothing" (sales: List<Sale>, rule: Rule) {
@@ -90,7 +90,7 @@ test "the journal's bridges leave nothing behind on the next day" (
   close = reconcile(scribbled(scribbles), rule, search.options())
   bridges = close.drafts.filter(draft => draft.lines.any(line => line.account == :in_transit))
   lines = entries_of(posted([], bridges).map(each => each[..]))
-  timing = close.disagreements.sum(each => each.findings.count(one => one.cause == :timing))
+  timing = close.on_grid.sum(each => each.findings.count(one => one.cause == :timing))
   expect lines.count(line => "{line.date}" == "2026-12-31") == timing
   expect lines.count(line => "{line.date}" == "2027-01-01") == timing
   expect balances(lines).is_empty()

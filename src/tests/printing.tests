@@ -237,7 +237,7 @@ test "the printed grid agrees with sums by hand, and with the listed disagreemen
   rows = scribbled(scribbles)
   close = reconcile(rows, :seller, search.options())
   printed = report.text(close)
-  listed = close.disagreements.flat_map(each => each.findings)
+  listed = close.on_grid.flat_map(each => each.findings)
   var total = List.filled(9, 0)
   for seller in Name.all {
     for buyer in Name.all {
@@ -279,7 +279,7 @@ test "the report prints every disagreement, with every entry behind it" (
   close = reconcile(scribbled(scribbles), :seller, search.options())
   lines = printed_table(report.text(close), "Disagreements in the original currency")
   var at = 0
-  for finding in close.disagreements.flat_map(each => each.findings) {
+  for finding in close.on_grid.flat_map(each => each.findings) {
     names = "{Name.all[finding.pair.seller].text} {Name.all[finding.pair.buyer].text}"
     expect lines[at].starts_with("{names} {finding.cause.title} {finding.gap} ")
     at += 1
@@ -303,7 +303,7 @@ test "where the report says that later entries close a gap, the pair's own do" (
   close = reconcile(scribbled(scribbles), :seller, search.options())
   lines = printed_table(report.text(close), "Disagreements in the original currency")
   var at = 0
-  for finding in close.disagreements.flat_map(each => each.findings) {
+  for finding in close.on_grid.flat_map(each => each.findings) {
     if lines[at].contains("close the gap") or lines[at].contains("Reversed after") {
       later = finding.entries.filter(entry => {
         entry.is_late

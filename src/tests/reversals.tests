@@ -176,7 +176,7 @@ test "no move rests on an entry whose reversal is left behind" (
   search: Search,
 ) {
   close = reconcile(with_reversals(scribbles), :seller, search.options())
-  listed = close.disagreements.flat_map(each => each.findings)
+  listed = close.on_grid.flat_map(each => each.findings)
   alone = listed.filter(finding => finding.basis == :unmatched).map(finding => finding.entries[0])
   positions = List.filled_by(close.entries.size, at => at)
   for _, members in positions.group_by(at => close.verdicts[at]) {

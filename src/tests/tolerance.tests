@@ -347,7 +347,7 @@ fn passed_over_by_hand(plain: Close, limit: Amount) -> List<Pair> {
   corrected = plain.drafts
     .filter(draft => draft.purpose != :exchange)
     .flat_map(draft => pairs_changed_by(draft))
-  plain.disagreements
+  plain.on_grid
     .filter(each => -limit <= each.row.difference <= limit and not corrected.has(each.pair))
     .map(each => each.pair)
 }
@@ -373,7 +373,7 @@ fn Trial.run(self) -> (List<Text>, Close, Close) {
   rows = with_offsets(scribbled(@scribbles + both_sides) + story_of(@sales).rows, @left_open)
   plain = reconcile(rows, @rule, @search.options())
   var limits: List<Amount> = [0]
-  for each in plain.disagreements {
+  for each in plain.on_grid {
     size = each.row.difference.abs()
     if size > 0 { limits.extend([size, size - 1]) }
   }
@@ -387,8 +387,8 @@ test "a tolerance passes over the model's pairs, and leaves the others as they w
 ) {
   (_, plain, close) = trial.run()
   passed = passed_over_by_hand(plain, close.tolerance else panic("a trial has a tolerance"))
-  expect close.passed_over == plain.disagreements.filter(each => passed.has(each.pair))
-  expect close.disagreements == plain.disagreements.filter(each => not passed.has(each.pair))
+  expect close.passed_over == plain.on_grid.filter(each => passed.has(each.pair))
+  expect close.on_grid == plain.on_grid.filter(each => not passed.has(each.pair))
   expect close.pair_count == plain.pair_count
 
   // Both hold only if no draft changes a pair of each kind.
