@@ -1,6 +1,8 @@
 // One month-end reconciliation, from the entries to all that's reported.
 import ./drafts { Draft, Rule }
-import ./findings { Finding, are_mix_ups_whole, ledger_gap, listed_gap, moved_gap, right_pair }
+import ./findings {
+  Finding, do_mix_up_findings_cancel, ledger_gap, listed_gap, moved_gap, right_pair,
+}
 import ./grid
 import ./group { Group }
 import ./ledger { Entry, Pair }

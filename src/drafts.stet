@@ -1,11 +1,11 @@
 // The adjusting entries that bring each pair into agreement.
 import time
 import ./findings {
-  Finding, are_mix_ups_whole, is_half_of_a_mix_up, listed_gap, moved_gap, right_pair,
+  Finding, do_mix_up_findings_cancel, is_half_of_a_mix_up, listed_gap, moved_gap, right_pair,
 }
 import ./group { CompanyId, Group }
 import ./ledger { Entry, Pair, Side }
-import ./matching { Cause, Verdict, is_mix_up, is_mix_up_match }
+import ./matching { Cause, Verdict, is_mix_up, is_whole_mix_up_at_end }
 import ./money { Amount, Currency, Money, Worth, is_nearest }
 
 part drafts_rules
@@ -82,7 +82,7 @@ pub fn list(
   rule: Rule,
   passed: Set<Pair>,
 ) -> List<Draft> {
-  proved require are_mix_ups_whole(findings)
+  proved require do_mix_up_findings_cancel(findings)
   proved require every finding in findings { is_outside(finding, passed) }
 
   claim every draft in result { leaves_alone(draft, passed) }

@@ -135,7 +135,7 @@ spec fn is_move_of(draft: Draft, wrong: Entry, right: Entry) -> Bool {
 pub spec fn is_fair_move(draft: Draft, entries: [Entry], verdicts: [Verdict]) -> Bool {
   draft.purpose != :wrong_sister or any wrong in 0..entries.size {
     any right in 0..entries.size {
-      is_mix_up_match(entries, verdicts, wrong, right)
+      is_whole_mix_up_at_end(entries, verdicts, wrong, right)
         and is_move_of(draft, entries[wrong], entries[right])
     }
   }

@@ -67,13 +67,13 @@ pub spec fn moved_gap(findings: [Finding], pair: Pair, currency: Currency) -> In
 // Whether a wrong sister's finding comes from a mix-up among these entries.
 pub spec fn is_from_mix_up(finding: Finding, entries: [Entry], verdicts: [Verdict]) -> Bool {
   finding.cause != :wrong_sister or any right in 0..entries.size {
-    matching.is_mix_up_match(entries, verdicts, finding.match_id, right)
+    matching.is_whole_mix_up_at_end(entries, verdicts, finding.match_id, right)
       and is_half_of(finding, entries[finding.match_id], entries[right])
   }
 }
 
 // Whether each wrong sister's finding is half of a mix-up, and is canceled by another.
-pub spec fn are_mix_ups_whole(findings: [Finding]) -> Bool {
+pub spec fn do_mix_up_findings_cancel(findings: [Finding]) -> Bool {
   (every finding in findings {
     finding.cause != :wrong_sister or is_half_of_a_mix_up(finding)
   })
@@ -92,13 +92,13 @@ pub spec fn is_half_of_a_mix_up(finding: Finding) -> Bool {
 pub fn list(entries: [Entry], verdicts: [Verdict]) -> List<Finding> {
   require verdicts.size == entries.size
 
-  claim if matching.are_mix_ups_paired(entries, verdicts) {
-    are_mix_ups_whole(result)
+  claim if matching.are_mix_ups_whole_at_end(entries, verdicts) {
+    do_mix_up_findings_cancel(result)
       and every finding in result { is_from_mix_up(finding, entries, verdicts) }
   }
 
   // A mix-up is listed under the pair to which its entry is moved, too.
-  claim if matching.are_mix_ups_paired(entries, verdicts) {
+  claim if matching.are_mix_ups_whole_at_end(entries, verdicts) {
     every finding in result {
       finding.cause != :wrong_sister or any other in result { other.pair == right_pair(finding) }
     }
@@ -115,7 +115,7 @@ pub fn list(entries: [Entry], verdicts: [Verdict]) -> List<Finding> {
     }
   }
 
-  spec is_paired = matching.are_mix_ups_paired(entries, verdicts)
+  spec is_paired = matching.are_mix_ups_whole_at_end(entries, verdicts)
   members = members_by_match(verdicts)
   var findings = List<Finding>()
   by_place = add_up_shares(entries, verdicts)
@@ -164,7 +164,7 @@ pub fn list(entries: [Entry], verdicts: [Verdict]) -> List<Finding> {
     spec right = partner_of(verdicts, match_id)
     spec finding = findings[findings.size - 1]
     prove if is_paired and cause == :wrong_sister {
-      matching.is_mix_up_match(entries, verdicts, match_id, right)
+      matching.is_whole_mix_up_at_end(entries, verdicts, match_id, right)
         and is_half_of(finding, entries[match_id], entries[right])
         and right_pair(finding) == entries[right].pair
     } by {
@@ -203,7 +203,7 @@ fn add_up_shares(entries: [Entry], verdicts: [Verdict]) -> Map<Place, Amount> {
     }
   }
 
-  claim if matching.are_mix_ups_paired(entries, verdicts) {
+  claim if matching.are_mix_ups_whole_at_end(entries, verdicts) {
     every pair: Pair {
       every currency: Currency {
         moved_shares(result.entry_list(), entries, verdicts, pair, currency) == 0
@@ -231,12 +231,12 @@ fn add_up_shares(entries: [Entry], verdicts: [Verdict]) -> Map<Place, Amount> {
 
   prove every pair: Pair {
     every currency: Currency {
-      if matching.are_mix_ups_paired(entries, verdicts) {
+      if matching.are_mix_ups_whole_at_end(entries, verdicts) {
         moved_shares(gaps.entry_list(), entries, verdicts, pair, currency) == 0
       }
     }
   } by {
-    if matching.are_mix_ups_paired(entries, verdicts) {
+    if matching.are_mix_ups_whole_at_end(entries, verdicts) {
       mix_ups_cancel(entries, verdicts, pair, currency)
     }
   }

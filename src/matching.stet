@@ -64,7 +64,7 @@ pub data Options {
 // Returns each entry's verdict.
 pub fn pair_up(entries: [Entry], month_end: time.Date, options: Options) -> List<Verdict> {
   claim result.size == entries.size
-  claim are_mix_ups_paired(entries, result)
+  claim are_mix_ups_whole_at_end(entries, result)
 
   var matcher = match_in_rounds(entries, [], [], options)
 

@@ -9,7 +9,7 @@ data Match { members: List<Size>, basis: Basis }
 // revaluations, and the reversals that were known before the pass.
 type Matcher { entries: [Entry], in_play: List<Size>, verdicts: List<Verdict?> }
   claim @verdicts.size == @entries.size
-  claim are_matches_whole(@entries, @verdicts)
+  claim are_matches_whole_so_far(@entries, @verdicts)
 
 fn Matcher.new(entries: [Entry]) -> Matcher {
   var in_play = List<Size>()
@@ -66,8 +66,8 @@ fn Matcher.settle(edit self, members: [Size], basis: Basis, cause: Cause) {
 
     // So only this match's gap does, by each member once.
     invariant every match_id: Int {
-      gap_so_far(@entries, @verdicts, match_id)
-        == gap_so_far(@entries, old @verdicts, match_id)
+      match_gap_so_far(@entries, @verdicts, match_id)
+        == match_gap_so_far(@entries, old @verdicts, match_id)
           + if match_id == members[0] {
             members[..done].sum(each => signed_at(@entries, each))
           } else {

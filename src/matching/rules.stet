@@ -1,4 +1,7 @@
 // The terms in which claims and proofs speak of matches. None of this runs.
+//
+// Some come in two forms. One that ends in `_so_far` is about a pass, in which an entry may have no
+// verdict yet. One that ends in `_at_end` is about the verdicts that `pair_up` returns.
 part of matching
 
 pub spec fn signed(entry: Entry) -> Int {
@@ -36,13 +39,19 @@ pub spec fn match_share(entries: [Entry], verdict: Verdict?, at: Int, match_id: 
   if verdict?.match_id == match_id { signed_at(entries, at) } else { 0 }
 }
 
-pub spec fn match_gap(entries: [Entry], verdicts: [Verdict], match_id: Int) -> Int {
+// A match's receivables minus its payables.
+pub spec fn match_gap_at_end(entries: [Entry], verdicts: [Verdict], match_id: Int) -> Int {
   range_list(0, entries.size).sum(at => match_share(entries, verdicts.get(at), at, match_id))
 }
 
 // Whether the match that's named after `wrong` is a mix-up. Its other half is `right` and any
 // entries beside it, and adds up to the wrong entry's amount.
-pub spec fn is_mix_up_match(entries: [Entry], verdicts: [Verdict], wrong: Int, right: Int) -> Bool {
+pub spec fn is_whole_mix_up_at_end(
+  entries: [Entry],
+  verdicts: [Verdict],
+  wrong: Int,
+  right: Int,
+) -> Bool {
   verdicts.size == entries.size
     and 0 <= wrong < entries.size
     and 0 <= right < entries.size
@@ -54,23 +63,26 @@ pub spec fn is_mix_up_match(entries: [Entry], verdicts: [Verdict], wrong: Int, r
         verdict.cause == :wrong_sister and (at == wrong or is_beside(entries[at], entries[right]))
       }
     })
-    and match_gap(entries, verdicts, wrong) == 0
+    and match_gap_at_end(entries, verdicts, wrong) == 0
 }
 
-pub spec fn are_mix_ups_paired(entries: [Entry], verdicts: [Verdict]) -> Bool {
+// Whether every entry that's put down to a wrong sister is in such a mix-up.
+pub spec fn are_mix_ups_whole_at_end(entries: [Entry], verdicts: [Verdict]) -> Bool {
   every verdict in verdicts {
     if verdict.cause == :wrong_sister {
-      any right in 0..entries.size { is_mix_up_match(entries, verdicts, verdict.match_id, right) }
+      any right in 0..entries.size {
+        is_whole_mix_up_at_end(entries, verdicts, verdict.match_id, right)
+      }
     }
   }
 }
 
-spec fn gap_so_far(entries: [Entry], verdicts: [Verdict?], match_id: Int) -> Int {
+spec fn match_gap_so_far(entries: [Entry], verdicts: [Verdict?], match_id: Int) -> Int {
   range_list(0, entries.size)
     .sum(at => match_share(entries, verdicts.get(at) else none, at, match_id))
 }
 
-spec fn is_whole_mix_up(
+spec fn is_whole_mix_up_so_far(
   entries: [Entry],
   verdicts: [Verdict?],
   verdict: Verdict,
@@ -81,7 +93,7 @@ spec fn is_whole_mix_up(
     and 0 <= right < entries.size
     and is_mix_up(entries[verdict.match_id], entries[right])
     and verdicts[right] == verdict
-    and gap_so_far(entries, verdicts, verdict.match_id) == 0
+    and match_gap_so_far(entries, verdicts, verdict.match_id) == 0
     and every at, found in verdicts {
       found != verdict or at == verdict.match_id or is_beside(entries[at], entries[right])
     }
@@ -89,13 +101,14 @@ spec fn is_whole_mix_up(
 
 // A match is named after one of its entries. A mix-up is named after the wrong one, and the others
 // are its other half.
-spec fn are_matches_whole(entries: [Entry], verdicts: [Verdict?]) -> Bool {
+spec fn are_matches_whole_so_far(entries: [Entry], verdicts: [Verdict?]) -> Bool {
   verdicts.size == entries.size and every found in verdicts {
     if found is some(verdict) {
       verdict.match_id < verdicts.size
         and verdicts[verdict.match_id] == found
-        and (verdict.cause != :wrong_sister
-          or any right in 0..verdicts.size { is_whole_mix_up(entries, verdicts, verdict, right) })
+        and (verdict.cause != :wrong_sister or any right in 0..verdicts.size {
+          is_whole_mix_up_so_far(entries, verdicts, verdict, right)
+        })
     }
   }
 }

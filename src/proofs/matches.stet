@@ -13,8 +13,8 @@ proof fn one_more_member(
   require every other, found in after { other == at or found == before[other] }
 
   claim every match_id: Int {
-    gap_so_far(entries, after, match_id)
-      == gap_so_far(entries, before, match_id) + match_share(entries, verdict, at, match_id)
+    match_gap_so_far(entries, after, match_id)
+      == match_gap_so_far(entries, before, match_id) + match_share(entries, verdict, at, match_id)
   } by {
     sum_differs_at(
       range_list(0, entries.size),
@@ -32,7 +32,7 @@ proof fn one_more_match(
   members: [Size],
   verdict: Verdict,
 ) {
-  require are_matches_whole(entries, before), after.size == entries.size
+  require are_matches_whole_so_far(entries, before), after.size == entries.size
   require members.size > 0, verdict.match_id == members[0]
   require every at in members { at < entries.size and before[at] is none }
   require every at, found in after {
@@ -40,29 +40,29 @@ proof fn one_more_match(
   }
 
   require every match_id: Int {
-    gap_so_far(entries, after, match_id)
-      == gap_so_far(entries, before, match_id)
+    match_gap_so_far(entries, after, match_id)
+      == match_gap_so_far(entries, before, match_id)
         + if match_id == members[0] { members.sum(at => signed_at(entries, at)) } else { 0 }
   }
 
   require if verdict.cause == :wrong_sister { is_mix_up_among(entries, members) }
 
-  claim are_matches_whole(entries, after)
+  claim are_matches_whole_so_far(entries, after)
 
   // No older match has the new one's name.
   prove every found in before { found?.match_id != members[0] }
-  prove gap_so_far(entries, before, members[0]) == 0
+  prove match_gap_so_far(entries, before, members[0]) == 0
   prove every other: Verdict {
     every right in 0..entries.size {
-      if is_whole_mix_up(entries, before, other, right) {
-        is_whole_mix_up(entries, after, other, right)
+      if is_whole_mix_up_so_far(entries, before, other, right) {
+        is_whole_mix_up_so_far(entries, after, other, right)
       }
     }
   }
 }
 
 proof fn leftovers_join_no_match(entries: [Entry], matched: [Verdict?], verdicts: [Verdict]) {
-  require are_matches_whole(entries, matched), verdicts.size == entries.size
+  require are_matches_whole_so_far(entries, matched), verdicts.size == entries.size
   require every at, verdict in verdicts {
     if matched[at] is some(found) {
       verdict == found
@@ -71,12 +71,12 @@ proof fn leftovers_join_no_match(entries: [Entry], matched: [Verdict?], verdicts
     }
   }
 
-  claim are_mix_ups_paired(entries, verdicts)
+  claim are_mix_ups_whole_at_end(entries, verdicts)
 
   prove every verdict in verdicts {
     if verdict.cause == :wrong_sister {
-      match_gap(entries, verdicts, verdict.match_id)
-        == gap_so_far(entries, matched, verdict.match_id)
+      match_gap_at_end(entries, verdicts, verdict.match_id)
+        == match_gap_so_far(entries, matched, verdict.match_id)
     }
   } by {
     if verdict.cause == :wrong_sister {
@@ -90,8 +90,9 @@ proof fn leftovers_join_no_match(entries: [Entry], matched: [Verdict?], verdicts
 
   prove every verdict in verdicts {
     every right in 0..entries.size {
-      if verdict.cause == :wrong_sister and is_whole_mix_up(entries, matched, verdict, right) {
-        is_mix_up_match(entries, verdicts, verdict.match_id, right)
+      if verdict.cause == :wrong_sister
+          and is_whole_mix_up_so_far(entries, matched, verdict, right) {
+        is_whole_mix_up_at_end(entries, verdicts, verdict.match_id, right)
       }
     }
   }

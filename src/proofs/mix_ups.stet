@@ -69,10 +69,10 @@ spec fn are_members(by_match: Map<Size, List<Size>>, verdicts: [Verdict]) -> Boo
 
 // Any entry of a mix-up's right half can stand for it, and so the first can.
 proof fn partner_is_right(entries: [Entry], verdicts: [Verdict], at: Int) {
-  require matching.are_mix_ups_paired(entries, verdicts), 0 <= at < verdicts.size
+  require matching.are_mix_ups_whole_at_end(entries, verdicts), 0 <= at < verdicts.size
   require verdicts[at].cause == :wrong_sister
 
-  claim matching.is_mix_up_match(
+  claim matching.is_whole_mix_up_at_end(
     entries,
     verdicts,
     verdicts[at].match_id,
@@ -82,10 +82,10 @@ proof fn partner_is_right(entries: [Entry], verdicts: [Verdict], at: Int) {
 
 // A mix-up's gap is the wrong entry's in one pair, and its opposite in the other.
 proof fn gap_of_half(place: Place, entries: [Entry], verdicts: [Verdict]) {
-  require matching.are_mix_ups_paired(entries, verdicts), verdicts.size == entries.size
+  require matching.are_mix_ups_whole_at_end(entries, verdicts), verdicts.size == entries.size
   require place.cause == :wrong_sister, place_gap(place, entries, verdicts, entries.size) != 0
 
-  claim matching.is_mix_up_match(
+  claim matching.is_whole_mix_up_at_end(
     entries,
     verdicts,
     place.match_id,
@@ -118,7 +118,7 @@ proof fn gap_of_half(place: Place, entries: [Entry], verdicts: [Verdict]) {
 }
 
 proof fn gap_of_right_half(place: Place, entries: [Entry], verdicts: [Verdict], right: Int) {
-  require matching.is_mix_up_match(entries, verdicts, place.match_id, right)
+  require matching.is_whole_mix_up_at_end(entries, verdicts, place.match_id, right)
   require place.cause == :wrong_sister, place.pair == entries[right].pair
   require place.currency == entries[right].original.currency
 
@@ -159,7 +159,7 @@ proof fn one_mix_up_cancels(
   pair: Pair,
   currency: Currency,
 ) {
-  require matching.are_mix_ups_paired(entries, verdicts), verdicts.size == entries.size
+  require matching.are_mix_ups_whole_at_end(entries, verdicts), verdicts.size == entries.size
 
   claim range_list(0, entries.size)
       .sum(at => moved_by(entries, verdicts, match_id, at, pair, currency))
@@ -177,7 +177,7 @@ proof fn one_mix_up_cancels(
 }
 
 proof fn mix_ups_cancel(entries: [Entry], verdicts: [Verdict], pair: Pair, currency: Currency) {
-  require matching.are_mix_ups_paired(entries, verdicts), verdicts.size == entries.size
+  require matching.are_mix_ups_whole_at_end(entries, verdicts), verdicts.size == entries.size
 
   claim range_list(0, entries.size).sum(at => moved_share(entries, verdicts, at, pair, currency))
     == 0
