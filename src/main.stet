@@ -1,4 +1,4 @@
-// The command. Only this module touches files and the terminal.
+// The command. Only this module and outputs.stet touch files and the terminal.
 import cli
 import io
 import messages
@@ -7,13 +7,12 @@ import time
 import ./close { Close }
 import ./drafts
 import ./group { Group }
-import ./journal
 import ./ledger
 import ./matching
 import ./money { Amount, Currency }
+import ./outputs { NamedFiles, Output }
 import ./report
 import ./sheet { Sheet }
-import ./trail
 
 // Reconciles what the companies of a group say they owe each other at month end.
 data Options {
@@ -43,7 +42,7 @@ Options is cli.Cli {
 
 // No file is saved before it has been looked at, and there's no other way to change one.
 claim before io.save(path, _) {
-  any refuse_to_replace(file, _, _) returned _ { file.path() == path }
+  any outputs.refuse_to_replace(file, _, _) returned _ { file.path() == path }
 }
 
 claim never uses files except [files.read, io.save]
@@ -52,53 +51,29 @@ type Ledgers = List<cli.File> where it.size > 0
 type Month = time.YearMonth where it.plus_months(1) is not none, "has no next month"
 type CurrencyCode = Text where messages.is_currency_code(it), "has to be a code such as EUR"
 
+fn Options.named_files(self) -> NamedFiles {
+  var to_save = List<Output>()
+  if @journal is some(file) { to_save.push(Output { kind: :journal, file }) }
+  if @matches is some(file) { to_save.push(Output { kind: :matches, file }) }
+  NamedFiles { inputs: @ledgers + [@companies, @rates], outputs: to_save }
+}
+
 fn read_sheet(file: cli.File) -> Sheet { Sheet.decode(file.text(), io.read(file.path())) }
 
-// A ledger that's read twice would double its balances, and an output mustn't replace an input.
-fn refuse_repeated_files(options: Options) {
-  var files = options.ledgers + [options.companies, options.rates]
-  if options.journal is some(file) { files.push(file) }
-  if options.matches is some(file) { files.push(file) }
-  var seen = Set<(Int, Int)>()
-  for file in files {
-    stat = io.stat(file.path()) else continue
-    if not seen.add((stat.device, stat.inode)) {
-      fail Refusal { message: "{file.text()} is given twice" }
-    }
-  }
-}
-
-// These are added to, and never replaced, even if the shell has sent them to a file.
-const standard_streams: List<Text> = ["/dev/stdout", "/dev/stderr", "/dev/fd/1", "/dev/fd/2"]
-
-// If an output's name is left out, the next argument is taken for it, and that may be a ledger.
-fn refuse_to_replace(file: cli.File, option: Str, heading: [Text]) {
-  stat = io.stat(file.path()) else return
-  if stat.kind != :file or stat.size == 0 or standard_streams.has(file.text()) { return }
-  header = heading.join(",")
-  var reader = io.reader(file.path())
-  longest = "\u{feff}{header}\r\n".size
-  first_line = reader.read_line(longest) catch io.Error { reason: :too_large, .. } { none }
-  if first_line != some(header.into_bytes()) {
-    fail Refusal {
-      message: "{file.text()} isn't a file that {option} saved, so it won't be replaced",
-    }
-  }
-}
+type BadTolerance { message: Text }
 
 fn read_tolerance(text: Str, currency: Currency) -> Amount {
   if currency.read(text) is some(limit) and limit.amount >= 0 { return limit.amount }
-  fail Refusal {
+  fail BadTolerance {
     message: "--tolerance: \"{text}\" isn't an amount of {currency.code} that's 0 or more, such as "
       + currency.digits(500),
   }
 }
 
-type Refusal { message: Text }
-
 // Returns 0 if there's nothing to adjust, and 1 if there is.
 fn run(options: Options) -> u8 {
-  refuse_repeated_files(options)
+  named = options.named_files()
+  named.refuse_repeats()
   companies = read_sheet(options.companies)
   group = Group.read(options.month, options.currency, companies, read_sheet(options.rates))
   tolerance = options.tolerance.map(text => read_tolerance(text, group.currency))
@@ -110,17 +85,7 @@ fn run(options: Options) -> u8 {
   }
 
   close = Close(group, entries, options.prevails, search, tolerance)
-  if options.journal is some(file) { refuse_to_replace(file, "--journal", journal.heading) }
-  if options.matches is some(file) { refuse_to_replace(file, "--matches", trail.heading) }
-  if options.journal is some(file) {
-    io.save(file.path(), journal.csv_text(close.group, close.drafts))
-  }
-
-  if options.matches is some(file) {
-    refuse_repeated_files(options)  // Two names for a new file can't be compared until it exists.
-    io.save(file.path(), trail.csv_text(close))
-  }
-
+  named.save_outputs(close)
   io.with_stdout(print => print(report.text(close)))
   if close.drafts.is_empty() { 0 } else { 1 }
 }
@@ -131,7 +96,8 @@ fn main() -> u8 {
     message = match failure {
       sheet.Mistake(mistake) => "{mistake}"
       io.Error(reason) => "{reason.unquoted()}"
-      Refusal(refusal) => refusal.message
+      outputs.Refusal(refusal) => refusal.message
+      BadTolerance(bad) => bad.message
     }
 
     io.report(2, "sistermatch: {system.unquoted_line(message)}")
