@@ -244,7 +244,8 @@ run still lists drafts, which offset each other:
 - A run that exits with 2 may already have saved the journal. That happens if `--matches` can't be
   saved or names the same new file, or if the report can't be printed.
 - A spreadsheet may change references such as 000123 or 1-11 when it opens the journal, and garble
-  names that aren't ASCII. A draft that's posted under a changed reference no longer has its entry's.
+  names that aren't ASCII. A draft that's posted under a changed reference no longer has its
+  entry's.
 
 ### Time and memory
 A million entries took 3 seconds and 0.5 GB, or 15 seconds and 2.6 GB when none of them matched.
@@ -295,10 +296,10 @@ Of the drafts, it's proved that:
 - A move takes one entry, at the amounts at which it was booked, to the sister that has the rest of
   its match. Those entries are on the other side, name that entry's company, and add up to its
   amount in its currency.
-- A revaluation changes no original amount. It takes a company's own corrected balance to the closing
-  rate, to the nearest cent or yen, so it can't take up a disagreement. In a pair that still has a
-  difference after the corrections, and isn't passed over, each balance that's off that rate is
-  revalued once.
+- A revaluation changes no original amount. It takes a company's own corrected balance to the
+  closing rate, to the nearest cent or yen, so it can't take up a disagreement. In a pair that still
+  has a difference after the corrections, and isn't passed over, each balance that's off that rate
+  is revalued once.
 - No exchange gain or loss is posted on a debt in the company's own currency.
 
 Of the tolerance, it's proved that:

@@ -8,7 +8,7 @@
 // and that may only show in what a pass leaves over. Then a new pass is made, which begins with
 // what was learned. Three things can be learned, in this order:
 //
-// 1. Payments that only one company quotes. They're looked for once in each round.
+// 1. Payments that only one company quotes. A round is one pass, and a second if it shows any.
 // 2. Reversals that were overlooked. Rounds are repeated until there are none.
 // 3. This month's posted bridges. They're looked for once, after the last round, and if there are
 //    any, the rounds begin again.
